@@ -1,0 +1,55 @@
+// The rules count in day numbers, and only turn them into dates to save or show them.
+import json { Json }
+import time { Date, YearMonth }
+
+pub const first_year = 2000
+pub const last_year = 2099
+
+// The number of days since 1 January 1970.
+pub type Day = Int
+
+// A date that a person may enter.
+pub type PlanDate = Date
+  where first_year <= it.year <= last_year, "Choose a date from 2000 to 2099."
+
+pub table Weekday | title: Str {
+  monday          | "Monday"
+  tuesday         | "Tuesday"
+  wednesday       | "Wednesday"
+  thursday        | "Thursday"
+  friday          | "Friday"
+  saturday        | "Saturday"
+  sunday          | "Sunday"
+}
+
+pub Weekday is Json
+
+// Day 0 was a Thursday, which is three days after a Monday.
+pub fn weekday_of(day: Day) -> Weekday { Weekday.all[(day + 3).floor_mod(7)] }
+
+// Numbers the weeks, each of which runs from Monday to Sunday.
+pub fn week_of(day: Day) -> Int { (day + 3).floor_div(7) }
+
+pub fn day_of(year: Int, month: Int, day: Int) -> Day {
+  (Date.of(year, month, day) else panic("there's no such date")).day_number()
+}
+
+pub fn date_of(day: Day) -> Date { Date.from_day_number(day) }
+
+pub fn month_of(day: Day) -> YearMonth { date_of(day).year_month() }
+
+// A run of days, which includes both of its ends.
+pub data Span { first: Day, last: Day }
+
+pub fn Span.of_month(month: YearMonth) -> Span {
+  claim result.last - result.first + 1 == time.month_length(month.year, month.month)
+
+  first: Day = month.first_day().day_number()
+  Span { first, last: first + time.days_in_month(month.year, month.month) - 1 }
+}
+
+pub fn Span.of_year(year: Int) -> Span {
+  Span { first: day_of(year, 1, 1), last: day_of(year, 12, 31) }
+}
+
+pub fn Span.has(self, day: Day) -> Bool { @first <= day <= @last }
