@@ -1,0 +1,64 @@
+// A place in a month, such as "the last working day", and what to do when a month has no such day.
+import json { Json }
+import ./calendar { Calendar, DayKind }
+import ./days { Day, Span }
+
+pub type Nth = Int where 1 <= it <= 31
+
+pub data Position { nth: Nth, kind: DayKind = :day, is_from_end: Bool = false }
+pub Position is Json
+
+pub type WhenMissing = skip | clamp
+pub WhenMissing is Json
+
+pub type Pick = exact(Day) | clamped(Day) | missing
+
+// Lists a month's days of one kind, in order.
+pub fn days_of_kind(month: Span, kind: DayKind, calendar: Calendar) -> List<Day> {
+  claim every day in result { month.has(day) and calendar.is_kind(day, kind) }
+  claim every day in month.first..=month.last {
+    if calendar.is_kind(day, kind) { result.has(day) }
+  }
+
+  claim every i in 1..result.size { result[i - 1] < result[i] }
+
+  var found = List<Day>()
+  for day in month.first..=month.last {
+    if calendar.is_kind(day, kind) { found.push(day) }
+  }
+
+  found
+}
+
+// Picks from a month's days of this position's kind.
+pub fn Position.pick(self, days: [Day], when_missing: WhenMissing) -> Pick {
+  spec counted = if @is_from_end { days.reversed() } else { days }
+
+  // A month that has the day gets it, whatever was chosen for the months that don't.
+  claim if @nth <= days.size { result == :exact(counted[@nth - 1]) }
+  claim if @nth > days.size and when_missing == :skip { result == :missing }
+
+  // Clamping stops where the count ran out. A month with no working days has nowhere to stop.
+  claim if @nth > days.size and when_missing == :clamp {
+    if counted.last() is some(furthest) { result == :clamped(furthest) } else { result == :missing }
+  }
+
+  is_short = @nth > days.size
+  if days.is_empty() or (is_short and when_missing == :skip) { return :missing }
+  steps = min(@nth, days.size)
+  day = days[if @is_from_end { days.size - steps } else { steps - 1 }]
+  if is_short { :clamped(day) } else { :exact(day) }
+}
+
+pub fn Position.find_in(self, month: Span, when_missing: WhenMissing, calendar: Calendar) -> Pick {
+  // "The 31st" never spills into the next month, and "the 5th Friday" is never a Saturday.
+  claim if result is :exact(day) | :clamped(day) { month.has(day) and calendar.is_kind(day, @kind) }
+  claim if result is :clamped(_) { when_missing == :clamp }
+
+  // Someone who chose to clamp never loses a month that has any day of the right kind.
+  claim if when_missing == :clamp and result == :missing {
+    every day in month.first..=month.last { not calendar.is_kind(day, @kind) }
+  }
+
+  @pick(days_of_kind(month, @kind, calendar), when_missing)
+}
