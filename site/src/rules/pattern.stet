@@ -1,0 +1,80 @@
+// A repeating pattern, such as "the last working day of every second month". It's always counted
+// from its start, and never from the date before, so a date that shifts can't drag the next along.
+import json { Json }
+import time { YearMonth }
+import ./calendar { Calendar }
+import ./days { Day, PlanDate, Span, Weekday, day_of, month_of, week_of, weekday_of }
+import ./position { Position, WhenMissing }
+import ./slot { Slot }
+
+pub type Unit = day | week | month | year
+pub Unit is Json
+
+pub type Interval = Int where 1 <= it <= 999, "Enter a number from 1 to 999."
+
+// The fields that a unit doesn't use are kept, so that trying another unit loses nothing.
+pub data Pattern {
+  start: PlanDate,
+  end: PlanDate? = none,
+  interval: Interval = 1,
+  unit: Unit = :month,
+  weekdays: List<Weekday> = [:monday],                // For weeks.
+  positions: List<Position> = [Position { nth: 1 }],  // For months and years.
+  when_missing: WhenMissing = :clamp,
+  month: time.Month = 1,  // For years.
+}
+
+pub Pattern is Json
+
+pub fn Pattern.has_positions(self) -> Bool { @unit is :month | :year }
+
+pub fn Pattern.span(self) -> Span {
+  Span { first: @start.day_number(), last: @end?.day_number() else day_of(days.last_year, 12, 31) }
+}
+
+// Whether it's the turn of the day, week, month or year that this day is in.
+pub fn Pattern.is_in_turn(self, day: Day) -> Bool {
+  elapsed = match @unit {
+    :day => day - @start.day_number()
+    :week => week_of(day) - week_of(@start.day_number())
+    :month => @start.year_month().months_until(month_of(day))
+    :year => month_of(day).year - @start.year
+  }
+
+  elapsed % @interval == 0
+}
+
+pub fn Pattern.slots(self, calendar: Calendar) -> List<Slot> {
+  claim every slot in result { @span().has(slot.day) }
+
+  span = @span()
+  if not @has_positions() { return @beats(span) }
+  @start.year_month()
+    .through(month_of(span.last))
+    .flat_map(month => @slots_in(month, calendar))
+    .filter(slot => span.has(slot.day))
+}
+
+fn Pattern.beats(self, span: Span) -> List<Slot> {
+  var slots = List<Slot>()
+  for day in span.first..=span.last {
+    is_wanted = @unit == :day or @weekdays.has(weekday_of(day))
+    if is_wanted and @is_in_turn(day) { slots.push(Slot { day, cause: :beat }) }
+  }
+
+  slots
+}
+
+fn Pattern.slots_in(self, month: YearMonth, calendar: Calendar) -> List<Slot> {
+  span = Span.of_month(month)
+  is_wanted = @unit == :month or month.month == @month
+  if not is_wanted or not @is_in_turn(span.first) { return [] }
+  @positions.map(position => match position.find_in(span, @when_missing, calendar) {
+    :exact(day) => Slot { day, cause: :found(position) }
+    :clamped(day) => Slot { day, cause: :clamped(position) }
+    :missing => Slot {
+      day: if position.is_from_end { span.first } else { span.last },
+      cause: :missing(position),
+    }
+  })
+}

@@ -1,0 +1,14 @@
+import ./days { Day }
+import ./position { Position }
+
+// A day that a series asks for, before any day off or exception has had its say.
+pub data Slot { day: Day, cause: Cause }
+
+pub type Cause =
+  | beat  // A daily or weekly pattern falls here.
+  | found(Position)
+  | clamped(Position)
+  | missing(Position)  // The month has no such day. The slot is where the count ran out.
+
+// A vacant slot never becomes a date. It's kept so that the gap can be explained.
+pub fn Slot.is_vacant(self) -> Bool { @cause is :missing(_) }
