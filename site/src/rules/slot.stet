@@ -9,6 +9,7 @@ pub type Cause =
   | found(Position)
   | clamped(Position)
   | missing(Position)  // The month has no such day. The slot is where the count ran out.
+  | added              // It's an extra date, which was added by hand.
 
 // A vacant slot never becomes a date. It's kept so that the gap can be explained.
 pub fn Slot.is_vacant(self) -> Bool { @cause is :missing(_) }

@@ -1,0 +1,49 @@
+// The story of one slot. The calendar's marks and its explanations are both read from this, so they
+// can't disagree.
+import ./calendar { Calendar }
+import ./days { Day }
+import ./exception { Exception, taking }
+import ./shift { DayOffRule, Shift }
+import ./slot { Slot }
+
+pub data Entry { slot: Slot, shift: Shift = :stays, exception: Exception? = none }
+
+// The day that it ends up on, if any.
+pub fn Entry.landing(self) -> Day? {
+  if @slot.is_vacant() { return none }
+  if @exception is some(made) { return made.places() }
+  match @shift {
+    :stays => @slot.day
+    :moved(day) => day
+    :canceled | :stranded => none
+  }
+}
+
+// Decides what becomes of a slot. An exception can catch it on its own day, or on the one that it
+// shifts to, so that "never in August" is true of what's listed as well as of what was planned.
+pub fn settle(slot: Slot, rule: DayOffRule, exceptions: [Exception], calendar: Calendar) -> Entry {
+  claim result.slot == slot
+
+  // Unless a date was placed by hand, it's never on a day that the person said to avoid.
+  claim if result.exception is none and result.landing() is some(day) {
+    (every made in exceptions { not made.rules_out(day) })
+      and (if calendar.is_holiday(day) { rule.on_holiday == :keep })
+      and (if calendar.is_weekend(day) { rule.on_weekend == :keep })
+  }
+
+  // A date with nothing against it stays where the pattern put it.
+  claim if not slot.is_vacant()
+      and calendar.is_working(slot.day)
+      and taking(slot.day, exceptions) is none {
+    result.landing() == slot.day
+  }
+
+  if slot.is_vacant() { return Entry { slot } }
+  if taking(slot.day, exceptions) is some(made) { return Entry { slot, exception: made } }
+  shift = rule.shift(slot.day, calendar)
+  Entry {
+    slot,
+    shift,
+    exception: if shift is :moved(day) { taking(day, exceptions) } else { none },
+  }
+}

@@ -1,0 +1,63 @@
+// All of a series' dates, with the story of each.
+import ./calendar { Calendar }
+import ./days { Day }
+import ./entry { Entry, settle }
+import ./exception { Exception }
+import ./shift { DayOffRule }
+import ./slot { Slot }
+
+pub type Schedule { pub readonly entries: List<Entry>, pub readonly dates: List<Day> }
+  // The dates are in order, and no day is listed twice.
+  claim is_ascending(@dates)
+  // No date is lost, and none is listed without an entry to explain it.
+  claim every entry in @entries {
+    if entry.landing() is some(day) { @dates.has(day) }
+  }
+  claim every day in @dates {
+    any entry in @entries { entry.landing() == day }
+  }
+
+pub fn Schedule.new(
+  slots: [Slot],
+  rule: DayOffRule,
+  exceptions: [Exception],
+  calendar: Calendar,
+) -> Schedule {
+  // Each slot ends up just as it would if it were the only one, so no shift carries over to
+  // another.
+  claim result.entries.size >= slots.size
+  claim every i in 0..slots.size {
+    result.entries[i] == settle(slots[i], rule, exceptions, calendar)
+  }
+
+  entries =
+    slots.map(slot => settle(slot, rule, exceptions, calendar)) + exceptions.filter_map(added_by)
+  var dates = List<Day>()
+  for entry in entries {
+    if entry.landing() is some(day) { insert_once(edit dates, day) }
+  }
+
+  Schedule { entries, dates }
+}
+
+fn added_by(exception: Exception) -> Entry? {
+  :extra(date) = exception else return none
+  Entry { slot: Slot { day: date.day_number(), cause: :added }, exception }
+}
+
+spec fn is_ascending(dates: [Day]) -> Bool {
+  every later in 0..dates.size {
+    every earlier in 0..later { dates[earlier] < dates[later] }
+  }
+}
+
+// Days arrive nearly in order, so the search starts from the end.
+fn insert_once(edit dates: List<Day>, day: Day) {
+  proved require is_ascending(dates)
+  claim is_ascending(dates)
+  claim every other: Day { dates.has(other) == (other == day or (old dates).has(other)) }
+
+  var at = dates.size
+  while at > 0 and dates[at - 1] > day { at -= 1 }
+  if at == 0 or dates[at - 1] < day { dates.insert(at, day) }
+}
