@@ -1,0 +1,55 @@
+// When the office is open, as a person describes it.
+import json { Json }
+import time
+import ./calendar { Calendar }
+import ./days { Day, PlanDate, Span, Weekday }
+import ./holidays { Region }
+
+// A holiday of the office's own, which lasts from a day to a year.
+pub data Closure { name: Text, first: PlanDate, last: PlanDate, is_yearly: Bool = false }
+  where can_close(first, last)
+
+pub Closure is Json
+
+pub fn can_close(first: PlanDate, last: PlanDate) -> Bool {
+  0 <= time.days_between(first, last) <= 365
+}
+
+pub data Office {
+  work_week: List<Weekday> = [:monday, :tuesday, :wednesday, :thursday, :friday],
+  region: Region = :united_states,
+  worked_holidays: List<Text> = [],  // The names of the public holidays that it stays open on.
+  closures: List<Closure> = [],
+}
+
+pub Office is Json
+
+pub fn Office.calendar(self) -> Calendar {
+  var names = Map<Day, Text>()
+  for closure in @closures {
+    for span in closure.spans() {
+      for day in span.first..=span.last { names[day] = closure.name }
+    }
+  }
+
+  // A date can shift across either end of the years that are shown.
+  for year in days.first_year - 1..=days.last_year + 1 {
+    for holiday in @region.holidays(year) {
+      if not @worked_holidays.has(holiday.name) { names[holiday.day] = holiday.title() }
+    }
+  }
+
+  Calendar { work_week: @work_week, holidays: names }
+}
+
+fn Closure.spans(self) -> List<Span> {
+  count = if @is_yearly { days.last_year - @first.year + 1 } else { 1 }
+  List.filled_by(count, years => Span {
+    first: years_after(@first, years),
+    last: years_after(@last, years),
+  })
+}
+
+fn years_after(date: PlanDate, years: Int) -> Day {
+  (date.plus_months(12 * years) else panic("it's long before the year 9999")).day_number()
+}
