@@ -19,6 +19,11 @@ pub fn Entry.landing(self) -> Day? {
   }
 }
 
+// Where it is after any shift, and before any exception.
+pub fn Entry.shifted_day(self) -> Day {
+  if @shift is :moved(day) { day } else { @slot.day }
+}
+
 // Decides what becomes of a slot. An exception can catch it on its own day, or on the one that it
 // shifts to, so that "never in August" is true of what's listed as well as of what was planned.
 pub fn settle(slot: Slot, rule: DayOffRule, exceptions: [Exception], calendar: Calendar) -> Entry {

@@ -8,8 +8,11 @@ pub type Cause =
   | beat  // A daily or weekly pattern falls here.
   | found(Position)
   | clamped(Position)
-  | missing(Position)  // The month has no such day. The slot is where the count ran out.
-  | added              // It's an extra date, which was added by hand.
+  | missing(Position)    // The month has no such day. The slot is where the count ran out.
+  | added                // It's an extra date, which was added by hand.
+  | counted(from: Day)   // It's counted from a date of the series that this one hangs on.
+  | orphaned(from: Day)  // It would be, but that date was skipped.
+  | out_of_reach         // The count found too few days. The slot is where it began.
 
 // A vacant slot never becomes a date. It's kept so that the gap can be explained.
-pub fn Slot.is_vacant(self) -> Bool { @cause is :missing(_) }
+pub fn Slot.is_vacant(self) -> Bool { @cause is :missing(_) | :orphaned(_) | :out_of_reach }

@@ -1,0 +1,83 @@
+// Everything that a person has set up, and the dates that follow from it.
+import json { Json }
+import ./calendar { Calendar }
+import ./office { Office }
+import ./schedule { Schedule }
+import ./series { Series }
+
+pub type Plan { pub office: Office, pub readonly series: List<Series> }
+  claim is_sound(@series)
+
+pub Plan is Json
+
+pub fn Plan.new() -> Plan { Plan { office: Office {}, series: [] } }
+
+// No two series share an id, and none hangs on itself or on one that's gone, however indirectly.
+fn is_sound(all: [Series]) -> Bool {
+  all.all(
+    series => all.count(other => other.id == series.id) == 1 and lineage(all, series.id) is not none
+  )
+}
+
+// Lists this id, its parent's and so on, or returns none if they never come to a pattern.
+fn lineage(all: [Series], id: Int) -> List<Int>? {
+  var ids = List<Int>(), next = id
+  for _ in all {
+    ids.push(next)
+    series = try all.first_where(it => it.id == next)
+    next = series.link?.parent else return ids
+  }
+
+  none
+}
+
+pub fn Plan.find(self, id: Int) -> Series? { @series.first_where(it => it.id == id) }
+
+// Whether a series is the other one, or hangs on it through any number of links.
+pub fn Plan.descends(self, id: Int, from: Int) -> Bool { (lineage(@series, id) else []).has(from) }
+
+pub fn Plan.free_id(self) -> Int {
+  var id = 1
+  while @series.any(it => it.id == id) { id += 1 }
+  id
+}
+
+// Adds a series, or replaces the one that has its id. Returns false if its link isn't allowed.
+pub fn Plan.put(edit self, series: Series) -> ignorable Bool {
+  var all = copy @series
+  if all.find_where(it => it.id == series.id) is some(at) {
+    all[at] = series
+  } else {
+    all.push(series)
+  }
+
+  @adopt(all)
+}
+
+// Removes a series, along with all that hang on it.
+pub fn Plan.remove(edit self, id: Int) {
+  _ = @adopt(@series.filter(it => not @descends(it.id, id)))
+}
+
+fn Plan.adopt(edit self, take all: List<Series>) -> Bool {
+  if not is_sound(all) { return false }
+  @series = all
+  true
+}
+
+// Works out every series, by its id, from its start to the end of the century. The page shows a
+// slice of that, so a date can't depend on which year is in view.
+pub fn Plan.schedules(self, calendar: Calendar) -> Map<Int, Schedule> {
+  var done = Map<Int, Schedule>()
+  parents_first = @series.sorted_by(it => (lineage(@series, it.id) else []).size)
+  for series in parents_first {
+    slots = match series.link {
+      some(link) => link.slots(done.get(link.parent) else panic("parents come first"), calendar)
+      none => series.pattern.slots(calendar)
+    }
+
+    done[series.id] = Schedule(slots, series.days_off, series.exceptions, calendar)
+  }
+
+  done
+}

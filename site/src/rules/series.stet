@@ -1,0 +1,25 @@
+import json { Json }
+import ./exception { Exception }
+import ./link { Link }
+import ./pattern { Pattern }
+import ./shift { DayOffRule }
+
+pub type Color = green | orange | violet | blue | pink | teal | red | gold
+pub Color is Json
+
+// A series follows its link if it has one, and its pattern waits in case the link is taken away.
+pub data Series {
+  key id: Int,
+  name: Text,
+  color: Color = :green,
+  pattern: Pattern,
+  link: Link? = none,
+  days_off: DayOffRule = DayOffRule {},
+  exceptions: List<Exception> = [],
+}
+
+pub Series is Json
+
+pub fn Series.title(self) -> Text {
+  if @name.is_blank() { "Unnamed series" } else { @name.trim() }
+}
