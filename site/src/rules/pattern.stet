@@ -47,6 +47,22 @@ pub fn Pattern.is_in_turn(self, day: Day) -> Bool {
 pub fn Pattern.slots(self, calendar: Calendar) -> List<Slot> {
   claim every slot in result { @span().has(slot.day) }
 
+  // However many holidays there are, a daily or weekly pattern never drifts from its start.
+  claim if @unit == :day {
+    every slot in result { (slot.day - @span().first) % @interval == 0 }
+  }
+
+  claim if @unit == :week {
+    every slot in result {
+      @weekdays.has(weekday_of(slot.day))
+        and (week_of(slot.day) - week_of(@span().first)) % @interval == 0
+    }
+  }
+
+  claim if @when_missing == :skip {
+    every slot in result { slot.cause is not :clamped(_) }
+  }
+
   span = @span()
   if not @has_positions() { return @beats(span) }
   @start.year_month()

@@ -1,5 +1,6 @@
 // A place in a month, such as "the last working day", and what to do when a month has no such day.
 import json { Json }
+import time { YearMonth }
 import ./calendar { Calendar, DayKind }
 import ./days { Day, Span }
 
@@ -21,6 +22,10 @@ pub fn days_of_kind(month: Span, kind: DayKind, calendar: Calendar) -> List<Day>
   }
 
   claim every i in 1..result.size { result[i - 1] < result[i] }
+  claim if kind == :day { result.size == max(0, month.last - month.first + 1) }
+  claim if kind == :day {
+    every i in 0..result.size { result[i] == month.first + i }
+  }
 
   var found = List<Day>()
   for day in month.first..=month.last {
@@ -61,4 +66,22 @@ pub fn Position.find_in(self, month: Span, when_missing: WhenMissing, calendar: 
   }
 
   @pick(days_of_kind(month, @kind, calendar), when_missing)
+}
+
+// The brief's own case, spelled out: the 31st of a month that may be shorter.
+pub proof fn short_months(
+  nth: Nth,
+  month: YearMonth,
+  when_missing: WhenMissing,
+  calendar: Calendar,
+) {
+  spec span = Span.of_month(month)
+  spec found = Position { nth }.find_in(span, when_missing, calendar)
+  claim if nth <= time.month_length(month.year, month.month) {
+    found is :exact(day) and day == span.first + nth - 1
+  } else if when_missing == :clamp {
+    found == :clamped(span.last)
+  } else {
+    found == :missing
+  }
 }

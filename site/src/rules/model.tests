@@ -1,0 +1,140 @@
+// Compares the rules with a slow, plain model. The model asks of each date in turn whether it fits,
+// and uses only the standard library's dates.
+import time { Date }
+import ./calendar { Calendar, DayKind, Direction }
+import ./days { Weekday }
+import ./exception { Exception }
+import ./link { Link }
+import ./pattern { Pattern, Unit }
+import ./plan { Plan }
+import ./position { Position, WhenMissing }
+import ./series { Series }
+import ./shift { DayOffRule }
+
+// Days are drawn from one winter, so that they collide. It has a new year and a leap day.
+type Offset = Int where 0 <= it <= 120
+type Small = Int where 1 <= it <= 4
+
+data Case {
+  start: Offset,
+  interval: Small,
+  unit: Unit,
+  weekdays: List<Weekday>,
+  positions: [Position; 2],
+  when_missing: WhenMissing,
+  month: time.Month,
+  rules: [DayOffRule; 2],
+  holidays: List<Offset>,
+  skipped: List<Offset>,
+  link: (Small, DayKind, Direction),
+}
+
+fn plus(date: Date, count: Int) -> Date { date.plus_days(count) else panic("it's in range") }
+
+fn winter(offset: Int) -> Date { plus(Date { year: 2027, month: 12, day: 1 }, offset) }
+
+const end = winter(460)
+
+fn Case.is_holiday(self, date: Date) -> Bool { @holidays.any(offset => winter(offset) == date) }
+
+fn Case.is_kind(self, date: Date, kind: DayKind) -> Bool {
+  match kind {
+    :day => true
+    :working_day => date.weekday() <= 5 and not @is_holiday(date)
+    :weekday(weekday) => date.weekday() == Int(weekday) + 1
+  }
+}
+
+fn Case.is_at(self, date: Date, position: Position) -> Bool {
+  so_far = date.with_day(1).through(date).count(it => @is_kind(it, position.kind))
+  to_come = date.through(date.with_day(31)).count(it => @is_kind(it, position.kind))
+  (rank, left) = if position.is_from_end { (to_come, so_far) } else { (so_far, to_come) }
+  is_clamped = @when_missing == :clamp and left == 1 and rank < position.nth
+  @is_kind(date, position.kind) and (rank == position.nth or is_clamped)
+}
+
+fn Case.fits(self, date: Date) -> Bool {
+  start = winter(@start)
+  years = date.year - start.year
+  is_at_position = @positions.any(it => @is_at(date, it))
+  match @unit {
+    :day => time.days_between(start, date) % @interval == 0
+    :week => time.days_between(start.monday(), date.monday()) % (7 * @interval) == 0
+      and @weekdays.any(it => @is_kind(date, :weekday(it)))
+    :month => (12 * years + date.month - start.month) % @interval == 0 and is_at_position
+    :year => years % @interval == 0 and date.month == @month and is_at_position
+  }
+}
+
+fn Case.next(self, from: Date, step: Int, kind: DayKind) -> Date {
+  var date = plus(from, step)
+  while not @is_kind(date, kind) { date = plus(date, step) }
+  date
+}
+
+fn Case.shifted(self, date: Date, rule: DayOffRule) -> Date? {
+  var response = if date.weekday() > 5 { rule.on_weekend } else { :keep }
+  if @is_holiday(date) and rule.on_holiday != :keep { response = rule.on_holiday }
+  (back, ahead) = (@next(date, -1, :working_day), @next(date, 1, :working_day))
+  match response {
+    :keep => date
+    :cancel => none
+    :later => ahead
+    :nearest if time.days_between(date, ahead) < time.days_between(back, date) => ahead
+    :earlier | :nearest => back
+  }
+}
+
+fn Case.parent_dates(self) -> List<Date> {
+  skipped = @skipped.map(it => winter(it))
+  planned = winter(@start).through(end).filter(it => @fits(it) and not skipped.has(it))
+  planned.filter_map(it => @shifted(it, @rules[0])).filter(it => not skipped.has(it))
+}
+
+fn Case.follow(self, from: Date) -> Date? {
+  (count, kind, direction) = @link
+  var date = from
+  for _ in 0..count {
+    date = @next(date, if direction == :before { -1 } else { 1 }, kind)
+  }
+
+  @shifted(date, @rules[1])
+}
+
+fn Case.plan(self) -> Plan {
+  pattern = Pattern {
+    start: winter(@start),
+    end,
+    interval: @interval,
+    unit: @unit,
+    weekdays: @weekdays,
+    positions: @positions[..],
+    when_missing: @when_missing,
+    month: @month,
+  }
+
+  exceptions = @skipped.map(it => Exception.skip(winter(it)))
+  (count, kind, direction) = @link
+  link = Link { parent: 1, count, kind, direction }
+  var made = Plan()
+  made.put(Series { id: 1, name: "Parent", pattern, days_off: @rules[0], exceptions })
+  made.put(Series { id: 2, name: "Follower", pattern, days_off: @rules[1], link })
+  made
+}
+
+fn each_once(dates: [Date]) -> List<Int> {
+  winter(-200).through(winter(700)).filter(it => dates.has(it)).map(it => Int(it.day_number()))
+}
+
+test "a series and its follower have the dates that the model gives" (case: Case) {
+  set_time_limit(120s)
+  calendar = Calendar {
+    work_week: Weekday.all[..5],
+    holidays: Map.of(case.holidays, it => (Int(winter(it).day_number()), "Holiday")),
+  }
+
+  schedules = case.plan().schedules(calendar)
+  expected = case.parent_dates()
+  expect schedules[1].dates == each_once(expected)
+  expect schedules[2].dates == each_once(expected.filter_map(it => case.follow(it)))
+}
