@@ -28,6 +28,11 @@ pub Pattern is Json
 
 pub fn Pattern.has_positions(self) -> Bool { @unit is :month | :year }
 
+// The positions that `when_missing` can make a difference to.
+pub fn Pattern.uncertain_positions(self) -> List<Position> {
+  @positions.filter(it => @has_positions() and it.is_uncertain())
+}
+
 pub fn Pattern.span(self) -> Span {
   Span { first: @start.day_number(), last: @end?.day_number() else day_of(days.last_year, 12, 31) }
 }

@@ -14,6 +14,21 @@ pub WhenMissing is Json
 
 pub type Pick = exact(Day) | clamped(Day) | missing
 
+// Whether some month may lack it. Closures can take away any number of a month's working days,
+// though a month that has none at all can only be skipped.
+pub fn Position.is_uncertain(self) -> Bool {
+  match @kind {
+    :day => @nth > 28
+    :working_day => @nth > 1
+    :weekday(_) => @nth > 4
+  }
+}
+
+// Where clamping leads.
+pub fn Position.fallback(self) -> Position {
+  Position { nth: 1, kind: @kind, is_from_end: not @is_from_end }
+}
+
 // Lists a month's days of one kind, in order.
 pub fn days_of_kind(month: Span, kind: DayKind, calendar: Calendar) -> List<Day> {
   claim every day in result { month.has(day) and calendar.is_kind(day, kind) }

@@ -1,0 +1,105 @@
+// Reads a series' clauses back as sentences.
+import ../rules/days { Weekday }
+import ../rules/exception { Exception }
+import ../rules/pattern { Pattern }
+import ../rules/plan { Plan }
+import ../rules/position { Position, WhenMissing }
+import ../rules/series { Series }
+import ../rules/shift { DayOffRule, Response }
+import ./phrases {
+  capitalized, listed, month_name, offset_name, ordinal, plain_date, position_name,
+}
+
+pub fn parent_title(series: Series, plan: Plan) -> Text {
+  link = series.link else return ""
+  (plan.find(link.parent) else panic("a plan has every parent")).title()
+}
+
+// The heart of the readback, such as "The last working day of every second month".
+pub fn headline(series: Series, plan: Plan) -> Text {
+  link = series.link else return capitalized(pattern_name(series.pattern))
+  "{capitalized(offset_name(link))} {parent_title(series, plan)}"
+}
+
+// The rest of the readback, which has a sentence for each other clause.
+pub fn small_print(series: Series) -> Text {
+  var sentences = List<Text>()
+  if series.link is none {
+    pattern = series.pattern
+    sentences.push(bounds(pattern))
+    for position in pattern.uncertain_positions() {
+      sentences.push(short_month(position, pattern.when_missing))
+    }
+  }
+
+  sentences.push(days_off(series.days_off))
+  for exception in series.exceptions { sentences.push("{exception_name(exception)}.") }
+  sentences.join(" ")
+}
+
+// Gives "every second month".
+pub fn rhythm(pattern: Pattern) -> Text {
+  if pattern.interval == 1 { return "every {pattern.unit.name}" }
+  "every {ordinal(pattern.interval)} {pattern.unit.name}"
+}
+
+pub fn weekday_names(pattern: Pattern) -> Text {
+  if pattern.weekdays.is_empty() { return "no day" }
+  listed(Weekday.all.filter(it => pattern.weekdays.has(it)).map(it => "{it.title}"))
+}
+
+pub fn position_names(pattern: Pattern) -> Text {
+  if pattern.positions.is_empty() { return "no day" }
+  listed(pattern.positions.map(it => "the {position_name(it)}"))
+}
+
+fn pattern_name(pattern: Pattern) -> Text {
+  match pattern.unit {
+    :day => rhythm(pattern)
+    :week => "{weekday_names(pattern)} of {rhythm(pattern)}"
+    :month => "{position_names(pattern)} of {rhythm(pattern)}"
+    :year => "{position_names(pattern)} of {month_name(pattern.month)}, {rhythm(pattern)}"
+  }
+}
+
+fn bounds(pattern: Pattern) -> Text {
+  start = plain_date(pattern.start.day_number())
+  end = pattern.end else return "It starts on {start}."
+  "It runs from {start} to {plain_date(end.day_number())}."
+}
+
+fn short_month(position: Position, when_missing: WhenMissing) -> Text {
+  lacking = "A month with no {position_name(position)}"
+  if when_missing == :skip {
+    "{lacking} is skipped."
+  } else {
+    "{lacking} uses its {position_name(position.fallback())}."
+  }
+}
+
+fn days_off(rule: DayOffRule) -> Text {
+  if rule.on_holiday == rule.on_weekend {
+    return "A date on a holiday or a weekend {outcome(rule.on_holiday)}."
+  }
+
+  "A date on a holiday {outcome(rule.on_holiday)}, and one on a weekend {outcome(rule.on_weekend)}."
+}
+
+table outcome(response: Response) -> Str {
+  :earlier => "shifts to the working day before"
+  :later   => "shifts to the working day after"
+  :nearest => "shifts to the nearest working day (the earlier in a tie)"
+  :cancel  => "is canceled"
+  :keep    => "stays where it is"
+}
+
+pub fn exception_name(exception: Exception) -> Text {
+  match exception {
+    :skip(date) => "Not on {plain_date(date.day_number())}"
+    :pause(first, last) =>
+      "Not from {plain_date(first.day_number())} to {plain_date(last.day_number())}"
+    :skip_month(month) => "Never in {month_name(month)}"
+    :move(from, to) => "{plain_date(from.day_number())} moves to {plain_date(to.day_number())}"
+    :extra(date) => "Also on {plain_date(date.day_number())}"
+  }
+}
