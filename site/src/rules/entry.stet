@@ -24,6 +24,16 @@ pub fn Entry.shifted_day(self) -> Day {
   if @shift is :moved(day) { day } else { @slot.day }
 }
 
+// Where it landed, or else where it was when it was dropped.
+pub fn Entry.last_day(self) -> Day { @landing() else @shifted_day() }
+
+// The days that it passes through, which are all the same if it never moves.
+pub fn Entry.path(self) -> [Day; 3] { [@slot.day, @shifted_day(), @last_day()] }
+
+pub fn Entry.is_shifted(self) -> Bool { @landing() is some(day) and day != @slot.day }
+
+pub fn Entry.is_clamped(self) -> Bool { @slot.cause is :clamped(_) and @landing() is not none }
+
 // Decides what becomes of a slot. An exception can catch it on its own day, or on the one that it
 // shifts to, so that "never in August" is true of what's listed as well as of what was planned.
 pub fn settle(slot: Slot, rule: DayOffRule, exceptions: [Exception], calendar: Calendar) -> Entry {
