@@ -9,6 +9,7 @@ import ./shift { DayOffRule }
 
 pub fn example_plan(year: Int) -> Plan {
   start = Date { year, month: 1, day: 1 }
+  first_monday = start.with_day(7).monday()
   last_working_day = Position { nth: 1, kind: :working_day, is_from_end: true }
   var plan = Plan()
   plan.put(Series {
@@ -36,7 +37,7 @@ pub fn example_plan(year: Int) -> Plan {
     id: 4,
     name: "Team meeting",
     color: :blue,
-    pattern: Pattern { start, interval: 2, unit: :week, weekdays: [:monday] },
+    pattern: Pattern { start: first_monday, interval: 2, unit: :week, weekdays: [:monday] },
     days_off: DayOffRule { on_holiday: :cancel },
     exceptions: [:skip_month(8)],
   })

@@ -71,7 +71,7 @@ fn bounds(pattern: Pattern) -> Text {
 fn short_month(position: Position, when_missing: WhenMissing) -> Text {
   lacking = "A month with no {position_name(position)}"
   if when_missing == :skip {
-    "{lacking} is skipped."
+    "{lacking} skips that date."
   } else {
     "{lacking} uses its {position_name(position.fallback())}."
   }

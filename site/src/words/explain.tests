@@ -1,0 +1,83 @@
+import ../rules/example { example_plan }
+import ../rules/fixtures { date, on }
+import ../rules/office { Closure }
+import ../rules/plan { Plan }
+
+fn told(name: Str, day: Str, plan: Plan = example_plan(2027)) -> List<Text> {
+  series = plan.series.first_where(it => it.name == name) else panic("there's no such series")
+  explanation = explain(on(day), series, Almanac(plan))
+  var lines: List<Text> = [if explanation.is_in { "In" } else { "Out" }]
+  for sentences in explanation.stories { lines += sentences }
+  if explanation.remark is some(remark) { lines.push(remark) }
+  lines
+}
+
+test "a date that's clamped and then shifted is explained on both of its days" {
+  steps: List<Text> = [
+    "February has no 30th day, so it's clamped to the last day, Sun 28 Feb.",
+    "Sunday isn't a working day, so it shifts to the working day before, Fri 26 Feb.",
+  ]
+  expect told("Payday", "2027-02-26") == ["In"] + steps
+  expect told("Payday", "2027-02-28") == ["Out"] + steps
+}
+
+test "a skipped date says what skipped it" {
+  expect told("Team meeting", "2027-01-18") == [
+    "Out",
+    "The pattern falls on Mon 18 Jan.",
+    "That's Martin Luther King Jr. Day, so it's canceled.",
+  ]
+  expect told("Team meeting", "2027-08-02")[2] == "Your exception “Never in August” skips it."
+  expect told("Staff lunch", "2027-02-28")
+    == ["Out", "February has no fifth Friday, and you chose to skip such months."]
+}
+
+test "a count of working days names the holidays that it stepped over" {
+  expect told("Board meeting", "2027-05-28")[1]
+    == "The last working day of May is Fri 28 May, not counting Memorial Day."
+  expect told("Timesheets due", "2027-11-09")[1]
+    == "Payday is on Mon 15 Nov. Three working days before that is Tue 9 Nov, not counting Veterans Day."
+}
+
+test "any other day is told the first clause that it fails" {
+  expect told("Payday", "2026-12-15") == ["Out", "The series doesn't start until 1 January 2027."]
+  expect told("Payday", "2027-03-09")[1]
+    == "It's the 9th day, but the series asks for the 15th day and the 30th day."
+  expect told("Board meeting", "2027-02-26")[1]
+    == "This is an off month. The series runs every second month, counting from January 2027."
+  expect told("Board meeting", "2027-03-30")[1]
+    == "It's the second-to-last working day, but the series asks for the last working day."
+  expect told("Board meeting", "2027-05-31")[1]
+    == "It's a day off, but the series asks for the last working day."
+  expect told("Team meeting", "2027-01-05")[1] == "It's a Tuesday, and the series asks for Monday."
+  expect told("Staff lunch", "2027-01-12")[1]
+    == "It's the second Tuesday, but the series asks for the fifth Friday."
+  expect told("Timesheets due", "2027-01-13")[1]
+    == "It isn't three working days before any date of Payday."
+}
+
+test "a month that's closed has no last working day, and its paydays pile up before it" {
+  var plan = example_plan(2027)
+  plan.office.closures.push(Closure {
+    name: "Refit",
+    first: date("2027-07-01"),
+    last: date("2027-07-31"),
+  })
+
+  expect told("Board meeting", "2027-07-01", plan)
+    == ["Out", "July has no working days at all, so there's nothing to clamp to."]
+  expect told("Payday", "2027-06-30", plan).last()
+    == "Three dates land on this day, and it's listed once."
+}
+
+test "an office that never opens still gives reasons" {
+  var plan = example_plan(2027)
+  plan.office.work_week = []
+  plan.put(Series { ..plan.series[0], exceptions: [:extra(date("2027-01-05"))] })
+  expect told("Payday", "2027-01-15", plan)[2]
+    == "Friday isn't a working day, and there's no working day within two years to shift to."
+  expect told("Timesheets due", "2027-01-05", plan) == [
+    "Out",
+    "Payday is on Tue 5 Jan, but there are too few working days within two years to count from it.",
+  ]
+}
