@@ -40,6 +40,12 @@ pub fn Schedule.new(
   Schedule { entries, dates }
 }
 
+pub fn Schedule.has(self, day: Day) -> Bool {
+  claim result == @dates.has(day)
+
+  @dates.get(@dates.partition_point(it => it < day)) == day
+}
+
 fn added_by(exception: Exception) -> Entry? {
   :extra(date) = exception else return none
   Entry { slot: Slot { day: date.day_number(), cause: :added }, exception }

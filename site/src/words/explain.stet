@@ -34,7 +34,7 @@ pub fn explain(day: Day, series: Series, almanac: Almanac) -> Explanation {
   }
 
   Explanation {
-    is_in: schedule.dates.has(day),
+    is_in: schedule.has(day),
     stories: entries.map(entry => story(entry, series, almanac, date_of(day).year)),
     remark,
     previous: schedule.dates.last_where(it => it < day),

@@ -1,0 +1,18 @@
+// Helpers that read the page back. In a page test, today is Monday 1 March 2027.
+import test_tabs { BrowserTab, css }
+
+pub fn choose(tab: BrowserTab, name: Str) { tab.click(css("[role=treeitem]", showing: name)) }
+
+pub fn headline(tab: BrowserTab) -> Text { tab.texts(css(".headline")).join("") }
+
+pub fn figures(tab: BrowserTab) -> Text { tab.texts(css(".figures li")).join(", ") }
+
+// The days of a month that are drawn as in the series.
+pub fn days_in(tab: BrowserTab, month: Str) -> Text {
+  is_in = "[data-mark]:not([data-mark=left]):not([data-mark=skipped])"
+  tab.texts(css(".month[aria-label={month}] {is_in}")).join(" ")
+}
+
+pub fn marked(tab: BrowserTab, month: Str, mark: Str) -> Text {
+  tab.texts(css(".month[aria-label={month}] [data-mark={mark}]")).join(" ")
+}

@@ -1,0 +1,71 @@
+// Twelve months, with the chosen series marked in full and a dot for each of the others.
+import time { YearMonth }
+import ../rules/days { Day, Span, Weekday, date_of, weekday_of }
+import ../rules/series { Series }
+import ../rules/year { Mark, Year }
+import ../saved
+import ../today
+import ../viewing
+import ../words/phrases { full_date, month_name }
+
+// More dots than this wouldn't fit under a day. Its tooltip names them all.
+const max_dots = 4
+
+pub view YearCalendar(series: Series, shown: Year) {
+  <div class="months">
+    for month in 1..=12 {
+      <Month month={YearMonth { year: viewing.year, month }} chosen_id={series.id} shown={shown}/>
+    }
+  </div>
+  <Legend/>
+}
+
+view Month(month: YearMonth, chosen_id: Int, shown: Year) {
+  live span = Span.of_month(month)
+
+  <div class="month" role="group" aria-label={month_name(month.month)}>
+    <h3>{month_name(month.month)}</h3>
+    <div class="initials" aria-hidden="true">
+      for weekday in Weekday.all { <span>{weekday.title[..1]}</span> }
+    </div>
+    <div class="days">
+      for day in @span.first..=@span.last {
+        <DayButton day={day} mark={shown.marks.get(day)} chosen_id={chosen_id}/>
+      }
+    </div>
+  </div>
+}
+
+view DayButton(day: Day, mark: Mark?, chosen_id: Int) {
+  live holiday = saved.almanac.calendar.holidays.get(day)
+  live here = saved.almanac.series_on(day)
+  live notes = (if @holiday is some(name) { [name] } else { [] }) + @here.map(it => it.title())
+
+  <button
+    id="day-{date_of(day)}"
+    class="plain day"
+    class.weekend={saved.almanac.calendar.is_weekend(day)}
+    class.holiday={@holiday is not none}
+    style.grid-column-start={Int(weekday_of(day)) + 1}
+    aria-label={if mark is some(it) { "{full_date(day)}: {it.title}" } else { full_date(day) }}
+    aria-current={if day == today.day { "date" } else { "false" }}
+    data-tip={if @notes.is_empty() { none } else { some(@notes.join(" · ")) }}
+  >
+    <span class="face" data-mark={mark?.name}>"{date_of(day).day}"</span>
+    <span class="dots">
+      for i, other in @here.filter(it => it.id != chosen_id) {
+        if i < max_dots { <span class="dot ink-{other.color.name}"></span> }
+      }
+    </span>
+  </button>
+}
+
+view Legend() {
+  <ul class="legend" aria-label="Legend">
+    for mark in Mark.all {
+      <li><span class="face" data-mark={mark.name}></span>{mark.title}</li>
+    }
+    <li><span class="face holiday"></span>"Holiday"</li>
+    <li><span class="dot"></span>"Another series"</li>
+  </ul>
+}
