@@ -16,3 +16,7 @@ pub fn days_in(tab: BrowserTab, month: Str) -> Text {
 pub fn marked(tab: BrowserTab, month: Str, mark: Str) -> Text {
   tab.texts(css(".month[aria-label={month}] [data-mark={mark}]")).join(" ")
 }
+
+pub fn click_day(tab: BrowserTab, date: Str) { tab.click(css("#day-{date}")) }
+
+pub fn reasons(tab: BrowserTab) -> List<Text> { tab.texts(css(".reasons p, .reasons li")) }

@@ -53,3 +53,6 @@ pub fn Span.of_year(year: Int) -> Span {
 }
 
 pub fn Span.has(self, day: Day) -> Bool { @first <= day <= @last }
+
+// Whether a day is in one of the years that the calendar can show.
+pub fn is_shown(day: Day) -> Bool { first_year <= date_of(day).year <= last_year }

@@ -30,6 +30,7 @@ h3 { margin: 0 0.35rem 0.15rem; font: 700 1rem/1.2 var(--serif) }
 .day:hover { background: var(--wash) }
 .day.holiday, .face.holiday { background: var(--holiday); color: var(--foreground) }
 .day[aria-current="date"] { box-shadow: inset 0 0 0 1.5px var(--foreground); font-weight: 700 }
+.day[aria-expanded="true"] { outline: 2px solid var(--ink); outline-offset: 1px }
 
 .face {
   display: grid;

@@ -7,17 +7,37 @@ import ../saved
 import ../today
 import ../viewing
 import ../words/phrases { full_date, month_name }
+import ./day_card { DayCard }
 
 // More dots than this wouldn't fit under a day. Its tooltip names them all.
 const max_dots = 4
 
 pub view YearCalendar(series: Series, shown: Year) {
-  <div class="months">
-    for month in 1..=12 {
-      <Month month={YearMonth { year: viewing.year, month }} chosen_id={series.id} shown={shown}/>
-    }
+  <div on.keydown.escape={viewing.close_card()}>
+    <div
+      class="months"
+      on.keydown={
+        step = arrow_step(event.key) else return
+        if event.alt or event.meta { return }
+        event.prevent_default()
+        viewing.go_to(viewing.cursor + step)
+      }
+    >
+      for month in 1..=12 {
+        <Month month={YearMonth { year: viewing.year, month }} chosen_id={series.id} shown={shown}/>
+      }
+    </div>
+    if viewing.is_card_open { <DayCard day={viewing.cursor} series={series}/> }
   </div>
   <Legend/>
+}
+
+table arrow_step(key: Str) -> Int? {
+  "ArrowLeft"  => -1
+  "ArrowRight" => 1
+  "ArrowUp"    => -7
+  "ArrowDown"  => 7
+  else         => none
 }
 
 view Month(month: YearMonth, chosen_id: Int, shown: Year) {
@@ -40,6 +60,7 @@ view DayButton(day: Day, mark: Mark?, chosen_id: Int) {
   live holiday = saved.almanac.calendar.holidays.get(day)
   live here = saved.almanac.series_on(day)
   live notes = (if @holiday is some(name) { [name] } else { [] }) + @here.map(it => it.title())
+  live is_open = viewing.is_card_open and viewing.cursor == day
 
   <button
     id="day-{date_of(day)}"
@@ -49,7 +70,12 @@ view DayButton(day: Day, mark: Mark?, chosen_id: Int) {
     style.grid-column-start={Int(weekday_of(day)) + 1}
     aria-label={if mark is some(it) { "{full_date(day)}: {it.title}" } else { full_date(day) }}
     aria-current={if day == today.day { "date" } else { "false" }}
-    data-tip={if @notes.is_empty() { none } else { some(@notes.join(" · ")) }}
+    aria-expanded={@is_open}
+    tabindex={if viewing.cursor == day { 0 } else { -1 }}
+    on.click={if @is_open { viewing.hide_card() } else { viewing.open_card(day) }}
+    data-tip={
+      if @notes.is_empty() or viewing.is_card_open { none } else { some(@notes.join(" · ")) }
+    }
   >
     <span class="face" data-mark={mark?.name}>"{date_of(day).day}"</span>
     <span class="dots">

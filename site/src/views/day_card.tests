@@ -1,0 +1,48 @@
+import test_tabs { css, open_tab }
+import ../reading { click_day, reasons }
+
+with test_tabs
+
+test "a click on a day says why it's in or out" {
+  tab = open_tab("/")
+  click_day(tab, "2027-02-15")
+  expect tab.texts(css(".day-kind")) == ["Holiday: Presidents' Day"]
+  expect reasons(tab) == [
+    "Not in Payday",
+    "The 15th day of February is Mon 15 Feb.",
+    "That's Presidents' Day, so it shifts to the working day before, Fri 12 Feb.",
+  ]
+  expect tab.is_visible("Next: Fri 26 Feb")
+  tab.click("Previous: Fri 12 Feb")
+  expect reasons(tab)[0] == "In Payday"
+}
+
+test "the card switches to another series that's on the day" {
+  tab = open_tab("/")
+  click_day(tab, "2027-01-12")
+  tab.click(css(".others button"))
+  expect reasons(tab) == [
+    "In Timesheets due",
+    "Payday is on Fri 15 Jan. Three working days before that is Tue 12 Jan.",
+  ]
+}
+
+test "the arrow keys carry the card along, even into another year" {
+  tab = open_tab("/")
+  click_day(tab, "2027-01-05")
+  tab.press("up")
+  tab.press("right")
+  expect tab.texts(css("#day-card h3")) == ["Wednesday 30 December 2026"]
+  tab.press("escape")
+  expect reasons(tab) == [] and tab.is_focused(css("#day-2026-12-30"))
+}
+
+test "a second click closes the card, and so does a click elsewhere" {
+  tab = open_tab("/")
+  for target in [css("#day-2027-01-05"), css("h1"), "Close"] {
+    click_day(tab, "2027-01-05")
+    expect tab.is_visible("Not in Payday")
+    tab.click(target)
+    expect reasons(tab) == []
+  }
+}
