@@ -33,6 +33,13 @@ pub fn Pattern.uncertain_positions(self) -> List<Position> {
   @positions.filter(it => @has_positions() and it.is_uncertain())
 }
 
+// Adds the month's last day, or else the first day that isn't there yet.
+pub fn Pattern.add_position(edit self) {
+  offers =
+    [Position { nth: 1, is_from_end: true }] + List.filled_by(31, i => Position { nth: i + 1 })
+  if offers.first_where(it => not @positions.has(it)) is some(unused) { @positions.push(unused) }
+}
+
 pub fn Pattern.span(self) -> Span {
   Span { first: @start.day_number(), last: @end?.day_number() else day_of(days.last_year, 12, 31) }
 }

@@ -13,7 +13,7 @@ const numbers: [Str; 10] = [
   "one", "two", "three", "four", "five", "six", "seven", "eight", "nine", "ten",
 ]
 
-pub fn ordinal_digits(number: Int) -> Text {
+fn ordinal_digits(number: Int) -> Text {
   suffix = match number % 10 {
     _ if number % 100 is 11..=13 => "th"
     1 => "st"
@@ -73,16 +73,18 @@ pub fn kind_name(kind: DayKind) -> Text {
   }
 }
 
-// Gives "15th day" or "second-to-last Friday".
+pub fn rank_name(nth: Int, is_from_end: Bool) -> Text {
+  if not is_from_end { return ordinal(nth) }
+  if nth == 1 { "last" } else { "{ordinal(nth)}-to-last" }
+}
+
+// Gives "2nd day" or "second-to-last Friday".
 pub fn position_name(position: Position) -> Text {
-  kind = kind_name(position.kind)
-  if position.is_from_end {
-    if position.nth == 1 { "last {kind}" } else { "{ordinal(position.nth)}-to-last {kind}" }
-  } else if position.kind == :day {
-    "{ordinal_digits(position.nth)} day"
-  } else {
-    "{ordinal(position.nth)} {kind}"
+  if position.kind == :day and not position.is_from_end {
+    return "{ordinal_digits(position.nth)} day"
   }
+
+  "{rank_name(position.nth, position.is_from_end)} {kind_name(position.kind)}"
 }
 
 // Gives "three working days before" or "the first Monday after".

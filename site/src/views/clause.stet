@@ -1,0 +1,80 @@
+// The controls that several clauses share.
+import icons { Icon }
+import time
+import ../rules/calendar { DayKind }
+import ../rules/days { PlanDate, Weekday }
+import ../words/phrases { kind_name, month_name }
+
+const kinds: List<DayKind> =
+  [DayKind.day, :working_day] + Weekday.all.map(it => DayKind.weekday(it))
+
+pub view Clauses(title: Str, children: view()) {
+  <section class="clauses" aria-label={title}><h3 class="eyebrow">{title}</h3>children()</section>
+}
+
+// One line of the sentence, with its opening words and then its menus.
+pub view Clause(lead: Str, children: view()) {
+  <div class="clause"><span class="lead">{lead}</span><div class="menus">children()</div></div>
+}
+
+pub view KindMenu(label: Str, kind: DayKind, is_plural: Bool = false, on.pick: DayKind) {
+  <select aria-label={label} value={kinds.find(kind) else 0} on.change={on.pick(kinds[value])}>
+    for i, choice in kinds key i {
+      <option value="{i}">"{kind_name(choice)}{if is_plural { "s" } else { "" }}"</option>
+    }
+  </select>
+}
+
+pub view MonthMenu(label: Str, month: time.Month, on.pick: time.Month) {
+  <select aria-label={label} value={month} on.change={on.pick(value)}>
+    for choice in 1..=12 { <option value="{choice}">{month_name(choice)}</option> }
+  </select>
+}
+
+// A date that's being typed passes through other valid dates, so it only counts at Enter or on
+// leaving the field. One from the browser's picker counts at once.
+pub view DateField(label: Str, date: PlanDate?, on.pick: PlanDate) {
+  var draft: PlanDate? = date
+  var is_typing = false
+
+  task follow {
+    restart on date
+
+    @draft = date
+  }
+
+  fn finish() {
+    @is_typing = false
+    if @draft is some(entered) { on.pick(entered) } else { @draft = date }
+  }
+
+  <input
+    type="date"
+    aria-label={label}
+    value={edit @draft}
+    on.keydown={if event.key == "Enter" { finish() } else { @is_typing = true }}
+    on.pointerdown={@is_typing = false}
+    on.change={if not @is_typing { finish() }}
+    on.blur={if @is_typing { finish() }}
+  />
+}
+
+pub view WeekdayToggles(label: Str, chosen: [Weekday], on.pick: List<Weekday>) {
+  <div class="weekdays" role="group" aria-label={label}>
+    for weekday in Weekday.all {
+      <button
+        aria-label={weekday.title}
+        aria-pressed={chosen.has(weekday)}
+        on.click={on.pick(Weekday.all.filter(it => chosen.has(it) != (it == weekday)))}
+      >
+        {weekday.title[..2]}
+      </button>
+    }
+  </div>
+}
+
+pub view RemoveButton(label: Str, on.click) {
+  <button class="ghost icon small" aria-label="Remove {label}" on.click={on.click()}>
+    <Icon name={icons.x}/>
+  </button>
+}

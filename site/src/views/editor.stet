@@ -1,0 +1,70 @@
+// All the clauses of the chosen series.
+import widgets/menus
+import ../rules/series { Color, Series }
+import ../rules/shift { Response }
+import ../saved
+import ./clause { Clause, Clauses }
+import ./pattern_clauses { PatternClauses }
+
+pub view Editor(series: Series) {
+  <div class="editor">
+    <Nameplate series={series}/>
+    <Clauses title="Pattern"><PatternClauses id={series.id} pattern={series.pattern}/></Clauses>
+    <Clauses title="If a date falls on">
+      <Clause lead="a holiday,">
+        <ResponseMenu
+          label="On a holiday"
+          response={series.days_off.on_holiday}
+          on.pick={saved.change_series(series.id, it => it.days_off.on_holiday = value)}
+        />
+      </Clause>
+      <Clause lead="a weekend,">
+        <ResponseMenu
+          label="On a weekend"
+          response={series.days_off.on_weekend}
+          on.pick={saved.change_series(series.id, it => it.days_off.on_weekend = value)}
+        />
+      </Clause>
+    </Clauses>
+  </div>
+}
+
+view Nameplate(series: Series) {
+  <header>
+    <menus.Menu class="ghost icon" aria-label="Color" data-tip="Color">
+      view label() { <span class="dot swatch"></span> }
+      for color in Color.all {
+        <menus.RadioItem
+          checked={color == series.color}
+          on.click={saved.change_series(series.id, it => it.color = color)}
+        >
+          <span class="dot ink-{color.name}"></span>{color.name}
+        </menus.RadioItem>
+      }
+    </menus.Menu>
+    <input
+      id="series-name"
+      aria-label="Name"
+      placeholder="Name this series"
+      autocomplete="off"
+      value={series.name}
+      on.change={saved.change_series(series.id, it => it.name = copy value)}
+    />
+  </header>
+}
+
+view ResponseMenu(label: Str, response: Response, on.pick: Response) {
+  <select aria-label={label} value={response} on.change={on.pick(value)}>
+    for choice in Response.all {
+      <option value={choice.name}>{response_name(choice)}</option>
+    }
+  </select>
+}
+
+table response_name(response: Response) -> Str {
+  :earlier => "shift to the working day before"
+  :later   => "shift to the working day after"
+  :nearest => "shift to the nearest working day"
+  :cancel  => "cancel it"
+  :keep    => "keep it there"
+}
