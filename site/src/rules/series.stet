@@ -23,3 +23,8 @@ pub Series is Json
 pub fn Series.title(self) -> Text {
   if @name.is_blank() { "Unnamed series" } else { @name.trim() }
 }
+
+// With no parent, the series goes back to its own pattern.
+pub fn Series.hang_on(edit self, new_parent: Int?) {
+  @link = new_parent.map(parent => Link { ..(@link else Link { parent }), parent })
+}

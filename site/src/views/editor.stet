@@ -4,12 +4,19 @@ import ../rules/series { Color, Series }
 import ../rules/shift { Response }
 import ../saved
 import ./clause { Clause, Clauses }
+import ./link_clauses { LinkClauses, SourceClause }
 import ./pattern_clauses { PatternClauses }
 
 pub view Editor(series: Series) {
   <div class="editor">
     <Nameplate series={series}/>
-    <Clauses title="Pattern"><PatternClauses id={series.id} pattern={series.pattern}/></Clauses>
+    <Clauses title="Pattern">
+      <SourceClause series={series}/>
+      match series.link {
+        some(link) => <LinkClauses id={series.id} link={link}/>
+        none => <PatternClauses id={series.id} pattern={series.pattern}/>
+      }
+    </Clauses>
     <Clauses title="If a date falls on">
       <Clause lead="a holiday,">
         <ResponseMenu
