@@ -1,16 +1,36 @@
+import widgets/dialog
+import widgets/shortcuts { Command }
+import widgets/toasts
 import widgets/tooltips
+import ./saved
 import ./viewing
 import ./views/editor { Editor }
 import ./views/readback_card { ReadbackCard }
 import ./views/series_list { SeriesList }
+import ./views/toolbar { Toolbar }
 import ./views/year_view { YearView }
 
+type Shortcut = undo | redo
+
+const commands = [
+  Command { id: Shortcut.undo, label: "Undo", keys: "mod+z" },
+  Command { id: Shortcut.redo, label: "Redo", keys: "mod+shift+z" },
+]
+
 view Page() {
+  var listener = shortcuts.Listener()
   live color = viewing.series?.color else :green
 
-  <div class="page ink-{@color.name}">
+  <div
+    class="page ink-{@color.name}"
+    on.keydown={match @listener.press(event, commands) else return {
+      :undo => saved.undo_change()
+      :redo => saved.redo_change()
+    }}
+  >
     <header class="bar">
       <h1><img src="/icon.svg" alt="" width="28" height="28"/>"Repeating Date Builder"</h1>
+      <Toolbar/>
     </header>
     <main>
       <div class="workbench">
@@ -21,9 +41,16 @@ view Page() {
         if viewing.series is some(series) {
           <ReadbackCard series={series}/>
           <YearView series={series}/>
+        } else {
+          <div class="empty">
+            <h2>"Nothing repeats yet"</h2>
+            <p>"Add a series, such as a payday or a meeting, to see its dates here."</p>
+          </div>
         }
       </div>
     </main>
+    <dialog.ConfirmDialog/>
+    <toasts.ToastList/>
     <tooltips.Tooltips/>
   </div>
 }

@@ -20,3 +20,5 @@ pub fn marked(tab: BrowserTab, month: Str, mark: Str) -> Text {
 pub fn click_day(tab: BrowserTab, date: Str) { tab.click(css("#day-{date}")) }
 
 pub fn reasons(tab: BrowserTab) -> List<Text> { tab.texts(css(".reasons p, .reasons li")) }
+
+pub fn series_count(tab: BrowserTab) -> Int { tab.count(css("[role=treeitem]")) }

@@ -1,18 +1,29 @@
 // The plan, which is kept in the browser. Other files can only change it through the functions
 // here.
 import storage
+import extra/undo
 import ./rules/almanac { Almanac }
 import ./rules/example { example_plan }
 import ./rules/plan { Plan }
 import ./rules/series { Series }
 import ./today
 
-live store = storage.slot("plan", example_plan(today.year))
+var history = undo.History<Plan>.new()
+
+// Undo would erase another tab's work, so its change ends this tab's history.
+live store = storage.slot("plan", example_plan(today.year), on.outside_change: @history.clear())
 
 pub live plan = @store.value
 pub live almanac = Almanac(@plan)
+pub live can_undo = @history.can_undo()
+pub live can_redo = @history.can_redo()
 
-pub fn change(make_change: pure fn(edit Plan)) { @store.change(make_change) }
+pub fn change(make_change: pure fn(edit Plan)) {
+  @store.read_again()
+  before = copy @plan
+  @store.change(make_change)
+  if @plan != before { @history.record(before) }
+}
 
 // Does nothing if another tab has just deleted the series.
 pub fn change_series(id: Int, make_change: pure fn(edit Series)) {
@@ -21,4 +32,16 @@ pub fn change_series(id: Int, make_change: pure fn(edit Series)) {
     make_change(edit series)
     newest.put(series)
   })
+}
+
+pub fn undo_change() {
+  @store.read_again()
+  var version = copy @plan
+  if @history.undo(edit version) { @store.set(version) }
+}
+
+pub fn redo_change() {
+  @store.read_again()
+  var version = copy @plan
+  if @history.redo(edit version) { @store.set(version) }
 }

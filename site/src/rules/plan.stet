@@ -3,7 +3,7 @@ import json { Json }
 import ./calendar { Calendar }
 import ./office { Office }
 import ./schedule { Schedule }
-import ./series { Series }
+import ./series { Color, Series }
 
 pub type Plan { pub office: Office, pub readonly series: List<Series> }
   claim is_sound(@series)
@@ -36,7 +36,13 @@ pub fn Plan.find(self, id: Int) -> Series? { @series.first_where(it => it.id == 
 // Whether a series is the other one, or hangs on it through any number of links.
 pub fn Plan.descends(self, id: Int, from: Int) -> Bool { (lineage(@series, id) else []).has(from) }
 
-pub fn Plan.free_id(self) -> Int {
+// Adds a series under a new id, and in the color that's least used.
+pub fn Plan.add(edit self, series: Series) {
+  color = Color.all.min_by(offer => @series.count(it => it.color == offer)) else series.color
+  @put(Series { ..series, id: @free_id(), color })
+}
+
+fn Plan.free_id(self) -> Int {
   var id = 1
   while @series.any(it => it.id == id) { id += 1 }
   id

@@ -6,6 +6,7 @@ import ../saved
 import ./clause { Clause, Clauses }
 import ./link_clauses { LinkClauses, SourceClause }
 import ./pattern_clauses { PatternClauses }
+import ./series_menus { SeriesMenu }
 
 pub view Editor(series: Series) {
   <div class="editor">
@@ -57,6 +58,7 @@ view Nameplate(series: Series) {
       value={series.name}
       on.change={saved.change_series(series.id, it => it.name = copy value)}
     />
+    <SeriesMenu series={series}/>
   </header>
 }
 

@@ -5,6 +5,7 @@ import ../saved
 import ../today
 import ../viewing
 import ../words/phrases { short_date }
+import ./series_menus { NewSeriesButton }
 
 pub view SeriesList() {
   // Branches start out open, so it's the closed ones that are remembered.
@@ -12,7 +13,7 @@ pub view SeriesList() {
   live ids = saved.plan.series.map(it => "{it.id}")
 
   <section aria-label="Series">
-    <header><h2 class="eyebrow">"Series, and their next dates"</h2></header>
+    <header><h2 class="eyebrow">"Series and next dates"</h2><NewSeriesButton/></header>
     if viewing.series is some(chosen) {
       <tree_view.Tree
         class="tree"

@@ -1,0 +1,68 @@
+// Adding, copying and deleting series.
+import icons { Icon }
+import time { Date }
+import widgets/dialog
+import widgets/menus
+import widgets/toasts
+import ../rules/link { Link }
+import ../rules/pattern { Pattern }
+import ../rules/series { Series }
+import ../saved
+import ../viewing
+import ../words/phrases { listed }
+
+pub view NewSeriesButton() {
+  <button class="small primary" on.click={add(blank("New series"))}>
+    <Icon name={icons.plus}/>"Add a series"
+  </button>
+}
+
+pub view SeriesMenu(series: Series) {
+  <menus.Menu class="ghost icon" aria-label="More" data-tip="More">
+    view label() { <Icon name={icons.ellipsis}/> }
+    <menus.MenuItem
+      on.click={add(Series {
+        ..blank("{series.title()} reminder"),
+        link: Link { parent: series.id },
+      })}
+    >
+      "Hang a new series on this"
+    </menus.MenuItem>
+    <menus.MenuItem on.click={add(Series { ..series, name: "{series.title()} copy" })}>
+      "Duplicate"
+    </menus.MenuItem>
+    <menus.MenuItem class="danger" on.click={delete(series)}>"Delete"</menus.MenuItem>
+  </menus.Menu>
+}
+
+// It starts with the year in view, so that its dates show at once.
+fn blank(name: Str) -> Series {
+  Series { id: 0, name, pattern: Pattern { start: Date { year: viewing.year, month: 1, day: 1 } } }
+}
+
+fn add(series: Series) {
+  saved.change(plan => plan.add(series))
+  viewing.choose(saved.plan.series.last()?.id else return)
+  Window.focus("series-name")
+}
+
+action delete(series: Series) {
+  skip if running
+
+  id = series.id
+  followers = saved.plan.series.filter(it => it.id != id and saved.plan.descends(it.id, id))
+  if not followers.is_empty() {
+    detail = "That also deletes what hangs on it: {listed(followers.map(it => it.title()))}."
+    if not await dialog.confirm(
+      "Delete {series.title()}?",
+      detail,
+      accept: "Delete them",
+      is_destructive: true,
+    ) {
+      return
+    }
+  }
+
+  saved.change(plan => plan.remove(id))
+  toasts.show("{series.title()} is deleted. Undo brings it back.")
+}

@@ -1,0 +1,61 @@
+import test_tabs { BrowserTab, css, open_tab }
+import ../reading { choose, days_in, headline, series_count }
+
+with test_tabs
+
+fn pick(tab: BrowserTab, item: Str) {
+  tab.click("More")
+  tab.click(item)
+}
+
+test "a new series is chosen, and is ready to be named" {
+  tab = open_tab("/")
+  tab.click("Add a series")
+  expect tab.is_focused("Name") and series_count(tab) == 6
+  expect headline(tab) == "The 1st day of every month." and days_in(tab, "April") == "1 30"
+  pick(tab, "Hang a new series on this")
+  pick(tab, "Duplicate")
+  expect tab.value("Name") == "New series reminder copy" and series_count(tab) == 8
+  expect headline(tab) == "Three working days before New series."
+}
+
+test "deleting a series asks first if others hang on it, and can be undone" {
+  tab = open_tab("/")
+  pick(tab, "Delete")
+  expect tab.is_visible("That also deletes what hangs on it: Timesheets due.")
+  tab.click("Cancel")
+  expect series_count(tab) == 5 and tab.is_disabled("Undo")
+  pick(tab, "Delete")
+  tab.click("Delete them")
+  expect series_count(tab) == 3 and tab.value("Name") == "Board meeting"
+  tab.press("ctrl+z")
+  expect series_count(tab) == 5
+  tab.click("Redo")
+  expect series_count(tab) == 3
+}
+
+test "a plan that's been emptied stays empty, and says what to do" {
+  tab = open_tab("/")
+  choose(tab, "Timesheets due")
+  for _ in 0..5 { pick(tab, "Delete") }
+  tab.reload()
+  expect tab.is_visible("Nothing repeats yet")
+  tab.click("Add a series")
+  expect series_count(tab) == 1
+}
+
+test "two tabs keep each other's changes, and Undo doesn't erase them" {
+  (first, second) = (open_tab("/"), open_tab("/"))
+  first.type("On a holiday", "cancel it")
+  second.type("On a weekend", "keep it there")
+  expect days_in(first, "February") == "28" and days_in(second, "February") == "28"
+  expect first.is_disabled("Undo")
+}
+
+test "Undo puts a date field back too" {
+  tab = open_tab("/")
+  tab.type("Start", "2027-06-01")
+  tab.press("enter")
+  tab.click("Undo")
+  expect tab.value("Start") == "2027-01-01" and tab.is_disabled("Undo")
+}

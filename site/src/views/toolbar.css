@@ -1,0 +1,1 @@
+.tools { display: flex; align-items: center; gap: 0.25rem }
