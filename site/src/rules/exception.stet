@@ -31,6 +31,15 @@ pub fn Exception.places(self) -> Day? {
   }
 }
 
+// Whether this repeats an older exception, or is a change of mind about it.
+pub fn Exception.replaces(self, older: Exception) -> Bool {
+  match (self, older) {
+    (:skip(date), :extra(other) | :move(other, _)) => date == other
+    (:move(date, _), :skip(other) | :move(other, _)) => date == other
+    else => self == older
+  }
+}
+
 // Finds the exception that takes a date off this day. A move is the more particular, so it wins.
 pub fn taking(day: Day, exceptions: [Exception]) -> Exception? {
   claim if result is some(found) {

@@ -28,3 +28,10 @@ pub fn Series.title(self) -> Text {
 pub fn Series.hang_on(edit self, new_parent: Int?) {
   @link = new_parent.map(parent => Link { ..(@link else Link { parent }), parent })
 }
+
+pub fn Series.add_exception(edit self, made: Exception) {
+  @exceptions.retain(older => not made.replaces(older))
+  @exceptions.push(made)
+}
+
+pub fn Series.remove_exception(edit self, made: Exception) { @exceptions.retain(it => it != made) }

@@ -7,6 +7,7 @@ import ../saved
 import ../viewing
 import ../words/explain { Explanation, explain }
 import ../words/phrases { full_date, short_date }
+import ./day_actions { DayActions }
 
 pub view DayCard(day: Day, series: Series) {
   live why = explain(day, series, saved.almanac)
@@ -29,6 +30,7 @@ pub view DayCard(day: Day, series: Series) {
         </button>
       </header>
       <Reasons why={@why} title={series.title()}/>
+      <DayActions key={(series.id, day)} day={day} series_id={series.id}/>
       <OtherSeries day={day} chosen_id={series.id}/>
       <footer>
         <Neighbor label="Previous" day={@why.previous}/>

@@ -4,6 +4,7 @@ import ../rules/series { Color, Series }
 import ../rules/shift { Response }
 import ../saved
 import ./clause { Clause, Clauses }
+import ./exception_list { ExceptionList }
 import ./link_clauses { LinkClauses, SourceClause }
 import ./pattern_clauses { PatternClauses }
 import ./series_menus { SeriesMenu }
@@ -34,6 +35,7 @@ pub view Editor(series: Series) {
         />
       </Clause>
     </Clauses>
+    <Clauses title="Exceptions"><ExceptionList series={series}/></Clauses>
   </div>
 }
 

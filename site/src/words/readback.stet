@@ -34,6 +34,10 @@ pub fn small_print(series: Series) -> Text {
 
   sentences.push(days_off(series.days_off))
   for exception in series.exceptions { sentences.push("{exception_name(exception)}.") }
+  if series.exceptions.any(it => it.places() is not none) {
+    sentences.push("A date that's placed by hand stays where it's put.")
+  }
+
   sentences.join(" ")
 }
 

@@ -30,7 +30,7 @@ test "every clause that applies is read back, and none that doesn't" {
   }
 
   shared = "A date on a holiday is canceled, and one on a weekend shifts to the working day after. "
-    + "1 March 2027 moves to 2 March 2027."
+    + "1 March 2027 moves to 2 March 2027. A date that's placed by hand stays where it's put."
   expect headline(series, Plan()) == "The fifth-to-last Monday of March, every year"
   expect small_print(series)
     == "It runs from 1 January 2027 to 30 June 2031. "

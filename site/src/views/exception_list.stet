@@ -1,0 +1,29 @@
+import ../rules/series { Series }
+import ../saved
+import ../words/readback { exception_name }
+import ./clause { RemoveButton }
+import ./exception_dialog { ExceptionDialog }
+
+pub view ExceptionList(series: Series) {
+  var is_adding = false
+
+  <ul class="exceptions" tabindex="-1">
+    for i, exception in series.exceptions key i {
+      is_used = saved.almanac.schedules[series.id].entries.any(it => it.exception == exception)
+      <li>
+        <span>
+          {exception_name(exception)}
+          if not is_used { " " <span class="badge warning">"changes no date"</span> }
+        </span>
+        <RemoveButton
+          label="“{exception_name(exception)}”"
+          on.click={saved.change_series(series.id, it => it.remove_exception(exception))}
+        />
+      </li>
+    }
+  </ul>
+  <div><button class="link" on.click={@is_adding = true}>"Add an exception"</button></div>
+  if @is_adding {
+    <ExceptionDialog series_id={series.id} on.close={@is_adding = false}/>
+  }
+}

@@ -1,0 +1,69 @@
+import test_tabs { BrowserTab, css, open_tab }
+import ../reading { choose, click_day, days_in, figures, marked, reasons }
+
+with test_tabs
+
+fn add(tab: BrowserTab, kind: Str, entries: [(Str, Str)]) {
+  tab.click("Add an exception")
+  tab.type("What happens", kind)
+  for (field, text) in entries { tab.type(field, text) }
+  tab.click("Add exception")
+}
+
+fn listed(tab: BrowserTab) -> List<Text> { tab.texts(css(".exceptions li")) }
+
+test "a stretch and a month are skipped, until their exceptions are removed" {
+  tab = open_tab("/")
+  add(tab, "Skip a stretch of days", [("From", "2027-03-30"), ("To", "2027-04-15")])
+  add(tab, "Skip a month every year", [("Month to skip", "June")])
+  expect ["March", "April", "June"].map(month => days_in(tab, month)) == ["15", "30", ""]
+  expect figures(tab) == "20 dates, 7 shifted, 1 clamped, 4 skipped"
+  tab.click("Remove “Never in June”")
+  expect listed(tab) == ["Not from 30 March 2027 to 15 April 2027"]
+    and days_in(tab, "June") == "15 30"
+}
+
+test "a form that's half filled or backward adds nothing" {
+  tab = open_tab("/")
+  add(tab, "Skip a stretch of days", [("From", "2027-03-30")])
+  tab.type("To", "2027-03-01")
+  tab.click("Add exception")
+  expect tab.is_visible("The stretch can't end before it begins.")
+  tab.click("Cancel")
+  expect listed(tab) == [] and tab.is_disabled("Undo")
+}
+
+test "a change of mind replaces an exception, and an idle one is pointed out" {
+  tab = open_tab("/")
+  for kind in ["Add a date", "Skip a date", "Skip a date"] {
+    add(tab, kind, [("Date", "2027-03-09")])
+  }
+
+  expect listed(tab) == ["Not on 9 March 2027 changes no date"] and days_in(tab, "March") == "15 30"
+}
+
+test "a day's card skips it, brings it back and adds it" {
+  tab = open_tab("/")
+  click_day(tab, "2027-02-12")
+  tab.click("Skip this date")
+  expect days_in(tab, "February") == "26"
+  expect reasons(tab).last() == "Your exception “Not on 12 February 2027” skips it."
+  tab.click("Remove the exception")
+  tab.press("right")
+  tab.click("Add this date")
+  expect days_in(tab, "February") == "12 13 26" and marked(tab, "February", "by_hand") == "13"
+}
+
+test "moving one payday moves its timesheets, and no other date" {
+  tab = open_tab("/")
+  click_day(tab, "2027-03-15")
+  tab.click("Move it…")
+  tab.click("Add exception")
+  expect tab.is_visible("Choose a different day to move it to.")
+  tab.type("To", "2027-03-19")
+  tab.click("Add exception")
+  expect days_in(tab, "March") == "19 30" and days_in(tab, "April") == "15 30"
+  expect reasons(tab).last() == "You moved it to Fri 19 Mar."
+  choose(tab, "Timesheets due")
+  expect days_in(tab, "March") == "16 25"
+}
