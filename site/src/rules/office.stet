@@ -24,6 +24,18 @@ pub data Office {
 
 pub Office is Json
 
+// A holiday of the same name can be another day in the new region, so all of them start out
+// observed.
+pub fn Office.move_to(edit self, region: Region) {
+  @region = region
+  @worked_holidays.clear()
+}
+
+pub fn Office.observe(edit self, holiday: Str, is_observed: Bool) {
+  @worked_holidays.retain(it => it != holiday)
+  if not is_observed { @worked_holidays.push(holiday) }
+}
+
 pub fn Office.calendar(self) -> Calendar {
   var names = Map<Day, Text>()
   for closure in @closures {

@@ -1,7 +1,10 @@
 import icons { Icon }
 import ../saved
+import ./office_sheet { OfficeSheet }
 
 pub view Toolbar() {
+  var is_sheet_open = false
+
   <div class="tools">
     <button
       class="ghost icon"
@@ -21,5 +24,9 @@ pub view Toolbar() {
     >
       <Icon name={icons.redo_2}/>
     </button>
+    <button aria-label="Days off" on.click={@is_sheet_open = true}>
+      <Icon name={icons.calendar_off}/><span class="wide-only">"Days off"</span>
+    </button>
   </div>
+  if @is_sheet_open { <OfficeSheet on.close={@is_sheet_open = false}/> }
 }

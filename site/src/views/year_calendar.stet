@@ -91,7 +91,10 @@ view Legend() {
     for mark in Mark.all {
       <li><span class="face" data-mark={mark.name}></span>{mark.title}</li>
     }
-    <li><span class="face holiday"></span>"Holiday"</li>
+    <li>
+      <span class="face holiday"></span>"Holiday"
+      if saved.plan.office.region != :nowhere { ": {saved.plan.office.region.title}" }
+    </li>
     <li><span class="dot"></span>"Another series"</li>
   </ul>
 }
