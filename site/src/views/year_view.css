@@ -5,3 +5,4 @@ h2 { margin: 0; font: 700 1.5rem var(--serif); font-variant-numeric: lining-nums
 .figures { display: flex; flex: 1 1 auto; flex-wrap: wrap; gap: 0.35rem; margin: 0; padding: 0; list-style: none }
 .figures li { margin: 0; padding: 0.1rem 0.65rem; border-radius: 1rem; background: var(--wash); font-size: 0.85rem }
 .figures b { color: var(--ink) }
+.panel { margin: 0; padding: 0 }

@@ -1,22 +1,45 @@
 // One year of the chosen series.
 import icons { Icon }
+import widgets/tabs
 import ../rules/days
 import ../rules/series { Series }
 import ../rules/year { Tally, Year }
 import ../saved
 import ../today
 import ../viewing
+import ./date_table { DateTable }
 import ./year_calendar { YearCalendar }
 
+table Layout | title: Str {
+  calendar   | "Calendar"
+  list       | "Dates and reasons"
+}
+
 pub view YearView(series: Series) {
+  var layout = Layout.calendar
   live shown = Year.of(saved.almanac.schedules[series.id], viewing.year)
 
   <section aria-label="Dates">
     <header>
       <YearPicker/>
       <Figures tally={@shown.tally()}/>
+      <tabs.Tabs
+        id="layout"
+        class="layouts"
+        aria-label="Layout"
+        items={Layout.all}
+        selected={@layout}
+        on.select={@layout = value}
+      >
+        view label(choice) { {choice.title} }
+      </tabs.Tabs>
     </header>
-    <YearCalendar series={series} shown={@shown}/>
+    <tabs.Panel id="layout" class="panel">
+      match @layout {
+        :calendar => <YearCalendar series={series} shown={@shown}/>
+        :list => <DateTable key={series.id} series={series}/>
+      }
+    </tabs.Panel>
   </section>
 }
 
