@@ -7,6 +7,7 @@ import ../saved
 import ../today
 import ../viewing
 import ../words/phrases { full_date, month_name }
+import ./arrows { Arrowhead, Arrows }
 import ./day_card { DayCard }
 
 // More dots than this wouldn't fit under a day. Its tooltip names them all.
@@ -29,6 +30,7 @@ pub view YearCalendar(series: Series, shown: Year) {
     </div>
     if viewing.is_card_open { <DayCard day={viewing.cursor} series={series}/> }
   </div>
+  <Arrowhead/>
   <Legend/>
 }
 
@@ -52,6 +54,7 @@ view Month(month: YearMonth, chosen_id: Int, shown: Year) {
       for day in @span.first..=@span.last {
         <DayButton day={day} mark={shown.marks.get(day)} chosen_id={chosen_id}/>
       }
+      <Arrows month={@span} entries={shown.entries}/>
     </div>
   </div>
 }

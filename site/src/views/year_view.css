@@ -6,3 +6,4 @@ h2 { margin: 0; font: 700 1.5rem var(--serif); font-variant-numeric: lining-nums
 .figures li { margin: 0; padding: 0.1rem 0.65rem; border-radius: 1rem; background: var(--wash); font-size: 0.85rem }
 .figures b { color: var(--ink) }
 .panel { margin: 0; padding: 0 }
+.hint { margin: 0; color: var(--muted-foreground); font: italic 1rem var(--serif) }

@@ -23,6 +23,9 @@ pub view YearView(series: Series) {
     <header>
       <YearPicker/>
       <Figures tally={@shown.tally()}/>
+      if @layout == :calendar {
+        <p class="hint">"Click any day to see why it's in or out."</p>
+      }
       <tabs.Tabs
         id="layout"
         class="layouts"
