@@ -12,6 +12,7 @@
 }
 
 body { background: var(--paper) }
+dialog h2 { font: 700 1.5rem var(--serif) }
 
 /* Whatever belongs to a series is drawn in its ink. */
 .ink-green { --ink: light-dark(#1c7551, #62cf9f) }

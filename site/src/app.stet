@@ -38,6 +38,11 @@ view Page() {
         if viewing.series is some(series) { <Editor key={series.id} series={series}/> }
       </div>
       <div class="results">
+        if saved.is_unreadable {
+          <p class="alert warning" role="alert">
+            "Your saved plan couldn't be read, so this is the example. Export can restore a backup."
+          </p>
+        }
         if viewing.series is some(series) {
           <ReadbackCard series={series}/>
           <YearView series={series}/>

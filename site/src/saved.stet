@@ -15,6 +15,7 @@ live store = storage.slot("plan", example_plan(today.year), on.outside_change: @
 
 pub live plan = @store.value
 pub live almanac = Almanac(@plan)
+pub live is_unreadable = @store.is_unreadable
 pub live can_undo = @history.can_undo()
 pub live can_redo = @history.can_redo()
 

@@ -5,7 +5,6 @@
 
 .stack { --gap: 0.6rem }
 header, li { display: flex; align-items: center; justify-content: space-between; gap: 0.5rem; margin: 0; overflow-wrap: anywhere }
-h2 { margin: 0; font: 700 1.5rem var(--serif) }
 h3.eyebrow { margin-top: 0.5rem }
 ul { display: grid; gap: 0.2rem; margin: 0; padding: 0; outline: none }
 ul:not(:has(li)) { display: none }
