@@ -21,3 +21,17 @@ main { display: grid; grid-template-columns: minmax(0, 1fr) }
   .workbench { border-right: 1px solid var(--rule); background: var(--sheet) }
   .results { padding-inline: 0.5rem }
 }
+
+/* On a phone, the readback goes above the clauses that it reads back. */
+@media screen and (width < 56rem) {
+  h1 { font-size: 1rem }
+  .bar { padding-right: 0.75rem }
+  .workbench, .results { display: contents }
+  main :global(.editor) { order: 1; margin-bottom: 0.75rem; border-bottom: 1px solid var(--rule) }
+  main :global(.year) { order: 2 }
+}
+
+@media print {
+  .bar, .workbench { display: none }
+  .page { print-color-adjust: exact }
+}

@@ -43,3 +43,27 @@ test "each series shows its next date, even after midnight" {
   wait(16h)
   expect tab.texts(css("[role=treeitem]"))[3] == "Team meeting Mon 15 Mar"
 }
+
+test "the page and a day's card fit a phone" {
+  tab = open_tab("/")
+  tab.resize(360, 740)
+  reading.click_day(tab, "2027-01-31")
+  card = tab.bounding_box(css("#day-card"))
+  expect card.x >= 0.0 and card.x + card.width <= 360.0
+  expect not tab.overflows_horizontally(css("html"))
+}
+
+test "changes still add up while the browser won't save them" {
+  tab = open_tab("/")
+  tab.set_storage_full(true)
+  tab.type("On a holiday", "cancel it")
+  tab.type("On a weekend", "keep it there")
+  expect days_in(tab, "February") == "28"
+  tab.click("Undo")
+  expect days_in(tab, "February") == "26"
+}
+
+test "random use doesn't break the page" {
+  set_time_limit(120s)
+  open_tab("/").run_random_steps(60)
+}

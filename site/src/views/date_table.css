@@ -1,5 +1,12 @@
-.stack { --gap: 0.6rem }
-.ledger { background: var(--sheet) }
+.stack {
+  --gap: 0.6rem;
+  --background: var(--sheet);
+  padding: 0.75rem 1rem;
+  border: 1px solid var(--rule);
+  border-radius: 0.7rem;
+  background: var(--sheet);
+}
+
 .date { font-weight: 700 }
 .unlisted { color: var(--muted-foreground); font-weight: 400 }
 .outcome { padding: 0.15rem 0.6rem; border-radius: 1rem; background: var(--ink); color: var(--sheet); font-size: 0.8rem }

@@ -20,7 +20,6 @@ pub view DateTable(series: Series) {
       table={@table}
       label="Dates and reasons"
       empty="This series has no dates in {viewing.year}."
-      class="ledger"
     >
       view cell(line, field) {
         match field {

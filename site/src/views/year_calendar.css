@@ -3,7 +3,7 @@
 @container (min-width: 40rem) { .months { --across: 3 } }
 @container (min-width: 51rem) { .months { --across: 4 } }
 
-.month { padding: 0.5rem 0.5rem 0.25rem; border: 1px solid var(--rule); border-radius: 0.7rem; background: var(--sheet) }
+.month { break-inside: avoid; padding: 0.5rem 0.5rem 0.25rem; border: 1px solid var(--rule); border-radius: 0.7rem; background: var(--sheet) }
 h3 { margin: 0 0.35rem 0.15rem; font: 700 1rem/1.2 var(--serif) }
 
 .initials, .days { display: grid; grid-template-columns: repeat(7, minmax(0, 1fr)); text-align: center }
@@ -11,6 +11,7 @@ h3 { margin: 0 0.35rem 0.15rem; font: 700 1rem/1.2 var(--serif) }
 
 .days { --row: clamp(1.7rem, 3.1vh, 2.4rem); position: relative; grid-auto-rows: var(--row) }
 @container (max-width: 28rem) { .days { --row: 2.6rem } }
+@media print { .days { --row: 1.5rem } }
 
 .day {
   display: flex;
@@ -57,7 +58,7 @@ h3 { margin: 0 0.35rem 0.15rem; font: 700 1rem/1.2 var(--serif) }
 
 .face[data-mark="skipped"] {
   border-style: solid;
-  background: linear-gradient(135deg, transparent 47%, var(--ink) 48% 52%, transparent 53%);
+  background: linear-gradient(135deg, transparent 47%, color-mix(in srgb, var(--ink) 55%, transparent) 48% 52%, transparent 53%);
 }
 
 .dots { display: flex; align-items: center; gap: 1px; height: 0.33rem }

@@ -7,3 +7,8 @@ h2 { margin: 0; font: 700 1.5rem var(--serif); font-variant-numeric: lining-nums
 .figures b { color: var(--ink) }
 .panel { margin: 0; padding: 0 }
 .hint { margin: 0; color: var(--muted-foreground); font: italic 1rem var(--serif) }
+
+@media print {
+  .hint, .layouts, button { display: none }
+  .year-picker { margin: 0 }
+}

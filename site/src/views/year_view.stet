@@ -19,7 +19,7 @@ pub view YearView(series: Series) {
   var layout = Layout.calendar
   live shown = Year.of(saved.almanac.schedules[series.id], viewing.year)
 
-  <section aria-label="Dates">
+  <section class="year" aria-label="Dates">
     <header>
       <YearPicker/>
       <Figures tally={@shown.tally()}/>
