@@ -38,6 +38,8 @@ pub fn Entry.is_clamped(self) -> Bool { @slot.cause is :clamped(_) and @landing(
 // shifts to, so that "never in August" is true of what's listed as well as of what was planned.
 pub fn settle(slot: Slot, rule: DayOffRule, exceptions: [Exception], calendar: Calendar) -> Entry {
   claim result.slot == slot
+  claim if slot.is_vacant() { result.landing() is none }
+  claim if result.exception is some(made) { exceptions.has(made) }
 
   // Unless a date was placed by hand, it's never on a day that the person said to avoid.
   claim if result.exception is none and result.landing() is some(day) {

@@ -94,6 +94,21 @@ fn Pattern.beats(self, span: Span) -> List<Slot> {
 }
 
 fn Pattern.slots_in(self, month: YearMonth, calendar: Calendar) -> List<Slot> {
+  // A month in turn has a slot for each position, which is skipped or clamped as this pattern says.
+  spec whole = Span.of_month(month)
+  spec has_turn = @is_in_turn(whole.first) and (@unit == :month or month.month == @month)
+  claim result.size == (if has_turn { @positions.size } else { 0 })
+  claim if @when_missing == :skip {
+    every slot in result { slot.cause is not :clamped(_) }
+  }
+
+  claim every i in 0..result.size {
+    match @positions[i].find_in(whole, @when_missing, calendar) {
+      :exact(day) | :clamped(day) => result[i].day == day and not result[i].is_vacant()
+      :missing => result[i].is_vacant()
+    }
+  }
+
   span = Span.of_month(month)
   is_wanted = @unit == :month or month.month == @month
   if not is_wanted or not @is_in_turn(span.first) { return [] }
