@@ -21,6 +21,12 @@ test "holidays, weekends and the other series are drawn on their days" {
   expect tab.count(css("#day-2027-01-29 .dot")) == 2
 }
 
+test "a day is drawn under its weekday" {
+  tab = open_tab("/")
+  friday = tab.bounding_boxes(css("[aria-label=January] .initials span"))[4]
+  expect (tab.bounding_box(css("#day-2027-01-01")).x - friday.x).abs() < 1.0
+}
+
 test "choosing a series and a year shows its dates" {
   tab = open_tab("/")
   choose(tab, "Staff lunch")

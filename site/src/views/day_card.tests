@@ -15,6 +15,7 @@ test "a click on a day says why it's in or out" {
   expect tab.is_visible("Next: Fri 26 Feb")
   tab.click("Previous: Fri 12 Feb")
   expect reasons(tab)[0] == "In Payday"
+  expect tab.texts(css("#day-card footer button")) == ["Previous: Fri 29 Jan", "Next: Fri 26 Feb"]
 }
 
 test "the card switches to another series that's on the day" {

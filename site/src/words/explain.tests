@@ -2,6 +2,9 @@ import ../rules/example { example_plan }
 import ../rules/fixtures { date, on }
 import ../rules/office { Closure }
 import ../rules/plan { Plan }
+import ../rules/shift { DayOffRule }
+import ../rules/year { Year }
+import ./ledger
 
 fn told(name: Str, day: Str, plan: Plan = example_plan(2027)) -> List<Text> {
   series = plan.series.first_where(it => it.name == name) else panic("there's no such series")
@@ -80,4 +83,40 @@ test "an office that never opens still gives reasons" {
     "Out",
     "Payday is on Tue 5 Jan, but there are too few working days within two years to count from it.",
   ]
+}
+
+test "a yearly series that shifts forward, and has an end" {
+  var plan = example_plan(2027)
+  var payday = copy plan.series[0]
+  payday.pattern = Pattern { ..payday.pattern, unit: :year, month: 2, end: date("2028-06-01") }
+  payday.days_off = DayOffRule { on_holiday: :later, on_weekend: :nearest }
+  plan.put(payday)
+  expect told("Payday", "2027-02-16", plan)[2].ends_with("the working day after, Tue 16 Feb.")
+  expect told("Payday", "2027-03-01", plan)[2].ends_with("the nearest working day, Mon 1 Mar.")
+  expect told("Payday", "2027-03-15", plan) == ["Out", "The series only falls in February."]
+  expect told("Payday", "2029-02-15", plan) == ["Out", "The series ends on 1 June 2028."]
+}
+
+test "the marks, the list and the card agree, and every day has a reason" (drawn: Series) {
+  set_time_limit(120s)
+  year = drawn.pattern.start.year
+  var parent = Series { ..drawn, id: 1, link: none }
+  parent.pattern.end = date("{year}-12-31")
+  var series = Series { ..parent, id: 2, link: drawn.link }
+  if series.link is not none { series.hang_on(1) }
+  var plan = Plan()
+  expect plan.put(parent) and plan.put(series)
+
+  almanac = Almanac(plan)
+  shown = Year.of(almanac.schedules[2], year)
+  listed_days = ledger.lines(series, almanac, year)
+    .filter(it => it.is_listed)
+    .map(it => Int(it.date.day_number()))
+  expect listed_days == shown.dates
+  for day in shown.span.first..=shown.span.last {
+    why = explain(day, series, almanac)
+    expect why.is_in == shown.dates.has(day)
+      and why.is_in == (shown.marks.get(day)?.is_in else false)
+    expect not why.stories.is_empty() or (not why.is_in and why.remark is not none)
+  }
 }
