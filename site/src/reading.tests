@@ -22,3 +22,12 @@ pub fn click_day(tab: BrowserTab, date: Str) { tab.click(css("#day-{date}")) }
 pub fn reasons(tab: BrowserTab) -> List<Text> { tab.texts(css(".reasons p, .reasons li")) }
 
 pub fn series_count(tab: BrowserTab) -> Int { tab.count(css("[role=treeitem]")) }
+
+pub fn add_exception(tab: BrowserTab, kind: Str, entries: [(Str, Str)]) {
+  tab.click("Add an exception")
+  tab.type("What happens", kind)
+  for (field, text) in entries { tab.type(field, text) }
+  tab.click("Add exception")
+}
+
+pub fn exceptions(tab: BrowserTab) -> List<Text> { tab.texts(css(".exceptions li")) }

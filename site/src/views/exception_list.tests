@@ -1,45 +1,39 @@
 import test_tabs { BrowserTab, css, open_tab }
-import ../reading { choose, click_day, days_in, figures, marked, reasons }
+import ../reading {
+  add_exception, choose, click_day, days_in, exceptions, figures, marked, reasons,
+}
 
 with test_tabs
 
-fn add(tab: BrowserTab, kind: Str, entries: [(Str, Str)]) {
-  tab.click("Add an exception")
-  tab.type("What happens", kind)
-  for (field, text) in entries { tab.type(field, text) }
-  tab.click("Add exception")
-}
-
-fn listed(tab: BrowserTab) -> List<Text> { tab.texts(css(".exceptions li")) }
-
 test "a stretch and a month are skipped, until their exceptions are removed" {
   tab = open_tab("/")
-  add(tab, "Skip a stretch of days", [("From", "2027-03-30"), ("To", "2027-04-15")])
-  add(tab, "Skip a month every year", [("Month to skip", "June")])
+  add_exception(tab, "Skip a stretch of days", [("From", "2027-03-30"), ("To", "2027-04-15")])
+  add_exception(tab, "Skip a month every year", [("Month to skip", "June")])
   expect ["March", "April", "June"].map(month => days_in(tab, month)) == ["15", "30", ""]
   expect figures(tab) == "20 dates, 7 shifted, 1 clamped, 4 skipped"
   tab.click("Remove “Never in June”")
-  expect listed(tab) == ["Not from 30 March 2027 to 15 April 2027"]
+  expect exceptions(tab) == ["Not from 30 March 2027 to 15 April 2027"]
     and days_in(tab, "June") == "15 30"
 }
 
 test "a form that's half filled or backward adds nothing" {
   tab = open_tab("/")
-  add(tab, "Skip a stretch of days", [("From", "2027-03-30")])
+  add_exception(tab, "Skip a stretch of days", [("From", "2027-03-30")])
   tab.type("To", "2027-03-01")
   tab.click("Add exception")
   expect tab.is_visible("The stretch can't end before it begins.")
   tab.click("Cancel")
-  expect listed(tab) == [] and tab.is_disabled("Undo")
+  expect exceptions(tab) == [] and tab.is_disabled("Undo")
 }
 
 test "a change of mind replaces an exception, and an idle one is pointed out" {
   tab = open_tab("/")
   for kind in ["Add a date", "Skip a date", "Skip a date"] {
-    add(tab, kind, [("Date", "2027-03-09")])
+    add_exception(tab, kind, [("Date", "2027-03-09")])
   }
 
-  expect listed(tab) == ["Not on 9 March 2027 changes no date"] and days_in(tab, "March") == "15 30"
+  expect exceptions(tab) == ["Not on 9 March 2027 changes no date"]
+    and days_in(tab, "March") == "15 30"
 }
 
 test "a day's card skips it, brings it back and adds it" {

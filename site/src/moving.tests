@@ -1,0 +1,97 @@
+// Moves dates on the page, and then changes what's around them.
+import test_tabs { BrowserTab, css, open_tab }
+import ./reading { add_exception, choose, click_day, days_in, reasons }
+
+with test_tabs
+
+// A plan in the first saved format, where a move only names two days.
+const first_format = """
+  \{"office": \{}, "series": [
+    \{"id": 1, "name": "Payday", "exceptions": [\{"move": ["2027-12-30", "2027-12-17"]}], "pattern":
+      \{"start": "2027-01-01", "positions": [\{"nth": 1, "kind": "working_day", "is_from_end": true}]}},
+    \{"id": 2, "name": "Timesheets due", "pattern": \{"start": "2027-01-01"}, "link": \{"parent": 1}}
+  ]}
+  """
+
+fn move(tab: BrowserTab, from: Str, to: Str) {
+  add_exception(tab, "Move a date", [("From", "2027-{from}"), ("To", "2027-{to}")])
+}
+
+fn pay_before_christmas(tab: BrowserTab) {
+  tab.click("Remove the 15th day")
+  tab.type("Position 1", "last")
+  tab.type("Kind of day 1", "working day")
+  move(tab, "12-30", "12-17")
+}
+
+fn restore(backup: [u8]) -> BrowserTab {
+  tab = open_tab("/", browser: "laptop")
+  tab.add_file("backup.json", "application/json", backup)
+  tab.click("Export")
+  tab.type(css("input[type=file]"), "backup.json")
+  tab
+}
+
+fn expect_it_to_outlast_a_winter_break(tab: BrowserTab) {
+  tab.click("Days off")
+  tab.type("Holiday's name", "Winter break")
+  tab.type("First day", "2027-12-27")
+  tab.type("Last day, if later", "2027-12-31")
+  tab.click("Add holiday")
+  tab.reload()
+  expect days_in(tab, "December") == "17"
+  choose(tab, "Timesheets due")
+  expect days_in(tab, "December") == "14"
+  choose(tab, "Payday")
+  click_day(tab, "2027-12-23")
+  expect reasons(tab)[0] == "Not in Payday" and reasons(tab).last() == "You moved it to Fri 17 Dec."
+  tab.click("Remove the exception")
+  expect days_in(tab, "December") == "23"
+}
+
+test "a payday that's moved outlasts a later holiday" {
+  tab = open_tab("/")
+  pay_before_christmas(tab)
+  expect_it_to_outlast_a_winter_break(tab)
+}
+
+test "a move holds in a backup" {
+  tab = open_tab("/")
+  pay_before_christmas(tab)
+  tab.click("Export")
+  tab.click("Save a backup")
+  expect_it_to_outlast_a_winter_break(restore(tab.downloads()[0].body))
+}
+
+test "a move holds in a backup of the first format" {
+  expect_it_to_outlast_a_winter_break(restore(first_format))
+}
+
+test "a move holds in a browser that has the first format" {
+  tab = open_tab("/")
+  tab.store(:local, "plan", first_format)
+  tab.reload()
+  expect_it_to_outlast_a_winter_break(tab)
+}
+
+test "a date that's moved from where it shifted to outlasts the choice for holidays" {
+  tab = open_tab("/")
+  click_day(tab, "2027-02-12")
+  tab.click("Move it…")
+  tab.type("To", "2027-02-10")
+  tab.click("Add exception")
+  for choice in ["shift to the working day after", "cancel it"] {
+    tab.type("On a holiday", choice)
+    expect days_in(tab, "February") == "10 26"
+  }
+}
+
+test "a moved date stays when the one that it's counted from is moved" {
+  tab = open_tab("/")
+  choose(tab, "Timesheets due")
+  move(tab, "03-10", "03-08")
+  choose(tab, "Payday")
+  move(tab, "03-15", "03-17")
+  choose(tab, "Timesheets due")
+  expect days_in(tab, "March") == "8 25"
+}
