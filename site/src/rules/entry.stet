@@ -34,6 +34,10 @@ pub fn Entry.is_shifted(self) -> Bool { @landing() is some(day) and day != @slot
 
 pub fn Entry.is_clamped(self) -> Bool { @slot.cause is :clamped(_) and @landing() is not none }
 
+pub fn Entry.retells(self, other: Entry) -> Bool {
+  @slot.id.link is not none and @slot.cause == other.slot.cause and @exception == other.exception
+}
+
 // Decides what becomes of a slot. An exception can catch it on its own day, or on the one that it
 // shifts to, so that "never in August" is true of what's listed as well as of what was planned.
 pub fn settle(slot: Slot, rule: DayOffRule, exceptions: [Exception], calendar: Calendar) -> Entry {

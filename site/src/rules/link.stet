@@ -1,7 +1,7 @@
 // How one series hangs on another, such as "three working days before Payday".
 import json { Json }
 import ./calendar { Calendar, DayKind, Direction }
-import ./days { Day }
+import ./entry { Entry }
 import ./schedule { Schedule }
 import ./slot { Slot }
 
@@ -17,29 +17,33 @@ pub data Link {
 pub Link is Json
 
 // Counts from where each of the parent's dates ended up, and leaves a vacant slot for each that it
-// lost.
+// lost. Dates that share a day have a slot each, since a move may hold just one of them.
 pub fn Link.slots(self, parent: Schedule, calendar: Calendar) -> List<Slot> {
-  claim result.size >= parent.dates.size
-  claim every i in 0..parent.dates.size { result[i] == @slot_for(parent.dates[i], calendar) }
-  claim every i in parent.dates.size..result.size { result[i].is_vacant() }
+  spec kept = parent.entries.filter(it => it.landing() is not none)
+  claim result.size >= kept.size
+  claim every i in 0..kept.size { result[i] == @slot_for(kept[i], calendar) }
+  claim every i in kept.size..result.size { result[i].cause is :orphaned(_) }
 
-  parent.dates.map(from => @slot_for(from, calendar)) + lost_days(parent)
-    .map(from => Slot { day: @slot_for(from, calendar).day, cause: :orphaned(from) })
+  landed = parent.entries.filter(it => it.landing() is not none)
+  landed.map(from => @slot_for(from, calendar)) + lost_entries(parent)
+    .map(from => Slot { ..@slot_for(from, calendar), cause: :orphaned(from.last_day()) })
 }
 
-pub fn Link.slot_for(self, from: Day, calendar: Calendar) -> Slot {
+pub fn Link.slot_for(self, parent: Entry, calendar: Calendar) -> Slot {
+  (id, from) = (parent.slot.id.counted_by(self), parent.last_day())
   day = calendar.count_off(@count, @kind, @direction, from)
-    else return Slot { day: from, cause: :out_of_reach }
-  Slot { day, cause: :counted(from) }
+    else return Slot { id, day: from, cause: :out_of_reach }
+  Slot { id, day, cause: :counted(from) }
 }
 
-fn lost_days(parent: Schedule) -> List<Day> {
-  var seen = Set.of(parent.dates), lost = List<Day>()
+// Gives one entry for each day that the parent lost.
+fn lost_entries(parent: Schedule) -> List<Entry> {
+  var seen = Set.of(parent.dates), lost = List<Entry>()
   for entry in parent.entries {
-    day = entry.shifted_day()
-    if entry.landing() is none and not seen.has(day) {
+    day = entry.last_day()
+    if not seen.has(day) {
       seen.add(day)
-      lost.push(day)
+      lost.push(entry)
     }
   }
 

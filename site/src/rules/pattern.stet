@@ -3,6 +3,7 @@
 import json { Json }
 import time { YearMonth }
 import ./calendar { Calendar }
+import ./date_id { DateId }
 import ./days { Day, PlanDate, Span, Weekday, day_of, month_of, week_of, weekday_of }
 import ./position { Position, WhenMissing }
 import ./slot { Slot }
@@ -87,7 +88,9 @@ fn Pattern.beats(self, span: Span) -> List<Slot> {
   var slots = List<Slot>()
   for day in span.first..=span.last {
     is_wanted = @unit == :day or @weekdays.has(weekday_of(day))
-    if is_wanted and @is_in_turn(day) { slots.push(Slot { day, cause: :beat }) }
+    if is_wanted and @is_in_turn(day) {
+      slots.push(Slot { id: DateId { origin: :beat(day) }, day, cause: :beat })
+    }
   }
 
   slots
@@ -112,12 +115,16 @@ fn Pattern.slots_in(self, month: YearMonth, calendar: Calendar) -> List<Slot> {
   span = Span.of_month(month)
   is_wanted = @unit == :month or month.month == @month
   if not is_wanted or not @is_in_turn(span.first) { return [] }
-  @positions.map(position => match position.find_in(span, @when_missing, calendar) {
-    :exact(day) => Slot { day, cause: :found(position) }
-    :clamped(day) => Slot { day, cause: :clamped(position) }
-    :missing => Slot {
-      day: if position.is_from_end { span.first } else { span.last },
-      cause: :missing(position),
+  @positions.map(position => {
+    id = DateId { origin: :in_month(month, position) }
+    match position.find_in(span, @when_missing, calendar) {
+      :exact(day) => Slot { id, day, cause: :found(position) }
+      :clamped(day) => Slot { id, day, cause: :clamped(position) }
+      :missing => Slot {
+        id,
+        day: if position.is_from_end { span.first } else { span.last },
+        cause: :missing(position),
+      }
     }
   })
 }

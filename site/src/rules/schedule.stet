@@ -1,6 +1,7 @@
 // All of a series' dates, with the story of each.
 import ./calendar { Calendar }
-import ./days { Day }
+import ./date_id { DateId }
+import ./days { Day, Span }
 import ./entry { Entry, settle }
 import ./exception { Exception }
 import ./shift { DayOffRule }
@@ -46,9 +47,22 @@ pub fn Schedule.has(self, day: Day) -> Bool {
   @dates.get(@dates.partition_point(it => it < day)) == day
 }
 
+// Lists the entries that pass through these days, with counted ones in their parent's order. Those
+// that are counted from one day, and fare alike, are one date to the reader.
+pub fn Schedule.touching(self, span: Span) -> List<Entry> {
+  var found = List<Entry>()
+  for entry in @entries {
+    is_touching = entry.path().any(day => span.has(day))
+    if is_touching and not found.any(it => entry.retells(it)) { found.push(entry) }
+  }
+
+  found.sorted_by(it => if it.slot.cause is :counted(from) { from } else { Int.max_value() })
+}
+
 fn added_by(exception: Exception) -> Entry? {
   :extra(date) = exception else return none
-  Entry { slot: Slot { day: date.day_number(), cause: :added }, exception }
+  day: Day = date.day_number()
+  Entry { slot: Slot { id: DateId { origin: :added(day) }, day, cause: :added }, exception }
 }
 
 spec fn is_ascending(dates: [Day]) -> Bool {

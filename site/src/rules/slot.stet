@@ -1,8 +1,9 @@
+import ./date_id { DateId }
 import ./days { Day }
 import ./position { Position }
 
 // A day that a series asks for, before any day off or exception has had its say.
-pub data Slot { day: Day, cause: Cause }
+pub data Slot { id: DateId, day: Day, cause: Cause }
 
 pub type Cause =
   | beat  // A daily or weekly pattern falls here.

@@ -18,9 +18,7 @@ pub data Year { span: Span, dates: List<Day>, entries: List<Entry>, marks: Map<D
 // An entry that shifts across the new year belongs to both years, so that each can explain it.
 pub fn Year.of(schedule: Schedule, year: Int) -> Year {
   span = Span.of_year(year)
-  entries = schedule.entries
-    .filter(entry => entry.path().any(day => span.has(day)))
-    .sorted_by(entry => (entry.last_day(), entry.slot.day))
+  entries = schedule.touching(span).sorted_by(entry => (entry.last_day(), entry.slot.day))
   Year {
     span,
     dates: schedule.dates.filter(day => span.has(day)),

@@ -1,15 +1,20 @@
+import ./date_id { DateId }
 import ./fixtures { closed_on, on, written }
 import ./position { Position }
 import ./shift { DayOffRule }
-import ./slot { Slot }
+import ./slot { Cause, Slot }
+
+fn slot(day: Str, cause: Cause) -> Slot {
+  Slot { id: DateId { origin: :beat(on(day)) }, day: on(day), cause }
+}
 
 fn schedule() -> Schedule {
   slots = [
-    Slot { day: on("2027-01-01"), cause: :beat },
-    Slot { day: on("2027-01-09"), cause: :beat },
-    Slot { day: on("2027-01-08"), cause: :beat },
-    Slot { day: on("2027-04-30"), cause: :clamped(Position { nth: 31 }) },
-    Slot { day: on("2027-06-30"), cause: :missing(Position { nth: 31 }) },
+    slot("2027-01-01", :beat),
+    slot("2027-01-09", :beat),
+    slot("2027-01-08", :beat),
+    slot("2027-04-30", :clamped(Position { nth: 31 })),
+    slot("2027-06-30", :missing(Position { nth: 31 })),
   ]
   Schedule(slots, DayOffRule {}, [], closed_on(["2027-01-01"]))
 }

@@ -23,7 +23,7 @@ pub data Explanation {
 
 pub fn explain(day: Day, series: Series, almanac: Almanac) -> Explanation {
   schedule = almanac.schedules[series.id]
-  entries = schedule.entries.filter(entry => entry.path().has(day))
+  entries = schedule.touching(Span { first: day, last: day })
   landed = entries.count(entry => entry.landing() == day)
   remark: Text? = if entries.is_empty() {
     why_not(day, series, almanac)

@@ -73,6 +73,16 @@ test "a month that's closed has no last working day, and its paydays pile up bef
     == "Three dates land on this day, and it's listed once."
 }
 
+test "dates that are counted from one day are told of once" {
+  var plan = example_plan(2027)
+  var payday = copy plan.series[0]
+  payday.pattern.add_position()
+  plan.put(payday)
+  expect told("Timesheets due", "2027-04-27", plan)
+    == ["In", "Payday is on Fri 30 Apr. Three working days before that is Tue 27 Apr."]
+  expect Year.of(Almanac(plan).schedules[2], 2027).tally().merged == 0
+}
+
 test "an office that never opens still gives reasons" {
   var plan = example_plan(2027)
   plan.office.work_week = []
