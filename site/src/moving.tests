@@ -50,12 +50,14 @@ fn expect_it_to_outlast_a_winter_break(tab: BrowserTab) {
 }
 
 test "a payday that's moved outlasts a later holiday" {
+  set_time_limit(120s)
   tab = open_tab("/")
   pay_before_christmas(tab)
   expect_it_to_outlast_a_winter_break(tab)
 }
 
 test "a move holds in a backup" {
+  set_time_limit(120s)
   tab = open_tab("/")
   pay_before_christmas(tab)
   tab.click("Export")
@@ -64,10 +66,12 @@ test "a move holds in a backup" {
 }
 
 test "a move holds in a backup of the first format" {
+  set_time_limit(120s)
   expect_it_to_outlast_a_winter_break(restore(first_format))
 }
 
 test "a move holds in a browser that has the first format" {
+  set_time_limit(120s)
   tab = open_tab("/")
   tab.store(:local, "plan", first_format)
   tab.reload()

@@ -4,6 +4,8 @@ import storage
 import extra/undo
 import ./rules/almanac { Almanac }
 import ./rules/example { example_plan }
+import ./rules/exception { Exception }
+import ./rules/moves
 import ./rules/plan { Plan }
 import ./rules/series { Series }
 import ./today
@@ -11,7 +13,12 @@ import ./today
 var history = undo.History<Plan>.new()
 
 // Undo would erase another tab's work, so its change ends this tab's history.
-live store = storage.slot("plan", example_plan(today.year), on.outside_change: @history.clear())
+live store = storage.slot(
+  "plan",
+  example_plan(today.year),
+  from_text: moves.read_plan,
+  on.outside_change: @history.clear(),
+)
 
 pub live plan = @store.value
 pub live almanac = Almanac(@plan)
@@ -33,6 +40,10 @@ pub fn change_series(id: Int, make_change: pure fn(edit Series)) {
     make_change(edit series)
     newest.put(series)
   })
+}
+
+pub fn add_exception(series_id: Int, made: Exception) {
+  change(newest => moves.add_exception(edit newest, series_id, made))
 }
 
 pub fn undo_change() {

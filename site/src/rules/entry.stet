@@ -2,7 +2,7 @@
 // can't disagree.
 import ./calendar { Calendar }
 import ./days { Day }
-import ./exception { Exception, taking }
+import ./exception { Exception }
 import ./shift { DayOffRule, Shift }
 import ./slot { Slot }
 
@@ -10,8 +10,8 @@ pub data Entry { slot: Slot, shift: Shift = :stays, exception: Exception? = none
 
 // The day that it ends up on, if any.
 pub fn Entry.landing(self) -> Day? {
-  if @slot.is_vacant() { return none }
   if @exception is some(made) { return made.places() }
+  if @slot.is_vacant() { return none }
   match @shift {
     :stays => @slot.day
     :moved(day) => day
@@ -38,11 +38,13 @@ pub fn Entry.retells(self, other: Entry) -> Bool {
   @slot.id.link is not none and @slot.cause == other.slot.cause and @exception == other.exception
 }
 
-// Decides what becomes of a slot. An exception can catch it on its own day, or on the one that it
+// Decides what becomes of a slot. A skip can catch it on its own day, or on the one that it
 // shifts to, so that "never in August" is true of what's listed as well as of what was planned.
 pub fn settle(slot: Slot, rule: DayOffRule, exceptions: [Exception], calendar: Calendar) -> Entry {
+  spec is_moved = any made in exceptions { made.moves(slot) }
   claim result.slot == slot
-  claim if slot.is_vacant() { result.landing() is none }
+  claim if slot.is_vacant() and not is_moved { result.landing() is none }
+  claim if slot.cause is :orphaned(_) { result.landing() is none }
   claim if result.exception is some(made) { exceptions.has(made) }
 
   // Unless a date was placed by hand, it's never on a day that the person said to avoid.
@@ -55,16 +57,32 @@ pub fn settle(slot: Slot, rule: DayOffRule, exceptions: [Exception], calendar: C
   // A date with nothing against it stays where the pattern put it.
   claim if not slot.is_vacant()
       and calendar.is_working(slot.day)
-      and taking(slot.day, exceptions) is none {
+      and not is_moved
+      and (every made in exceptions { not made.rules_out(slot.day) }) {
     result.landing() == slot.day
   }
 
+  // A moved date is where it was put, whatever the days off and the choices for them.
+  claim if exceptions.last_where(it => it.moves(slot)) is some(move) {
+    result.landing() == move.places()
+  }
+
+  if exceptions.last_where(it => it.moves(slot)) is some(move) {
+    // The shift only tells where it would have fallen.
+    would_shift: Shift = if slot.is_vacant() { :stays } else { rule.shift(slot.day, calendar) }
+    return Entry { slot, shift: would_shift, exception: move }
+  }
+
   if slot.is_vacant() { return Entry { slot } }
-  if taking(slot.day, exceptions) is some(made) { return Entry { slot, exception: made } }
+  if skipping(slot.day, exceptions) is some(made) { return Entry { slot, exception: made } }
   shift = rule.shift(slot.day, calendar)
   Entry {
     slot,
     shift,
-    exception: if shift is :moved(day) { taking(day, exceptions) } else { none },
+    exception: if shift is :moved(day) { skipping(day, exceptions) } else { none },
   }
+}
+
+fn skipping(day: Day, exceptions: [Exception]) -> Exception? {
+  exceptions.first_where(it => it.rules_out(day))
 }

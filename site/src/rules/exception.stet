@@ -2,31 +2,41 @@
 import json { Json }
 import time
 import ./days { Day, PlanDate, month_of }
+import ./hold { Hold }
+import ./slot { Slot }
 
 pub type Exception =
   | skip(PlanDate)
   | pause(first: PlanDate, last: PlanDate)
-  | skip_month(time.Month)  // In every year.
-  | move(from: PlanDate, to: PlanDate)
+  | skip_month(time.Month)              // In every year.
+  | move(from: PlanDate, to: PlanDate)  // As it's entered. A plan keeps it as `moved`.
+  | moved(Move)
   | extra(PlanDate)
 
 pub Exception is Json
+
+// A move belongs to the dates that it holds, wherever they'd now fall. `from` is only its label.
+pub data Move { from: PlanDate, to: PlanDate, holds: List<Hold> }
+pub Move is Json
 
 pub fn Exception.rules_out(self, day: Day) -> Bool {
   match self {
     :skip(date) => date.day_number() == day
     :pause(first, last) => first.day_number() <= day <= last.day_number()
     :skip_month(month) => month_of(day).month == month
-    :move(_, _) | :extra(_) => false
+    :move(_, _) | :moved(_) | :extra(_) => false
   }
 }
 
-fn Exception.moves(self, day: Day) -> Bool { self is :move(from, _) and from.day_number() == day }
+pub fn Exception.moves(self, slot: Slot) -> Bool {
+  self is :moved(move) and move.holds.any(hold => hold.is_on(slot))
+}
 
 // The day that this puts a date on, which is then used just as it was given.
 pub fn Exception.places(self) -> Day? {
   match self {
-    :move(_, date) | :extra(date) => date.day_number()
+    :moved(move) => move.to.day_number()
+    :extra(date) => date.day_number()
     else => none
   }
 }
@@ -34,22 +44,8 @@ pub fn Exception.places(self) -> Day? {
 // Whether this repeats an older exception, or is a change of mind about it.
 pub fn Exception.replaces(self, older: Exception) -> Bool {
   match (self, older) {
-    (:skip(date), :extra(other) | :move(other, _)) => date == other
-    (:move(date, _), :skip(other) | :move(other, _)) => date == other
+    (:skip(date), :extra(other) | :moved(Move { from: other, .. })) => date == other
+    (:moved(move), :skip(other) | :moved(Move { from: other, .. })) => move.from == other
     else => self == older
   }
-}
-
-// Finds the exception that takes a date off this day. A move is the more particular, so it wins.
-pub fn taking(day: Day, exceptions: [Exception]) -> Exception? {
-  claim if result is some(found) {
-    exceptions.has(found) and (found.moves(day) or found.rules_out(day))
-  }
-
-  claim if result is none {
-    every other in exceptions { not other.moves(day) and not other.rules_out(day) }
-  }
-
-  if exceptions.first_where(it => it.moves(day)) is some(move) { return move }
-  exceptions.first_where(it => it.rules_out(day))
 }

@@ -5,6 +5,7 @@ import ./calendar { DayKind, Direction }
 import ./days { Weekday }
 import ./exception { Exception }
 import ./link { Link }
+import ./moves { add_exception }
 import ./office { Closure, Office }
 import ./pattern { Pattern, Unit }
 import ./plan { Plan }
@@ -269,7 +270,7 @@ test "dates stay where they're put, through any run of changes" (
         if from == to or named.has((id, from)) or model.has_moved(id, from) { continue }
         named.push((id, from))
         model.move(id, from, to)
-        plan.change(id, it => it.add_exception(:move(from, to)))
+        add_exception(edit plan, id, :move(from, to))
       }
       :close(first, days, is_weeks) => {
         for offset in first..min(121, first + days * (if is_weeks { 7 } else { 1 })) {

@@ -74,16 +74,21 @@ fn Plan.adopt(edit self, take all: List<Series>) -> Bool {
 // Works out every series, by its id, from its start to the end of the century. The page shows a
 // slice of that, so a date can't depend on which year is in view.
 pub fn Plan.schedules(self, calendar: Calendar) -> Map<Int, Schedule> {
+  work_out(@parents_first(), calendar)
+}
+
+// Works out one series, and only those that it hangs on.
+pub fn Plan.schedule(self, id: Int) -> Schedule {
+  var done = work_out(@parents_first().filter(it => @descends(id, it.id)), @office.calendar())
+  done.swap_remove(id) else panic("the plan has no such series")
+}
+
+pub fn Plan.parents_first(self) -> List<Series> {
+  @series.sorted_by(it => (lineage(@series, it.id) else []).size)
+}
+
+fn work_out(parents_first: [Series], calendar: Calendar) -> Map<Int, Schedule> {
   var done = Map<Int, Schedule>()
-  parents_first = @series.sorted_by(it => (lineage(@series, it.id) else []).size)
-  for series in parents_first {
-    slots = match series.link {
-      some(link) => link.slots(done.get(link.parent) else panic("parents come first"), calendar)
-      none => series.pattern.slots(calendar)
-    }
-
-    done[series.id] = Schedule(slots, series.days_off, series.exceptions, calendar)
-  }
-
+  for series in parents_first { done[series.id] = series.schedule(done, calendar) }
   done
 }

@@ -1,11 +1,17 @@
-import ./fixtures { closed_on, date, written }
+import ./fixtures { date, written }
+import ./moves { add_exception }
 import ./pattern { Pattern }
+import ./plan { Plan }
+import ./series { Series }
 
 // Monday 18 January is a holiday, and days off shift a date earlier.
 fn every_days(interval: Int, start: Str, end: Str, exceptions: [Exception] = []) -> Text {
-  calendar = closed_on(["2027-01-18"])
+  var plan = Plan()
+  plan.office.observe("Presidents' Day", false)
   pattern = Pattern { start: date(start), end: date(end), interval, unit: :day }
-  written(Schedule(pattern.slots(calendar), DayOffRule {}, exceptions, calendar).dates)
+  plan.put(Series { id: 1, name: "Rounds", pattern })
+  for made in exceptions { add_exception(edit plan, 1, made) }
+  written(plan.schedule(1).dates)
 }
 
 test "the date after a shifted one is back on the pattern" {

@@ -1,7 +1,9 @@
 import json { Json }
+import ./calendar { Calendar }
 import ./exception { Exception }
 import ./link { Link }
 import ./pattern { Pattern }
+import ./schedule { Schedule }
 import ./shift { DayOffRule }
 
 pub type Color = green | orange | violet | blue | pink | teal | red | gold
@@ -29,9 +31,14 @@ pub fn Series.hang_on(edit self, new_parent: Int?) {
   @link = new_parent.map(parent => Link { ..(@link else Link { parent }), parent })
 }
 
-pub fn Series.add_exception(edit self, made: Exception) {
-  @exceptions.retain(older => not made.replaces(older))
-  @exceptions.push(made)
+// `done` has the schedule of any series that this one hangs on.
+pub fn Series.schedule(self, done: Map<Int, Schedule>, calendar: Calendar) -> Schedule {
+  slots = match @link {
+    some(link) => link.slots(done.get(link.parent) else panic("parents come first"), calendar)
+    none => @pattern.slots(calendar)
+  }
+
+  Schedule(slots, @days_off, @exceptions, calendar)
 }
 
 pub fn Series.remove_exception(edit self, made: Exception) { @exceptions.retain(it => it != made) }

@@ -12,7 +12,7 @@ pub view DayActions(day: Day, series_id: Int) {
   live date: PlanDate = date_of(day)
 
   fn add(made: Exception) {
-    saved.change_series(series_id, it => it.add_exception(made))
+    saved.add_exception(series_id, made)
     viewing.go_to(day)
   }
 

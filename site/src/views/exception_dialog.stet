@@ -39,7 +39,7 @@ pub view ExceptionDialog(
     made = entered() else return
     @problem = problem_with(made)
     if not @problem.is_empty() { return }
-    saved.change_series(series_id, it => it.add_exception(made))
+    saved.add_exception(series_id, made)
     on.close()
   }
 

@@ -5,7 +5,7 @@ import json
 import uploads
 import widgets/dialog
 import widgets/toasts
-import ../rules/plan { Plan }
+import ../rules/moves { read_plan }
 import ../saved
 import ../viewing
 import ../words/downloads
@@ -62,7 +62,7 @@ view Backup(on.restore) {
     queue if running
 
     text = await Files.read_text(file)
-    if text is some(contents) and json.try_decode<Plan>(contents) is some(plan) {
+    if text is some(contents) and read_plan(contents) is some(plan) {
       saved.change(it => it = copy plan)
       toasts.show("The backup has replaced your plan. Undo brings that back.", kind: :success)
       await on.restore()

@@ -1,6 +1,6 @@
 // Reads a series' clauses back as sentences.
 import ../rules/days { Weekday }
-import ../rules/exception { Exception }
+import ../rules/exception { Exception, Move }
 import ../rules/pattern { Pattern }
 import ../rules/plan { Plan }
 import ../rules/position { Position, WhenMissing }
@@ -103,7 +103,8 @@ pub fn exception_name(exception: Exception) -> Text {
     :pause(first, last) =>
       "Not from {plain_date(first.day_number())} to {plain_date(last.day_number())}"
     :skip_month(month) => "Never in {month_name(month)}"
-    :move(from, to) => "{plain_date(from.day_number())} moves to {plain_date(to.day_number())}"
+    :move(from, to) | :moved(Move { from, to, .. }) =>
+      "{plain_date(from.day_number())} moves to {plain_date(to.day_number())}"
     :extra(date) => "Also on {plain_date(date.day_number())}"
   }
 }

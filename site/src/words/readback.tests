@@ -26,7 +26,7 @@ test "every clause that applies is read back, and none that doesn't" {
       positions: [position],
     },
     days_off: DayOffRule { on_holiday: :cancel, on_weekend: :later },
-    exceptions: [:move(date("2027-03-01"), date("2027-03-02"))],
+    exceptions: [:moved(Move { from: date("2027-03-01"), to: date("2027-03-02"), holds: [] })],
   }
 
   shared = "A date on a holiday is canceled, and one on a weekend shifts to the working day after. "

@@ -77,6 +77,7 @@ fn day_off(entry: Entry, series: Series, calendar: Calendar, year: Int) -> Text?
 
   match entry.shift {
     :stays => none
+    :canceled if entry.exception is not none => "{obstacle}, so it would be canceled."
     :canceled => "{obstacle}, so it's canceled."
     :stranded => "{obstacle}, and there's no working day within two years to shift to."
     :moved(to) => {
