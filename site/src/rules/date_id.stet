@@ -17,3 +17,13 @@ pub DateId is Json
 pub fn DateId.counted_by(self, link: Link) -> DateId {
   DateId { origin: @origin, root: @root else link.parent, link }
 }
+
+pub fn DateId.shares_origin(self, other: DateId) -> Bool {
+  @root == other.root and @origin == other.origin
+}
+
+// Whether both go back to the same month of one series' pattern.
+pub fn DateId.shares_month(self, other: DateId) -> Bool {
+  (:in_month(month, _), :in_month(other_month, _)) = (@origin, other.origin) else return false
+  @root == other.root and month == other_month
+}

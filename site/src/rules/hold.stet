@@ -1,12 +1,46 @@
-// How a move keeps hold of a date.
+// How a move keeps hold of a date. Only an edit of a pattern or a count ever changes a hold.
 import json { Json }
 import ./date_id { DateId }
+import ./days { Day }
 import ./slot { Slot }
 
-pub data Hold { id: DateId }
+pub data Hold {
+  id: DateId,
+  day: Day,      // Where it was planned when it was moved, or at the latest edit.
+  is_cut: Bool,  // An edit left its slot vacant, as opposed to days off.
+}
+
 pub Hold is Json
 
-pub fn Hold.of(slot: Slot) -> Hold { Hold { id: slot.id } }
+pub fn Hold.of(slot: Slot) -> Hold {
+  Hold { id: slot.id, day: slot.day, is_cut: slot.is_vacant() }
+}
 
 // A hold outlasts days off that leave its slot vacant, but not the date that it's counted from.
-pub fn Hold.is_on(self, slot: Slot) -> Bool { @id == slot.id and slot.cause is not :orphaned(_) }
+pub fn Hold.is_on(self, slot: Slot) -> Bool {
+  @id == slot.id and slot.cause is not :orphaned(_) and not (@is_cut and slot.is_vacant())
+}
+
+// Follows the date through an edit, given its series' slots before and after. `is_own_edit` is
+// false if the edit was to a series that it hangs on.
+pub fn Hold.through_edit(self, before: [Slot], after: [Slot], is_own_edit: Bool) -> List<Hold> {
+  was = before.first_where(it => it.id == @id)
+  var hold = copy self
+  if was is some(slot) and not slot.is_vacant() {
+    hold = Hold { id: @id, day: slot.day, is_cut: true }
+  }
+
+  if after.first_where(it => it.id == @id) is some(slot) {
+    return [if slot.is_vacant() { hold } else { Hold.of(slot) }]
+  }
+
+  // Its clause has gone, so it passes to whatever the edit has put in that clause's place.
+  heirs = after.filter(slot => {
+    is_same_day = slot.day == hold.day and not slot.is_vacant()
+    is_same_parent = not is_own_edit and was is not none and slot.id.shares_month(@id)
+    (is_same_day or is_same_parent)
+      and (slot.id.shares_origin(@id) or not before.any(it => it.id.shares_origin(slot.id)))
+  })
+
+  if heirs.is_empty() { [hold] } else { heirs.map(Hold.of) }
+}

@@ -51,13 +51,32 @@ fn Plan.free_id(self) -> Int {
 // Adds a series, or replaces the one that has its id. Returns false if its link isn't allowed.
 pub fn Plan.put(edit self, series: Series) -> ignorable Bool {
   var all = copy @series
-  if all.find_where(it => it.id == series.id) is some(at) {
-    all[at] = series
-  } else {
-    all.push(series)
+  at = all.find_where(it => it.id == series.id) else return @adopt(all + [series])
+  is_replanned = series.pattern != all[at].pattern or series.link != all[at].link
+  before = copy self
+  all[at] = series
+  if not @adopt(all) { return false }
+  if is_replanned { @carry_moves(before, series.id) }
+  true
+}
+
+// Follows each moved date through an edit of one series' pattern or count.
+fn Plan.carry_moves(edit self, before: Plan, edited: Int) {
+  affected = @series.filter(it => it.has_moves() and @descends(it.id, edited)).map(it => it.id)
+  if affected.is_empty() { return }
+  calendar = @office.calendar()
+  earlier = work_out(before.with_ancestors(affected), calendar)
+  var done = Map<Int, Schedule>()
+  var family = @with_ancestors(affected)
+  for edit series in family {
+    done[series.id] = series.schedule(done, calendar)
+    if not affected.has(series.id) { continue }
+    if series.carry_moves(earlier[series.id], done[series.id], series.id == edited) {
+      done[series.id] = series.schedule(done, calendar)
+    }
   }
 
-  @adopt(all)
+  _ = @adopt(@series.map(series => family.first_where(it => it.id == series.id) else series))
 }
 
 // Removes a series, along with all that hang on it.
@@ -79,12 +98,16 @@ pub fn Plan.schedules(self, calendar: Calendar) -> Map<Int, Schedule> {
 
 // Works out one series, and only those that it hangs on.
 pub fn Plan.schedule(self, id: Int) -> Schedule {
-  var done = work_out(@parents_first().filter(it => @descends(id, it.id)), @office.calendar())
+  var done = work_out(@with_ancestors([id]), @office.calendar())
   done.swap_remove(id) else panic("the plan has no such series")
 }
 
 pub fn Plan.parents_first(self) -> List<Series> {
   @series.sorted_by(it => (lineage(@series, it.id) else []).size)
+}
+
+fn Plan.with_ancestors(self, ids: [Int]) -> List<Series> {
+  @parents_first().filter(series => ids.any(id => @descends(id, series.id)))
 }
 
 fn work_out(parents_first: [Series], calendar: Calendar) -> Map<Int, Schedule> {

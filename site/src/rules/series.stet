@@ -41,4 +41,19 @@ pub fn Series.schedule(self, done: Map<Int, Schedule>, calendar: Calendar) -> Sc
   Schedule(slots, @days_off, @exceptions, calendar)
 }
 
+pub fn Series.has_moves(self) -> Bool { @exceptions.any(it => it is :moved(_)) }
+
+// Takes its schedules from before and after an edit, and returns whether any hold changed.
+pub fn Series.carry_moves(edit self, before: Schedule, after: Schedule, is_own_edit: Bool) -> Bool {
+  (old_slots, new_slots) = (before.entries.map(it => it.slot), after.entries.map(it => it.slot))
+  old_exceptions = copy @exceptions
+  for edit made in @exceptions {
+    if edit made is :moved(move) {
+      move.holds = move.holds.flat_map(it => it.through_edit(old_slots, new_slots, is_own_edit))
+    }
+  }
+
+  @exceptions != old_exceptions
+}
+
 pub fn Series.remove_exception(edit self, made: Exception) { @exceptions.retain(it => it != made) }

@@ -1,0 +1,147 @@
+import ./days { date_of }
+import ./example { example_plan }
+import ./fixtures { date }
+import ./link { Link }
+import ./office { Closure }
+import ./position { Position }
+
+const payday = 1
+const timesheets = 2
+const last_day = Position { nth: 1, is_from_end: true }
+const last_working_day = Position { ..last_day, kind: :working_day }
+
+fn Plan.days(self, id: Int, month: Int) -> Text {
+  dates = @schedule(id).dates.map(date_of).filter(it => it.year == 2027 and it.month == month)
+  dates.map(it => "{it.day}").join(" ")
+}
+
+fn Plan.move(edit self, id: Int, from: Str, to: Str) {
+  add_exception(edit self, id, :move(date("2027-{from}"), date("2027-{to}")))
+}
+
+fn Plan.close(edit self, first: Str, last: Str) {
+  @office.closures.push(Closure {
+    name: "Break",
+    first: date("2027-{first}"),
+    last: date("2027-{last}"),
+  })
+}
+
+fn Plan.revise(edit self, id: Int, make_change: fn(edit Series)) {
+  var series = copy @series[id - 1]
+  make_change(edit series)
+  @put(series)
+}
+
+fn paid_on(positions: [Position]) -> Plan {
+  var plan = example_plan(2027)
+  plan.revise(payday, it => it.pattern.positions = positions)
+  plan
+}
+
+test "a move takes every date of its day, and none that comes there later" {
+  var plan = paid_on([Position { nth: 30 }, last_day])
+  plan.move(timesheets, "03-25", "03-22")
+  plan.move(timesheets, "07-27", "07-20")
+  plan.close("03-31", "03-31")
+  expect plan.days(payday, 3) == "30" and plan.days(timesheets, 3) == "22 25"
+  plan.office.work_week.push(:saturday)
+  expect plan.days(payday, 7) == "30 31" and plan.days(timesheets, 7) == "20"
+}
+
+test "a moved date outlasts days off that leave no day to plan it on" {
+  var plan = paid_on([Position { nth: 21, kind: :working_day }])
+  plan.revise(payday, it => it.pattern.when_missing = :skip)
+  plan.move(payday, "03-29", "03-19")
+  plan.move(timesheets, "03-16", "03-15")
+  plan.office.work_week = []
+  expect plan.days(payday, 3) == "19" and plan.days(timesheets, 3) == "15"
+  plan.revise(payday, it => it.pattern.end = date("2027-12-31"))
+  expect plan.days(payday, 3) == "19" and plan.days(timesheets, 3) == "15"
+}
+
+test "a move outlasts edits of the other clauses, and doesn't take a new clause's date" {
+  var plan = example_plan(2027)
+  plan.move(payday, "04-30", "04-28")
+  plan.revise(payday, it => it.pattern.positions = [Position { nth: 30 }])
+  plan.revise(payday, it => it.pattern.interval = 3)
+  expect plan.days(payday, 4) == "28"
+  plan.revise(payday, it => it.pattern.add_position())
+  expect plan.days(payday, 4) == "28 30"
+  plan.revise(payday, it => it.pattern.positions = [last_day])
+  expect plan.days(payday, 4) == "30"
+}
+
+test "a reworded clause keeps its move only in a month where it plans the same day" {
+  var plan = example_plan(2027)
+  plan.move(payday, "03-30", "03-26")
+  plan.move(payday, "04-30", "04-28")
+  plan.revise(payday, it => it.pattern.positions[1] = last_working_day)
+  expect plan.days(payday, 3) == "15 31" and plan.days(payday, 4) == "15 28"
+  plan.close("04-30", "04-30")
+  expect plan.days(payday, 4) == "15 28"
+  plan.revise(payday, it => it.pattern.positions[1] = Position { nth: 30 })
+  expect plan.days(payday, 3) == "15 26"
+}
+
+test "a new count keeps a move only while it plans the same day" {
+  var plan = example_plan(2027)
+  plan.move(timesheets, "03-10", "03-08")
+  plan.revise(timesheets, it => it.link = Link { parent: payday, kind: :day })
+  expect plan.days(timesheets, 3) == "12 26"
+  plan.revise(timesheets, it => it.link = Link { parent: payday, kind: :day, count: 5 })
+  plan.move(payday, "03-15", "03-17")
+  expect plan.days(timesheets, 3) == "8 25"
+}
+
+test "a move outlasts a new count or day of the month in any series above it" {
+  var plan = example_plan(2027)
+  plan.revise(3, it => it.link = Link { parent: timesheets, count: 1 })
+  plan.move(3, "03-09", "03-05")
+  plan.revise(timesheets, it => it.link = Link { parent: payday, count: 2 })
+  expect plan.days(3, 3) == "5 25"
+  plan.revise(payday, it => it.pattern.positions[0].nth = 16)
+  expect plan.days(timesheets, 3) == "12 26" and plan.days(3, 3) == "5 25"
+}
+
+test "choosing to skip a short month skips its moved date" {
+  var plan = example_plan(2027)
+  plan.move(payday, "02-26", "02-24")
+  plan.revise(payday, it => it.pattern.when_missing = :skip)
+  expect plan.days(payday, 2) == "12"
+  plan.revise(payday, it => it.pattern.when_missing = :clamp)
+  expect plan.days(payday, 2) == "12 24"
+}
+
+test "a moved date is skipped along with the one that it's counted from" {
+  var plan = example_plan(2027)
+  plan.move(timesheets, "02-09", "02-08")
+  plan.revise(payday, it => it.days_off.on_holiday = :cancel)
+  expect plan.days(timesheets, 2) == "23"
+}
+
+test "a copy of a series has its moves" {
+  var plan = example_plan(2027)
+  plan.move(timesheets, "03-10", "03-08")
+  plan.add(copy plan.series[1])
+  expect plan.days(6, 3) == "8 25"
+}
+
+test "a plan in the first format opens with the dates that it had" {
+  var first = example_plan(2027)
+  moves = [
+    ("02-12", "02-10"), ("02-15", "02-11"), ("03-15", "03-17"), ("03-17", "03-18"),
+    ("04-01", "04-02"),
+  ]
+  first.revise(payday, it => {
+    it.exceptions =
+      moves.map(((from, to)) => Exception.move(date("2027-{from}"), date("2027-{to}")))
+    it.exceptions += [:skip(date("2027-03-17")), :extra(date("2027-04-01"))]
+  })
+
+  first.revise(timesheets, it => it.exceptions = [:move(date("2027-03-12"), date("2027-03-11"))])
+  plan = read_plan(json.encode(first)) else panic("it opens")
+  expect [2, 3, 4].map(month => plan.days(payday, month)) == ["11 26", "17 30", "1 15 30"]
+  expect plan.days(timesheets, 3) == "11 25 29"
+  expect read_plan(json.encode(plan)) == plan
+}
