@@ -33,6 +33,14 @@ That no series hangs on itself, or on one that's gone, is checked at every chang
 
 The readback, the reasons, the figures, the downloads, saving, undo and all that's drawn are only tested. The tests also compare generated series with a slow, separate model.
 
+## Moved dates
+
+- A move belongs to the dates that its From day has when it's made, and takes no other later. From may be the planned day or the day shifted to.
+- The date stays on the To day whatever happens to the days off, to the choices for them, or to where the date that it's counted from ends up. That holds even if days off leave its month without the day, or push that day past the start or the end. The day that it would now fall on says that it was moved.
+- If the date that it's counted from is skipped or canceled, so is the moved date.
+- **If you edit a series' own pattern or count, a move keeps its date just where that's still planned on the same day.** Otherwise it changes no date, until you edit the clause back. A series further down keeps its moves through a new count, or a new day of the month.
+- Plans and backups in the first format, where a move only named two days, open with the same dates. Each move then holds the dates that it was moving.
+
 ## What it decides where the brief is silent
 
 - A series that hangs on another counts from where the parent's date **ended up**. If that date is skipped, so is its own.

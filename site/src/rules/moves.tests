@@ -60,6 +60,29 @@ test "a moved date outlasts days off that leave no day to plan it on" {
   expect plan.days(payday, 3) == "19" and plan.days(timesheets, 3) == "15"
 }
 
+test "a moved date outlasts days off that push its day before the start, but not a new start" {
+  var plan = paid_on([last_working_day])
+  plan.revise(payday, it => it.pattern.start = date("2027-12-28"))
+  plan.move(payday, "12-30", "12-17")
+  plan.revise(payday, it => it.pattern.start = date("2027-12-31"))
+  expect plan.days(payday, 12) == ""
+  plan.revise(payday, it => it.pattern.start = date("2027-12-28"))
+  plan.close("12-27", "12-31")
+  expect plan.days(payday, 12) == "17" and plan.days(timesheets, 12) == "14"
+}
+
+test "a moved date outlasts days off that push its day past the end" {
+  var plan = paid_on([last_working_day])
+  plan.move(payday, "12-30", "12-17")
+  plan.revise(payday, it => it.pattern.end = date("2027-11-30"))
+  plan.close("12-27", "12-31")
+  expect plan.days(payday, 12) == ""
+  plan.revise(payday, it => it.pattern.end = date("2027-12-24"))
+  expect plan.days(payday, 12) == "17"
+  plan.office.closures.clear()
+  expect plan.days(payday, 12) == "17"
+}
+
 test "a move outlasts edits of the other clauses, and doesn't take a new clause's date" {
   var plan = example_plan(2027)
   plan.move(payday, "04-30", "04-28")

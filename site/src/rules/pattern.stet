@@ -84,6 +84,19 @@ pub fn Pattern.slots(self, calendar: Calendar) -> List<Slot> {
     .filter(slot => span.has(slot.day))
 }
 
+// The slots of its first and last months that the start and the end cut off. Days off can push a
+// date such as the last working day out there, and a move of it has to outlast that.
+pub fn Pattern.overhang(self, calendar: Calendar) -> List<Slot> {
+  span = @span()
+  if not @has_positions() or span.last < span.first { return [] }
+  (first, last) = (month_of(span.first), month_of(span.last))
+  var slots = @slots_in(first, calendar)
+  if last != first { slots += @slots_in(last, calendar) }
+  slots
+    .filter(slot => not span.has(slot.day))
+    .map(slot => if slot.is_vacant() { slot } else { Slot { ..slot, cause: :out_of_bounds } })
+}
+
 fn Pattern.beats(self, span: Span) -> List<Slot> {
   var slots = List<Slot>()
   for day in span.first..=span.last {

@@ -5,6 +5,7 @@ import ./link { Link }
 import ./pattern { Pattern }
 import ./schedule { Schedule }
 import ./shift { DayOffRule }
+import ./slot { Slot }
 
 pub type Color = green | orange | violet | blue | pink | teal | red | gold
 pub Color is Json
@@ -35,11 +36,13 @@ pub fn Series.hang_on(edit self, new_parent: Int?) {
 pub fn Series.schedule(self, done: Map<Int, Schedule>, calendar: Calendar) -> Schedule {
   slots = match @link {
     some(link) => link.slots(done.get(link.parent) else panic("parents come first"), calendar)
-    none => @pattern.slots(calendar)
+    none => @pattern.slots(calendar) + @pattern.overhang(calendar).filter(it => @moves(it))
   }
 
   Schedule(slots, @days_off, @exceptions, calendar)
 }
+
+fn Series.moves(self, slot: Slot) -> Bool { @exceptions.any(it => it.moves(slot)) }
 
 pub fn Series.has_moves(self) -> Bool { @exceptions.any(it => it is :moved(_)) }
 

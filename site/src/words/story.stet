@@ -36,6 +36,7 @@ fn origin(entry: Entry, series: Series, almanac: Almanac, year: Int) -> Text {
       "{month} has no working days at all, so there's nothing to clamp to."
     :missing(position) =>
       "{month} has no {position_name(position)}, and you chose to skip such months."
+    :out_of_bounds => "The pattern now falls on {date}, which is outside its start and end."
     :added => "You added {date} by hand."
     :counted(from) => {
       link = series.link else panic("only a link counts")
