@@ -99,3 +99,36 @@ test "a moved date stays when the one that it's counted from is moved" {
   choose(tab, "Timesheets due")
   expect days_in(tab, "March") == "8 25"
 }
+
+test "a moved date moves again, and back to where it came from" {
+  tab = open_tab("/")
+  move(tab, "03-15", "03-17")
+  move(tab, "03-17", "03-18")
+  expect days_in(tab, "March") == "18 30"
+  move(tab, "03-18", "03-15")
+  expect days_in(tab, "March") == "15 30"
+}
+
+test "a moved date is skipped, and is there again without the skip" {
+  tab = open_tab("/")
+  move(tab, "03-15", "03-17")
+  add_exception(tab, "Skip a date", [("Date", "2027-03-17")])
+  expect days_in(tab, "March") == "30"
+  choose(tab, "Timesheets due")
+  expect days_in(tab, "March") == "25"
+  choose(tab, "Payday")
+  click_day(tab, "2027-03-17")
+  expect reasons(tab)[2..]
+    == ["You moved it to Wed 17 Mar.", "Your exception “Not on 17 March 2027” skips it."]
+  tab.click("Remove the exception")
+  expect days_in(tab, "March") == "17 30"
+}
+
+test "an added date moves, and its day can be added again" {
+  tab = open_tab("/")
+  add_exception(tab, "Add a date", [("Date", "2027-03-17")])
+  move(tab, "03-17", "03-18")
+  expect days_in(tab, "March") == "15 18 30"
+  add_exception(tab, "Add a date", [("Date", "2027-03-17")])
+  expect days_in(tab, "March") == "15 17 18 30"
+}
