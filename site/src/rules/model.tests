@@ -155,25 +155,43 @@ test "a series and its follower have the dates that the model gives" (case: Case
 // each hangs on the one before.
 type SeriesId = Int where 1 <= it <= 3
 
-// A day of the winter, or one of the days that some date passes through.
-type Target = any_day(Offset) | day_of(date: Offset, stage: Small)
+// A day of the winter, one that some date passes through, or one that an earlier step named.
+type Target = any_day(Offset) | day_of(date: Offset, stage: Small) | again(ago: Small)
 
 type Step =
   | move(SeriesId, from: Target, to: Target)
+  | skip(SeriesId, Target)
+  | add(SeriesId, Target)
+  | pause(SeriesId, first: Target, days: Small)
   | close(first: Offset, days: Small, is_weeks: Bool)
   | reopen
   | work(WorkDays)
   | choose([DayOffRule; 2])
 
-type Steps = List<Step> where it.size <= 12
+type Steps = List<Step> where it.size <= 16
 
 // A date has the same name as the one that it's counted from.
-type Name = on(Date) | in_month(YearMonth, Position)
+type Name = on(Date) | in_month(YearMonth, Position) | added(step: Int)
 
-// `natural` has the days that it's planned on and shifts to, leaving aside what's done by hand.
-data Track { name: Name, natural: List<Date>, landing: Date? }
+// Where a date was moved to. `from` is the day that it was first taken from.
+data Put { from: Date, to: Date, is_skipped: Bool = false }
 
-data Model { case: Case, last: Date, put: Map<(Int, Name), Date> = Map() }
+// `natural` has the days that it's planned on and shifts to, leaving aside any move.
+data Track { name: Name, natural: List<Date> = [], put: Put? = none, landing: Date? = none }
+
+data Model {
+  case: Case,
+  last: Date,
+  put: Map<(Int, Name), Put> = Map(),
+  added: Map<(Int, Name), Date> = Map(),
+  skipped: Set<(Int, Date)> = Set(),
+  paused: Set<(Int, Date)> = Set(),
+  named: List<Date> = [],
+}
+
+fn Model.rules_out(self, id: Int, day: Date) -> Bool {
+  @skipped.has((id, day)) or @paused.has((id, day))
+}
 
 fn Model.planned(self, id: Int) -> List<(Name, Date?)> {
   var found = List<(Name, Date?)>()
@@ -200,38 +218,90 @@ fn Model.planned(self, id: Int) -> List<(Name, Date?)> {
 }
 
 fn Model.tracks(self, id: Int) -> List<Track> {
-  @planned(id).map(((name, planned)) => {
-    var track = Track { name, natural: [], landing: none }
-    if planned is some(date) {
-      track.landing = @case.shifted(date, @case.rules[min(id, 2) - 1])
-      track.natural = [date, track.landing else date]
+  var tracks = @planned(id).map(((name, planned)) => {
+    date = planned else return Track { name }
+    if @rules_out(id, date) and not @put.has((id, name)) { return Track { name, natural: [date] } }
+    shifted = @case.shifted(date, @case.rules[min(id, 2) - 1])
+      else return Track { name, natural: [date] }
+    Track {
+      name,
+      natural: [date, shifted],
+      landing: if @rules_out(id, shifted) { none } else { shifted },
     }
-
-    if @put.get((id, name)) is some(date) { track.landing = date }
-    track
   })
+
+  for (owner, name), date in @added {
+    if owner == id { tracks.push(Track { name, natural: [date], landing: date }) }
+  }
+
+  for edit track in tracks {
+    put = @put.get((id, track.name)) else continue
+    track.put = put
+    track.landing = if put.is_skipped { none } else { put.to }
+  }
+
+  tracks
 }
 
-fn Model.day(self, id: Int, target: Target) -> Date {
-  match target {
-    :any_day(offset) => winter(offset)
-    :day_of(date, stage) => {
-      tracks = @tracks(id).filter(it => not it.natural.is_empty())
-      if tracks.is_empty() { return winter(date) }
+fn Model.pick(edit self, id: Int, target: Target) -> Date {
+  tracks = @tracks(id).filter(it => not it.natural.is_empty())
+  day = match target {
+    :day_of(date, stage) if not tracks.is_empty() => {
       track = tracks[date % tracks.size]
       track.natural.get(stage - 1) else (track.landing else winter(date))
     }
+    :any_day(offset) | :day_of(offset, _) => winter(offset)
+    :again(ago) => @named.get(@named.size - ago) else winter(ago)
   }
+
+  @named.push(day)
+  day
 }
 
 fn Model.move(edit self, id: Int, from: Date, to: Date) {
-  for track in @tracks(id) {
-    if track.natural.has(from) { @put[(id, track.name)] = to }
+  tracks = @tracks(id)
+  var taken = tracks.filter(it => it.landing == from)
+  if taken.is_empty() {
+    @set_skipped(id, from, false)
+    taken =
+      tracks.filter(it => if it.put is some(put) { put.to == from } else { it.natural.has(from) })
+  }
+
+  if taken.is_empty() {
+    taken = tracks.filter(it => it.natural.has(from) or it.put?.from == from)
+  }
+
+  for track in taken {
+    first = if track.put is some(put) and put.to == from { put.from } else { from }
+    @put[(id, track.name)] = Put { from: first, to }
   }
 }
 
-fn Model.has_moved(self, id: Int, day: Date) -> Bool {
-  @tracks(id).any(it => @put.has((id, it.name)) and (it.natural.has(day) or it.landing == day))
+fn Model.skip(edit self, id: Int, day: Date) {
+  tracks = @tracks(id)
+  is_listed = tracks.any(it => it.landing == day)
+  for track in tracks {
+    put = track.put else continue
+    is_change_of_mind =
+      not is_listed and put.from == day and put.to != day and track.natural.has(day)
+    if is_change_of_mind { _ = @put.swap_remove((id, track.name)) }
+  }
+
+  moved = @put.keys()
+  @added.retain((key, date) => key.0 != id or date != day or moved.has(key))
+  @set_skipped(id, day, true)
+}
+
+fn Model.set_skipped(edit self, id: Int, day: Date, is_skipped: Bool) {
+  if is_skipped { @skipped.add((id, day)) } else { _ = @skipped.swap_remove((id, day)) }
+  for (owner, _), edit put in @put {
+    if owner == id and put.to == day { put.is_skipped = is_skipped }
+  }
+}
+
+fn Model.add(edit self, id: Int, day: Date, step: Int) {
+  is_there = @added.any((key, date) => key.0 == id and date == day and not @put.has(key))
+  if not is_there { @added[(id, :added(step))] = day }
 }
 
 fn Plan.change(edit self, id: Int, make_change: fn(edit Series)) {
@@ -239,6 +309,8 @@ fn Plan.change(edit self, id: Int, make_change: fn(edit Series)) {
   make_change(edit series)
   @put(series)
 }
+
+fn Plan.listed(self, id: Int) -> List<Date> { @schedule(id).dates.map(days.date_of) }
 
 test "dates stay where they're put, through any run of changes" (
   case: Case,
@@ -260,17 +332,39 @@ test "dates stay where they're put, through any run of changes" (
     it.exceptions = []
   })
 
-  var named = List<(Int, Date)>()
-  for step in steps {
+  for number, step in steps {
     match step {
       :move(id, source, target) => {
-        (from, to) = (model.day(id, source), model.day(id, target))
-
-        // Moving a date for a second time isn't modeled yet.
-        if from == to or named.has((id, from)) or model.has_moved(id, from) { continue }
-        named.push((id, from))
+        from = model.pick(id, source)
+        to = model.pick(id, target)
+        if from == to { continue }  // The page refuses this.
         model.move(id, from, to)
+        before = plan.listed(id)
         add_exception(edit plan, id, :move(from, to))
+
+        // Whatever the model says, moving a listed day neither adds nor loses another.
+        if before.has(from) {
+          expect Set.of(plan.listed(id)) == Set.of(before.filter(it => it != from) + [to])
+        }
+      }
+      :skip(id, target) => {
+        day = model.pick(id, target)
+        model.skip(id, day)
+        before = plan.listed(id)
+        add_exception(edit plan, id, :skip(day))
+
+        // A skipped day is gone, and its date turns up nowhere else.
+        expect plan.listed(id).all(it => it != day and before.has(it))
+      }
+      :add(id, target) => {
+        day = model.pick(id, target)
+        model.add(id, day, number)
+        add_exception(edit plan, id, :extra(day))
+      }
+      :pause(id, target, days) => {
+        first = model.pick(id, target)
+        for day in first.through(plus(first, days)) { model.paused.add((id, day)) }
+        add_exception(edit plan, id, :pause(first, plus(first, days)))
       }
       :close(first, days, is_weeks) => {
         for offset in first..min(121, first + days * (if is_weeks { 7 } else { 1 })) {
@@ -286,10 +380,8 @@ test "dates stay where they're put, through any run of changes" (
     }
 
     plan.office = model.case.office()
-    schedules = plan.schedules(plan.office.calendar())
     for id in 1..=3 {
-      landings = model.tracks(id).filter_map(it => it.landing).map(it => Int(it.day_number()))
-      expect Set.of(schedules[id].dates) == Set.of(landings)
+      expect Set.of(plan.listed(id)) == Set.of(model.tracks(id).filter_map(it => it.landing))
     }
   }
 }
