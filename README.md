@@ -38,6 +38,8 @@ The readback, the reasons, the figures, the downloads, saving, undo and all that
 - A move belongs to the dates that its From day has when it's made, and takes no other later. From may be the planned day or the day shifted to.
 - The date stays on the To day whatever happens to the days off, to the choices for them, or to where the date that it's counted from ends up. That holds even if days off leave its month without the day, or push that day past the start or the end. The day that it would now fall on says that it was moved.
 - If the date that it's counted from is skipped or canceled, so is the moved date.
+- Moving or skipping the day that a hand-placed date is on acts on that date. A date that's moved twice has one move, from the day that it first left. Removing the skip of a moved date puts it back where you'd moved it.
+- From stands for the dates that are listed on that day. If there are none, it stands for those that shifted off it or were dropped there, and failing that, for those that you moved away from it.
 - **If you edit a series' own pattern or count, a move keeps its date just where that's still planned on the same day.** Otherwise it changes no date, until you edit the clause back. A series further down keeps its moves through a new count, or a new day of the month.
 - Plans and backups in the first format, where a move only named two days, open with the same dates. Each move then holds the dates that it was moving.
 
@@ -45,7 +47,7 @@ The readback, the reasons, the figures, the downloads, saving, undo and all that
 
 - A series that hangs on another counts from where the parent's date **ended up**. If that date is skipped, so is its own.
 - An exception that skips applies to the planned day **and** to the day that a date shifts to. So "Never in August" also drops a 1 September that would shift back into August, and says so.
-- A date that you add or move stays where you put it, even on a day off or in a skipped month. Skipping a day replaces an earlier exception that added it or moved it away, and moving one replaces an earlier skip or move.
+- A date that you add or move stays where you put it, even on a day off or in a skipped month. Skipping a day replaces an earlier exception that added it, and moving one replaces an earlier skip or move of its dates. A skip also replaces a move from its day, unless the day lists another date or the moved one would no longer fall there.
 - A holiday on a weekend follows the choice for holidays, unless that's "keep it there". A tie for the nearest working day goes to the earlier one.
 - The start and the end limit the planned days, so a shift can cross them. Intervals count from the day, week, month or year of the start, and weeks begin on Monday.
 - A month with no working days has no working day to clamp to, and is skipped. A shift or a count gives up after two years. Both say why.

@@ -6,7 +6,7 @@ import ./link { Link }
 import ./position { Position }
 
 // What first asked for a date.
-pub type Origin = beat(Day) | in_month(YearMonth, Position) | added(Day)
+pub type Origin = beat(Day) | in_month(YearMonth, Position) | added(day: Day, number: Int)
 pub Origin is Json
 
 // A counted date has the origin of the one that it's counted from. `root` is then the series that

@@ -2,11 +2,17 @@
 // can't disagree.
 import ./calendar { Calendar }
 import ./days { Day }
-import ./exception { Exception }
+import ./exception { Exception, Move }
 import ./shift { DayOffRule, Shift }
 import ./slot { Slot }
 
-pub data Entry { slot: Slot, shift: Shift = :stays, exception: Exception? = none }
+// `exception` is the one that has the last word, which may be a skip that came after `move`.
+pub data Entry {
+  slot: Slot,
+  shift: Shift = :stays,
+  move: Move? = none,
+  exception: Exception? = none,
+}
 
 // The day that it ends up on, if any.
 pub fn Entry.landing(self) -> Day? {
@@ -24,8 +30,13 @@ pub fn Entry.shifted_day(self) -> Day {
   if @shift is :moved(day) { day } else { @slot.day }
 }
 
+// Whether it's planned on this day or shifts to it, leaving aside any move.
+pub fn Entry.falls_on(self, day: Day) -> Bool {
+  not @slot.is_vacant() and (@slot.day == day or @shifted_day() == day)
+}
+
 // Where it landed, or else where it was when it was dropped.
-pub fn Entry.last_day(self) -> Day { @landing() else @shifted_day() }
+pub fn Entry.last_day(self) -> Day { @move?.to.day_number() else @shifted_day() }
 
 // The days that it passes through, which are all the same if it never moves.
 pub fn Entry.path(self) -> [Day; 3] { [@slot.day, @shifted_day(), @last_day()] }
@@ -34,8 +45,15 @@ pub fn Entry.is_shifted(self) -> Bool { @landing() is some(day) and day != @slot
 
 pub fn Entry.is_clamped(self) -> Bool { @slot.cause is :clamped(_) and @landing() is not none }
 
+pub fn Entry.is_changed_by(self, made: Exception) -> Bool {
+  if made is :moved(move) { @move == move } else { @exception == made }
+}
+
 pub fn Entry.retells(self, other: Entry) -> Bool {
-  @slot.id.link is not none and @slot.cause == other.slot.cause and @exception == other.exception
+  @slot.id.link is not none
+    and @slot.cause == other.slot.cause
+    and @move == other.move
+    and @exception == other.exception
 }
 
 // Decides what becomes of a slot. A skip can catch it on its own day, or on the one that it
@@ -62,15 +80,24 @@ pub fn settle(slot: Slot, rule: DayOffRule, exceptions: [Exception], calendar: C
     result.landing() == slot.day
   }
 
-  // A moved date is where it was put, whatever the days off and the choices for them.
-  claim if exceptions.last_where(it => it.moves(slot)) is some(move) {
-    result.landing() == move.places()
+  // Whatever the days off and the choices for them, a moved date is where it was last put, unless
+  // that very day has been skipped since.
+  claim if exceptions.find_last_where(it => it.moves(slot)) is some(at)
+      and exceptions[at] is :moved(move) {
+    if exceptions[at..].has(:skip(move.to)) {
+      result.landing() is none
+    } else {
+      result.landing() is some(day) and day == move.to.day_number()
+    }
   }
 
-  if exceptions.last_where(it => it.moves(slot)) is some(move) {
+  if moved(slot, exceptions) is some(entry) {
     // The shift only tells where it would have fallen.
-    would_shift: Shift = if slot.is_vacant() { :stays } else { rule.shift(slot.day, calendar) }
-    return Entry { slot, shift: would_shift, exception: move }
+    return if slot.is_vacant() {
+      entry
+    } else {
+      Entry { ..entry, shift: rule.shift(slot.day, calendar) }
+    }
   }
 
   if slot.is_vacant() { return Entry { slot } }
@@ -81,6 +108,20 @@ pub fn settle(slot: Slot, rule: DayOffRule, exceptions: [Exception], calendar: C
     shift,
     exception: if shift is :moved(day) { skipping(day, exceptions) } else { none },
   }
+}
+
+// Decides what becomes of the date that an exception adds, if it adds one.
+pub fn settle_added(made: Exception, exceptions: [Exception]) -> Entry? {
+  slot = try made.added_slot()
+  moved(slot, exceptions) else Entry { slot, exception: made }
+}
+
+// Exceptions are in the order that they were made, and only a later skip reaches a moved date.
+fn moved(slot: Slot, exceptions: [Exception]) -> Entry? {
+  at = try exceptions.find_last_where(it => it.moves(slot))
+  :moved(move) = exceptions[at] else panic("only a move moves")
+  skip = Exception.skip(move.to)
+  Entry { slot, move, exception: if exceptions[at..].has(skip) { skip } else { exceptions[at] } }
 }
 
 fn skipping(day: Day, exceptions: [Exception]) -> Exception? {

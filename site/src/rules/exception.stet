@@ -1,6 +1,7 @@
 // The exceptions that a person makes to a series by hand.
 import json { Json }
 import time
+import ./date_id { DateId }
 import ./days { Day, PlanDate, month_of }
 import ./hold { Hold }
 import ./slot { Slot }
@@ -12,6 +13,7 @@ pub type Exception =
   | move(from: PlanDate, to: PlanDate)  // As it's entered. A plan keeps it as `moved`.
   | moved(Move)
   | extra(PlanDate)
+  | extra_again(date: PlanDate, number: Int)  // The day's earlier extra dates were moved away.
 
 pub Exception is Json
 
@@ -24,7 +26,7 @@ pub fn Exception.rules_out(self, day: Day) -> Bool {
     :skip(date) => date.day_number() == day
     :pause(first, last) => first.day_number() <= day <= last.day_number()
     :skip_month(month) => month_of(day).month == month
-    :move(_, _) | :moved(_) | :extra(_) => false
+    :move(_, _) | :moved(_) | :extra(_) | :extra_again(_, _) => false
   }
 }
 
@@ -36,16 +38,18 @@ pub fn Exception.moves(self, slot: Slot) -> Bool {
 pub fn Exception.places(self) -> Day? {
   match self {
     :moved(move) => move.to.day_number()
-    :extra(date) => date.day_number()
+    :extra(date) | :extra_again(date, _) => date.day_number()
     else => none
   }
 }
 
-// Whether this repeats an older exception, or is a change of mind about it.
-pub fn Exception.replaces(self, older: Exception) -> Bool {
-  match (self, older) {
-    (:skip(date), :extra(other) | :moved(Move { from: other, .. })) => date == other
-    (:moved(move), :skip(other) | :moved(Move { from: other, .. })) => move.from == other
-    else => self == older
+pub fn Exception.added_slot(self) -> Slot? {
+  number = match self {
+    :extra(_) => 0
+    :extra_again(_, nth) => nth
+    else => return none
   }
+
+  day = try @places()
+  Slot { id: DateId { origin: :added(day, number) }, day, cause: :added }
 }

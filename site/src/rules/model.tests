@@ -171,7 +171,7 @@ type Step =
 type Steps = List<Step> where it.size <= 16
 
 // A date has the same name as the one that it's counted from.
-type Name = on(Date) | in_month(YearMonth, Position) | added(step: Int)
+type Name = on(Date) | in_month(YearMonth, Position) | added(series: Int, day: Date, number: Int)
 
 // Where a date was moved to. `from` is the day that it was first taken from.
 data Put { from: Date, to: Date, is_skipped: Bool = false }
@@ -299,9 +299,11 @@ fn Model.set_skipped(edit self, id: Int, day: Date, is_skipped: Bool) {
   }
 }
 
-fn Model.add(edit self, id: Int, day: Date, step: Int) {
-  is_there = @added.any((key, date) => key.0 == id and date == day and not @put.has(key))
-  if not is_there { @added[(id, :added(step))] = day }
+// Adding a day again gives the same date back, unless that one has been moved away.
+fn Model.add(edit self, id: Int, day: Date) {
+  var number = 0
+  while @put.has((id, :added(id, day, number))) { number += 1 }
+  @added[(id, :added(id, day, number))] = day
 }
 
 fn Plan.change(edit self, id: Int, make_change: fn(edit Series)) {
@@ -332,7 +334,7 @@ test "dates stay where they're put, through any run of changes" (
     it.exceptions = []
   })
 
-  for number, step in steps {
+  for step in steps {
     match step {
       :move(id, source, target) => {
         from = model.pick(id, source)
@@ -358,7 +360,7 @@ test "dates stay where they're put, through any run of changes" (
       }
       :add(id, target) => {
         day = model.pick(id, target)
-        model.add(id, day, number)
+        model.add(id, day)
         add_exception(edit plan, id, :extra(day))
       }
       :pause(id, target, days) => {

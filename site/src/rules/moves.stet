@@ -1,28 +1,123 @@
-// Gives each move its dates. A person names a day, and the move belongs to the dates that it has
+// Adds exceptions to a plan. A person names a day, and a move belongs to the dates that it has
 // then.
 import json
-import ./days { Day }
+import ./days { Day, PlanDate }
 import ./entry { Entry }
 import ./exception { Exception, Move }
 import ./hold { Hold }
 import ./plan { Plan }
+import ./schedule { Schedule }
 import ./series { Series }
 
 // Does nothing if the series has gone.
-pub fn add_exception(edit plan: Plan, series_id: Int, take made: Exception) {
+pub fn add_exception(edit plan: Plan, series_id: Int, made: Exception) {
   var series = plan.find(series_id) else return
-  if made is :move(from, to) {
-    day: Day = from.day_number()
-    holds = plan.schedule(series_id).entries
-      .filter(it => not it.slot.is_vacant() and it.slot.cause != :added)
-      .filter(it => it.slot.day == day or it.shifted_day() == day)
-      .map(it => Hold.of(it.slot))
-    made = :moved(Move { from, to, holds })
+  match made {
+    :move(from, to) => add_move(edit series.exceptions, from, to, plan.schedule(series_id))
+    :skip(date) => {
+      if series.exceptions.any(it => it is :moved(move) and move.from == date) {
+        take_back_moves(edit series.exceptions, date, plan.schedule(series_id))
+      }
+
+      add_skip(edit series.exceptions, date)
+    }
+    :extra(date) => add_extra(edit series.exceptions, date)
+    else => put_last(edit series.exceptions, made)
   }
 
-  series.exceptions.retain(older => not made.replaces(older))
-  series.exceptions.push(made)
   plan.put(series)
+}
+
+fn put_last(edit exceptions: List<Exception>, made: Exception) {
+  exceptions.retain(it => it != made)
+  exceptions.push(made)
+}
+
+fn add_move(edit exceptions: List<Exception>, from: PlanDate, to: PlanDate, schedule: Schedule) {
+  taken = dates_of(from, schedule)
+  if not schedule.has(from.day_number()) { exceptions.retain(it => it != :skip(from)) }
+  release(edit exceptions, taken, from, schedule)
+
+  // A date that's moved on has one move, from the day that it first left.
+  var holds_from = Map<PlanDate, List<Hold>>()
+  for entry in taken {
+    first = if entry.move is some(older) and older.to == from { older.from } else { from }
+    holds_from.get_or_insert(first, []).push(hold_on(entry))
+  }
+
+  if taken.is_empty() { holds_from[from] = [] }
+  for first, holds in holds_from { exceptions.push(:moved(Move { from: first, to, holds })) }
+}
+
+// A day stands for the dates that are listed on it. If there are none, it stands for those that
+// shifted off it or were dropped there, and failing that, for those that were moved away.
+fn dates_of(date: PlanDate, schedule: Schedule) -> List<Entry> {
+  day: Day = date.day_number()
+  named = schedule.entries.filter(it => match it.move {
+    some(move) => move.from == date or move.to == date or it.falls_on(day)
+    none => it.falls_on(day)
+  })
+
+  listed = named.filter(it => it.landing() == day)
+  if not listed.is_empty() { return listed }
+  unlisted = named.filter(it => it.move is none or it.last_day() == day)
+  if unlisted.is_empty() { named } else { unlisted }
+}
+
+// A moved date keeps its hold, since days off may have left its slot vacant.
+fn hold_on(entry: Entry) -> Hold {
+  older = entry.move else return Hold.of(entry.slot)
+  older.holds.first_where(it => it.is_on(entry.slot)) else panic("its move holds it")
+}
+
+// Frees these dates from their moves. A move that this empties is removed, as is one from `from`
+// that changes no date.
+fn release(edit exceptions: List<Exception>, freed: [Entry], from: PlanDate, schedule: Schedule) {
+  exceptions = exceptions.filter_map(made => {
+    :moved(move) = made else return some(made)
+    holds = move.holds.filter(hold => not freed.any(it => it.slot.id == hold.id))
+    is_emptied = holds.is_empty() and not move.holds.is_empty()
+    if is_emptied or (move.from == from and not schedule.is_changed_by(made)) { return none }
+    some(Exception.moved(Move { ..move, holds }))
+  })
+}
+
+// Skipping the day that a date was moved from is a change of mind, so long as the skip will catch
+// that date, and the day has no other to be meant for.
+fn take_back_moves(edit exceptions: List<Exception>, date: PlanDate, schedule: Schedule) {
+  day: Day = date.day_number()
+  if schedule.has(day) { return }
+  freed = schedule.entries.filter(
+    it => it.move is some(move) and move.from == date and move.to != date and it.falls_on(day)
+  )
+  release(edit exceptions, freed, date, schedule)
+}
+
+fn add_skip(edit exceptions: List<Exception>, date: PlanDate) {
+  added = extras_left_on(date, exceptions)
+  exceptions.retain(it => not added.has(it))
+  put_last(edit exceptions, :skip(date))
+}
+
+// The new date gets an id that no move holds.
+fn add_extra(edit exceptions: List<Exception>, date: PlanDate) {
+  if not extras_left_on(date, exceptions).is_empty() { return }
+  var made = Exception.extra(date), number = 0
+  while is_moved(made, exceptions) {
+    number += 1
+    made = :extra_again(date, number)
+  }
+
+  exceptions.push(made)
+}
+
+fn extras_left_on(date: PlanDate, exceptions: [Exception]) -> List<Exception> {
+  day: Day = date.day_number()
+  exceptions.filter(it => it.added_slot()?.day == day and not is_moved(it, exceptions))
+}
+
+fn is_moved(extra: Exception, exceptions: [Exception]) -> Bool {
+  extra.added_slot() is some(slot) and exceptions.any(it => it.moves(slot))
 }
 
 // Reads a saved plan or a backup. The first format kept moves as they were entered.
@@ -51,7 +146,9 @@ fn with_holds(exceptions: [Exception], unmoved: [Entry]) -> List<Exception> {
     if edit holds.get(day) is some(taken) { taken.push(Hold.of(entry.slot)) }
   }
 
-  exceptions.map(made => match made {
+  // No skip reaches a moved date there either, so such a move has to come after the skip.
+  in_order = exceptions.sorted_by(it => it is :move(_, to) and exceptions.has(:skip(to)))
+  in_order.map(made => match made {
     :move(from, to) => Exception.moved(Move { from, to, holds: holds[from.day_number()] })
     else => made
   })

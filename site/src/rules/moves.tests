@@ -19,6 +19,10 @@ fn Plan.move(edit self, id: Int, from: Str, to: Str) {
   add_exception(edit self, id, :move(date("2027-{from}"), date("2027-{to}")))
 }
 
+fn Plan.skip(edit self, id: Int, day: Str) {
+  add_exception(edit self, id, :skip(date("2027-{day}")))
+}
+
 fn Plan.close(edit self, first: Str, last: Str) {
   @office.closures.push(Closure {
     name: "Break",
@@ -141,6 +145,44 @@ test "a moved date is skipped along with the one that it's counted from" {
   plan.move(timesheets, "02-09", "02-08")
   plan.revise(payday, it => it.days_off.on_holiday = :cancel)
   expect plan.days(timesheets, 2) == "23"
+}
+
+test "the day that a move names still stands for its date, and skipping it can't bring it back" {
+  var plan = paid_on([last_working_day])
+  plan.move(payday, "12-30", "12-17")
+  plan.close("12-27", "12-31")
+  plan.move(payday, "12-30", "12-16")
+  expect plan.days(payday, 12) == "16" and plan.series[0].exceptions.size == 1
+  plan.skip(payday, "12-30")
+  expect plan.days(payday, 12) == "16"
+}
+
+test "skipping the day that a date left replaces its move, and moving it replaces the skip" {
+  var plan = example_plan(2027)
+  plan.move(payday, "03-15", "03-17")
+  plan.skip(payday, "03-15")
+  expect plan.days(payday, 3) == "30" and plan.series[0].exceptions.size == 1
+  plan.move(payday, "03-15", "03-16")
+  expect plan.days(payday, 3) == "16 30" and plan.series[0].exceptions.size == 1
+}
+
+test "a date that's put on a day that another has left is moved or skipped alone" {
+  var plan = example_plan(2027)
+  plan.move(payday, "03-15", "03-17")
+  plan.move(payday, "03-30", "03-15")
+  var skipped = copy plan
+  skipped.skip(payday, "03-15")
+  expect skipped.days(payday, 3) == "17"
+  plan.move(payday, "03-15", "03-29")
+  expect plan.days(payday, 3) == "17 29"
+}
+
+test "a move outlasts a move of the added date that it's counted from" {
+  var plan = example_plan(2027)
+  add_exception(edit plan, payday, :extra(date("2027-03-22")))
+  plan.move(timesheets, "03-17", "03-16")
+  plan.move(payday, "03-22", "03-23")
+  expect plan.days(payday, 3) == "15 23 30" and plan.days(timesheets, 3) == "10 16 25"
 }
 
 test "a copy of a series has its moves" {

@@ -1,8 +1,7 @@
 // All of a series' dates, with the story of each.
 import ./calendar { Calendar }
-import ./date_id { DateId }
 import ./days { Day, Span }
-import ./entry { Entry, settle }
+import ./entry { Entry, settle, settle_added }
 import ./exception { Exception }
 import ./shift { DayOffRule }
 import ./slot { Slot }
@@ -31,8 +30,8 @@ pub fn Schedule.new(
     result.entries[i] == settle(slots[i], rule, exceptions, calendar)
   }
 
-  entries =
-    slots.map(slot => settle(slot, rule, exceptions, calendar)) + exceptions.filter_map(added_by)
+  entries = slots.map(slot => settle(slot, rule, exceptions, calendar))
+    + exceptions.filter_map(made => settle_added(made, exceptions))
   var dates = List<Day>()
   for entry in entries {
     if entry.landing() is some(day) { insert_once(edit dates, day) }
@@ -47,6 +46,10 @@ pub fn Schedule.has(self, day: Day) -> Bool {
   @dates.get(@dates.partition_point(it => it < day)) == day
 }
 
+pub fn Schedule.is_changed_by(self, made: Exception) -> Bool {
+  @entries.any(it => it.is_changed_by(made))
+}
+
 // Lists the entries that pass through these days, with counted ones in their parent's order. Those
 // that are counted from one day, and fare alike, are one date to the reader.
 pub fn Schedule.touching(self, span: Span) -> List<Entry> {
@@ -57,12 +60,6 @@ pub fn Schedule.touching(self, span: Span) -> List<Entry> {
   }
 
   found.sorted_by(it => if it.slot.cause is :counted(from) { from } else { Int.max_value() })
-}
-
-fn added_by(exception: Exception) -> Entry? {
-  :extra(date) = exception else return none
-  day: Day = date.day_number()
-  Entry { slot: Slot { id: DateId { origin: :added(day) }, day, cause: :added }, exception }
 }
 
 spec fn is_ascending(dates: [Day]) -> Bool {

@@ -48,7 +48,13 @@ pub view DayActions(day: Day, series_id: Int) {
 fn deciding_exception(schedule: Schedule, day: Day) -> Exception? {
   is_in = schedule.has(day)
   for entry in schedule.entries {
-    made = entry.exception else continue
+    last_word = entry.exception else continue
+    made = if entry.move is some(move) and day != entry.last_day() {
+      Exception.moved(move)
+    } else {
+      last_word
+    }
+
     decides = if is_in { entry.landing() == day } else { entry.path().has(day) }
     if decides and made is not :pause(_, _) | :skip_month(_) { return made }
   }

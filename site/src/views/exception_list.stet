@@ -9,7 +9,7 @@ pub view ExceptionList(series: Series) {
 
   <ul class="exceptions" tabindex="-1">
     for i, exception in series.exceptions key i {
-      is_used = saved.almanac.schedules[series.id].entries.any(it => it.exception == exception)
+      is_used = saved.almanac.schedules[series.id].is_changed_by(exception)
       <li>
         <span>
           {exception_name(exception)}

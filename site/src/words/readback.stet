@@ -105,6 +105,6 @@ pub fn exception_name(exception: Exception) -> Text {
     :skip_month(month) => "Never in {month_name(month)}"
     :move(from, to) | :moved(Move { from, to, .. }) =>
       "{plain_date(from.day_number())} moves to {plain_date(to.day_number())}"
-    :extra(date) => "Also on {plain_date(date.day_number())}"
+    :extra(date) | :extra_again(date, _) => "Also on {plain_date(date.day_number())}"
   }
 }

@@ -3,7 +3,6 @@ import ../rules/almanac { Almanac }
 import ../rules/calendar { Calendar, DayKind }
 import ../rules/days { Day, Span, month_of, weekday_of }
 import ../rules/entry { Entry }
-import ../rules/exception { Exception }
 import ../rules/position { Position }
 import ../rules/series { Series }
 import ./phrases { capitalized, listed, month_name, offset_name, position_name, short_date }
@@ -13,8 +12,12 @@ import ./readback { exception_name, parent_title }
 pub fn story(entry: Entry, series: Series, almanac: Almanac, year: Int) -> List<Text> {
   var sentences: List<Text> = [origin(entry, series, almanac, year)]
   if day_off(entry, series, almanac.calendar, year) is some(sentence) { sentences.push(sentence) }
-  if entry.exception is some(made) and entry.slot.cause != :added {
-    sentences.push(by_hand(made, year))
+  if entry.move is not none {
+    sentences.push("You moved it to {short_date(entry.last_day(), year)}.")
+  }
+
+  if entry.exception is some(made) and entry.landing() is none {
+    sentences.push("Your exception “{exception_name(made)}” skips it.")
   }
 
   sentences
@@ -78,7 +81,7 @@ fn day_off(entry: Entry, series: Series, calendar: Calendar, year: Int) -> Text?
 
   match entry.shift {
     :stays => none
-    :canceled if entry.exception is not none => "{obstacle}, so it would be canceled."
+    :canceled if entry.move is not none => "{obstacle}, so it would be canceled."
     :canceled => "{obstacle}, so it's canceled."
     :stranded => "{obstacle}, and there's no working day within two years to shift to."
     :moved(to) => {
@@ -88,9 +91,4 @@ fn day_off(entry: Entry, series: Series, calendar: Calendar, year: Int) -> Text?
       "{obstacle}, so it shifts to the {target}, {short_date(to, year)}."
     }
   }
-}
-
-fn by_hand(exception: Exception, year: Int) -> Text {
-  to = exception.places() else return "Your exception “{exception_name(exception)}” skips it."
-  "You moved it to {short_date(to, year)}."
 }
