@@ -1,6 +1,6 @@
 // Moves dates on the page, and then changes what's around them.
 import test_tabs { BrowserTab, css, open_tab }
-import ./reading { add_exception, choose, click_day, days_in, reasons }
+import ./reading { add_exception, choose, click_day, days_in, exceptions, reasons }
 
 with test_tabs
 
@@ -131,4 +131,18 @@ test "an added date moves, and its day can be added again" {
   expect days_in(tab, "March") == "15 18 30"
   add_exception(tab, "Add a date", [("Date", "2027-03-17")])
   expect days_in(tab, "March") == "15 17 18 30"
+}
+
+test "the list and the readback own up to a move that has no date" {
+  tab = open_tab("/")
+  move(tab, "03-15", "03-17")
+  tab.type("End", "2027-02-28")
+  tab.press("enter")
+  expect days_in(tab, "March") == ""
+  expect exceptions(tab) == ["15 March 2027 moves to 17 March 2027 changes no date"]
+  expect not tab.has_text(css(".small-print"), "moves to")
+  expect tab.has_text(css(".small-print"), "Moving 15 March 2027 to 17 March 2027 changes no date.")
+  tab.click("Remove the end")
+  expect days_in(tab, "March") == "17 30"
+  expect tab.has_text(css(".small-print"), "15 March 2027 moves to 17 March 2027.")
 }
