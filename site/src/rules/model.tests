@@ -1,6 +1,8 @@
 // Compares the rules with a slow, plain model. The model asks of each date in turn whether it fits,
 // and uses only the standard library's dates.
 import time { Date, YearMonth }
+import ../words/phrases { plain_date }
+import ../words/readback { small_print }
 import ./calendar { DayKind, Direction }
 import ./days { Weekday }
 import ./exception { Exception }
@@ -306,6 +308,19 @@ fn Model.add(edit self, id: Int, day: Date) {
   @added[(id, :added(id, day, number))] = day
 }
 
+fn Model.moves_made(self, id: Int) -> Set<Text> {
+  Set.of(@tracks(id).filter_map(track => {
+    (from, to) = (try track.put?.from, try track.landing)
+    if from == to { return none }
+    some("{plain_date(from.day_number())} moves to {plain_date(to.day_number())}")
+  }))
+}
+
+fn Plan.moves_read_back(self, id: Int) -> Set<Text> {
+  text = small_print(@series[id - 1])
+  Set.of(text.split('.').list().filter(it => it.contains("moves")).map(it => "{it.trim()}"))
+}
+
 fn Plan.change(edit self, id: Int, make_change: fn(edit Series)) {
   var series = copy @series[id - 1]
   make_change(edit series)
@@ -384,6 +399,7 @@ test "dates stay where they're put, through any run of changes" (
     plan.office = model.case.office()
     for id in 1..=3 {
       expect Set.of(plan.listed(id)) == Set.of(model.tracks(id).filter_map(it => it.landing))
+      expect plan.moves_read_back(id) == model.moves_made(id)
     }
   }
 }
