@@ -4,6 +4,7 @@ import ../rules/exception { Exception, Move }
 import ../rules/pattern { Pattern }
 import ../rules/plan { Plan }
 import ../rules/position { Position, WhenMissing }
+import ../rules/schedule { Schedule }
 import ../rules/series { Series }
 import ../rules/shift { DayOffRule, Response }
 import ./phrases {
@@ -22,7 +23,7 @@ pub fn headline(series: Series, plan: Plan) -> Text {
 }
 
 // The rest of the readback, which has a sentence for each other clause.
-pub fn small_print(series: Series) -> Text {
+pub fn small_print(series: Series, schedule: Schedule) -> Text {
   var sentences = List<Text>()
   if series.link is none {
     pattern = series.pattern
@@ -33,7 +34,7 @@ pub fn small_print(series: Series) -> Text {
   }
 
   sentences.push(days_off(series.days_off))
-  for exception in series.exceptions { sentences.push("{exception_name(exception)}.") }
+  for exception in series.exceptions { sentences.push(effect(exception, schedule)) }
   if series.exceptions.any(it => it.places() is not none) {
     sentences.push("A date that's placed by hand stays where it's put.")
   }
@@ -97,12 +98,30 @@ table outcome(response: Response) -> Str {
   :keep    => "stays where it is"
 }
 
+// An exception's name says what was asked for. This says what came of it.
+fn effect(exception: Exception, schedule: Schedule) -> Text {
+  match exception {
+    :moved(move) if not schedule.is_changed_by(exception) => "{attempt(move)} changes no date."
+    :moved(move) if not schedule.entries.any(it => it.exception == exception) =>
+      "{attempt(move)} leaves it on a day that you've since skipped."
+    :skip(date) if schedule.has(date.day_number()) =>
+      "{exception_name(exception)}, apart from a date that's placed there by hand."
+    else => "{exception_name(exception)}."
+  }
+}
+
+fn attempt(move: Move) -> Text {
+  (from, to) = (plain_date(move.from.day_number()), plain_date(move.to.day_number()))
+  if from == to { "Keeping {from} in place" } else { "Moving {from} to {to}" }
+}
+
 pub fn exception_name(exception: Exception) -> Text {
   match exception {
     :skip(date) => "Not on {plain_date(date.day_number())}"
     :pause(first, last) =>
       "Not from {plain_date(first.day_number())} to {plain_date(last.day_number())}"
     :skip_month(month) => "Never in {month_name(month)}"
+    :moved(move) if move.from == move.to => "{plain_date(move.to.day_number())} is kept in place"
     :move(from, to) | :moved(Move { from, to, .. }) =>
       "{plain_date(from.day_number())} moves to {plain_date(to.day_number())}"
     :extra(date) | :extra_again(date, _) => "Also on {plain_date(date.day_number())}"

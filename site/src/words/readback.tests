@@ -1,6 +1,7 @@
 import ../rules/example { example_plan }
 import ../rules/fixtures { date }
 import ../rules/link { Link }
+import ../rules/moves { add_exception }
 
 test "the example's headlines" {
   plan = example_plan(2027)
@@ -26,17 +27,44 @@ test "every clause that applies is read back, and none that doesn't" {
       positions: [position],
     },
     days_off: DayOffRule { on_holiday: :cancel, on_weekend: :later },
-    exceptions: [:moved(Move { from: date("2027-03-01"), to: date("2027-03-02"), holds: [] })],
   }
 
+  var plan = example_plan(2027)
+  plan.put(copy series)
+  add_exception(edit plan, 9, :move(date("2027-03-01"), date("2027-03-02")))
+  series = copy plan.series[5]
+  schedule = plan.schedule(9)
   shared = "A date on a holiday is canceled, and one on a weekend shifts to the working day after. "
     + "1 March 2027 moves to 2 March 2027. A date that's placed by hand stays where it's put."
   expect headline(series, Plan()) == "The fifth-to-last Monday of March, every year"
-  expect small_print(series)
+  expect small_print(series, schedule)
     == "It runs from 1 January 2027 to 30 June 2031. "
       + "A month with no fifth-to-last Monday uses its first Monday. {shared}"
 
   series.link = Link { parent: 1, count: 2, kind: :weekday(:friday), direction: :after }
   expect headline(series, example_plan(2027)) == "The second Friday after Payday"
-  expect small_print(series) == shared
+  expect small_print(series, schedule) == shared
+}
+
+test "each exception is read back as it turned out" {
+  var plan = example_plan(2027)
+  exceptions: List<Exception> = [
+    :move(date("2027-03-15"), date("2027-03-17")),
+    :move(date("2027-03-17"), date("2027-03-15")),
+    :move(date("2027-04-15"), date("2027-04-16")),
+    :skip(date("2027-04-16")),
+    :skip(date("2027-05-03")),
+    :move(date("2027-04-30"), date("2027-05-03")),
+    :move(date("2027-06-01"), date("2027-06-15")),
+  ]
+  for made in exceptions { add_exception(edit plan, 1, made) }
+  expect small_print(plan.series[0], plan.schedule(1)).split_text(". ").list()[3..] == [
+    "15 March 2027 is kept in place",
+    "Moving 15 April 2027 to 16 April 2027 leaves it on a day that you've since skipped",
+    "Not on 16 April 2027",
+    "Not on 3 May 2027, apart from a date that's placed there by hand",
+    "30 April 2027 moves to 3 May 2027",
+    "Moving 1 June 2027 to 15 June 2027 changes no date",
+    "A date that's placed by hand stays where it's put.",
+  ]
 }
