@@ -36,7 +36,7 @@ pub fn Entry.falls_on(self, day: Day) -> Bool {
 }
 
 // Where it landed, or else where it was when it was dropped.
-pub fn Entry.last_day(self) -> Day { @move?.to.day_number() else @shifted_day() }
+pub fn Entry.last_day(self) -> Day { @landing() else @move?.to.day_number() else @shifted_day() }
 
 // The days that it passes through, which are all the same if it never moves.
 pub fn Entry.path(self) -> [Day; 3] { [@slot.day, @shifted_day(), @last_day()] }
