@@ -3,6 +3,7 @@ import ./example { example_plan }
 import ./fixtures { date }
 import ./link { Link }
 import ./office { Closure }
+import ./pattern { Unit }
 import ./position { Position }
 
 const payday = 1
@@ -109,6 +110,17 @@ test "a reworded clause keeps its move only in a month where it plans the same d
   expect plan.days(payday, 4) == "15 28"
   plan.revise(payday, it => it.pattern.positions[1] = Position { nth: 30 })
   expect plan.days(payday, 3) == "15 26"
+}
+
+test "trying another unit leaves the moves as they were" {
+  var plan = example_plan(2027)
+  plan.move(payday, "03-15", "03-17")
+  plan.move(timesheets, "02-09", "02-08")
+  before = copy plan
+  unit = Unit.all[each(0..4)]
+  plan.revise(payday, it => it.pattern.unit = unit)
+  plan.revise(payday, it => it.pattern.unit = :month)
+  expect plan == before
 }
 
 test "a new count keeps a move only while it plans the same day" {

@@ -52,7 +52,8 @@ pub fn Series.carry_moves(edit self, before: Schedule, after: Schedule, is_own_e
   old_exceptions = copy @exceptions
   for edit made in @exceptions {
     if edit made is :moved(move) {
-      move.holds = move.holds.flat_map(it => it.through_edit(old_slots, new_slots, is_own_edit))
+      holds = move.holds.flat_map(it => it.through_edit(old_slots, new_slots, is_own_edit))
+      move.holds = Map.of(holds, it => (it.id, it)).values()  // Several may pass to one date.
     }
   }
 
