@@ -1,5 +1,6 @@
 import ../rules/example { example_plan }
 import ../rules/fixtures { date, on }
+import ../rules/moves { add_exception }
 import ../rules/office { Closure }
 import ../rules/plan { Plan }
 import ../rules/shift { DayOffRule }
@@ -81,6 +82,32 @@ test "dates that are counted from one day are told of once" {
   expect told("Timesheets due", "2027-04-27", plan)
     == ["In", "Payday is on Fri 30 Apr. Three working days before that is Tue 27 Apr."]
   expect Year.of(Almanac(plan).schedules[2], 2027).tally().merged == 0
+}
+
+test "a moved date says what would have become of it" {
+  var plan = example_plan(2027)
+  var board = copy plan.series[2]
+  board.pattern.start = date("2027-03-31")
+  plan.put(board)
+  add_exception(edit plan, 1, :move(date("2027-02-15"), date("2027-02-10")))
+  add_exception(edit plan, 3, :move(date("2027-03-31"), date("2027-04-01")))
+  add_exception(edit plan, 4, :move(date("2027-01-18"), date("2027-01-19")))
+  plan.office.closures.push(Closure {
+    name: "Refit",
+    first: date("2027-03-31"),
+    last: date("2027-03-31"),
+  })
+
+  expect told("Payday", "2027-02-12", plan).last() == "You moved it to Wed 10 Feb."
+  expect told("Board meeting", "2027-04-01", plan) == [
+    "In",
+    "The pattern now falls on Tue 30 Mar, which is outside its start and end.",
+    "You moved it to Thu 1 Apr.",
+  ]
+  expect told("Team meeting", "2027-01-19", plan)[2..] == [
+    "That's Martin Luther King Jr. Day, so it would be canceled.",
+    "You moved it to Tue 19 Jan.",
+  ]
 }
 
 test "an office that never opens still gives reasons" {
