@@ -28,10 +28,11 @@ The proofs are in site/src/rules, and are about calls that return.
 | A month that lacks the day is skipped or clamped as you chose | In any one month, the day is used if it's there. If not, skipping gives no date, and clamping gives the day of that kind where the count ran out, if the month has one. Clamping never spills into another month. | Putting the months together |
 | A shift goes the way you chose | A shifted date is on a working day, passes over no other, and goes before or after as you asked. Unless you placed it by hand, no date is on a day off that you said to avoid, or on a day that an exception rules out. | Which side is nearest, which weekday a day is, which days are holidays, and which an exception covers |
 | One series can hang on another | Each of the parent's dates is counted from, and a count that finds its day has covered exactly as many days of the kind as it was asked to. | That each count is given the series' own clauses and the right parent |
+| A moved date stays where you last put it | While a move holds a planned date, that date is on the To day, whatever the days off and your choices for them, unless you've since skipped that very day. | Which dates a move holds, that it goes on holding them through later changes, that it adds or loses no other, and moves of added dates |
 
 That no series hangs on itself, or on one that's gone, is checked at every change and whenever a plan is read.
 
-The readback, the reasons, the figures, the downloads, saving, undo and all that's drawn are only tested. The tests also compare generated series with a slow, separate model.
+The readback, the reasons, the figures, the downloads, saving, undo and all that's drawn are only tested. The tests also compare generated series, and runs of moves, skips and changes to the days off, with a slow, separate model.
 
 ## Moved dates
 
@@ -61,6 +62,8 @@ The readback, the reasons, the figures, the downloads, saving, undo and all that
 In site/src, rules/ works out the dates, words/ puts them into English, and views/ draws them. saved.stet, viewing.stet and today.stet have the state.
 
 A *pattern* or a *link* asks for *slots*. Each slot is settled by itself into an *entry*, which records any shift or exception. A *schedule* lists the days that its entries land on, and both the marks and the reasons are read from those entries.
+
+Each slot has an *id* that doesn't depend on the days off, and a move keeps a *hold* on each id that it took. So add exceptions and read saved plans through rules/moves.stet, which makes the holds.
 
 The page uses Stet's data table, tree view, undo, uploads, icons, dialogs, toasts, tabs, menus, tooltips, shortcuts and floating panel. It leaves out these:
 
