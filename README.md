@@ -41,7 +41,7 @@ The readback, the reasons, the figures, the downloads, saving, undo and all that
 - If the date that it's counted from is skipped or canceled, so is the moved date.
 - Moving or skipping the day that a hand-placed date is on acts on that date. A date that's moved twice has one move, from the day that it first left. Removing the skip of a moved date puts it back where you'd moved it.
 - From stands for the dates that are listed on that day. If there are none, it stands for those that shifted off it or were dropped there, and failing that, for those that you moved away from it.
-- **If you edit a series' own pattern or count, a move keeps its date just where that's still planned on the same day.** Otherwise it changes no date, until you edit the clause back. A series further down keeps its moves through a new count, or a new day of the month.
+- **If you edit a series' own pattern or count, a move keeps its date just where that's still planned on the same day.** Otherwise it changes no date, until an edit brings back its clause or plans that day again. A series further down keeps its moves through a new count, or a new day of the month.
 - The readback only says that a date moves if it does. A move with no date "changes no date", there and in the list of exceptions, and one that's moved back is "kept in place".
 - Plans and backups in the first format, where a move only named two days, open with the same dates. Each move then holds the dates that it was moving.
 

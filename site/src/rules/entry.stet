@@ -49,6 +49,7 @@ pub fn Entry.is_changed_by(self, made: Exception) -> Bool {
   if made is :moved(move) { @move == move } else { @exception == made }
 }
 
+// Whether both are counted from one day, and fare alike.
 pub fn Entry.retells(self, other: Entry) -> Bool {
   @slot.id.link is not none
     and @slot.cause == other.slot.cause

@@ -17,7 +17,8 @@ pub type Exception =
 
 pub Exception is Json
 
-// A move belongs to the dates that it holds, wherever they'd now fall. `from` is only its label.
+// A move belongs to the dates that it holds, wherever they'd now fall. `from` is what it's known
+// by.
 pub data Move { from: PlanDate, to: PlanDate, holds: List<Hold> }
 pub Move is Json
 

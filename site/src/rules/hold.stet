@@ -25,6 +25,8 @@ pub fn Hold.is_on(self, slot: Slot) -> Bool {
 // false if the edit was to a series that it hangs on.
 pub fn Hold.through_edit(self, before: [Slot], after: [Slot], is_own_edit: Bool) -> List<Hold> {
   was = before.first_where(it => it.id == @id)
+
+  // This is what's left of the hold if the edit plans no day for it.
   var hold = copy self
   if was is some(slot) and not slot.is_vacant() {
     hold = Hold { id: @id, day: slot.day, is_cut: true }

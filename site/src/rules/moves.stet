@@ -1,5 +1,4 @@
-// Adds exceptions to a plan. A person names a day, and a move belongs to the dates that it has
-// then.
+// Adds exceptions to a plan. A person names a day, and a move takes the dates that it then has.
 import json
 import ./days { Day, PlanDate }
 import ./entry { Entry }
