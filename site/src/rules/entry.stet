@@ -66,6 +66,38 @@ pub fn settle(slot: Slot, rule: DayOffRule, exceptions: [Exception], calendar: C
   claim if slot.cause is :orphaned(_) { result.landing() is none }
   claim if result.exception is some(made) { exceptions.has(made) }
 
+  // The exception that's blamed really moves this date, or rules out the day that it had got to.
+  claim if result.exception is some(made) {
+    if result.move is some(move) {
+      made == :moved(move) or made == :skip(move.to)
+    } else {
+      made.rules_out(if result.shift is :moved(day) { day } else { slot.day })
+    }
+  }
+
+  // A move or a shift is only told of if it's this date's own.
+  claim (result.move is not none) == is_moved
+  claim if result.move is some(move) {
+    any made in exceptions { made == :moved(move) and made.moves(slot) }
+  }
+
+  claim result.shift == :stays or result.shift == rule.shift(slot.day, calendar)
+
+  // Any other date goes where the choices for days off send it. It's only dropped if they drop it,
+  // or if an exception rules out one of its two days.
+  claim if not slot.is_vacant() and not is_moved {
+    if is_ruled_out(slot.day, exceptions) {
+      result.landing() is none and result.exception is not none
+    } else {
+      result.shift == rule.shift(slot.day, calendar) and match result.shift {
+        :stays => result.landing() == slot.day
+        :moved(day) if is_ruled_out(day, exceptions) => result.landing() is none
+        :moved(day) => result.landing() == day
+        :canceled | :stranded => result.landing() is none
+      }
+    }
+  }
+
   // Unless a date was placed by hand, it's never on a day that the person said to avoid.
   claim if result.exception is none and result.landing() is some(day) {
     (every made in exceptions { not made.rules_out(day) })
@@ -109,6 +141,10 @@ pub fn settle(slot: Slot, rule: DayOffRule, exceptions: [Exception], calendar: C
     shift,
     exception: if shift is :moved(day) { skipping(day, exceptions) } else { none },
   }
+}
+
+spec fn is_ruled_out(day: Day, exceptions: [Exception]) -> Bool {
+  any made in exceptions { made.rules_out(day) }
 }
 
 // Decides what becomes of the date that an exception adds, if it adds one.
