@@ -29,7 +29,7 @@ pub fn Calendar.is_kind(self, day: Day, kind: DayKind) -> Bool {
 }
 
 // How many days of a kind are within `distance` of `from` on one side, leaving out `from` itself.
-spec fn Calendar.passed(
+pub spec fn Calendar.passed(
   self,
   from: Day,
   direction: Direction,
