@@ -4,6 +4,7 @@ import ./days { Day, Weekday, weekday_of }
 
 // A count gives up after two years, so that it ends even if the office never opens.
 pub const reach = 730
+claim reach == 2 * 365
 
 pub data Calendar { work_week: List<Weekday>, holidays: Map<Day, Text> = Map() }
 
@@ -62,6 +63,14 @@ pub fn Calendar.count_off(
   // A count of one passes over no day of that kind.
   claim if count == 1 and result is some(day) {
     every between in min(day, from) + 1..max(day, from) { not @is_kind(between, kind) }
+  }
+
+  // It gives up just if there's no such day within reach.
+  claim if result is some(day) { (day - from).abs() <= reach }
+  claim if count == 1 and result is none {
+    every day in from - reach..=from + reach {
+      if (if direction == :before { day < from } else { day > from }) { not @is_kind(day, kind) }
+    }
   }
 
   var found = 0

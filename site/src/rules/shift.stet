@@ -1,6 +1,6 @@
 // What happens to one date that falls on a day off.
 import json { Json }
-import ./calendar { Calendar }
+import ./calendar { Calendar, reach }
 import ./days { Day }
 
 pub type Response = earlier | later | nearest | cancel | keep
@@ -20,6 +20,9 @@ pub fn DayOffRule.treats_as_holiday(self, day: Day, calendar: Calendar) -> Bool 
 pub fn DayOffRule.response_to(self, day: Day, calendar: Calendar) -> Response {
   claim if calendar.is_holiday(day) and @on_holiday != :keep { result == @on_holiday }
   claim if calendar.is_weekend(day) and not calendar.is_holiday(day) { result == @on_weekend }
+  claim if @on_holiday == :keep {
+    result == (if calendar.is_weekend(day) { @on_weekend } else { :keep })
+  }
 
   if @treats_as_holiday(day, calendar) { return @on_holiday }
   if calendar.is_weekend(day) { @on_weekend } else { :keep }
@@ -38,6 +41,24 @@ pub fn DayOffRule.shift(self, day: Day, calendar: Calendar) -> Shift {
       and (if response == :earlier { to < day })
       and (if response == :later { to > day })
       and (every between in min(to, day) + 1..max(to, day) { not calendar.is_working(between) })
+  }
+
+  // No working day on either side is nearer than the nearest, and a tie goes to the earlier one.
+  claim if response == :nearest and result is :moved(to) {
+    every other: Day {
+      (distance, other_distance) = ((to - day).abs(), (other - day).abs())
+      is_better = other_distance < distance or (other_distance == distance and other < to)
+      if is_better { not calendar.is_working(other) }
+    }
+  }
+
+  // A shift gives up just if there's no working day within reach, on any side that it may go to.
+  claim if result is :moved(to) { (to - day).abs() <= reach }
+  claim if result == :stranded {
+    every other: Day {
+      is_allowed = (other < day and response != :later) or (other > day and response != :earlier)
+      if is_allowed and (other - day).abs() <= reach { not calendar.is_working(other) }
+    }
   }
 
   found = match @response_to(day, calendar) {
