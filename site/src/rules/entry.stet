@@ -113,16 +113,8 @@ pub fn settle(slot: Slot, rule: DayOffRule, exceptions: [Exception], calendar: C
     result.landing() == slot.day
   }
 
-  // Whatever the days off and the choices for them, a moved date is where it was last put, unless
-  // that very day has been skipped since.
-  claim if exceptions.find_last_where(it => it.moves(slot)) is some(at)
-      and exceptions[at] is :moved(move) {
-    if exceptions[at..].has(:skip(move.to)) {
-      result.landing() is none
-    } else {
-      result.landing() is some(day) and day == move.to.day_number()
-    }
-  }
+  // Whatever the days off and the choices for them, a moved date is where it was last put.
+  claim result.is_where_last_put(exceptions)
 
   if moved(slot, exceptions) is some(entry) {
     // The shift only tells where it would have fallen.
@@ -143,12 +135,38 @@ pub fn settle(slot: Slot, rule: DayOffRule, exceptions: [Exception], calendar: C
   }
 }
 
+// If any moves hold its date, it's on the last one's To day, unless that has been skipped since.
+pub spec fn Entry.is_where_last_put(self, exceptions: [Exception]) -> Bool {
+  if exceptions.find_last_where(it => it.moves(@slot)) is some(at)
+      and exceptions[at] is :moved(move) {
+    if exceptions[at..].has(:skip(move.to)) {
+      @landing() is none
+    } else {
+      @landing() is some(day) and day == move.to.day_number()
+    }
+  }
+}
+
 spec fn is_ruled_out(day: Day, exceptions: [Exception]) -> Bool {
   any made in exceptions { made.rules_out(day) }
 }
 
 // Decides what becomes of the date that an exception adds, if it adds one.
 pub fn settle_added(made: Exception, exceptions: [Exception]) -> Entry? {
+  claim (result is not none) == (made is :extra(_) | :extra_again(_, _))
+  claim if result is some(entry) {
+    made.added_slot() == entry.slot and entry.slot.cause == :added
+  }
+
+  // It's on the day that was given, whatever else is ruled out, until it's moved.
+  claim if result is some(entry) and made is :extra(date) | :extra_again(date, _) {
+    if exceptions.any(it => it.moves(entry.slot)) {
+      entry.is_where_last_put(exceptions)
+    } else {
+      entry.move is none and entry.landing() is some(day) and day == date.day_number()
+    }
+  }
+
   slot = try made.added_slot()
   moved(slot, exceptions) else Entry { slot, exception: made }
 }

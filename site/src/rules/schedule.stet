@@ -30,6 +30,21 @@ pub fn Schedule.new(
     result.entries[i] == settle(slots[i], rule, exceptions, calendar)
   }
 
+  // The only other entries are those of the added dates, one for each.
+  claim result.entries[slots.size..]
+    == exceptions.filter_map(made => settle_added(made, exceptions))
+  claim every entry in result.entries[slots.size..] {
+    any made in exceptions { made.added_slot() == entry.slot }
+  }
+
+  // An added date is listed, even on a day off or in a skipped month, unless it has been moved.
+  claim every made in exceptions {
+    if made is :extra(date) | :extra_again(date, _) {
+      made.added_slot() is some(slot)
+        and (result.dates.has(date.day_number()) or exceptions.any(it => it.moves(slot)))
+    }
+  }
+
   entries = slots.map(slot => settle(slot, rule, exceptions, calendar))
     + exceptions.filter_map(made => settle_added(made, exceptions))
   var dates = List<Day>()
