@@ -30,6 +30,13 @@ pub fn weekday_of(day: Day) -> Weekday { Weekday.all[(day + 3).floor_mod(7)] }
 // Numbers the weeks, each of which runs from Monday to Sunday.
 pub fn week_of(day: Day) -> Int { (day + 3).floor_div(7) }
 
+// Weekdays are those of the standard library's calendar, and a new week begins on each Monday.
+pub proof fn weeks_match_the_calendar(date: Date) {
+  spec day = date.day_number()
+  claim Int(weekday_of(day)) + 1 == date.weekday()
+  claim week_of(day) - week_of(day - 1) == (if weekday_of(day) == :monday { 1 } else { 0 })
+}
+
 pub fn day_of(year: Int, month: Int, day: Int) -> Day {
   (Date.of(year, month, day) else panic("there's no such date")).day_number()
 }
@@ -46,6 +53,17 @@ pub fn Span.of_month(month: YearMonth) -> Span {
 
   first: Day = month.first_day().day_number()
   Span { first, last: first + time.days_in_month(month.year, month.month) - 1 }
+}
+
+// A month's span comes after the days of earlier months, and before those of later ones.
+pub proof fn months_match_the_calendar(month: YearMonth, date: Date) {
+  spec span = Span.of_month(month)
+  spec months_later = 12 * (date.year - month.year) + date.month - month.month
+  claim (date.day_number() < span.first) == (months_later < 0)
+  claim (date.day_number() > span.last) == (months_later > 0)
+
+  time.epoch_day_is_monotonic(date, month.first_day())
+  time.epoch_day_is_monotonic(month.last_day(), date)
 }
 
 pub fn Span.of_year(year: Int) -> Span {

@@ -1,7 +1,7 @@
 // A repeating pattern, such as "the last working day of every second month". It's always counted
 // from its start, and never from the date before, so a date that shifts can't drag the next along.
 import json { Json }
-import time { YearMonth }
+import time { Date, YearMonth }
 import ./calendar { Calendar }
 import ./date_id { DateId }
 import ./days { Day, PlanDate, Span, Weekday, day_of, month_of, week_of, weekday_of }
@@ -42,7 +42,14 @@ pub fn Pattern.add_position(edit self) {
 }
 
 pub fn Pattern.span(self) -> Span {
+  claim result.first == @start.day_number()
+  claim result.last == @last_date().day_number()
+
   Span { first: @start.day_number(), last: @end?.day_number() else day_of(days.last_year, 12, 31) }
+}
+
+spec fn Pattern.last_date(self) -> Date {
+  @end else Date { year: days.last_year, month: 12, day: 31 }
 }
 
 // Whether it's the turn of the day, week, month or year that this day is in.
@@ -55,6 +62,57 @@ pub fn Pattern.is_in_turn(self, day: Day) -> Bool {
   }
 
   elapsed % @interval == 0
+}
+
+// Whether a daily or weekly pattern falls on this day, leaving aside its start and its end.
+spec fn Pattern.has_beat(self, day: Day) -> Bool {
+  start = @start.day_number()
+  match @unit {
+    :day => (day - start) % @interval == 0
+    :week => @weekdays.has(weekday_of(day)) and (week_of(day) - week_of(start)) % @interval == 0
+    :month | :year => false
+  }
+}
+
+// Whether a monthly or yearly pattern uses this month, leaving aside its start and its end.
+spec fn Pattern.has_turn(self, month: YearMonth) -> Bool {
+  match @unit {
+    :day | :week => false
+    :month => (12 * (month.year - @start.year) + month.month - @start.month) % @interval == 0
+    :year => (month.year - @start.year) % @interval == 0 and month.month == @month
+  }
+}
+
+// Whether the clauses ask for the date that has this id. It can't depend on the days off, since it
+// isn't given them.
+pub spec fn Pattern.asks_for(self, id: DateId) -> Bool {
+  id.root is none and id.link is none and match id.origin {
+    :beat(day) => @has_beat(day) and @span().has(day)
+    :in_month(month, position) => @has_turn(month) and @positions.has(position) and @runs_in(month)
+    :added(_, _) => false
+  }
+}
+
+// Whether this is the month of the start or of the end, or is between them.
+spec fn Pattern.runs_in(self, month: YearMonth) -> Bool {
+  @start.year_month().months_until(month) >= 0
+    and month.months_until(@last_date().year_month()) >= 0
+}
+
+// Whether this slot is on the day that its id stands for, skipped or clamped as was chosen.
+pub spec fn Pattern.places(self, slot: Slot, calendar: Calendar) -> Bool {
+  match slot.id.origin {
+    :beat(day) => slot.day == day and slot.cause == :beat
+    :in_month(month, position) => {
+      whole = Span.of_month(month)
+      whole.has(slot.day) and match position.find_in(whole, @when_missing, calendar) {
+        :exact(day) => slot.day == day and slot.cause == :found(position)
+        :clamped(day) => slot.day == day and slot.cause == :clamped(position)
+        :missing => slot.cause == :missing(position)
+      }
+    }
+    :added(_, _) => false
+  }
 }
 
 pub fn Pattern.slots(self, calendar: Calendar) -> List<Slot> {
@@ -76,12 +134,55 @@ pub fn Pattern.slots(self, calendar: Calendar) -> List<Slot> {
     every slot in result { slot.cause is not :clamped(_) }
   }
 
+  // Each slot is one that the clauses ask for, on the day that they give it.
+  claim every slot in result { @asks_for(slot.id) and @places(slot, calendar) }
+
+  // From the start to the end, no day is missed, and nor is any position in a month that has its
+  // turn.
+  claim every day in @span().first..=@span().last {
+    if @has_beat(day) {
+      any slot in result { slot.id.origin == :beat(day) }
+    }
+  }
+
+  claim every month: YearMonth {
+    every position in @positions {
+      slot = @slot_at(position, month, calendar)
+      if @has_turn(month) and @span().has(slot.day) { result.has(slot) }
+    }
+  }
+
   span = @span()
   if not @has_positions() { return @beats(span) }
-  @start.year_month()
-    .through(month_of(span.last))
-    .flat_map(month => @slots_in(month, calendar))
-    .filter(slot => span.has(slot.day))
+  months = @months()
+  all = months.flat_map(month => @slots_in(month, calendar))
+  prove every slot in all { @asks_for(slot.id) and @places(slot, calendar) }
+  prove every month: YearMonth {
+    every position in @positions {
+      slot = @slot_at(position, month, calendar)
+      if @has_turn(month) and span.has(slot.day) { all.has(slot) }
+    }
+  } by {
+    days.months_match_the_calendar(month, @start)
+    days.months_match_the_calendar(month, @last_date())
+  }
+
+  all.filter(slot => span.has(slot.day))
+}
+
+fn Pattern.months(self) -> List<YearMonth> {
+  claim every month: YearMonth { result.has(month) == @runs_in(month) }
+
+  proof time.epoch_day_round_trip(@last_date())
+  (first, last) = (@start.year_month(), month_of(@span().last))
+  months = first.through(last)
+  prove months.size == max(0, first.months_until(last) + 1)
+  prove every i in 0..months.size { first.months_until(months[i]) == i }
+  prove every month: YearMonth {
+    if @runs_in(month) { months[first.months_until(month)] == month }
+  }
+
+  months
 }
 
 // The slots of its first and last months that the start and the end cut off. Days off can push a
@@ -98,6 +199,20 @@ pub fn Pattern.overhang(self, calendar: Calendar) -> List<Slot> {
 }
 
 fn Pattern.beats(self, span: Span) -> List<Slot> {
+  proved require not @has_positions()
+  claim every slot in result {
+    span.has(slot.day)
+      and @has_beat(slot.day)
+      and slot.cause == :beat
+      and slot.id == DateId { origin: :beat(slot.day) }
+  }
+
+  claim every day in span.first..=span.last {
+    if @has_beat(day) {
+      any slot in result { slot.day == day }
+    }
+  }
+
   var slots = List<Slot>()
   for day in span.first..=span.last {
     is_wanted = @unit == :day or @weekdays.has(weekday_of(day))
@@ -125,19 +240,27 @@ fn Pattern.slots_in(self, month: YearMonth, calendar: Calendar) -> List<Slot> {
     }
   }
 
-  span = Span.of_month(month)
+  claim if @has_positions() { has_turn == @has_turn(month) }
+  claim every i in 0..result.size { result[i] == @slot_at(@positions[i], month, calendar) }
+
   is_wanted = @unit == :month or month.month == @month
-  if not is_wanted or not @is_in_turn(span.first) { return [] }
-  @positions.map(position => {
-    id = DateId { origin: :in_month(month, position) }
-    match position.find_in(span, @when_missing, calendar) {
-      :exact(day) => Slot { id, day, cause: :found(position) }
-      :clamped(day) => Slot { id, day, cause: :clamped(position) }
-      :missing => Slot {
-        id,
-        day: if position.is_from_end { span.first } else { span.last },
-        cause: :missing(position),
-      }
+  proof time.epoch_day_round_trip(month.first_day())
+  if not is_wanted or not @is_in_turn(Span.of_month(month).first) { return [] }
+  @positions.map(position => @slot_at(position, month, calendar))
+}
+
+fn Pattern.slot_at(self, position: Position, month: YearMonth, calendar: Calendar) -> Slot {
+  claim result.id == DateId { origin: :in_month(month, position) } and @places(result, calendar)
+
+  id = DateId { origin: :in_month(month, position) }
+  span = Span.of_month(month)
+  match position.find_in(span, @when_missing, calendar) {
+    :exact(day) => Slot { id, day, cause: :found(position) }
+    :clamped(day) => Slot { id, day, cause: :clamped(position) }
+    :missing => Slot {
+      id,
+      day: if position.is_from_end { span.first } else { span.last },
+      cause: :missing(position),
     }
-  })
+  }
 }
