@@ -43,6 +43,10 @@ pub fn Link.slot_for(self, parent: Entry, calendar: Calendar) -> Slot {
   // The count starts from the day that the parent's date ended up on.
   claim if parent.landing() is some(from) { @counts(from, result, calendar) }
 
+  // Its id depends on neither the days off nor that day.
+  claim result.id.origin == parent.slot.id.origin and result.id.link == self
+  claim result.id.root == (parent.slot.id.root else @parent)
+
   (id, from) = (parent.slot.id.counted_by(self), parent.last_day())
   day = calendar.count_off(@count, @kind, @direction, from)
     else return Slot { id, day: from, cause: :out_of_reach }

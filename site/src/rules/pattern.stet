@@ -86,7 +86,7 @@ spec fn Pattern.has_turn(self, month: YearMonth) -> Bool {
 // Whether the clauses ask for the date that has this id. It can't depend on the days off, since it
 // isn't given them.
 pub spec fn Pattern.asks_for(self, id: DateId) -> Bool {
-  id.root is none and id.link is none and match id.origin {
+  id.root is none and id.link is none and @span().first <= @span().last and match id.origin {
     :beat(day) => @has_beat(day) and @span().has(day)
     :in_month(month, position) => @has_turn(month) and @positions.has(position) and @runs_in(month)
     :added(_, _) => false
@@ -141,7 +141,7 @@ pub fn Pattern.slots(self, calendar: Calendar) -> List<Slot> {
   // turn.
   claim every day in @span().first..=@span().last {
     if @has_beat(day) {
-      any slot in result { slot.id.origin == :beat(day) }
+      any slot in result { slot.id == DateId { origin: :beat(day) } }
     }
   }
 
@@ -156,7 +156,10 @@ pub fn Pattern.slots(self, calendar: Calendar) -> List<Slot> {
   if not @has_positions() { return @beats(span) }
   months = @months()
   all = months.flat_map(month => @slots_in(month, calendar))
-  prove every slot in all { @asks_for(slot.id) and @places(slot, calendar) }
+  prove every slot in all {
+    if span.has(slot.day) { @asks_for(slot.id) and @places(slot, calendar) }
+  }
+
   prove every month: YearMonth {
     every position in @positions {
       slot = @slot_at(position, month, calendar)
@@ -188,14 +191,51 @@ fn Pattern.months(self) -> List<YearMonth> {
 // The slots of its first and last months that the start and the end cut off. Days off can push a
 // date such as the last working day out there, and a move of it has to outlast that.
 pub fn Pattern.overhang(self, calendar: Calendar) -> List<Slot> {
+  claim every slot in result { @asks_for(slot.id) and not @span().has(slot.day) }
+  claim every slot in result { slot.cause is :missing(_) | :out_of_bounds }
+  claim every month: YearMonth {
+    every position in @positions {
+      cut = @slot_at(position, month, calendar)
+      if @asks_for(cut.id) and not @span().has(cut.day) {
+        any slot in result { slot.id == cut.id }
+      }
+    }
+  }
+
   span = @span()
   if not @has_positions() or span.last < span.first { return [] }
+  proof time.epoch_day_round_trip(@start)
+  proof time.epoch_day_round_trip(@last_date())
   (first, last) = (month_of(span.first), month_of(span.last))
   var slots = @slots_in(first, calendar)
   if last != first { slots += @slots_in(last, calendar) }
+  prove first == @start.year_month() and last == @last_date().year_month()
+  prove first.months_until(last) >= 0 by { time.epoch_day_is_monotonic(@last_date(), @start) }
+  prove every slot in slots { @asks_for(slot.id) and @places(slot, calendar) }
+  prove every month: YearMonth {
+    every position in @positions {
+      cut = @slot_at(position, month, calendar)
+      if @asks_for(cut.id) and not span.has(cut.day) { slots.has(cut) }
+    }
+  } by {
+    days.months_match_the_calendar(month, @start)
+    days.months_match_the_calendar(month, @last_date())
+  }
+
   slots
     .filter(slot => not span.has(slot.day))
     .map(slot => if slot.is_vacant() { slot } else { Slot { ..slot, cause: :out_of_bounds } })
+}
+
+// Whatever the days off, the slots and the overhang have just the ids that the clauses ask for.
+pub proof fn ids_ignore_days_off(pattern: Pattern, calendar: Calendar, id: DateId) {
+  claim if pattern.slots(calendar) returns within and pattern.overhang(calendar) returns outside {
+    pattern.asks_for(id) == (within.any(it => it.id == id) or outside.any(it => it.id == id))
+  }
+
+  if pattern.asks_for(id) and id.origin is :in_month(month, position) {
+    prove pattern.slot_at(position, month, calendar).id == id
+  }
 }
 
 fn Pattern.beats(self, span: Span) -> List<Slot> {
