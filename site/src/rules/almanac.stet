@@ -1,6 +1,6 @@
 import ./calendar { Calendar }
 import ./days { Day }
-import ./plan { Plan }
+import ./plan { Plan, is_worked_out }
 import ./schedule { Schedule }
 import ./series { Series }
 
@@ -8,6 +8,10 @@ import ./series { Series }
 pub data Almanac { plan: Plan, calendar: Calendar, schedules: Map<Int, Schedule> }
 
 pub fn Almanac.new(plan: Plan) -> Almanac {
+  // The page's dates follow from this plan's own series and days off.
+  claim result.plan == plan and identical(result.calendar, plan.office.calendar())
+  claim is_worked_out(plan.series, result.schedules, result.calendar)
+
   calendar = plan.office.calendar()
   Almanac { plan, schedules: plan.schedules(calendar), calendar }
 }

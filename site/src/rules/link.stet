@@ -34,6 +34,15 @@ pub fn Link.slots(self, parent: Schedule, calendar: Calendar) -> List<Slot> {
     slot.cause is :orphaned(_) or any from in parent.dates { @counts(from, slot, calendar) }
   }
 
+  // Dates that share a day are each counted from, under their own ids.
+  claim every entry in parent.entries {
+    if entry.landing() is some(from) {
+      any slot in result {
+        slot.id == entry.slot.id.counted_by(self) and @counts(from, slot, calendar)
+      }
+    }
+  }
+
   landed = parent.entries.filter(it => it.landing() is not none)
   landed.map(from => @slot_for(from, calendar)) + lost_entries(parent)
     .map(from => Slot { ..@slot_for(from, calendar), cause: :orphaned(from.last_day()) })

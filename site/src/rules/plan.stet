@@ -19,6 +19,35 @@ fn is_sound(all: [Series]) -> Bool {
   )
 }
 
+spec fn has_unique_ids(all: [Series]) -> Bool {
+  every one in all {
+    every other in all {
+      if one.id == other.id { one == other }
+    }
+  }
+}
+
+proof fn sound_ids_are_unique(all: [Series]) {
+  require is_sound(all)
+  claim has_unique_ids(all)
+
+  prove every one in all { all.count(it => it.id == one.id) == 1 }
+  prove every later in 0..all.size {
+    every earlier in 0..later { all[earlier].id != all[later].id }
+  } by {
+    counts_both(all, earlier, later, all[later].id)
+  }
+}
+
+proof fn counts_both(all: [Series], earlier: Int, later: Int, id: Int) {
+  require 0 <= earlier < later < all.size
+  claim if all[earlier].id == id and all[later].id == id { all.count(it => it.id == id) >= 2 }
+
+  prove all == all[..later] + all[later..]
+  prove if all[earlier].id == id { all[..later].count(it => it.id == id) >= 1 }
+  prove if all[later].id == id { all[later..].count(it => it.id == id) >= 1 }
+}
+
 // Lists this id, its parent's and so on, or returns none if they never come to a pattern.
 fn lineage(all: [Series], id: Int) -> List<Int>? {
   var ids = List<Int>(), next = id
@@ -93,25 +122,76 @@ fn Plan.adopt(edit self, take all: List<Series>) -> Bool {
 // Works out every series, by its id, from its start to the end of the century. The page shows a
 // slice of that, so a date can't depend on which year is in view.
 pub fn Plan.schedules(self, calendar: Calendar) -> Map<Int, Schedule> {
+  claim is_worked_out(@series, result, calendar)
+
+  proof sound_ids_are_unique(@series)
+  prove has_unique_ids(@parents_first())
   work_out(@parents_first(), calendar)
 }
 
 // Works out one series, and only those that it hangs on.
 pub fn Plan.schedule(self, id: Int) -> Schedule {
+  // It's the schedule that the page shows.
+  claim every all: Map<Int, Schedule> {
+    if is_worked_out(@series, all, @office.calendar()) { all.get(id) == result }
+  }
+
   var done = work_out(@with_ancestors([id]), @office.calendar())
   done.swap_remove(id) else panic("the plan has no such series")
 }
 
 pub fn Plan.parents_first(self) -> List<Series> {
+  claim every series: Series { result.has(series) == @series.has(series) }
+
   @series.sorted_by(it => (lineage(@series, it.id) else []).size)
 }
 
 fn Plan.with_ancestors(self, ids: [Int]) -> List<Series> {
+  claim every series in result { @series.has(series) }
+
   @parents_first().filter(series => ids.any(id => @descends(id, series.id)))
 }
 
+// Whether each series has the schedule that its own clauses give, from the one that its parent has.
+pub spec fn is_worked_out(
+  all: [Series],
+  schedules: Map<Int, Schedule>,
+  calendar: Calendar,
+) -> Bool {
+  every series in all {
+    schedules.get(series.id) is some(schedule)
+      and series.gives(schedule, series.parent_in(schedules), calendar)
+  }
+}
+
 fn work_out(parents_first: [Series], calendar: Calendar) -> Map<Int, Schedule> {
+  claim if has_unique_ids(parents_first) { is_worked_out(parents_first, result, calendar) }
+
+  // There's only one way to work them out.
+  claim every other: Map<Int, Schedule> {
+    if is_worked_out(parents_first, other, calendar) {
+      every id, schedule in result { other.get(id) == schedule }
+    }
+  }
+
   var done = Map<Int, Schedule>()
-  for series in parents_first { done[series.id] = series.schedule(done, calendar) }
+  for at, series in parents_first {
+    invariant every id, _ in done {
+      any earlier in parents_first[..at] { earlier.id == id }
+    }
+
+    invariant if has_unique_ids(parents_first) {
+      is_worked_out(parents_first[..at], done, calendar)
+    }
+
+    invariant every other: Map<Int, Schedule> {
+      if is_worked_out(parents_first, other, calendar) {
+        every id, schedule in done { other.get(id) == schedule }
+      }
+    }
+
+    done[series.id] = series.schedule(done, calendar)
+  }
+
   done
 }

@@ -34,12 +34,40 @@ pub fn Series.hang_on(edit self, new_parent: Int?) {
 
 // `done` has the schedule of any series that this one hangs on.
 pub fn Series.schedule(self, done: Map<Int, Schedule>, calendar: Calendar) -> Schedule {
+  claim @gives(result, @parent_in(done), calendar)
+
   slots = match @link {
     some(link) => link.slots(done.get(link.parent) else panic("parents come first"), calendar)
-    none => @pattern.slots(calendar) + @pattern.overhang(calendar).filter(it => @moves(it))
+    none => @own_slots(calendar)
   }
 
   Schedule(slots, @days_off, @exceptions, calendar)
+}
+
+pub spec fn Series.parent_in(self, all: Map<Int, Schedule>) -> Schedule? {
+  if @link is some(link) { all.get(link.parent) } else { none }
+}
+
+// Whether a schedule has just the slots of this series' pattern, or of its count from `parent`,
+// settled by its own choices and exceptions. The claims of the functions here say what those are.
+pub spec fn Series.gives(self, schedule: Schedule, parent: Schedule?, calendar: Calendar) -> Bool {
+  opaque
+  match @link {
+    some(link) => parent is some(above)
+      and schedule == Schedule(link.slots(above, calendar), @days_off, @exceptions, calendar)
+    none => schedule == Schedule(@own_slots(calendar), @days_off, @exceptions, calendar)
+  }
+}
+
+fn Series.own_slots(self, calendar: Calendar) -> List<Slot> {
+  // These are the pattern's slots, and those past its ends that a move holds.
+  claim every slot: Slot {
+    result.has(slot)
+      == (@pattern.slots(calendar).has(slot)
+        or (@pattern.overhang(calendar).has(slot) and @moves(slot)))
+  }
+
+  @pattern.slots(calendar) + @pattern.overhang(calendar).filter(it => @moves(it))
 }
 
 fn Series.moves(self, slot: Slot) -> Bool { @exceptions.any(it => it.moves(slot)) }
