@@ -1,13 +1,10 @@
 // Compares the rules with a slow, plain model. The model asks of each date in turn whether it fits,
 // and uses only the standard library's dates.
-import time { Date, YearMonth }
-import ../words/phrases { plain_date }
-import ../words/readback { small_print }
+import time { Date }
 import ./calendar { DayKind, Direction }
 import ./days { Weekday }
 import ./exception { Exception }
 import ./link { Link }
-import ./moves { add_exception }
 import ./office { Closure, Office }
 import ./pattern { Pattern, Unit }
 import ./plan { Plan }
@@ -16,11 +13,11 @@ import ./series { Series }
 import ./shift { DayOffRule }
 
 // Days are drawn from one winter, so that they collide. It has a new year and a leap day.
-type Offset = Int where 0 <= it <= 120
-type Small = Int where 1 <= it <= 4
-type WorkDays = Int where 1 <= it <= 7  // Counting from Monday.
+pub type Offset = Int where 0 <= it <= 120
+pub type Small = Int where 1 <= it <= 4
+pub type WorkDays = Int where 1 <= it <= 7  // Counting from Monday.
 
-data Case {
+pub data Case {
   start: Offset,
   interval: Small,
   unit: Unit,
@@ -35,9 +32,9 @@ data Case {
   link: (Small, DayKind, Direction),
 }
 
-fn plus(date: Date, count: Int) -> Date { date.plus_days(count) else panic("it's in range") }
+pub fn plus(date: Date, count: Int) -> Date { date.plus_days(count) else panic("it's in range") }
 
-fn winter(offset: Int) -> Date { plus(Date { year: 2027, month: 12, day: 1 }, offset) }
+pub fn winter(offset: Int) -> Date { plus(Date { year: 2027, month: 12, day: 1 }, offset) }
 
 const end = winter(460)
 
@@ -54,7 +51,7 @@ fn Case.is_kind(self, date: Date, kind: DayKind) -> Bool {
   }
 }
 
-fn Case.is_at(self, date: Date, position: Position) -> Bool {
+pub fn Case.is_at(self, date: Date, position: Position) -> Bool {
   so_far = date.with_day(1).through(date).count(it => @is_kind(it, position.kind))
   to_come = date.through(date.with_day(31)).count(it => @is_kind(it, position.kind))
   (rank, left) = if position.is_from_end { (to_come, so_far) } else { (so_far, to_come) }
@@ -62,7 +59,7 @@ fn Case.is_at(self, date: Date, position: Position) -> Bool {
   @is_kind(date, position.kind) and (rank == position.nth or is_clamped)
 }
 
-fn Case.fits(self, date: Date) -> Bool {
+pub fn Case.fits(self, date: Date) -> Bool {
   start = winter(@start)
   years = date.year - start.year
   is_at_position = @positions.any(it => @is_at(date, it))
@@ -81,7 +78,7 @@ fn Case.next(self, from: Date, step: Int, kind: DayKind) -> Date {
   date
 }
 
-fn Case.shifted(self, date: Date, rule: DayOffRule) -> Date? {
+pub fn Case.shifted(self, date: Date, rule: DayOffRule) -> Date? {
   var response = if date.weekday() > @work_days { rule.on_weekend } else { :keep }
   if @is_holiday(date) and rule.on_holiday != :keep { response = rule.on_holiday }
   (back, ahead) = (@next(date, -1, :working_day), @next(date, 1, :working_day))
@@ -100,7 +97,7 @@ fn Case.parent_dates(self) -> List<Date> {
   planned.filter_map(it => @shifted(it, @rules[0])).filter(it => not skipped.has(it))
 }
 
-fn Case.count_from(self, from: Date) -> Date {
+pub fn Case.count_from(self, from: Date) -> Date {
   (count, kind, direction) = @link
   var date = from
   for _ in 0..count {
@@ -112,7 +109,7 @@ fn Case.count_from(self, from: Date) -> Date {
 
 fn Case.follow(self, from: Date) -> Date? { @shifted(@count_from(from), @rules[1]) }
 
-fn Case.office(self) -> Office {
+pub fn Case.office(self) -> Office {
   Office {
     work_week: Weekday.all[..@work_days],
     region: :nowhere,
@@ -120,7 +117,7 @@ fn Case.office(self) -> Office {
   }
 }
 
-fn Case.plan(self) -> Plan {
+pub fn Case.plan(self) -> Plan {
   pattern = Pattern {
     start: winter(@start),
     end,
@@ -151,255 +148,4 @@ test "a series and its follower have the dates that the model gives" (case: Case
   expected = case.parent_dates()
   expect schedules[1].dates == each_once(expected)
   expect schedules[2].dates == each_once(expected.filter_map(it => case.follow(it)))
-}
-
-// The rest of the model follows each date through a run of changes. It has three series, of which
-// each hangs on the one before.
-type SeriesId = Int where 1 <= it <= 3
-
-// A day of the winter, one that some date passes through, or one that an earlier step named.
-type Target = any_day(Offset) | day_of(date: Offset, stage: Small) | again(ago: Small)
-
-type Step =
-  | move(SeriesId, from: Target, to: Target)
-  | skip(SeriesId, Target)
-  | add(SeriesId, Target)
-  | pause(SeriesId, first: Target, days: Small)
-  | close(first: Offset, days: Small, is_weeks: Bool)
-  | reopen
-  | work(WorkDays)
-  | choose([DayOffRule; 2])
-
-type Steps = List<Step> where it.size <= 16
-
-// A date has the same name as the one that it's counted from.
-type Name = on(Date) | in_month(YearMonth, Position) | added(series: Int, day: Date, number: Int)
-
-// Where a date was moved to. `from` is the day that it was first taken from.
-data Put { from: Date, to: Date, is_skipped: Bool = false }
-
-// `natural` has the days that it's planned on and shifts to, leaving aside any move.
-data Track { name: Name, natural: List<Date> = [], put: Put? = none, landing: Date? = none }
-
-data Model {
-  case: Case,
-  last: Date,
-  put: Map<(Int, Name), Put> = Map(),
-  added: Map<(Int, Name), Date> = Map(),
-  skipped: Set<(Int, Date)> = Set(),
-  paused: Set<(Int, Date)> = Set(),
-  named: List<Date> = [],
-}
-
-fn Model.rules_out(self, id: Int, day: Date) -> Bool {
-  @skipped.has((id, day)) or @paused.has((id, day))
-}
-
-fn Model.planned(self, id: Int) -> List<(Name, Date?)> {
-  var found = List<(Name, Date?)>()
-  start = winter(@case.start)
-  if id > 1 {
-    for track in @tracks(id - 1) {
-      found.push((track.name, @case.count_from(track.landing else continue)))
-    }
-  } else if @case.unit is :day | :week {
-    for date in start.through(@last) {
-      if @case.fits(date) { found.push((:on(date), date)) }
-    }
-  } else {
-    fitting = start.through(@last).filter(it => @case.fits(it))
-    for month in start.year_month().through(@last.year_month()) {
-      for position in @case.positions {
-        date = fitting.first_where(it => it.year_month() == month and @case.is_at(it, position))
-        found.push((:in_month(month, position), date))
-      }
-    }
-  }
-
-  found
-}
-
-fn Model.tracks(self, id: Int) -> List<Track> {
-  var tracks = @planned(id).map(((name, planned)) => {
-    date = planned else return Track { name }
-    if @rules_out(id, date) and not @put.has((id, name)) { return Track { name, natural: [date] } }
-    shifted = @case.shifted(date, @case.rules[min(id, 2) - 1])
-      else return Track { name, natural: [date] }
-    Track {
-      name,
-      natural: [date, shifted],
-      landing: if @rules_out(id, shifted) { none } else { shifted },
-    }
-  })
-
-  for (owner, name), date in @added {
-    if owner == id { tracks.push(Track { name, natural: [date], landing: date }) }
-  }
-
-  for edit track in tracks {
-    put = @put.get((id, track.name)) else continue
-    track.put = put
-    track.landing = if put.is_skipped { none } else { put.to }
-  }
-
-  tracks
-}
-
-fn Model.pick(edit self, id: Int, target: Target) -> Date {
-  tracks = @tracks(id).filter(it => not it.natural.is_empty())
-  day = match target {
-    :day_of(date, stage) if not tracks.is_empty() => {
-      track = tracks[date % tracks.size]
-      track.natural.get(stage - 1) else (track.landing else winter(date))
-    }
-    :any_day(offset) | :day_of(offset, _) => winter(offset)
-    :again(ago) => @named.get(@named.size - ago) else winter(ago)
-  }
-
-  @named.push(day)
-  day
-}
-
-fn Model.move(edit self, id: Int, from: Date, to: Date) {
-  tracks = @tracks(id)
-  var taken = tracks.filter(it => it.landing == from)
-  if taken.is_empty() {
-    @set_skipped(id, from, false)
-    taken =
-      tracks.filter(it => if it.put is some(put) { put.to == from } else { it.natural.has(from) })
-  }
-
-  if taken.is_empty() {
-    taken = tracks.filter(it => it.natural.has(from) or it.put?.from == from)
-  }
-
-  for track in taken {
-    first = if track.put is some(put) and put.to == from { put.from } else { from }
-    @put[(id, track.name)] = Put { from: first, to }
-  }
-}
-
-fn Model.skip(edit self, id: Int, day: Date) {
-  tracks = @tracks(id)
-  is_listed = tracks.any(it => it.landing == day)
-  for track in tracks {
-    put = track.put else continue
-    is_change_of_mind =
-      not is_listed and put.from == day and put.to != day and track.natural.has(day)
-    if is_change_of_mind { _ = @put.swap_remove((id, track.name)) }
-  }
-
-  moved = @put.keys()
-  @added.retain((key, date) => key.0 != id or date != day or moved.has(key))
-  @set_skipped(id, day, true)
-}
-
-fn Model.set_skipped(edit self, id: Int, day: Date, is_skipped: Bool) {
-  if is_skipped { @skipped.add((id, day)) } else { _ = @skipped.swap_remove((id, day)) }
-  for (owner, _), edit put in @put {
-    if owner == id and put.to == day { put.is_skipped = is_skipped }
-  }
-}
-
-// Adding a day again gives the same date back, unless that one has been moved away.
-fn Model.add(edit self, id: Int, day: Date) {
-  var number = 0
-  while @put.has((id, :added(id, day, number))) { number += 1 }
-  @added[(id, :added(id, day, number))] = day
-}
-
-fn Model.moves_made(self, id: Int) -> Set<Text> {
-  Set.of(@tracks(id).filter_map(track => {
-    (from, to) = (try track.put?.from, try track.landing)
-    if from == to { return none }
-    some("{plain_date(from.day_number())} moves to {plain_date(to.day_number())}")
-  }))
-}
-
-fn Plan.moves_read_back(self, id: Int) -> Set<Text> {
-  text = small_print(@series[id - 1], @schedule(id))
-  Set.of(text.split('.').list().filter(it => it.contains("moves")).map(it => "{it.trim()}"))
-}
-
-fn Plan.change(edit self, id: Int, make_change: fn(edit Series)) {
-  var series = copy @series[id - 1]
-  make_change(edit series)
-  @put(series)
-}
-
-fn Plan.listed(self, id: Int) -> List<Date> { @schedule(id).dates.map(days.date_of) }
-
-test "dates stay where they're put, through any run of changes" (
-  case: Case,
-  length: Offset,
-  steps: Steps,
-) {
-  set_time_limit(120s)
-  var model = Model {
-    case: Case { ..case, start: case.start % 40 },
-    last: winter(120 - length % 70),
-  }
-
-  var plan = model.case.plan()
-  plan.office = case.office()
-  plan.put(Series { ..plan.series[1], id: 3 })
-  plan.change(3, it => it.hang_on(2))
-  plan.change(1, it => {
-    it.pattern.end = model.last
-    it.exceptions = []
-  })
-
-  for step in steps {
-    match step {
-      :move(id, source, target) => {
-        from = model.pick(id, source)
-        to = model.pick(id, target)
-        if from == to { continue }  // The page refuses this.
-        model.move(id, from, to)
-        before = plan.listed(id)
-        add_exception(edit plan, id, :move(from, to))
-
-        // Whatever the model says, moving a listed day neither adds nor loses another.
-        if before.has(from) {
-          expect Set.of(plan.listed(id)) == Set.of(before.filter(it => it != from) + [to])
-        }
-      }
-      :skip(id, target) => {
-        day = model.pick(id, target)
-        model.skip(id, day)
-        before = plan.listed(id)
-        add_exception(edit plan, id, :skip(day))
-
-        // A skipped day is gone, and its date turns up nowhere else.
-        expect plan.listed(id).all(it => it != day and before.has(it))
-      }
-      :add(id, target) => {
-        day = model.pick(id, target)
-        model.add(id, day)
-        add_exception(edit plan, id, :extra(day))
-      }
-      :pause(id, target, days) => {
-        first = model.pick(id, target)
-        for day in first.through(plus(first, days)) { model.paused.add((id, day)) }
-        add_exception(edit plan, id, :pause(first, plus(first, days)))
-      }
-      :close(first, days, is_weeks) => {
-        for offset in first..min(121, first + days * (if is_weeks { 7 } else { 1 })) {
-          model.case.holidays.push(offset)
-        }
-      }
-      :reopen => model.case.holidays = []
-      :work(days) => model.case.work_days = days
-      :choose(rules) => {
-        model.case.rules = rules
-        for id in 1..=3 { plan.change(id, it => it.days_off = rules[min(id, 2) - 1]) }
-      }
-    }
-
-    plan.office = model.case.office()
-    for id in 1..=3 {
-      expect Set.of(plan.listed(id)) == Set.of(model.tracks(id).filter_map(it => it.landing))
-      expect plan.moves_read_back(id) == model.moves_made(id)
-    }
-  }
 }
