@@ -1,11 +1,13 @@
 // Follows each date through a run of changes, in the rules and in a slow model. The plan has three
 // series, of which each hangs on the one before.
+import json
 import time { Date, YearMonth }
 import ../words/phrases { plain_date }
 import ../words/readback { small_print }
 import ./days
+import ./exception { Exception }
 import ./model { Case, Offset, Small, WorkDays, plus, winter }
-import ./moves { add_exception }
+import ./moves { add_exception, read_plan }
 import ./plan { Plan }
 import ./position { Position }
 import ./series { Series }
@@ -21,6 +23,9 @@ type Step =
   | skip(SeriesId, Target)
   | add(SeriesId, Target)
   | pause(SeriesId, first: Target, days: Small)
+  | skip_month(SeriesId, Target)
+  | remove(SeriesId, nth: Offset)
+  | save
   | close(first: Offset, days: Small, is_weeks: Bool)
   | reopen
   | work(WorkDays)
@@ -31,8 +36,8 @@ type Steps = List<Step> where it.size <= 16
 // A date has the same name as the one that it's counted from.
 type Name = on(Date) | in_month(YearMonth, Position) | added(series: Int, day: Date, number: Int)
 
-// Where a date was moved to. `from` is the day that it was first taken from.
-data Put { from: Date, to: Date, is_skipped: Bool = false }
+// Where a date was moved to. `from` is the day that it was first taken from, and `made` tells when.
+data Put { series: Int, name: Name, from: Date, to: Date, made: Int, is_skipped: Bool = false }
 
 // `natural` has the days that it's planned on and shifts to, leaving aside any move.
 data Track { name: Name, natural: List<Date> = [], put: Put? = none, landing: Date? = none }
@@ -40,15 +45,22 @@ data Track { name: Name, natural: List<Date> = [], put: Put? = none, landing: Da
 data Model {
   case: Case,
   last: Date,
-  put: Map<(Int, Name), Put> = Map(),
+  puts: List<Put> = [],
   added: Map<(Int, Name), Date> = Map(),
   skipped: Set<(Int, Date)> = Set(),
-  paused: Set<(Int, Date)> = Set(),
+  pauses: List<(Int, Date, Date)> = [],
+  skipped_months: List<(Int, Int)> = [],
   named: List<Date> = [],
 }
 
 fn Model.rules_out(self, id: Int, day: Date) -> Bool {
-  @skipped.has((id, day)) or @paused.has((id, day))
+  @skipped.has((id, day))
+    or @skipped_months.has((id, Int(day.month)))
+    or @pauses.any(((owner, first, last)) => owner == id and first <= day and day <= last)
+}
+
+fn Model.put_of(self, id: Int, name: Name) -> Put? {
+  @puts.last_where(it => it.series == id and it.name == name)
 }
 
 fn Model.planned(self, id: Int) -> List<(Name, Date?)> {
@@ -78,7 +90,7 @@ fn Model.planned(self, id: Int) -> List<(Name, Date?)> {
 fn Model.tracks(self, id: Int) -> List<Track> {
   var tracks = @planned(id).map(((name, planned)) => {
     date = planned else return Track { name }
-    if @rules_out(id, date) and not @put.has((id, name)) { return Track { name, natural: [date] } }
+    if @rules_out(id, date) and @put_of(id, name) is none { return Track { name, natural: [date] } }
     shifted = @case.shifted(date, @case.rules[min(id, 2) - 1])
       else return Track { name, natural: [date] }
     Track {
@@ -93,7 +105,7 @@ fn Model.tracks(self, id: Int) -> List<Track> {
   }
 
   for edit track in tracks {
-    put = @put.get((id, track.name)) else continue
+    put = @put_of(id, track.name) else continue
     track.put = put
     track.landing = if put.is_skipped { none } else { put.to }
   }
@@ -129,39 +141,66 @@ fn Model.move(edit self, id: Int, from: Date, to: Date) {
     taken = tracks.filter(it => it.natural.has(from) or it.put?.from == from)
   }
 
+  @release(id, taken, from)
   for track in taken {
     first = if track.put is some(put) and put.to == from { put.from } else { from }
-    @put[(id, track.name)] = Put { from: first, to }
+    @puts.push(Put { series: id, name: track.name, from: first, to, made: @named.size })
   }
+}
+
+// Forgets these dates' moves, and any move from this day that changes no date.
+fn Model.release(edit self, id: Int, freed: [Track], from: Date) {
+  in_use = @tracks(id).filter_map(it => it.put).map(it => (it.from, it.made))
+  @puts.retain(put => {
+    is_idle = put.from == from and not in_use.has((from, put.made))
+    put.series != id or not (is_idle or freed.any(it => it.name == put.name))
+  })
 }
 
 fn Model.skip(edit self, id: Int, day: Date) {
   tracks = @tracks(id)
-  is_listed = tracks.any(it => it.landing == day)
-  for track in tracks {
-    put = track.put else continue
-    is_change_of_mind =
-      not is_listed and put.from == day and put.to != day and track.natural.has(day)
-    if is_change_of_mind { _ = @put.swap_remove((id, track.name)) }
+  if not tracks.any(it => it.landing == day) {
+    taken_back = tracks.filter(
+      it => it.put is some(put) and put.from == day and put.to != day and it.natural.has(day)
+    )
+    @release(id, taken_back, day)
   }
 
-  moved = @put.keys()
+  moved = @puts.map(it => (it.series, it.name))
   @added.retain((key, date) => key.0 != id or date != day or moved.has(key))
   @set_skipped(id, day, true)
 }
 
 fn Model.set_skipped(edit self, id: Int, day: Date, is_skipped: Bool) {
   if is_skipped { @skipped.add((id, day)) } else { _ = @skipped.swap_remove((id, day)) }
-  for (owner, _), edit put in @put {
-    if owner == id and put.to == day { put.is_skipped = is_skipped }
+  for edit put in @puts {
+    if put.series == id and put.to == day { put.is_skipped = is_skipped }
   }
 }
 
 // Adding a day again gives the same date back, unless that one has been moved away.
 fn Model.add(edit self, id: Int, day: Date) {
   var number = 0
-  while @put.has((id, :added(id, day, number))) { number += 1 }
+  while @put_of(id, :added(id, day, number)) is not none { number += 1 }
   @added[(id, :added(id, day, number))] = day
+}
+
+fn Model.remove(edit self, id: Int, made: Exception) {
+  match made {
+    :skip(day) => @set_skipped(id, day, false)
+    :pause(first, last) => @pauses.retain(it => it != (id, first, last))
+    :skip_month(month) => @skipped_months.retain(it => it != (id, Int(month)))
+    :moved(move) => @puts.retain(it => (it.series, it.from, it.to) != (id, move.from, move.to))
+    :extra(day) => _ = @added.swap_remove((id, :added(id, day, 0)))
+    :extra_again(day, number) => _ = @added.swap_remove((id, :added(id, day, number)))
+    :move(_, _) => panic("a plan keeps its moves with their holds")
+  }
+}
+
+// The model knows a move by its two days, as a reader does, so such twins are removed together.
+fn reads_alike(one: Exception, other: Exception) -> Bool {
+  (:moved(move), :moved(twin)) = (one, other) else return one == other
+  move.from == twin.from and move.to == twin.to
 }
 
 fn Model.moves_made(self, id: Int) -> Set<Text> {
@@ -236,8 +275,26 @@ test "dates stay where they're put, through any run of changes" (
       }
       :pause(id, target, days) => {
         first = model.pick(id, target)
-        for day in first.through(plus(first, days)) { model.paused.add((id, day)) }
+        model.pauses.push((id, first, plus(first, days)))
         add_exception(edit plan, id, :pause(first, plus(first, days)))
+      }
+      :skip_month(id, target) => {
+        month = model.pick(id, target).month
+        model.skipped_months.push((id, month))
+        add_exception(edit plan, id, :skip_month(month))
+      }
+      :remove(id, nth) => {
+        all = copy plan.series[id - 1].exceptions
+        if all.is_empty() { continue }
+        for made in all.filter(it => reads_alike(it, all[nth % all.size])) {
+          model.remove(id, made)
+          plan.change(id, it => it.remove_exception(made))
+        }
+      }
+      :save => {
+        reopened = read_plan(json.encode(plan)) else panic("a saved plan opens")
+        expect reopened == plan
+        plan = reopened
       }
       :close(first, days, is_weeks) => {
         for offset in first..min(121, first + days * (if is_weeks { 7 } else { 1 })) {
