@@ -17,8 +17,17 @@ pub fn Hold.of(slot: Slot) -> Hold {
 }
 
 // A hold outlasts days off that leave its slot vacant, but not the date that it's counted from.
+// Only days off can make a count give up, so that's never an edit's doing.
 pub fn Hold.is_on(self, slot: Slot) -> Bool {
-  @id == slot.id and slot.cause is not :orphaned(_) and not (@is_cut and slot.is_vacant())
+  claim if result { @id == slot.id and slot.cause is not :orphaned(_) }
+  claim if @id == slot.id and (not slot.is_vacant() or slot.cause == :out_of_reach) { result }
+  claim if @id == slot.id and not @is_cut and slot.cause is not :orphaned(_) { result }
+
+  @id == slot.id and match slot.cause {
+    :orphaned(_) => false
+    :missing(_) | :out_of_bounds => not @is_cut
+    else => true
+  }
 }
 
 // Follows the date through an edit, given its series' slots before and after. `is_own_edit` is

@@ -63,10 +63,14 @@ fn dates_of(date: PlanDate, schedule: Schedule) -> List<Entry> {
   if unlisted.is_empty() { named } else { unlisted }
 }
 
-// A moved date keeps its hold, since days off may have left its slot vacant.
+// If days off have left a moved date's slot vacant, only its older hold knows its planned day.
 fn hold_on(entry: Entry) -> Hold {
-  older = entry.move else return Hold.of(entry.slot)
-  older.holds.first_where(it => it.is_on(entry.slot)) else panic("its move holds it")
+  claim result.id == entry.slot.id and not result.is_cut
+
+  if not entry.slot.is_vacant() { return Hold.of(entry.slot) }
+  move = entry.move else panic("only a move makes a date of a vacant slot")
+  older = move.holds.first_where(it => it.is_on(entry.slot)) else panic("its move holds it")
+  Hold { ..older, is_cut: false }
 }
 
 // Frees these dates from their moves. A move that this empties is removed, as is one from `from`

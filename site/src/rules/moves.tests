@@ -152,6 +152,30 @@ test "choosing to skip a short month skips its moved date" {
   expect plan.days(payday, 2) == "12 24"
 }
 
+test "a date that's moved again outlasts days off, though an edit once left it without a day" {
+  var plan = paid_on([Position { nth: 21, kind: :working_day }])
+  plan.move(payday, "03-29", "03-19")
+  plan.close("03-01", "03-05")
+  plan.revise(payday, it => it.pattern.when_missing = :skip)
+  expect plan.days(payday, 3) == ""
+  plan.office.closures.clear()
+  expect plan.days(payday, 3) == "19"
+  plan.move(payday, "03-19", "03-18")
+  plan.close("03-01", "03-05")
+  expect plan.days(payday, 3) == "18"
+}
+
+test "a move outlasts a count that gives up, though its parent was once edited onto a skip" {
+  var plan = example_plan(2027)
+  plan.move(timesheets, "03-10", "03-08")
+  plan.skip(payday, "03-16")
+  plan.revise(payday, it => it.pattern.positions[0].nth = 16)
+  plan.move(payday, "03-16", "03-17")
+  expect plan.days(timesheets, 3) == "8 25"
+  plan.office.work_week = []
+  expect plan.days(timesheets, 3) == "8"
+}
+
 test "a moved date is skipped along with the one that it's counted from" {
   var plan = example_plan(2027)
   plan.move(timesheets, "02-09", "02-08")
