@@ -43,9 +43,17 @@ pub fn Link.slots(self, parent: Schedule, calendar: Calendar) -> List<Slot> {
     }
   }
 
+  // Listed or not, the parent's entries give the same ids, so days off can't change those.
+  claim every entry in parent.entries {
+    any slot in result { slot.id == entry.slot.id.counted_by(self) }
+  }
+
+  claim every slot in result {
+    any entry in parent.entries { slot.id == entry.slot.id.counted_by(self) }
+  }
+
   landed = parent.entries.filter(it => it.landing() is not none)
-  landed.map(from => @slot_for(from, calendar)) + lost_entries(parent)
-    .map(from => Slot { ..@slot_for(from, calendar), cause: :orphaned(from.last_day()) })
+  landed.map(from => @slot_for(from, calendar)) + @orphans(parent, calendar)
 }
 
 pub fn Link.slot_for(self, parent: Entry, calendar: Calendar) -> Slot {
@@ -75,16 +83,29 @@ pub spec fn Link.counts(self, from: Day, slot: Slot, calendar: Calendar) -> Bool
     and calendar.passed(from, @direction, @kind, distance) == @count
 }
 
-// Gives one entry for each day that the parent lost.
-fn lost_entries(parent: Schedule) -> List<Entry> {
-  var seen = Set.of(parent.dates), lost = List<Entry>()
-  for entry in parent.entries {
-    day = entry.last_day()
-    if not seen.has(day) {
-      seen.add(day)
-      lost.push(entry)
+// Gives a slot for each date that the parent lost. A day that it lost is only explained once.
+fn Link.orphans(self, parent: Schedule, calendar: Calendar) -> List<Slot> {
+  claim every slot in result { slot.cause is :orphaned(_) }
+  claim every slot in result {
+    any entry in parent.entries {
+      entry.landing() is none and slot.id == entry.slot.id.counted_by(self)
     }
   }
 
-  lost
+  claim every entry in parent.entries {
+    if entry.landing() is none {
+      any slot in result { slot.id == entry.slot.id.counted_by(self) }
+    }
+  }
+
+  var explained = Set.of(parent.dates), slots = List<Slot>()
+  for entry in parent.entries {
+    if entry.landing() is not none { continue }
+    day = entry.last_day()
+    is_silent = entry.slot.is_silent or explained.has(day)
+    if not is_silent { explained.add(day) }
+    slots.push(Slot { ..@slot_for(entry, calendar), cause: :orphaned(day), is_silent })
+  }
+
+  slots
 }

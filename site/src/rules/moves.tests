@@ -176,6 +176,25 @@ test "a move outlasts a count that gives up, though its parent was once edited o
   expect plan.days(timesheets, 3) == "8"
 }
 
+test "a move outlasts a new day of the month while its parent is skipped along with another" {
+  var plan = paid_on([Position { nth: 30 }, last_working_day])
+  plan.move(timesheets, "03-26", "03-22")
+  plan.close("03-31", "03-31")
+  plan.skip(payday, "03-30")
+  plan.revise(payday, it => it.pattern.positions[1] = Position { nth: 29 })
+  expect plan.days(timesheets, 3) == "22"
+}
+
+test "a new day of the month doesn't hand a move the date of another clause" {
+  var plan = example_plan(2027)
+  plan.move(timesheets, "03-10", "03-08")
+  plan.skip(payday, "03-30")
+  plan.move(payday, "03-15", "03-30")
+  plan.revise(payday, it => it.pattern.positions[0].nth = 16)
+  plan.revise(payday, it => it.exceptions = [])
+  expect plan.days(payday, 3) == "16 30" and plan.days(timesheets, 3) == "8 25"
+}
+
 test "a moved date is skipped along with the one that it's counted from" {
   var plan = example_plan(2027)
   plan.move(timesheets, "02-09", "02-08")

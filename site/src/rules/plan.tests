@@ -1,6 +1,11 @@
+import ./days { Span }
 import ./example { example_plan }
+import ./exception { Exception }
 import ./fixtures { date, on, written }
 import ./link { Link }
+import ./moves { add_exception }
+import ./pattern { Pattern }
+import ./position { Position }
 
 fn first_dates(plan: Plan, id: Int) -> Text {
   written(plan.schedules(plan.office.calendar())[id].dates[..4])
@@ -49,4 +54,22 @@ test "a saved plan reads back, unless it has a loop or a repeated id" {
   expect json.try_decode<Plan>(saved) == example_plan(2027)
   expect json.try_decode<Plan>(saved.replace(`"parent":1`, `"parent":2`)) is none
   expect json.try_decode<Plan>(saved.replace(`"id":5`, `"id":4`)) is none
+}
+
+test "a day that the parent lost has one reason, and a day that it still lists has none" {
+  var plan = example_plan(2027)
+  exceptions = [
+    Exception.skip(date("2027-02-26")), :skip(date("2027-04-30")), :extra(date("2027-04-30")),
+  ]
+  pattern = Pattern {
+    ..plan.series[0].pattern,
+    positions: [Position { nth: 30 }, Position { nth: 31 }],
+  }
+
+  plan.put(Series { ..plan.series[0], pattern, exceptions: exceptions[..] })
+  plan.put(Series { ..plan.series[2], link: Link { parent: 2 } })
+  add_exception(edit plan, 2, :move(date("2027-04-27"), date("2027-04-20")))
+  (id, lost) = each((2, "2027-02-26"), (3, "2027-02-23"))
+  gaps = plan.schedule(id).touching(Span.of_year(2027)).filter(it => it.slot.is_vacant())
+  expect gaps.map(it => it.slot.cause) == [:orphaned(on(lost))]
 }

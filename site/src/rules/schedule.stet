@@ -70,7 +70,7 @@ pub fn Schedule.is_changed_by(self, made: Exception) -> Bool {
 pub fn Schedule.touching(self, span: Span) -> List<Entry> {
   var found = List<Entry>()
   for entry in @entries {
-    is_touching = entry.path().any(day => span.has(day))
+    is_touching = not entry.slot.is_silent and entry.path().any(day => span.has(day))
     if is_touching and not found.any(it => entry.retells(it)) { found.push(entry) }
   }
 

@@ -3,7 +3,12 @@ import ./days { Day }
 import ./position { Position }
 
 // A day that a series asks for, before any day off or exception has had its say.
-pub data Slot { id: DateId, day: Day, cause: Cause }
+pub data Slot {
+  id: DateId,
+  day: Day,
+  cause: Cause,
+  is_silent: Bool = false,  // It's a gap that needs no reason of its own, and is kept for its id.
+}
 
 pub type Cause =
   | beat  // A daily or weekly pattern falls here.
