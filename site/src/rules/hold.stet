@@ -46,12 +46,16 @@ pub fn Hold.through_edit(self, before: [Slot], after: [Slot], is_own_edit: Bool)
   }
 
   // Its clause has gone, so it passes to whatever the edit has put in that clause's place.
-  heirs = after.filter(slot => {
+  newcomers = after.filter(slot => {
     is_same_day = slot.day == hold.day and not slot.is_vacant()
     is_same_parent = not is_own_edit and was is not none and slot.id.shares_month(@id)
     (is_same_day or is_same_parent)
       and (slot.id.shares_origin(@id) or not before.any(it => it.id.shares_origin(slot.id)))
   })
 
-  if heirs.is_empty() { [hold] } else { heirs.map(Hold.of) }
+  // Further down, its own month's date is the one, even if another month's has come to its old day.
+  has_own_month = not is_own_edit and newcomers.any(it => it.id.shares_month(@id))
+  heirs = newcomers.filter(it => not has_own_month or it.id.shares_month(@id))
+  if heirs.is_empty() { return [hold] }
+  heirs.map(slot => Hold { ..Hold.of(slot), day: if slot.is_vacant() { hold.day } else { slot.day } })
 }

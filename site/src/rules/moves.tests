@@ -195,6 +195,15 @@ test "a new day of the month doesn't hand a move the date of another clause" {
   expect plan.days(payday, 3) == "16 30" and plan.days(timesheets, 3) == "8 25"
 }
 
+test "a new day of the month doesn't hand a move the date of another month" {
+  var plan = paid_on([last_day])
+  plan.move(timesheets, "04-27", "04-20")
+  plan.revise(payday, it => it.pattern.positions[0].is_from_end = false)
+
+  // 1 May shifts to 30 April, so May's timesheets are now planned where April's were.
+  expect plan.days(payday, 4) == "1 30" and plan.days(timesheets, 4) == "20 27"
+}
+
 test "a moved date is skipped along with the one that it's counted from" {
   var plan = example_plan(2027)
   plan.move(timesheets, "02-09", "02-08")
