@@ -4,12 +4,15 @@ import json
 import time { Date, YearMonth }
 import ../words/phrases { plain_date }
 import ../words/readback { small_print }
-import ./days
+import ./calendar { DayKind, Direction }
+import ./days { Weekday }
 import ./exception { Exception }
+import ./link { Link }
 import ./model { Case, Offset, Small, WorkDays, plus, winter }
 import ./moves { add_exception, read_plan }
+import ./pattern { Unit }
 import ./plan { Plan }
-import ./position { Position }
+import ./position { Position, WhenMissing }
 import ./series { Series }
 import ./shift { DayOffRule }
 
@@ -17,6 +20,22 @@ type SeriesId = Int where 1 <= it <= 3
 
 // A day of the winter, one that some date passes through, or one that an earlier step named.
 type Target = any_day(Offset) | day_of(date: Offset, stage: Small) | again(ago: Small)
+
+// One menu's worth of change to the first series' pattern, or to another's count.
+type Edit =
+  | unit(Unit)
+  | interval(Small)
+  | weekdays(List<Weekday>)
+  | position(is_second: Bool, Position)
+  // To a position that gives that day.
+  | reword(is_second: Bool, Target, DayKind, is_from_end: Bool)
+  | when_missing(WhenMissing)
+  | month(Target)
+  | start(Offset)
+  | end(Offset)
+  | count(is_last: Bool, Small, DayKind, Direction)
+  | count_kind(is_last: Bool, DayKind)
+  | other_parent
 
 type Step =
   | move(SeriesId, from: Target, to: Target)
@@ -26,6 +45,8 @@ type Step =
   | skip_month(SeriesId, Target)
   | remove(SeriesId, nth: Offset)
   | save
+  | revise(Edit)
+  | revert  // Brings back the clauses from before the latest edit.
   | close(first: Offset, days: Small, is_weeks: Bool)
   | reopen
   | work(WorkDays)
@@ -37,7 +58,21 @@ type Steps = List<Step> where it.size <= 16
 type Name = on(Date) | in_month(YearMonth, Position) | added(series: Int, day: Date, number: Int)
 
 // Where a date was moved to. `from` is the day that it was first taken from, and `made` tells when.
-data Put { series: Int, name: Name, from: Date, to: Date, made: Int, is_skipped: Bool = false }
+data Put {
+  series: Int,
+  name: Name,
+  link: Link?,
+  from: Date,
+  to: Date,
+  made: Int,
+  planned: Date,               // As of the move, or of the latest edit.
+  is_unplanned: Bool = false,  // An edit, and not days off, took its day away.
+  is_skipped: Bool = false,
+}
+
+// A date that the clauses ask for. It has no day if its month lacks one between the start and the
+// end, and it's lost if the date that it's counted from isn't listed.
+data Wish { name: Name, day: Date? = none, is_lost: Bool = false }
 
 // `natural` has the days that it's planned on and shifts to, leaving aside any move.
 data Track { name: Name, natural: List<Date> = [], put: Put? = none, landing: Date? = none }
@@ -45,6 +80,7 @@ data Track { name: Name, natural: List<Date> = [], put: Put? = none, landing: Da
 data Model {
   case: Case,
   last: Date,
+  links: List<Link?>,  // In the order of the series.
   puts: List<Put> = [],
   added: Map<(Int, Name), Date> = Map(),
   skipped: Set<(Int, Date)> = Set(),
@@ -59,27 +95,34 @@ fn Model.rules_out(self, id: Int, day: Date) -> Bool {
     or @pauses.any(((owner, first, last)) => owner == id and first <= day and day <= last)
 }
 
-fn Model.put_of(self, id: Int, name: Name) -> Put? {
-  @puts.last_where(it => it.series == id and it.name == name)
-}
+fn Model.wishes(self, id: Int) -> List<Wish> {
+  if @links[id - 1] is some(link) {
+    counter = Case { ..@case, link: (link.count, link.kind, link.direction) }
+    return @tracks(link.parent).map(track => Wish {
+      name: track.name,
+      day: track.landing.map(it => counter.count_from(it)),
+      is_lost: track.landing is none,
+    })
+  }
 
-fn Model.planned(self, id: Int) -> List<(Name, Date?)> {
-  var found = List<(Name, Date?)>()
   start = winter(@case.start)
-  if id > 1 {
-    for track in @tracks(id - 1) {
-      found.push((track.name, @case.count_from(track.landing else continue)))
-    }
-  } else if @case.unit is :day | :week {
-    for date in start.through(@last) {
-      if @case.fits(date) { found.push((:on(date), date)) }
-    }
-  } else {
-    fitting = start.through(@last).filter(it => @case.fits(it))
-    for month in start.year_month().through(@last.year_month()) {
-      for position in @case.positions {
-        date = fitting.first_where(it => it.year_month() == month and @case.is_at(it, position))
-        found.push((:in_month(month, position), date))
+  within = start.through(@last)
+  if @case.unit is :day | :week {
+    return within.filter(it => @case.fits(it)).map(day => Wish { name: :on(day), day })
+  }
+
+  var found = List<Wish>()
+  for month in Set.of(within.map(it => it.year_month())) {
+    if not @case.has_turn(month) { continue }
+    whole = month.first_day().through(month.last_day())
+    for position in @case.positions {
+      name = Name.in_month(month, position)
+      day = whole.first_where(it => @case.is_at(it, position))
+      ran_out = if position.is_from_end { month.first_day() } else { month.last_day() }
+      if within.has(day else ran_out) {
+        found.push(Wish { name, day })
+      } else if @holder(id, Wish { name }) is not none {
+        found.push(Wish { name })
       }
     }
   }
@@ -87,26 +130,42 @@ fn Model.planned(self, id: Int) -> List<(Name, Date?)> {
   found
 }
 
+// The count that gives this date, unless it was added to the series itself.
+fn Model.link_of(self, id: Int, name: Name) -> Link? {
+  if name is :added(owner, _, _) and owner == id { none } else { @links[id - 1] }
+}
+
+fn Model.holder(self, id: Int, wish: Wish) -> Put? {
+  if wish.is_lost { return none }
+  @puts.last_where(put => {
+    (put.series, put.name, put.link) == (id, wish.name, @link_of(id, wish.name))
+      and (wish.day is not none or not put.is_unplanned)
+  })
+}
+
 fn Model.tracks(self, id: Int) -> List<Track> {
-  var tracks = @planned(id).map(((name, planned)) => {
-    date = planned else return Track { name }
-    if @rules_out(id, date) and @put_of(id, name) is none { return Track { name, natural: [date] } }
+  var tracks = @wishes(id).map(wish => {
+    (name, put) = (wish.name, @holder(id, wish))
+    date = wish.day else return Track { name, put }
+    if @rules_out(id, date) and put is none { return Track { name, natural: [date] } }
     shifted = @case.shifted(date, @case.rules[min(id, 2) - 1])
-      else return Track { name, natural: [date] }
+      else return Track { name, put, natural: [date] }
     Track {
       name,
+      put,
       natural: [date, shifted],
       landing: if @rules_out(id, shifted) { none } else { shifted },
     }
   })
 
   for (owner, name), date in @added {
-    if owner == id { tracks.push(Track { name, natural: [date], landing: date }) }
+    if owner != id { continue }
+    put = @holder(id, Wish { name, day: date })
+    tracks.push(Track { name, put, natural: [date], landing: date })
   }
 
   for edit track in tracks {
-    put = @put_of(id, track.name) else continue
-    track.put = put
+    put = track.put else continue
     track.landing = if put.is_skipped { none } else { put.to }
   }
 
@@ -142,18 +201,27 @@ fn Model.move(edit self, id: Int, from: Date, to: Date) {
   }
 
   @release(id, taken, from)
-  for track in taken {
-    first = if track.put is some(put) and put.to == from { put.from } else { from }
-    @puts.push(Put { series: id, name: track.name, from: first, to, made: @named.size })
-  }
+  puts = taken.map(track => Put {
+    series: id,
+    name: track.name,
+    link: @link_of(id, track.name),
+    from: if track.put is some(put) and put.to == from { put.from } else { from },
+    to,
+    made: @named.size,
+    planned: track.natural.first() else track.put?.planned else panic("a date has a day or a move"),
+  })
+
+  // Those that first left the same day make one move.
+  @puts += puts.sorted_by(put => puts.find_where(it => it.from == put.from) else 0)
 }
 
 // Forgets these dates' moves, and any move from this day that changes no date.
 fn Model.release(edit self, id: Int, freed: [Track], from: Date) {
+  names = freed.map(it => (it.name, @link_of(id, it.name)))
   in_use = @tracks(id).filter_map(it => it.put).map(it => (it.from, it.made))
   @puts.retain(put => {
     is_idle = put.from == from and not in_use.has((from, put.made))
-    put.series != id or not (is_idle or freed.any(it => it.name == put.name))
+    put.series != id or not (is_idle or names.has((put.name, put.link)))
   })
 }
 
@@ -181,7 +249,7 @@ fn Model.set_skipped(edit self, id: Int, day: Date, is_skipped: Bool) {
 // Adding a day again gives the same date back, unless that one has been moved away.
 fn Model.add(edit self, id: Int, day: Date) {
   var number = 0
-  while @put_of(id, :added(id, day, number)) is not none { number += 1 }
+  while @puts.any(it => it.series == id and it.name == :added(id, day, number)) { number += 1 }
   @added[(id, :added(id, day, number))] = day
 }
 
@@ -201,6 +269,108 @@ fn Model.remove(edit self, id: Int, made: Exception) {
 fn reads_alike(one: Exception, other: Exception) -> Bool {
   (:moved(move), :moved(twin)) = (one, other) else return one == other
   move.from == twin.from and move.to == twin.to
+}
+
+// Changes one clause, and leaves the moves to `follow_edit`.
+fn Model.revise(edit self, change: Edit) {
+  match change {
+    :unit(unit) => @case.unit = unit
+    :interval(interval) => @case.interval = interval
+    :weekdays(weekdays) => @case.weekdays = weekdays
+    :position(is_second, position) => @case.positions[Int(is_second)] = position
+    :reword(is_second, target, kind, is_from_end) => {
+      day = @pick(1, target)
+      counted = if is_from_end {
+        day.through(day.with_day(31))
+      } else {
+        day.with_day(1).through(day)
+      }
+
+      nth = max(1, counted.count(it => @case.is_kind(it, kind)))
+      @case.positions[Int(is_second)] = Position { nth, kind, is_from_end }
+    }
+    :when_missing(choice) => @case.when_missing = choice
+    :month(target) => @case.month = @pick(1, target).month
+    :start(offset) => @case.start = offset
+    :end(offset) => @last = winter(120 - offset)
+    :count(is_last, count, kind, direction) => if edit @links[1 + Int(is_last)] is some(link) {
+      link = Link { parent: link.parent, count, kind, direction }
+    }
+    :count_kind(is_last, kind) => if edit @links[1 + Int(is_last)] is some(link) {
+      link.kind = kind
+    }
+    :other_parent => if edit @links[2] is some(link) { link.parent = 3 - link.parent }
+  }
+}
+
+// Applies README.md's rule for edits to each move of the edited series, and of those below it.
+fn Model.follow_edit(edit self, before: Model, edited: Int) {
+  var affected: List<Int> = [edited]
+  for id in edited..=3 {
+    if @links[id - 1] is some(link) and affected.has(link.parent) { affected.push(id) }
+    if not affected.has(id) { continue }
+    (earlier, later) = (before.tracks(id), @tracks(id))
+    @puts = @puts.flat_map(put => {
+      if put.series != id { return [put] }
+      was = earlier.first_where(
+        it => it.name == put.name and put.link == before.link_of(id, it.name)
+      )
+      day = was?.natural.first()
+      waiting = Put {
+        ..put,
+        planned: day else put.planned,
+        is_unplanned: put.is_unplanned or day is not none,
+      }
+
+      var heirs = later.filter(it => it.name == put.name and put.link == @link_of(id, it.name))
+      is_kept = not heirs.is_empty()
+      if not is_kept {
+        newcomers =
+          later.filter(it => it.name == put.name or not earlier.any(older => older.name == it.name))
+        heirs = newcomers.filter(
+          it => id != edited and was is not none and is_same_month(it.name, put.name)
+        )
+        if heirs.is_empty() {
+          heirs = newcomers.filter(it => it.natural.first() == waiting.planned)
+          own_month = heirs.filter(it => id != edited and is_same_month(it.name, put.name))
+          if not own_month.is_empty() { heirs = own_month }
+        }
+      }
+
+      if heirs.is_empty() { return [waiting] }
+      heirs.map(heir => Put {
+        ..put,
+        name: heir.name,
+        link: @link_of(id, heir.name),
+        planned: heir.natural.first() else waiting.planned,
+        is_unplanned: heir.natural.is_empty() and (waiting.is_unplanned or not is_kept),
+      })
+    })
+  }
+}
+
+fn is_same_month(one: Name, other: Name) -> Bool {
+  one is :in_month(month, _) and other is :in_month(other_month, _) and month == other_month
+}
+
+// Edits the plan and the model, a series at a time, until they have these clauses.
+fn take_clauses(edit plan: Plan, edit model: Model, wanted: Model) {
+  for id in 1..=3 {
+    before = copy model
+    model.links[id - 1] = wanted.links[id - 1]
+    if id == 1 {
+      Case { rules, work_days, holidays, .. } = copy model.case
+      model.case = Case { ..wanted.case, rules, work_days, holidays }
+      model.last = wanted.last
+    }
+
+    if model == before { continue }
+    model.follow_edit(before, id)
+    plan.change(id, it => {
+      it.link = model.links[id - 1]
+      if id == 1 { it.pattern = model.case.pattern(model.last) }
+    })
+  }
 }
 
 fn Model.moves_made(self, id: Int) -> Set<Text> {
@@ -224,15 +394,14 @@ fn Plan.change(edit self, id: Int, make_change: fn(edit Series)) {
 
 fn Plan.listed(self, id: Int) -> List<Date> { @schedule(id).dates.map(days.date_of) }
 
-test "dates stay where they're put, through any run of changes" (
-  case: Case,
-  length: Offset,
-  steps: Steps,
-) {
-  set_time_limit(120s)
+// Takes each step in both the plan and the model, and compares them after it.
+fn check_run(case: Case, length: Offset, steps: [Step]) {
+  (count, kind, direction) = case.link
+  link = Link { parent: 1, count, kind, direction }
   var model = Model {
     case: Case { ..case, start: case.start % 40 },
     last: winter(120 - length % 70),
+    links: [none, link, Link { ..link, parent: 2 }],
   }
 
   var plan = model.case.plan()
@@ -244,6 +413,7 @@ test "dates stay where they're put, through any run of changes" (
     it.exceptions = []
   })
 
+  var before_edit = copy model
   for step in steps {
     match step {
       :move(id, source, target) => {
@@ -296,6 +466,13 @@ test "dates stay where they're put, through any run of changes" (
         expect reopened == plan
         plan = reopened
       }
+      :revise(change) => {
+        before_edit = copy model
+        var wanted = copy model
+        wanted.revise(change)
+        take_clauses(edit plan, edit model, wanted)
+      }
+      :revert => take_clauses(edit plan, edit model, before_edit)
       :close(first, days, is_weeks) => {
         for offset in first..min(121, first + days * (if is_weeks { 7 } else { 1 })) {
           model.case.holidays.push(offset)
@@ -315,4 +492,35 @@ test "dates stay where they're put, through any run of changes" (
       expect plan.moves_read_back(id) == model.moves_made(id)
     }
   }
+}
+
+test "dates stay where they're put, through any run of changes" (
+  case: Case,
+  length: Offset,
+  steps: Steps,
+) {
+  set_time_limit(120s)
+  check_run(case, length, steps)
+}
+
+// In a free run, an edit seldom meets a move. So a round moves a date of each series first.
+data Round {
+  moves: [(Offset, Target); 3],
+  first: Step,
+  change: Edit,
+  second: Step,
+  is_reverted: Bool,
+}
+
+test "moves follow their dates through edits" (case: Case, length: Offset, rounds: [Round; 3]) {
+  set_time_limit(120s)
+  var steps = List<Step>()
+  for round in rounds {
+    for at, (date, to) in round.moves { steps.push(:move(at + 1, :day_of(date, 4), to)) }
+    steps += [round.first, :revise(round.change), round.second]
+    if round.is_reverted { steps.push(:revert) }
+  }
+
+  monthly = Case { ..case, unit: :month, interval: 1 }
+  check_run(if length % 4 == 3 { case } else { monthly }, length, steps)
 }

@@ -1,6 +1,6 @@
 // Compares the rules with a slow, plain model. The model asks of each date in turn whether it fits,
 // and uses only the standard library's dates.
-import time { Date }
+import time { Date, YearMonth }
 import ./calendar { DayKind, Direction }
 import ./days { Weekday }
 import ./exception { Exception }
@@ -43,7 +43,7 @@ fn Case.is_holiday(self, date: Date) -> Bool {
   @holidays.any(it => it == offset)
 }
 
-fn Case.is_kind(self, date: Date, kind: DayKind) -> Bool {
+pub fn Case.is_kind(self, date: Date, kind: DayKind) -> Bool {
   match kind {
     :day => true
     :working_day => date.weekday() <= @work_days and not @is_holiday(date)
@@ -61,15 +61,20 @@ pub fn Case.is_at(self, date: Date, position: Position) -> Bool {
 
 pub fn Case.fits(self, date: Date) -> Bool {
   start = winter(@start)
-  years = date.year - start.year
   is_at_position = @positions.any(it => @is_at(date, it))
   match @unit {
     :day => time.days_between(start, date) % @interval == 0
     :week => time.days_between(start.monday(), date.monday()) % (7 * @interval) == 0
       and @weekdays.any(it => @is_kind(date, :weekday(it)))
-    :month => (12 * years + date.month - start.month) % @interval == 0 and is_at_position
-    :year => years % @interval == 0 and date.month == @month and is_at_position
+    :month | :year => @has_turn(date.year_month()) and is_at_position
   }
+}
+
+pub fn Case.has_turn(self, month: YearMonth) -> Bool {
+  start = winter(@start)
+  years = month.year - start.year
+  if @unit == :year { return years % @interval == 0 and month.month == @month }
+  (12 * years + month.month - start.month) % @interval == 0
 }
 
 fn Case.next(self, from: Date, step: Int, kind: DayKind) -> Date {
@@ -117,10 +122,10 @@ pub fn Case.office(self) -> Office {
   }
 }
 
-pub fn Case.plan(self) -> Plan {
-  pattern = Pattern {
+pub fn Case.pattern(self, last: Date) -> Pattern {
+  Pattern {
     start: winter(@start),
-    end,
+    end: last,
     interval: @interval,
     unit: @unit,
     weekdays: @weekdays,
@@ -128,7 +133,10 @@ pub fn Case.plan(self) -> Plan {
     when_missing: @when_missing,
     month: @month,
   }
+}
 
+pub fn Case.plan(self) -> Plan {
+  pattern = @pattern(end)
   exceptions = @skipped.map(it => Exception.skip(winter(it)))
   (count, kind, direction) = @link
   link = Link { parent: 1, count, kind, direction }
