@@ -3,6 +3,7 @@
 import ./calendar { Calendar }
 import ./days { Day }
 import ./exception { Exception, Move }
+import ./placement { last_move, last_move_decides, placement, stays_unmoved }
 import ./shift { DayOffRule, Shift }
 import ./slot { Slot }
 
@@ -115,6 +116,7 @@ pub fn settle(slot: Slot, rule: DayOffRule, exceptions: [Exception], calendar: C
 
   // Whatever the days off and the choices for them, a moved date is where it was last put.
   claim result.is_where_last_put(exceptions)
+  claim result.follows(exceptions)
 
   if moved(slot, exceptions) is some(entry) {
     // The shift only tells where it would have fallen.
@@ -147,6 +149,17 @@ pub spec fn Entry.is_where_last_put(self, exceptions: [Exception]) -> Bool {
   }
 }
 
+// Whether it has the move and the landing that come of making these exceptions in turn.
+pub spec fn Entry.follows(self, exceptions: [Exception]) -> Bool {
+  @move == last_move(@slot, exceptions)
+    and (if @slot.cause is :orphaned(_) { @landing() is none })
+    and match placement(@slot, exceptions) {
+      :unmoved => @move is none
+      :put(to) => @landing() is some(day) and day == to.day_number()
+      :dropped => @landing() is none
+    }
+}
+
 spec fn is_ruled_out(day: Day, exceptions: [Exception]) -> Bool {
   any made in exceptions { made.rules_out(day) }
 }
@@ -167,14 +180,21 @@ pub fn settle_added(made: Exception, exceptions: [Exception]) -> Entry? {
     }
   }
 
+  claim if result is some(entry) { entry.follows(exceptions) }
+
   slot = try made.added_slot()
   moved(slot, exceptions) else Entry { slot, exception: made }
 }
 
 // Exceptions are in the order that they were made, and only a later skip reaches a moved date.
 fn moved(slot: Slot, exceptions: [Exception]) -> Entry? {
-  at = try exceptions.find_last_where(it => it.moves(slot))
+  at = exceptions.find_last_where(it => it.moves(slot)) else {
+    proof stays_unmoved(slot, exceptions)
+    return none
+  }
+
   :moved(move) = exceptions[at] else panic("only a move moves")
+  proof last_move_decides(slot, exceptions, at, move)
   skip = Exception.skip(move.to)
   Entry { slot, move, exception: if exceptions[at..].has(skip) { skip } else { exceptions[at] } }
 }

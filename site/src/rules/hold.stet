@@ -57,5 +57,8 @@ pub fn Hold.through_edit(self, before: [Slot], after: [Slot], is_own_edit: Bool)
   has_own_month = not is_own_edit and newcomers.any(it => it.id.shares_month(@id))
   heirs = newcomers.filter(it => not has_own_month or it.id.shares_month(@id))
   if heirs.is_empty() { return [hold] }
-  heirs.map(slot => Hold { ..Hold.of(slot), day: if slot.is_vacant() { hold.day } else { slot.day } })
+  heirs.map(slot => Hold {
+    ..Hold.of(slot),
+    day: if slot.is_vacant() { hold.day } else { slot.day },
+  })
 }

@@ -4,9 +4,11 @@ import ./days { Day, PlanDate }
 import ./entry { Entry }
 import ./exception { Exception, Move }
 import ./hold { Hold }
+import ./placement { last_move, new_moves_decide, placement }
 import ./plan { Plan }
 import ./schedule { Schedule }
 import ./series { Series }
+import ./slot { Slot }
 
 // Does nothing if the series has gone.
 pub fn add_exception(edit plan: Plan, series_id: Int, made: Exception) {
@@ -33,32 +35,100 @@ fn put_last(edit exceptions: List<Exception>, made: Exception) {
 }
 
 fn add_move(edit exceptions: List<Exception>, from: PlanDate, to: PlanDate, schedule: Schedule) {
+  claim if schedule.dates.has(from.day_number())
+      and (every entry in schedule.entries { entry.follows(old exceptions) }) {
+    moves_just(from, to, schedule, old exceptions, exceptions)
+  }
+
   taken = dates_of(from, schedule)
   if not schedule.has(from.day_number()) { exceptions.retain(it => it != :skip(from)) }
   release(edit exceptions, taken, from, schedule)
-
-  // A date that's moved on has one move, from the day that it first left.
-  var holds_from = Map<PlanDate, List<Hold>>()
-  for entry in taken {
-    first = if entry.move is some(older) and older.to == from { older.from } else { from }
-    holds_from.get_or_insert(first, []).push(hold_on(entry))
+  moves = moves_of(taken, from, to)
+  prove every slot: Slot {
+    placement(slot, exceptions + moves)
+      == (if any made in moves { made.moves(slot) } {
+        :put(to)
+      } else {
+        placement(slot, exceptions)
+      })
+  } by {
+    new_moves_decide(slot, exceptions, moves, to)
   }
 
-  if taken.is_empty() { holds_from[from] = [] }
-  for first, holds in holds_from { exceptions.push(:moved(Move { from: first, to, holds })) }
+  exceptions += moves
+}
+
+// Whether a change of exceptions puts each date that's listed on `from` on `to`, leaves every other
+// date where it was placed, and touches nothing but moves. A date is known by its id.
+spec fn moves_just(
+  from: PlanDate,
+  to: PlanDate,
+  schedule: Schedule,
+  before: [Exception],
+  after: [Exception],
+) -> Bool {
+  (every entry in schedule.entries {
+    if is_listed_on(from, entry) {
+      placement(entry.slot, after) == :put(to)
+    } else if every twin in schedule.entries {
+      twin.slot.id != entry.slot.id or not is_listed_on(from, twin)
+    } {
+      placement(entry.slot, after) == placement(entry.slot, before)
+    }
+  }) and every made: Exception { made is :moved(_) or after.has(made) == before.has(made) }
+}
+
+spec fn is_listed_on(date: PlanDate, entry: Entry) -> Bool {
+  entry.landing() is some(day) and day == date.day_number()
+}
+
+// A date that's moved on has one move, from the day that it first left.
+fn moves_of(taken: [Entry], from: PlanDate, to: PlanDate) -> List<Exception> {
+  claim every made in result {
+    made is :moved(move) and move.to == to and every hold in move.holds {
+      not hold.is_cut and any entry in taken { entry.slot.id == hold.id }
+    }
+  }
+
+  claim every entry in taken {
+    entry.slot.cause is :orphaned(_) or any made in result { made.moves(entry.slot) }
+  }
+
+  if taken.is_empty() { return [:moved(Move { from, to, holds: [] })] }
+  var firsts = List<PlanDate>()
+  for at, entry in taken {
+    invariant every earlier in taken[..at] { firsts.has(first_left(earlier, from)) }
+
+    first = first_left(entry, from)
+    if not firsts.has(first) { firsts.push(first) }
+  }
+
+  firsts.map(first => {
+    holds = taken.filter(it => first_left(it, from) == first).map(hold_on)
+    Exception.moved(Move { from: first, to, holds })
+  })
+}
+
+fn first_left(entry: Entry, from: PlanDate) -> PlanDate {
+  if entry.move is some(older) and older.to == from { older.from } else { from }
 }
 
 // A day stands for the dates that are listed on it. If there are none, it stands for those that
 // shifted off it or were dropped there, and failing that, for those that were moved away.
 fn dates_of(date: PlanDate, schedule: Schedule) -> List<Entry> {
+  claim if schedule.dates.has(date.day_number()) {
+    every entry: Entry {
+      result.has(entry) == (schedule.entries.has(entry) and is_listed_on(date, entry))
+    }
+  }
+
   day: Day = date.day_number()
+  if schedule.has(day) { return schedule.entries.filter(it => it.landing() == day) }
   named = schedule.entries.filter(it => match it.move {
     some(move) => move.from == date or move.to == date or it.falls_on(day)
     none => it.falls_on(day)
   })
 
-  listed = named.filter(it => it.landing() == day)
-  if not listed.is_empty() { return listed }
   unlisted = named.filter(it => it.move is none or it.last_day() == day)
   if unlisted.is_empty() { named } else { unlisted }
 }
@@ -76,13 +146,60 @@ fn hold_on(entry: Entry) -> Hold {
 // Frees these dates from their moves. A move that this empties is removed, as is one from `from`
 // that changes no date.
 fn release(edit exceptions: List<Exception>, freed: [Entry], from: PlanDate, schedule: Schedule) {
-  exceptions = exceptions.filter_map(made => {
-    :moved(move) = made else return some(made)
-    holds = move.holds.filter(hold => not freed.any(it => it.slot.id == hold.id))
-    is_emptied = holds.is_empty() and not move.holds.is_empty()
-    if is_emptied or (move.from == from and not schedule.is_changed_by(made)) { return none }
-    some(Exception.moved(Move { ..move, holds }))
-  })
+  claim every slot: Slot {
+    if is_spared(slot, old exceptions, freed, schedule) {
+      placement(slot, exceptions) == placement(slot, old exceptions)
+    }
+  }
+
+  claim every made: Exception {
+    made is :moved(_) or exceptions.has(made) == (old exceptions).has(made)
+  }
+
+  var kept = List<Exception>()
+  for at, made in exceptions {
+    invariant every other: Exception {
+      other is :moved(_) or kept.has(other) == exceptions[..at].has(other)
+    }
+
+    invariant every slot: Slot {
+      if is_spared(slot, exceptions[..at], freed, schedule) {
+        placement(slot, kept) == placement(slot, exceptions[..at])
+      }
+    }
+
+    if left_of(made, freed, from, schedule) is some(rest) { kept.push(rest) }
+  }
+
+  exceptions = kept
+}
+
+// Whether a slot isn't being freed, and any move that it goes by is one that changes a date.
+spec fn is_spared(slot: Slot, exceptions: [Exception], freed: [Entry], schedule: Schedule) -> Bool {
+  (every entry in freed { entry.slot.id != slot.id })
+    and (if last_move(slot, exceptions) is some(move) { schedule.is_changed_by(:moved(move)) })
+}
+
+fn left_of(made: Exception, freed: [Entry], from: PlanDate, schedule: Schedule) -> Exception? {
+  claim if made is :moved(move) {
+    if result is some(rest) { rest is :moved(smaller) and smaller.to == move.to }
+  } else {
+    result == made
+  }
+
+  claim every slot: Slot {
+    if result is some(rest) and rest.moves(slot) {
+      made.moves(slot)
+    } else if made.moves(slot) and schedule.is_changed_by(made) {
+      any entry in freed { entry.slot.id == slot.id }
+    }
+  }
+
+  :moved(move) = made else return made
+  holds = move.holds.filter(hold => not freed.any(it => it.slot.id == hold.id))
+  is_emptied = holds.is_empty() and not move.holds.is_empty()
+  if is_emptied or (move.from == from and not schedule.is_changed_by(made)) { return none }
+  Exception.moved(Move { ..move, holds })
 }
 
 // Skipping the day that a date was moved from is a change of mind, so long as the skip will catch

@@ -37,6 +37,8 @@ pub fn Schedule.new(
     any made in exceptions { made.added_slot() == entry.slot }
   }
 
+  claim every entry in result.entries { entry.follows(exceptions) }
+
   // An added date is listed, even on a day off or in a skipped month, unless it has been moved.
   claim every made in exceptions {
     if made is :extra(date) | :extra_again(date, _) {
