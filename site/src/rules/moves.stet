@@ -12,6 +12,25 @@ import ./slot { Slot }
 
 // Does nothing if the series has gone.
 pub fn add_exception(edit plan: Plan, series_id: Int, made: Exception) {
+  // Only this series' exceptions change.
+  claim plan.office == (old plan).office and plan.series.size == (old plan).series.size
+  claim every i, was in (old plan).series {
+    plan.series[i]
+      == (if was.id == series_id {
+        Series { ..was, exceptions: plan.series[i].exceptions }
+      } else {
+        was
+      })
+  }
+
+  // Moving a listed day takes its dates, and no others.
+  claim if made is :move(from, to)
+      and (old plan).series.find_where(it => it.id == series_id) is some(at)
+      and (old plan).schedule(series_id) returns shown
+      and shown.dates.has(from.day_number()) {
+    moves_just(from, to, shown, (old plan).series[at].exceptions, plan.series[at].exceptions)
+  }
+
   var series = plan.find(series_id) else return
   match made {
     :move(from, to) => add_move(edit series.exceptions, from, to, plan.schedule(series_id))

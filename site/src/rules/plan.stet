@@ -50,14 +50,66 @@ proof fn counts_both(all: [Series], earlier: Int, later: Int, id: Int) {
 
 // Lists this id, its parent's and so on, or returns none if they never come to a pattern.
 fn lineage(all: [Series], id: Int) -> List<Int>? {
+  claim (result is not none) == comes_to_a_pattern(all, id, all.size)
+
   var ids = List<Int>(), next = id
   for _ in all {
+    invariant comes_to_a_pattern(all, id, all.size)
+      == comes_to_a_pattern(all, next, all.size - ids.size)
+
     ids.push(next)
     series = try all.first_where(it => it.id == next)
     next = series.link?.parent else return ids
   }
 
   none
+}
+
+spec fn comes_to_a_pattern(all: [Series], id: Int, steps: Int) -> Bool {
+  if steps <= 0 { return false }
+  series = all.first_where(it => it.id == id) else return false
+  link = series.link else return true
+  comes_to_a_pattern(all, link.parent, steps - 1)
+}
+
+spec fn are_linked_alike(all: [Series], others: [Series]) -> Bool {
+  all.size == others.size
+    and every i in 0..all.size { all[i].id == others[i].id and all[i].link == others[i].link }
+}
+
+proof fn lineage_goes_by_links(all: [Series], others: [Series], id: Int, steps: Int) {
+  require are_linked_alike(all, others)
+  claim comes_to_a_pattern(all, id, steps) == comes_to_a_pattern(others, id, steps)
+
+  prove all.find_where(it => it.id == id) == others.find_where(it => it.id == id)
+
+  if steps > 0
+      and all.first_where(it => it.id == id) is some(series)
+      and series.link is some(link) {
+    lineage_goes_by_links(all, others, link.parent, steps - 1)
+  }
+}
+
+proof fn counts_go_by_ids(all: [Series], others: [Series], id: Int) {
+  require are_linked_alike(all, others)
+  claim all.count(it => it.id == id) == others.count(it => it.id == id)
+
+  if not all.is_empty() {
+    counts_go_by_ids(all[..all.size - 1], others[..all.size - 1], id)
+  }
+}
+
+proof fn soundness_goes_by_links(all: [Series], others: [Series]) {
+  require is_sound(all) and are_linked_alike(all, others)
+  claim is_sound(others)
+
+  prove every i in 0..others.size {
+    others.count(it => it.id == others[i].id) == 1
+      and comes_to_a_pattern(others, others[i].id, others.size)
+  } by {
+    counts_go_by_ids(all, others, all[i].id)
+    lineage_goes_by_links(all, others, all[i].id, all.size)
+  }
 }
 
 pub fn Plan.find(self, id: Int) -> Series? { @series.first_where(it => it.id == id) }
@@ -79,11 +131,21 @@ fn Plan.free_id(self) -> Int {
 
 // Adds a series, or replaces the one that has its id. Returns false if its link isn't allowed.
 pub fn Plan.put(edit self, series: Series) -> ignorable Bool {
+  claim @office == old @office
+
+  // A change to anything but its pattern or its link is accepted as given, so it alters no hold.
+  claim if (old @series).find_where(it => it.id == series.id) is some(place)
+      and (old @series)[place].pattern == series.pattern
+      and (old @series)[place].link == series.link {
+    result and @series == (old @series).with_item_at(place, series)
+  }
+
   var all = copy @series
   at = all.find_where(it => it.id == series.id) else return @adopt(all + [series])
   is_replanned = series.pattern != all[at].pattern or series.link != all[at].link
   before = copy self
   all[at] = series
+  prove if not is_replanned { is_sound(all) } by { soundness_goes_by_links(@series, all) }
   if not @adopt(all) { return false }
   if is_replanned { @carry_moves(before, series.id) }
   true
@@ -136,6 +198,11 @@ pub fn Plan.schedule(self, id: Int) -> Schedule {
     if is_worked_out(@series, all, @office.calendar()) { all.get(id) == result }
   }
 
+  claim if @find(id) is some(series) {
+    every entry in result.entries { entry.follows(series.exceptions) }
+  }
+
+  proof sound_ids_are_unique(@series)
   var done = work_out(@with_ancestors([id]), @office.calendar())
   done.swap_remove(id) else panic("the plan has no such series")
 }
@@ -167,6 +234,12 @@ pub spec fn is_worked_out(
 fn work_out(parents_first: [Series], calendar: Calendar) -> Map<Int, Schedule> {
   claim if has_unique_ids(parents_first) { is_worked_out(parents_first, result, calendar) }
 
+  claim every id, schedule in result {
+    any series in parents_first {
+      series.id == id and every entry in schedule.entries { entry.follows(series.exceptions) }
+    }
+  }
+
   // There's only one way to work them out.
   claim every other: Map<Int, Schedule> {
     if is_worked_out(parents_first, other, calendar) {
@@ -176,8 +249,10 @@ fn work_out(parents_first: [Series], calendar: Calendar) -> Map<Int, Schedule> {
 
   var done = Map<Int, Schedule>()
   for at, series in parents_first {
-    invariant every id, _ in done {
-      any earlier in parents_first[..at] { earlier.id == id }
+    invariant every id, schedule in done {
+      any earlier in parents_first[..at] {
+        earlier.id == id and every entry in schedule.entries { entry.follows(earlier.exceptions) }
+      }
     }
 
     invariant if has_unique_ids(parents_first) {

@@ -35,6 +35,7 @@ pub fn Series.hang_on(edit self, new_parent: Int?) {
 // `done` has the schedule of any series that this one hangs on.
 pub fn Series.schedule(self, done: Map<Int, Schedule>, calendar: Calendar) -> Schedule {
   claim @gives(result, @parent_in(done), calendar)
+  claim every entry in result.entries { entry.follows(@exceptions) }
 
   slots = match @link {
     some(link) => link.slots(done.get(link.parent) else panic("parents come first"), calendar)
