@@ -164,6 +164,22 @@ spec fn is_ruled_out(day: Day, exceptions: [Exception]) -> Bool {
   any made in exceptions { made.rules_out(day) }
 }
 
+// A change of moves that leaves a date's placement alone leaves it on the day that it was on.
+pub proof fn other_moves_change_nothing(
+  slot: Slot,
+  rule: DayOffRule,
+  before: [Exception],
+  after: [Exception],
+  calendar: Calendar,
+) {
+  require placement(slot, after) == placement(slot, before)
+  require every made: Exception { made is :moved(_) or after.has(made) == before.has(made) }
+  claim if settle(slot, rule, before, calendar) returns was
+      and settle(slot, rule, after, calendar) returns now {
+    now.landing() == was.landing()
+  }
+}
+
 // Decides what becomes of the date that an exception adds, if it adds one.
 pub fn settle_added(made: Exception, exceptions: [Exception]) -> Entry? {
   claim (result is not none) == (made is :extra(_) | :extra_again(_, _))

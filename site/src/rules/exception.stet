@@ -31,6 +31,23 @@ pub fn Exception.rules_out(self, day: Day) -> Bool {
   }
 }
 
+// The claims on skipping rely on `rules_out`, so this says what it means in dates.
+pub proof fn exceptions_cover_their_dates(made: Exception, date: time.Date) {
+  claim made.rules_out(date.day_number()) == match made {
+    :skip(skipped) => date == skipped
+    :pause(first, last) => first <= date and date <= last
+    :skip_month(month) => date.month == month
+    else => false
+  }
+
+  time.epoch_day_round_trip(date)
+  if made is :skip(skipped) { time.epoch_day_round_trip(skipped) }
+  if made is :pause(first, last) {
+    time.epoch_day_is_monotonic(date, first)
+    time.epoch_day_is_monotonic(last, date)
+  }
+}
+
 pub fn Exception.moves(self, slot: Slot) -> Bool {
   self is :moved(move) and move.holds.any(hold => hold.is_on(slot))
 }

@@ -33,6 +33,33 @@ pub fn Hold.is_on(self, slot: Slot) -> Bool {
 // Follows the date through an edit, given its series' slots before and after. `is_own_edit` is
 // false if the edit was to a series that it hangs on.
 pub fn Hold.through_edit(self, before: [Slot], after: [Slot], is_own_edit: Bool) -> List<Hold> {
+  // After an edit of its own series, it only passes to a date that's planned on the same day.
+  spec last_planned = if before.first_where(it => it.id == @id) is some(slot)
+      and not slot.is_vacant() {
+    slot.day
+  } else {
+    @day
+  }
+
+  claim every heir in result {
+    if is_own_edit and heir.id != @id {
+      any slot in after {
+        slot.id == heir.id and slot.day == last_planned and not slot.is_vacant()
+      }
+    }
+  }
+
+  // While its clause is there, it takes no other date. Further down, it never takes another month's
+  // as well as its own month's.
+  claim not result.is_empty()
+  claim if after.any(it => it.id == @id) {
+    every heir in result { heir.id == @id }
+  }
+
+  claim if not is_own_edit and result.any(it => it.id.shares_month(@id)) {
+    every heir in result { heir.id.shares_month(@id) }
+  }
+
   was = before.first_where(it => it.id == @id)
 
   // This is what's left of the hold if the edit plans no day for it.

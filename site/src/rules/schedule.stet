@@ -30,6 +30,10 @@ pub fn Schedule.new(
     result.entries[i] == settle(slots[i], rule, exceptions, calendar)
   }
 
+  claim every slot in slots {
+    any entry in result.entries { entry.slot == slot }
+  }
+
   // The only other entries are those of the added dates, one for each.
   claim result.entries[slots.size..]
     == exceptions.filter_map(made => settle_added(made, exceptions))

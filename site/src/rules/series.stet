@@ -1,8 +1,11 @@
 import json { Json }
 import ./calendar { Calendar }
-import ./exception { Exception }
+import ./date_id { DateId }
+import ./exception { Exception, Move }
+import ./hold { Hold }
 import ./link { Link }
-import ./pattern { Pattern }
+import ./pattern { Pattern, ids_ignore_days_off }
+import ./placement { last_move_decides }
 import ./schedule { Schedule }
 import ./shift { DayOffRule }
 import ./slot { Slot }
@@ -42,6 +45,12 @@ pub fn Series.schedule(self, done: Map<Int, Schedule>, calendar: Calendar) -> Sc
     none => @own_slots(calendar)
   }
 
+  prove every id: DateId {
+    if @has_date(id, @parent_in(done)) and @holds(id) {
+      any slot in slots { slot.id == id and slot.cause is not :orphaned(_) }
+    }
+  }
+
   Schedule(slots, @days_off, @exceptions, calendar)
 }
 
@@ -53,10 +62,64 @@ pub spec fn Series.parent_in(self, all: Map<Int, Schedule>) -> Schedule? {
 // settled by its own choices and exceptions. The claims of the functions here say what those are.
 pub spec fn Series.gives(self, schedule: Schedule, parent: Schedule?, calendar: Calendar) -> Bool {
   opaque
-  match @link {
+  @honors_moves(schedule, parent) and match @link {
     some(link) => parent is some(above)
       and schedule == Schedule(link.slots(above, calendar), @days_off, @exceptions, calendar)
     none => schedule == Schedule(@own_slots(calendar), @days_off, @exceptions, calendar)
+  }
+}
+
+// Whether each date that a move holds has an entry, and each entry goes by the moves.
+spec fn Series.honors_moves(self, schedule: Schedule, parent: Schedule?) -> Bool {
+  (every entry in schedule.entries { entry.follows(@exceptions) }) and every id: DateId {
+    if @has_date(id, parent) and @holds(id) {
+      any entry in schedule.entries { entry.slot.id == id and entry.slot.cause is not :orphaned(_) }
+    }
+  }
+}
+
+spec fn Series.holds(self, id: DateId) -> Bool {
+  any made in @exceptions {
+    made is :moved(move) and any hold in move.holds { hold.id == id and not hold.is_cut }
+  }
+}
+
+// A date that was moved is listed where it was last put. Nothing here limits the calendar or the
+// choices for days off, and a counted date only needs its parent's date to be listed somewhere.
+pub proof fn moved_dates_outlast_days_off(
+  series: Series,
+  schedule: Schedule,
+  parent: Schedule?,
+  calendar: Calendar,
+  at: Size,
+  move: Move,
+  hold: Hold,
+) {
+  require series.gives(schedule, parent, calendar) and series.has_date(hold.id, parent)
+  require at < series.exceptions.size and series.exceptions[at] == :moved(move)
+  require move.holds.has(hold) and not hold.is_cut
+  require every later in series.exceptions[at + 1..] {
+    later != :skip(move.to)
+      and not (later is :moved(other) and other.holds.any(it => it.id == hold.id))
+  }
+
+  claim schedule.dates.has(move.to.day_number())
+
+  prove series.honors_moves(schedule, parent) and series.holds(hold.id)
+  prove every entry in schedule.entries {
+    if entry.slot.id == hold.id and entry.slot.cause is not :orphaned(_) {
+      entry.landing() is some(day) and day == move.to.day_number()
+    }
+  } by {
+    last_move_decides(entry.slot, series.exceptions, at, move)
+  }
+}
+
+// Whether its pattern asks for this date, or its parent lists the one that it's counted from.
+spec fn Series.has_date(self, id: DateId, parent: Schedule?) -> Bool {
+  link = @link else return @pattern.asks_for(id)
+  parent is some(above) and any entry in above.entries {
+    entry.landing() is not none and entry.slot.id.counted_by(link) == id
   }
 }
 
@@ -68,7 +131,22 @@ fn Series.own_slots(self, calendar: Calendar) -> List<Slot> {
         or (@pattern.overhang(calendar).has(slot) and @moves(slot)))
   }
 
-  @pattern.slots(calendar) + @pattern.overhang(calendar).filter(it => @moves(it))
+  claim every id: DateId {
+    if @pattern.asks_for(id) and @holds(id) {
+      any slot in result { slot.id == id and slot.cause is not :orphaned(_) }
+    }
+  }
+
+  (within, outside) = (@pattern.slots(calendar), @pattern.overhang(calendar))
+  prove every id: DateId {
+    if @pattern.asks_for(id) {
+      within.any(it => it.id == id) or outside.any(it => it.id == id)
+    }
+  } by {
+    ids_ignore_days_off(@pattern, calendar, id)
+  }
+
+  within + outside.filter(it => @moves(it))
 }
 
 fn Series.moves(self, slot: Slot) -> Bool { @exceptions.any(it => it.moves(slot)) }
