@@ -63,7 +63,7 @@ pub proof fn months_match_the_calendar(month: YearMonth, date: Date) {
   claim (date.day_number() > span.last) == (months_later > 0)
 
   time.epoch_day_is_monotonic(date, month.first_day())
-  time.epoch_day_is_monotonic(month.last_day(), date)
+  time.epoch_day_is_monotonic(month.last_day(), date)  // And likewise at its end.
 }
 
 pub fn Span.of_year(year: Int) -> Span {

@@ -39,13 +39,6 @@ pub proof fn exceptions_cover_their_dates(made: Exception, date: time.Date) {
     :skip_month(month) => date.month == month
     else => false
   }
-
-  time.epoch_day_round_trip(date)
-  if made is :skip(skipped) { time.epoch_day_round_trip(skipped) }
-  if made is :pause(first, last) {
-    time.epoch_day_is_monotonic(date, first)
-    time.epoch_day_is_monotonic(last, date)
-  }
 }
 
 pub fn Exception.moves(self, slot: Slot) -> Bool {

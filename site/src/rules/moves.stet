@@ -181,6 +181,7 @@ fn release(edit exceptions: List<Exception>, freed: [Entry], from: PlanDate, sch
       other is :moved(_) or kept.has(other) == exceptions[..at].has(other)
     }
 
+    // What's been kept so far places each other date just as what's been read did.
     invariant every slot: Slot {
       if is_spared(slot, exceptions[..at], freed, schedule) {
         placement(slot, kept) == placement(slot, exceptions[..at])

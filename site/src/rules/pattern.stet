@@ -166,8 +166,8 @@ pub fn Pattern.slots(self, calendar: Calendar) -> List<Slot> {
       if @has_turn(month) and span.has(slot.day) { all.has(slot) }
     }
   } by {
-    days.months_match_the_calendar(month, @start)
-    days.months_match_the_calendar(month, @last_date())
+    days.months_match_the_calendar(month, @start)        // Its month isn't before the start's,
+    days.months_match_the_calendar(month, @last_date())  // or after the end's.
   }
 
   all.filter(slot => span.has(slot.day))
@@ -205,12 +205,10 @@ pub fn Pattern.overhang(self, calendar: Calendar) -> List<Slot> {
   span = @span()
   if not @has_positions() or span.last < span.first { return [] }
   proof time.epoch_day_round_trip(@start)
-  proof time.epoch_day_round_trip(@last_date())
   (first, last) = (month_of(span.first), month_of(span.last))
   var slots = @slots_in(first, calendar)
   if last != first { slots += @slots_in(last, calendar) }
   prove first == @start.year_month() and last == @last_date().year_month()
-  prove first.months_until(last) >= 0 by { time.epoch_day_is_monotonic(@last_date(), @start) }
   prove every slot in slots { @asks_for(slot.id) and @places(slot, calendar) }
   prove every month: YearMonth {
     every position in @positions {
@@ -218,6 +216,7 @@ pub fn Pattern.overhang(self, calendar: Calendar) -> List<Slot> {
       if @asks_for(cut.id) and not span.has(cut.day) { slots.has(cut) }
     }
   } by {
+    // Only the month of the start or of the end can have a day outside them.
     days.months_match_the_calendar(month, @start)
     days.months_match_the_calendar(month, @last_date())
   }
@@ -231,10 +230,6 @@ pub fn Pattern.overhang(self, calendar: Calendar) -> List<Slot> {
 pub proof fn ids_ignore_days_off(pattern: Pattern, calendar: Calendar, id: DateId) {
   claim if pattern.slots(calendar) returns within and pattern.overhang(calendar) returns outside {
     pattern.asks_for(id) == (within.any(it => it.id == id) or outside.any(it => it.id == id))
-  }
-
-  if pattern.asks_for(id) and id.origin is :in_month(month, position) {
-    prove pattern.slot_at(position, month, calendar).id == id
   }
 }
 
@@ -284,7 +279,6 @@ fn Pattern.slots_in(self, month: YearMonth, calendar: Calendar) -> List<Slot> {
   claim every i in 0..result.size { result[i] == @slot_at(@positions[i], month, calendar) }
 
   is_wanted = @unit == :month or month.month == @month
-  proof time.epoch_day_round_trip(month.first_day())
   if not is_wanted or not @is_in_turn(Span.of_month(month).first) { return [] }
   @positions.map(position => @slot_at(position, month, calendar))
 }

@@ -47,8 +47,5 @@ pub proof fn new_moves_decide(slot: Slot, older: [Exception], moves: [Exception]
   claim placement(slot, older + moves)
     == (if any made in moves { made.moves(slot) } { :put(to) } else { placement(slot, older) })
 
-  if not moves.is_empty() {
-    new_moves_decide(slot, older, moves[..moves.size - 1], to)
-    prove (older + moves)[..older.size + moves.size - 1] == older + moves[..moves.size - 1]
-  }
+  if not moves.is_empty() { new_moves_decide(slot, older, moves[..moves.size - 1], to) }
 }

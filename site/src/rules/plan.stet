@@ -30,22 +30,6 @@ spec fn has_unique_ids(all: [Series]) -> Bool {
 proof fn sound_ids_are_unique(all: [Series]) {
   require is_sound(all)
   claim has_unique_ids(all)
-
-  prove every one in all { all.count(it => it.id == one.id) == 1 }
-  prove every later in 0..all.size {
-    every earlier in 0..later { all[earlier].id != all[later].id }
-  } by {
-    counts_both(all, earlier, later, all[later].id)
-  }
-}
-
-proof fn counts_both(all: [Series], earlier: Int, later: Int, id: Int) {
-  require 0 <= earlier < later < all.size
-  claim if all[earlier].id == id and all[later].id == id { all.count(it => it.id == id) >= 2 }
-
-  prove all == all[..later] + all[later..]
-  prove if all[earlier].id == id { all[..later].count(it => it.id == id) >= 1 }
-  prove if all[later].id == id { all[later..].count(it => it.id == id) >= 1 }
 }
 
 // Lists this id, its parent's and so on, or returns none if they never come to a pattern.
@@ -81,21 +65,10 @@ proof fn lineage_goes_by_links(all: [Series], others: [Series], id: Int, steps: 
   require are_linked_alike(all, others)
   claim comes_to_a_pattern(all, id, steps) == comes_to_a_pattern(others, id, steps)
 
-  prove all.find_where(it => it.id == id) == others.find_where(it => it.id == id)
-
   if steps > 0
       and all.first_where(it => it.id == id) is some(series)
       and series.link is some(link) {
     lineage_goes_by_links(all, others, link.parent, steps - 1)
-  }
-}
-
-proof fn counts_go_by_ids(all: [Series], others: [Series], id: Int) {
-  require are_linked_alike(all, others)
-  claim all.count(it => it.id == id) == others.count(it => it.id == id)
-
-  if not all.is_empty() {
-    counts_go_by_ids(all[..all.size - 1], others[..all.size - 1], id)
   }
 }
 
@@ -107,7 +80,6 @@ proof fn soundness_goes_by_links(all: [Series], others: [Series]) {
     others.count(it => it.id == others[i].id) == 1
       and comes_to_a_pattern(others, others[i].id, others.size)
   } by {
-    counts_go_by_ids(all, others, all[i].id)
     lineage_goes_by_links(all, others, all[i].id, all.size)
   }
 }

@@ -105,7 +105,6 @@ pub proof fn moved_dates_outlast_days_off(
 
   claim schedule.dates.has(move.to.day_number())
 
-  prove series.honors_moves(schedule, parent) and series.holds(hold.id)
   prove every entry in schedule.entries {
     if entry.slot.id == hold.id and entry.slot.cause is not :orphaned(_) {
       entry.landing() is some(day) and day == move.to.day_number()
