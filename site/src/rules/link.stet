@@ -59,6 +59,7 @@ pub fn Link.slots(self, parent: Schedule, calendar: Calendar) -> List<Slot> {
 pub fn Link.slot_for(self, parent: Entry, calendar: Calendar) -> Slot {
   // The count starts from the day that the parent's date ended up on.
   claim if parent.landing() is some(from) { @counts(from, result, calendar) }
+  claim not result.is_silent
 
   // Its id depends on neither the days off nor that day.
   claim result.id.origin == parent.slot.id.origin and result.id.link == self

@@ -101,7 +101,7 @@ spec fn Pattern.runs_in(self, month: YearMonth) -> Bool {
 
 // Whether this slot is on the day that its id stands for, skipped or clamped as was chosen.
 pub spec fn Pattern.places(self, slot: Slot, calendar: Calendar) -> Bool {
-  match slot.id.origin {
+  not slot.is_silent and match slot.id.origin {
     :beat(day) => slot.day == day and slot.cause == :beat
     :in_month(month, position) => {
       whole = Span.of_month(month)
