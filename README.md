@@ -9,6 +9,10 @@ It's written in Stet, whose pages are experimental. It has only been tried in Ch
     stet prove
     stet release        # writes the site to site/dist
 
+## An open question
+
+Should days off bring back a move that an edit stopped? Say that you move March's 21st working day, close for a week so that March has none, and then choose to skip such months. The move now changes no date. If you take the closure away, the date is back on the To day, and it goes again if you close again. "Moved dates" only has an edit bring a move back. The page is left as it was, since otherwise that payday would return to the day that you'd moved it from. Moving it once more makes it hold through any days off.
+
 ## Using it
 
 - **Choose or add a series,** and set its clauses with the menus. The first visit has five examples.
@@ -23,16 +27,26 @@ The proofs are in site/src/rules, and are about calls that return.
 
 | Rule | Proved | Only tested |
 |-|-|-|
-| Shifting one date never shifts the pattern behind later ones | Each planned date ends up just as it would if it were the only one. A daily or weekly pattern only uses the days or weeks that are a whole number of intervals from its start. | Which months and years have their turn, and that a pattern misses none of its days |
+| A pattern gives the days that its clauses ask for | From its start to its end, it plans every day that it asks for, and no other. It uses just the days, weeks, months or years that are a whole number of intervals from its start. Its weekdays and months are the calendar's. | That the menus set the clauses |
+| Each series goes by its own clauses | The dates that the page is given for a series come from its own pattern, or its own count from its own parent, with its own choices and exceptions. Its only other dates are those that you added. | Turning the work week and the holidays into days off |
+| Shifting one date never shifts the pattern behind later ones | Each planned date ends up just as it would if it were the only one. | |
 | A series never lists a day twice | Its dates are in order with no repeats, and are exactly the days that something landed on. | That the list on the page has just those dates |
-| A month that lacks the day is skipped or clamped as you chose | In any one month, the day is used if it's there. If not, skipping gives no date, and clamping gives the day of that kind where the count ran out, if the month has one. Clamping never spills into another month. | Putting the months together |
-| A shift goes the way you chose | A shifted date is on a working day, passes over no other, and goes before or after as you asked. Unless you placed it by hand, no date is on a day off that you said to avoid, or on a day that an exception rules out. | Which side is nearest, which weekday a day is, which days are holidays, and which an exception covers |
-| One series can hang on another | Each of the parent's dates is counted from, and a count that finds its day has covered exactly as many days of the kind as it was asked to. | That each count is given the series' own clauses and the right parent |
-| A moved date stays where you last put it | While a move holds a planned date, that date is on the To day, whatever the days off and your choices for them, unless you've since skipped that very day. | Which dates a move holds, that it goes on holding them through later changes, that it adds or loses no other, and moves of added dates |
+| A month that lacks the day is skipped or clamped as you chose | In each month that has its turn, the day is used if it's there. If not, skipping gives no date, and clamping gives the day of that kind where the count ran out, if the month has one. Clamping never spills into another month. | |
+| A shift goes the way you chose | A shifted date is on a working day, passes over no other, and goes before or after as you asked. No working day is nearer than "the nearest", and a tie goes to the earlier one. A shift gives up just if there's no working day within 730 days, on any side that it may go to. | |
+| A date is only dropped for a reason | A planned date that you didn't move goes where your choices for days off send it, unless an exception covers its planned day or the day that it shifts to. The exception that's blamed covers that day. Unless you placed it by hand, no date is on a day off that you said to avoid, or on a day that an exception covers. | The wording of the reason, and that a parent's lost day is explained once |
+| One series can hang on another | Each of the parent's listed dates is counted from, where it ended up, and no other day gives a date. A count covers exactly as many days of the kind as it was asked to, and only gives up if 730 days have too few. | |
+| An added date is listed | While it's among the exceptions, it's on its day whatever else is ruled out, or else where it was last moved to, unless that day was then skipped. | That adding or skipping a day makes the right exceptions |
+| Moving a day takes its dates and no others | Moving a listed day puts each of its dates, added ones too, on the To day. Every date of that series with another id stays where it was, and nothing in the plan changes but that series' moves. | That dates on different days never share an id, moving a day that isn't listed, and opening the first format |
+| A moved date stays where you last put it | Days off don't change a date's id, and neither they nor your choices for them change what a move holds. So the date is listed on the To day whatever they are, unless you've since skipped that very day, or the date that it's counted from isn't listed. | What a later skip, removal or edit does to a move, apart from the next row |
+| An edit doesn't hand a move another date | When one hold is followed through an edit, it takes no other date while its clause is there. After an edit of its own series, it only passes to a date that's planned on the same day. Further down, it never takes another month's date as well as its own month's. | That it does pass on where it should, and that each hold is followed with the right dates |
 
-That no series hangs on itself, or on one that's gone, is checked at every change and whenever a plan is read.
+That no series hangs on itself, or on one that's gone, is checked at every change and whenever a plan is read. That a parent is worked out before the series that hang on it is checked on every call.
 
-The readback, the reasons, the figures, the downloads, saving, undo and all that's drawn are only tested. The tests also compare generated series, and runs of moves, skips and changes to the days off, with a slow, separate model.
+The readback, the reasons, the figures, the downloads, saving, undo and all that's drawn are only tested. The tests also compare these with slow, separate models:
+
+- Generated series, each with a follower.
+- Runs of changes to three series, which make and remove every kind of exception, change the days off, edit patterns and counts, and save and read back. Their office always opens on some day, and a series never changes between a pattern and a count.
+- Generated plans in the first format, whose model is of the page that saved them.
 
 ## Moved dates
 
@@ -63,7 +77,7 @@ In site/src, rules/ works out the dates, words/ puts them into English, and view
 
 A *pattern* or a *link* asks for *slots*. Each slot is settled by itself into an *entry*, which records any shift or exception. A *schedule* lists the days that its entries land on, and both the marks and the reasons are read from those entries.
 
-Each slot has an *id* that doesn't depend on the days off, and a move keeps a *hold* on each id that it took. So add exceptions and read saved plans through rules/moves.stet, which makes the holds.
+Each slot has an *id* that doesn't depend on the days off, and a move keeps a *hold* on each id that it took. So add exceptions and read saved plans through rules/moves.stet, which makes the holds. A link gives a slot for each of its parent's entries, even a lost one, so that an edit can tell a skipped date from a clause that has gone.
 
 The page uses Stet's data table, tree view, undo, uploads, icons, dialogs, toasts, tabs, menus, tooltips, shortcuts and floating panel. It leaves out these:
 
