@@ -146,3 +146,10 @@ test "the list and the readback own up to a move that has no date" {
   expect days_in(tab, "March") == "17 30"
   expect tab.has_text(css(".small-print"), "15 March 2027 moves to 17 March 2027.")
 }
+
+test "an added date that has been moved isn't said to change no date" {
+  tab = open_tab("/")
+  add_exception(tab, "Add a date", [("Date", "2027-03-17")])
+  move(tab, "03-17", "03-18")
+  expect exceptions(tab) == ["Also on 17 March 2027", "17 March 2027 moves to 18 March 2027"]
+}
