@@ -394,6 +394,14 @@ fn Plan.change(edit self, id: Int, make_change: fn(edit Series)) {
 
 fn Plan.listed(self, id: Int) -> List<Date> { @schedule(id).dates.map(days.date_of) }
 
+// Tidying away all that's tagged "changes no date" has to leave the dates as they are.
+fn check_tags(plan: Plan, id: Int) {
+  schedule = plan.schedule(id)
+  var tidied = copy plan
+  tidied.change(id, it => it.exceptions.retain(made => schedule.is_changed_by(made)))
+  expect tidied.listed(id) == plan.listed(id)
+}
+
 // Takes each step in both the plan and the model, and compares them after it.
 fn check_run(case: Case, length: Offset, steps: [Step]) {
   (count, kind, direction) = case.link
@@ -492,6 +500,8 @@ fn check_run(case: Case, length: Offset, steps: [Step]) {
       expect plan.moves_read_back(id) == model.moves_made(id)
     }
   }
+
+  for id in 1..=3 { check_tags(plan, id) }
 }
 
 test "dates stay where they're put, through any run of changes" (
