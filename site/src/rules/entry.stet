@@ -46,8 +46,10 @@ pub fn Entry.is_shifted(self) -> Bool { @landing() is some(day) and day != @slot
 
 pub fn Entry.is_clamped(self) -> Bool { @slot.cause is :clamped(_) and @landing() is not none }
 
+// An added date still needs the exception that added it, once a move has had the last word.
 pub fn Entry.is_changed_by(self, made: Exception) -> Bool {
-  if made is :moved(move) { @move == move } else { @exception == made }
+  if made is :moved(move) { return @move == move }
+  @exception == made or (@slot.cause == :added and made.added_slot() == @slot)
 }
 
 // Whether both are counted from one day, and fare alike.
