@@ -1,5 +1,6 @@
 import ../rules/example { example_plan }
 import ../rules/fixtures { date, on }
+import ../rules/link { Link }
 import ../rules/moves { add_exception }
 import ../rules/office { Closure }
 import ../rules/plan { Plan }
@@ -156,4 +157,18 @@ test "the marks, the list and the card agree, and every day has a reason" (drawn
       and why.is_in == (shown.marks.get(day)?.is_in else false)
     expect not why.stories.is_empty() or (not why.is_in and why.remark is not none)
   }
+}
+
+test "each count that gives up has a mark and a line of its own" {
+  var plan = example_plan(2027)
+  plan.office.work_week = [:monday]
+  var payday = copy plan.series[0]
+  payday.pattern.end = date("2027-01-31")
+  plan.put(payday)
+  plan.put(Series { ..plan.series[1], link: Link { parent: 1, count: 99 } })
+  almanac = Almanac(plan)
+  expect ledger.lines(plan.series[1], almanac, 2027).map(it => "{it.date} {it.outcome}")
+    == ["2027-01-11 Skipped", "2027-01-25 Skipped"]
+  shown = Year.of(almanac.schedules[2], 2027)
+  expect shown.marks.get(on("2027-01-25")) == :skipped and shown.tally().skipped == 2
 }
