@@ -74,6 +74,17 @@ pub fn Schedule.is_changed_by(self, made: Exception) -> Bool {
 // Lists the entries that pass through these days, with counted ones in their parent's order. Those
 // that are counted from one day, and fare alike, are one date to the reader.
 pub fn Schedule.touching(self, span: Span) -> List<Entry> {
+  // No date goes untold, whether it's listed, shifted or skipped, and none is made up.
+  claim every entry in @entries {
+    if not entry.slot.is_silent and entry.path().any(day => span.has(day)) {
+      any told in result {
+        told.path() == entry.path() and told.landing() == entry.landing()
+      }
+    }
+  }
+
+  claim every told in result { @entries.has(told) and told.path().any(day => span.has(day)) }
+
   var found = List<Entry>()
   for entry in @entries {
     is_touching = not entry.slot.is_silent and entry.path().any(day => span.has(day))
