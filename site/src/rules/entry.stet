@@ -55,7 +55,9 @@ pub fn Entry.is_changed_by(self, made: Exception) -> Bool {
 // Whether both are counted from one day, and fare alike.
 pub fn Entry.retells(self, other: Entry) -> Bool {
   @slot.id.link is not none
+    and @slot.day == other.slot.day
     and @slot.cause == other.slot.cause
+    and @shift == other.shift
     and @move == other.move
     and @exception == other.exception
 }
