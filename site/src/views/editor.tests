@@ -91,3 +91,11 @@ test "a name that's half typed stays with its own series" {
   expect headline(tab) == "Three working days before Wages."
   expect tab.value("Name") == "Timesheets due"
 }
+
+test "an end that's typed still counts after a click in its field" {
+  tab = open_tab("/")
+  tab.type("End", "2027-01-31")
+  tab.click("End")
+  tab.click(css("h1"))
+  expect tab.value("End") == "2027-01-31" and figures(tab) == "2 dates, 1 shifted"
+}
