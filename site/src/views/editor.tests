@@ -99,3 +99,29 @@ test "an end that's typed still counts after a click in its field" {
   tab.click(css("h1"))
   expect tab.value("End") == "2027-01-31" and figures(tab) == "2 dates, 1 shifted"
 }
+
+type Touch = typing | click | enter
+
+// Each run starts from whatever the one before it left in the field.
+test "a date field that's been left shows what was last typed, and the series has that" {
+  set_time_limit(120s)
+  tab = open_tab("/")
+  runs = Touch.all.flat_map(first => Touch.all.map(second => [Touch.typing, first, second]))
+  var day = 1
+  for run in runs {
+    for touch in run {
+      match touch {
+        :typing => {
+          day += 1
+          tab.type("Start", "2027-01-{day.zero_pad(2)}")
+        }
+        :click => tab.click("Start")
+        :enter => tab.press("enter")
+      }
+    }
+
+    tab.click(css("h1"))
+    expect tab.value("Start") == "2027-01-{day.zero_pad(2)}"
+    expect tab.has_text(css(".small-print"), "It starts on {day} January 2027.")
+  }
+}
