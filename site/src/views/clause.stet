@@ -55,7 +55,7 @@ pub view DateField(label: Str, date: PlanDate?, on.pick: PlanDate) {
     on.keydown={if event.key == "Enter" { finish() } else { @is_typing = true }}
     on.pointerdown={@is_typing = false}
     on.change={if not @is_typing { finish() }}
-    on.blur={if @is_typing { finish() }}
+    on.blur={if @draft != date { finish() }}
   />
 }
 
