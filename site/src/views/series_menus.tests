@@ -59,3 +59,17 @@ test "Undo puts a date field back too" {
   tab.click("Undo")
   expect tab.value("Start") == "2027-01-01" and tab.is_disabled("Undo")
 }
+
+test "deleting spares a series that another tab hung on it while the question was open" {
+  (first, second) = (open_tab("/"), open_tab("/"))
+  pick(first, "Delete")
+  choose(second, "Staff lunch")
+  second.type("Follows", "Payday")
+  first.click("Delete them")
+  expect series_count(first) == 5 and series_count(second) == 5
+  expect first.has_text(css(".toast"), "nothing is deleted")
+  pick(first, "Delete")
+  expect first.is_visible("That also deletes what hangs on it: Timesheets due and Staff lunch.")
+  first.click("Delete them")
+  expect series_count(second) == 2
+}
