@@ -142,9 +142,17 @@ fn Plan.carry_moves(edit self, before: Plan, edited: Int) {
   _ = @adopt(@series.map(series => family.first_where(it => it.id == series.id) else series))
 }
 
-// Removes a series, along with all that hang on it.
-pub fn Plan.remove(edit self, id: Int) {
-  _ = @adopt(@series.filter(it => not @descends(it.id, id)))
+// Lists the series that hang on this one, through any number of links.
+pub fn Plan.followers(self, id: Int) -> List<Series> {
+  @series.filter(it => it.id != id and @descends(it.id, id))
+}
+
+pub fn Plan.remove(edit self, agreed: [Series]) {
+  // No series goes but one that the person agreed to, as it was when they were asked.
+  claim every series in old @series { @series.has(series) or agreed.has(series) }
+  claim @series == old @series or every series in agreed { not @series.has(series) }
+
+  _ = @adopt(@series.filter(it => not agreed.any(gone => @descends(it.id, gone.id))))
 }
 
 fn Plan.adopt(edit self, take all: List<Series>) -> Bool {

@@ -45,7 +45,7 @@ test "a series can't hang on itself, on its own follower or on nothing" {
 test "removing a series removes those that hang on it" {
   var plan = example_plan(2027)
   plan.put(Series { ..plan.series[4], link: Link { parent: 2 } })
-  plan.remove(1)
+  plan.remove([plan.series[0]] + plan.followers(1))
   expect plan.series.map(it => it.id) == [3, 4]
 }
 

@@ -49,8 +49,7 @@ fn add(series: Series) {
 action delete(series: Series) {
   skip if running
 
-  id = series.id
-  followers = saved.plan.series.filter(it => it.id != id and saved.plan.descends(it.id, id))
+  followers = saved.plan.followers(series.id)
   if not followers.is_empty() {
     detail = "That also deletes what hangs on it: {listed(followers.map(it => it.title()))}."
     if not await dialog.confirm(
@@ -63,6 +62,6 @@ action delete(series: Series) {
     }
   }
 
-  saved.change(plan => plan.remove(id))
+  saved.change(plan => plan.remove([series] + followers))
   toasts.show("{series.title()} is deleted. Undo brings it back.")
 }
