@@ -26,11 +26,14 @@ pub live is_unreadable = @store.is_unreadable
 pub live can_undo = @history.can_undo()
 pub live can_redo = @history.can_redo()
 
-pub fn change(make_change: pure fn(edit Plan)) {
+// Returns whether that made any difference.
+pub fn change(make_change: pure fn(edit Plan)) -> ignorable Bool {
   @store.read_again()
   before = copy @plan
   @store.change(make_change)
-  if @plan != before { @history.record(before) }
+  if @plan == before { return false }
+  @history.record(before)
+  true
 }
 
 // Does nothing if another tab has just deleted the series.

@@ -147,12 +147,13 @@ pub fn Plan.followers(self, id: Int) -> List<Series> {
   @series.filter(it => it.id != id and @descends(it.id, id))
 }
 
+// Does nothing if one of these has changed or gone, or if any other series hangs on one.
 pub fn Plan.remove(edit self, agreed: [Series]) {
   // No series goes but one that the person agreed to, as it was when they were asked.
   claim every series in old @series { @series.has(series) or agreed.has(series) }
   claim @series == old @series or every series in agreed { not @series.has(series) }
 
-  _ = @adopt(@series.filter(it => not agreed.any(gone => @descends(it.id, gone.id))))
+  if agreed.all(it => @series.has(it)) { _ = @adopt(@series.filter(it => not agreed.has(it))) }
 }
 
 fn Plan.adopt(edit self, take all: List<Series>) -> Bool {

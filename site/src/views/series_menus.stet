@@ -62,6 +62,9 @@ action delete(series: Series) {
     }
   }
 
-  saved.change(plan => plan.remove([series] + followers))
-  toasts.show("{series.title()} is deleted. Undo brings it back.")
+  if saved.change(plan => plan.remove([series] + followers)) {
+    toasts.show("{series.title()} is deleted. Undo brings it back.")
+  } else {
+    toasts.show("Another tab has changed these series, so nothing is deleted.", kind: :error)
+  }
 }
