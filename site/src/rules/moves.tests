@@ -204,6 +204,26 @@ test "a new day of the month doesn't hand a move the date of another month" {
   expect plan.days(payday, 4) == "1 30" and plan.days(timesheets, 4) == "20 27"
 }
 
+test "a move outlasts a new day of the month, though the menus pass through one before the start" {
+  var plan = example_plan(2027)
+  plan.revise(payday, it => it.pattern.start = date("2027-03-10"))
+  plan.move(timesheets, "03-10", "03-08")
+  plan.revise(payday, it => it.pattern.positions[0].nth = 3)
+  expect plan.days(timesheets, 3) == "25 30"
+  plan.revise(payday, it => it.pattern.positions[0].kind = :weekday(:friday))
+  expect plan.days(payday, 3) == "19 30" and plan.days(timesheets, 3) == "8 25"
+}
+
+test "a move whose month's new day is before the start doesn't take another month's date" {
+  var plan = paid_on([last_day])
+  plan.revise(payday, it => it.pattern.start = date("2027-04-10"))
+  plan.move(timesheets, "04-27", "04-20")
+  plan.revise(payday, it => it.pattern.positions[0].is_from_end = false)
+
+  // These are May's dates, since 1 May shifts to 30 April.
+  expect plan.days(payday, 4) == "30" and plan.days(timesheets, 4) == "27"
+}
+
 test "a moved date is skipped along with the one that it's counted from" {
   var plan = example_plan(2027)
   plan.move(timesheets, "02-09", "02-08")
