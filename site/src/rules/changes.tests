@@ -6,6 +6,7 @@ import ../words/phrases { plain_date }
 import ../words/readback { small_print }
 import ./calendar { DayKind, Direction }
 import ./days { Weekday }
+import ./entry { Entry }
 import ./exception { Exception }
 import ./link { Link }
 import ./model { Case, Offset, Small, WorkDays, plus, winter }
@@ -533,4 +534,38 @@ test "moves follow their dates through edits" (case: Case, length: Offset, round
 
   monthly = Case { ..case, unit: :month, interval: 1 }
   check_run(if length % 4 == 3 { case } else { monthly }, length, steps)
+}
+
+// The model of edits follows the code closely, so this states the rule without it.
+test "a move further down stays with its month's date, through any new days and bounds" (
+  case: Case,
+  nth: Offset,
+  edits: [(Position, Offset, Offset); 3],
+) {
+  set_time_limit(120s)
+  monthly = Case { ..case, unit: :month, interval: 1, start: 0 }
+  var plan = monthly.plan()
+  plan.office = case.office()
+  plan.change(1, it => it.pattern.positions.truncate(1))
+  plan.change(1, it => it.pattern.end = winter(120))
+  dates = plan.listed(2)
+  if dates.is_empty() { return }
+  (from, to) = (dates[nth % dates.size], winter(400))
+  taken = plan.schedule(2).entries.filter(it => it.landing().map(days.date_of) == from)
+  months = taken.map(month_behind)
+  add_exception(edit plan, 2, :move(from, to))
+
+  for (position, start, end) in edits {
+    plan.change(1, it => it.pattern.positions = [position])
+    plan.change(1, it => it.pattern.start = winter(start % 60))
+    plan.change(1, it => it.pattern.end = winter(120 - end % 60))
+    paid = plan.schedule(1).entries.filter(it => it.landing() is not none).map(month_behind)
+    moved = plan.schedule(2).entries.filter(it => it.landing().map(days.date_of) == to)
+    expect moved.map(month_behind) == paid.filter(it => months.has(it))
+  }
+}
+
+fn month_behind(entry: Entry) -> YearMonth {
+  :in_month(month, _) = entry.slot.id.origin else panic("the pattern is monthly")
+  month
 }
