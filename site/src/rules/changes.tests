@@ -333,12 +333,17 @@ fn Model.follow_edit(edit self, before: Model, edited: Int) {
         )
         if heirs.is_empty() {
           heirs = newcomers.filter(it => it.natural.first() == waiting.planned)
-          own_month = heirs.filter(it => id != edited and is_same_month(it.name, put.name))
-          if not own_month.is_empty() { heirs = own_month }
+          is_monthly = put.name is :in_month(_, _) and later.any(it => it.name is :in_month(_, _))
+          if id != edited and is_monthly { heirs.retain(it => is_same_month(it.name, put.name)) }
         }
       }
 
-      if heirs.is_empty() { return [waiting] }
+      if heirs.is_empty() {
+        return [
+          if id == edited { waiting } else { Put { ..waiting, name: @new_name(before, put.name) } },
+        ]
+      }
+
       heirs.map(heir => Put {
         ..put,
         name: heir.name,
@@ -348,6 +353,14 @@ fn Model.follow_edit(edit self, before: Model, edited: Int) {
       })
     })
   }
+}
+
+// What a date is called once its day of the month has given way to one that wasn't there before.
+fn Model.new_name(self, before: Model, name: Name) -> Name {
+  :in_month(month, position) = name else return name
+  successor = @case.positions[before.case.positions.find(position) else return name]
+  if @case.positions.has(position) or before.case.positions.has(successor) { return name }
+  :in_month(month, successor)
 }
 
 fn is_same_month(one: Name, other: Name) -> Bool {

@@ -1,6 +1,6 @@
 // How a move keeps hold of a date. Only an edit of a pattern or a count ever changes a hold.
 import json { Json }
-import ./date_id { DateId }
+import ./date_id { DateId, NewDay }
 import ./days { Day }
 import ./slot { Slot }
 
@@ -32,7 +32,13 @@ pub fn Hold.is_on(self, slot: Slot) -> Bool {
 
 // Follows the date through an edit, given its series' slots before and after. `is_own_edit` is
 // false if the edit was to a series that it hangs on.
-pub fn Hold.through_edit(self, before: [Slot], after: [Slot], is_own_edit: Bool) -> List<Hold> {
+pub fn Hold.through_edit(
+  self,
+  before: [Slot],
+  after: [Slot],
+  is_own_edit: Bool,
+  new_day: NewDay?,
+) -> List<Hold> {
   // After an edit of its own series, it only passes to a date that's planned on the same day.
   spec last_planned = if before.first_where(it => it.id == @id) is some(slot)
       and not slot.is_vacant() {
@@ -49,43 +55,44 @@ pub fn Hold.through_edit(self, before: [Slot], after: [Slot], is_own_edit: Bool)
     }
   }
 
-  // While its clause is there, it takes no other date. Further down, it never takes another month's
-  // as well as its own month's.
+  // While its own date is there, by its old day of the month or a new one, it has that and no
+  // other.
+  spec own = if not is_own_edit and new_day is some(change) { @id.renamed(change) } else { @id }
   claim not result.is_empty()
-  claim if after.any(it => it.id == @id) {
-    every heir in result { heir.id == @id }
+  claim if after.any(it => it.id == own) {
+    every heir in result { heir.id == own }
+  }
+
+  // Further down, it never takes another month's date of the same pattern, or any other date as
+  // well as its own month's.
+  claim every heir in result {
+    if not is_own_edit and heir.id.shares_monthly_root(@id) { heir.id.shares_month(@id) }
   }
 
   claim if not is_own_edit and result.any(it => it.id.shares_month(@id)) {
     every heir in result { heir.id.shares_month(@id) }
   }
 
-  was = before.first_where(it => it.id == @id)
+  id = if not is_own_edit and new_day is some(change) { @id.renamed(change) } else { @id }
 
   // This is what's left of the hold if the edit plans no day for it.
-  var hold = copy self
-  if was is some(slot) and not slot.is_vacant() {
-    hold = Hold { id: @id, day: slot.day, is_cut: true }
+  var hold = Hold { ..self, id }
+  if before.first_where(it => it.id == @id) is some(slot) and not slot.is_vacant() {
+    hold = Hold { id, day: slot.day, is_cut: true }
   }
 
-  if after.first_where(it => it.id == @id) is some(slot) {
+  if after.first_where(it => it.id == id) is some(slot) {
     return [if slot.is_vacant() { hold } else { Hold.of(slot) }]
   }
 
-  // Its clause has gone, so it passes to whatever the edit has put in that clause's place.
-  newcomers = after.filter(slot => {
-    is_same_day = slot.day == hold.day and not slot.is_vacant()
-    is_same_parent = not is_own_edit and was is not none and slot.id.shares_month(@id)
-    (is_same_day or is_same_parent)
-      and (slot.id.shares_origin(@id) or not before.any(it => it.id.shares_origin(slot.id)))
+  // Its date has gone, so it passes to whatever the edit has planned on the same day.
+  keeps_month = not is_own_edit and after.any(it => it.id.shares_monthly_root(id))
+  heirs = after.filter(slot => {
+    slot.day == hold.day
+      and not slot.is_vacant()
+      and (not keeps_month or slot.id.shares_month(id))
+      and (slot.id.shares_origin(id) or not before.any(it => it.id.shares_origin(slot.id)))
   })
 
-  // Further down, its own month's date is the one, even if another month's has come to its old day.
-  has_own_month = not is_own_edit and newcomers.any(it => it.id.shares_month(@id))
-  heirs = newcomers.filter(it => not has_own_month or it.id.shares_month(@id))
-  if heirs.is_empty() { return [hold] }
-  heirs.map(slot => Hold {
-    ..Hold.of(slot),
-    day: if slot.is_vacant() { hold.day } else { slot.day },
-  })
+  if heirs.is_empty() { [hold] } else { heirs.map(slot => Hold.of(slot)) }
 }

@@ -1,6 +1,7 @@
 // Everything that a person has set up, and the dates that follow from it.
 import json { Json }
 import ./calendar { Calendar }
+import ./date_id { NewDay }
 import ./office { Office }
 import ./schedule { Schedule }
 import ./series { Color, Series }
@@ -119,12 +120,15 @@ pub fn Plan.put(edit self, series: Series) -> ignorable Bool {
   all[at] = series
   prove if not is_replanned { is_sound(all) } by { soundness_goes_by_links(@series, all) }
   if not @adopt(all) { return false }
-  if is_replanned { @carry_moves(before, series.id) }
+  if is_replanned {
+    @carry_moves(before, series.id, series.new_day_since(before.series[at]))
+  }
+
   true
 }
 
 // Follows each moved date through an edit of one series' pattern or count.
-fn Plan.carry_moves(edit self, before: Plan, edited: Int) {
+fn Plan.carry_moves(edit self, before: Plan, edited: Int, new_day: NewDay?) {
   affected = @series.filter(it => it.has_moves() and @descends(it.id, edited)).map(it => it.id)
   if affected.is_empty() { return }
   calendar = @office.calendar()
@@ -134,7 +138,7 @@ fn Plan.carry_moves(edit self, before: Plan, edited: Int) {
   for edit series in family {
     done[series.id] = series.schedule(done, calendar)
     if not affected.has(series.id) { continue }
-    if series.carry_moves(earlier[series.id], done[series.id], series.id == edited) {
+    if series.carry_moves(earlier[series.id], done[series.id], series.id == edited, new_day) {
       done[series.id] = series.schedule(done, calendar)
     }
   }

@@ -1,6 +1,6 @@
 import json { Json }
 import ./calendar { Calendar }
-import ./date_id { DateId }
+import ./date_id { DateId, NewDay }
 import ./exception { Exception, Move }
 import ./hold { Hold }
 import ./link { Link }
@@ -152,13 +152,28 @@ fn Series.moves(self, slot: Slot) -> Bool { @exceptions.any(it => it.moves(slot)
 
 pub fn Series.has_moves(self) -> Bool { @exceptions.any(it => it is :moved(_)) }
 
+pub fn Series.new_day_since(self, before: Series) -> NewDay? {
+  (older, newer) = (before.pattern.positions, @pattern.positions)
+  NewDay {
+    series: @id,
+    from: try older.first_where(it => not newer.has(it)),
+    to: try newer.first_where(it => not older.has(it)),
+  }
+}
+
 // Takes its schedules from before and after an edit, and returns whether any hold changed.
-pub fn Series.carry_moves(edit self, before: Schedule, after: Schedule, is_own_edit: Bool) -> Bool {
+pub fn Series.carry_moves(
+  edit self,
+  before: Schedule,
+  after: Schedule,
+  is_own_edit: Bool,
+  new_day: NewDay?,
+) -> Bool {
   (old_slots, new_slots) = (before.entries.map(it => it.slot), after.entries.map(it => it.slot))
   old_exceptions = copy @exceptions
   for edit made in @exceptions {
     if edit made is :moved(move) {
-      holds = move.holds.flat_map(it => it.through_edit(old_slots, new_slots, is_own_edit))
+      holds = move.holds.flat_map(it => it.through_edit(old_slots, new_slots, is_own_edit, new_day))
       move.holds = Map.of(holds, it => (it.id, it)).values()  // Several may pass to one date.
     }
   }
