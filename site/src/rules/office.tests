@@ -32,3 +32,32 @@ test "a yearly closure is still a holiday for a date that shifts out of 2099" {
   calendar = Office { closures: [closure] }.calendar()
   expect calendar.count_off(1, :working_day, :after, on("2099-12-31")) == days.day_of(2100, 1, 7)
 }
+
+type ExtraDays = Int where 0 <= it <= 365
+
+// Asks of one date whether some year's run of the closure has it.
+fn Closure.covers(self, day: time.Date) -> Bool {
+  [day.year - 1, day.year].any(year => {
+    later = year - @first.year
+    from = time.Date { year, month: @first.month, day: 1 }.with_day(@first.day)
+    to = time.Date { year: @last.year + later, month: @last.month, day: 1 }.with_day(@last.day)
+    (later == 0 or (@is_yearly and later > 0)) and from <= day and day <= to
+  })
+}
+
+test "a closure takes just its own days, up to a year past the calendar's end" (
+  first: PlanDate,
+  extra: ExtraDays,
+  is_yearly: Bool,
+  other: PlanDate,
+) {
+  last = min(days.date_of(first.day_number() + extra), date("2099-12-31"))
+  closure = Closure { name: "Break", first, last, is_yearly }
+  calendar = Office { region: :nowhere, closures: [closure] }.calendar()
+  for year in [first.year - 1, first.year, first.year + 1, other.year, 2100] {
+    span = Span.of_year(year)
+    for day in span.first..=span.last {
+      expect calendar.is_holiday(day) == closure.covers(days.date_of(day))
+    }
+  }
+}
