@@ -5,6 +5,10 @@ import ./calendar { Calendar }
 import ./days { Day, PlanDate, Span, Weekday }
 import ./holidays { Region }
 
+// A date can shift across either end of the years that are shown.
+const first_holiday_year = days.first_year - 1
+const last_holiday_year = days.last_year + 1
+
 // A holiday of the office's own, which lasts from a day to a year.
 pub data Closure { name: Text, first: PlanDate, last: PlanDate, is_yearly: Bool = false }
   where can_close(first, last)
@@ -44,8 +48,7 @@ pub fn Office.calendar(self) -> Calendar {
     }
   }
 
-  // A date can shift across either end of the years that are shown.
-  for year in days.first_year - 1..=days.last_year + 1 {
+  for year in first_holiday_year..=last_holiday_year {
     for holiday in @region.holidays(year) {
       if not @worked_holidays.has(holiday.name) { names[holiday.day] = holiday.title() }
     }
@@ -55,7 +58,7 @@ pub fn Office.calendar(self) -> Calendar {
 }
 
 fn Closure.spans(self) -> List<Span> {
-  count = if @is_yearly { days.last_year - @first.year + 1 } else { 1 }
+  count = if @is_yearly { last_holiday_year - @first.year + 1 } else { 1 }
   List.filled_by(count, years => Span {
     first: years_after(@first, years),
     last: years_after(@last, years),

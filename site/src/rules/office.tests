@@ -16,7 +16,7 @@ test "a closure can run over the new year, and only comes back if it's yearly" {
   }
 
   calendar = Office { region: :nowhere, closures: [closure] }.calendar()
-  expect calendar.holidays.size == (if is_yearly { 4 * 73 } else { 4 })
+  expect calendar.holidays.size == (if is_yearly { 4 * 74 } else { 4 })
   expect calendar.is_holiday(on("2027-12-30")) and calendar.is_holiday(on("2028-01-02"))
   expect calendar.is_holiday(on("2029-01-02")) == is_yearly
 }
