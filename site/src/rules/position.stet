@@ -75,6 +75,16 @@ pub fn Position.find_in(self, month: Span, when_missing: WhenMissing, calendar: 
   claim if result is :exact(day) | :clamped(day) { month.has(day) and calendar.is_kind(day, @kind) }
   claim if result is :clamped(_) { when_missing == :clamp }
 
+  // The day is the one that's reached by counting all the month's days of that kind, from the end
+  // that was chosen.
+  spec days = days_of_kind(month, @kind, calendar)
+  spec counted = if @is_from_end { days.reversed() } else { days }
+  claim match result {
+    :exact(day) => counted.get(@nth - 1) == day
+    :clamped(day) => counted.size < @nth and counted.last() == day
+    :missing => counted.size < @nth
+  }
+
   // Someone who chose to clamp never loses a month that has any day of the right kind.
   claim if when_missing == :clamp and result == :missing {
     every day in month.first..=month.last { not calendar.is_kind(day, @kind) }
