@@ -157,6 +157,9 @@ pub fn Plan.remove(edit self, agreed: [Series]) {
   claim every series in old @series { @series.has(series) or agreed.has(series) }
   claim @series == old @series or every series in agreed { not @series.has(series) }
 
+  spec rest = (old @series).filter(it => not agreed.has(it))
+  claim if agreed.all(it => (old @series).has(it)) and is_sound(rest) { @series == rest }
+
   if agreed.all(it => @series.has(it)) { _ = @adopt(@series.filter(it => not agreed.has(it))) }
 }
 
