@@ -408,12 +408,23 @@ fn Plan.change(edit self, id: Int, make_change: fn(edit Series)) {
 
 fn Plan.listed(self, id: Int) -> List<Date> { @schedule(id).dates.map(days.date_of) }
 
+fn Plan.entries_on(self, id: Int, date: Date) -> List<Entry> {
+  @schedule(id).entries.filter(it => it.landing().map(days.date_of) == date)
+}
+
 // Tidying away all that's tagged "changes no date" has to leave the dates as they are.
 fn check_tags(plan: Plan, id: Int) {
   schedule = plan.schedule(id)
   var tidied = copy plan
   tidied.change(id, it => it.exceptions.retain(made => schedule.is_changed_by(made)))
   expect tidied.listed(id) == plan.listed(id)
+}
+
+// The proofs about moving a day rely on this: dates on different days never share an id.
+fn check_ids(plan: Plan, id: Int) {
+  entries = plan.schedule(id).entries
+  landings = Map.of(entries, it => (it.slot.id, it.landing()))
+  expect entries.all(it => landings[it.slot.id] == it.landing())
 }
 
 // Takes each step in both the plan and the model, and compares them after it.
@@ -450,6 +461,9 @@ fn check_run(case: Case, length: Offset, steps: [Step]) {
         if before.has(from) {
           expect Set.of(plan.listed(id)) == Set.of(before.filter(it => it != from) + [to])
         }
+
+        // Nor does moving any other day bring a date back, though it takes that day's skip away.
+        expect plan.listed(id).all(it => it == to or before.has(it))
       }
       :skip(id, target) => {
         day = model.pick(id, target)
@@ -515,7 +529,10 @@ fn check_run(case: Case, length: Offset, steps: [Step]) {
     }
   }
 
-  for id in 1..=3 { check_tags(plan, id) }
+  for id in 1..=3 {
+    check_tags(plan, id)
+    check_ids(plan, id)
+  }
 }
 
 test "dates stay where they're put, through any run of changes" (
@@ -564,8 +581,7 @@ test "a move further down stays with its month's date, through any new days and 
   dates = plan.listed(2)
   if dates.is_empty() { return }
   (from, to) = (dates[nth % dates.size], winter(400))
-  taken = plan.schedule(2).entries.filter(it => it.landing().map(days.date_of) == from)
-  months = taken.map(month_behind)
+  months = plan.entries_on(2, from).map(month_behind)
   add_exception(edit plan, 2, :move(from, to))
 
   for (position, start, end) in edits {
@@ -573,12 +589,38 @@ test "a move further down stays with its month's date, through any new days and 
     plan.change(1, it => it.pattern.start = winter(start % 60))
     plan.change(1, it => it.pattern.end = winter(120 - end % 60))
     paid = plan.schedule(1).entries.filter(it => it.landing() is not none).map(month_behind)
-    moved = plan.schedule(2).entries.filter(it => it.landing().map(days.date_of) == to)
-    expect moved.map(month_behind) == paid.filter(it => months.has(it))
+    expect plan.entries_on(2, to).map(month_behind) == paid.filter(it => months.has(it))
   }
 }
 
 fn month_behind(entry: Entry) -> YearMonth {
   :in_month(month, _) = entry.slot.id.origin else panic("the pattern is monthly")
   month
+}
+
+test "between a count and a pattern, a move keeps to its planned day, and outlasts switching back" (
+  case: Case,
+  nth: Offset,
+  is_counted_first: Bool,
+) {
+  set_time_limit(120s)
+  var plan = case.plan()
+  plan.office = case.office()
+  for id in 1..=2 { plan.change(id, it => it.pattern.end = winter(150)) }
+  var links: List<Link?> = [none, plan.series[1].link]
+  if is_counted_first { links.reverse() }
+  plan.change(2, it => it.link = links[0])
+  dates = plan.listed(2)
+  if dates.is_empty() { return }
+  (from, to) = (dates[nth % dates.size], winter(400))
+  planned = plan.entries_on(2, from).map(it => it.slot.day)
+  add_exception(edit plan, 2, :move(from, to))
+  moved = plan.listed(2)
+
+  plan.change(2, it => it.link = links[1])
+  same_day =
+    plan.schedule(2).entries.filter(it => not it.slot.is_vacant() and planned.has(it.slot.day))
+  expect plan.entries_on(2, to) == same_day
+  plan.change(2, it => it.link = links[0])
+  expect plan.listed(2) == moved
 }
