@@ -9,9 +9,16 @@ It's written in Stet, whose pages are experimental. It has only been tried in Ch
     stet prove
     stet release        # writes the site to site/dist
 
-## An open question
+## Open questions
 
-Should days off bring back a move that an edit stopped? Say that you move March's 21st working day, close for a week so that March has none, and then choose to skip such months. The move now changes no date. If you take the closure away, the date is back on the To day, and it goes again if you close again. "Moved dates" only has an edit bring a move back. The page is left as it was, since otherwise that payday would return to the day that you'd moved it from. Moving it once more makes it hold through any days off.
+The first three can put a date on the wrong day, or lose one.
+
+1. **Should changing a menu back always give the same dates?** Move Payday's 30 April to the 28th, and then add the last day of the month, so April has 28 and 30. Change "month" to "day" and back, and the move has both dates, so the 30th is gone. That's because a move passes to all that an edit plans on its day. Undo does bring the date back. The alternative is for each move to save the clauses that it has passed through.
+2. **Should a move further down outlast two days of the month being the same for a step?** With Payday on the 15th and the last day, the menus go from "15th day" to "last Friday" by way of a second "last day". The page takes that for removing the 15th, so its Timesheets moves then change no date. The alternative is to save an id with each day of the month.
+3. **Where both days off and an edit leave a moved date without its day, which should decide?** Say that you move March's 21st working day, close for a week so that March has none, and then choose to skip such months. The move now changes no date. If you take the closure away, the date is back on the To day, and it goes again if you close again. "Moved dates" only has an edit bring a move back. The page is left as it was, since otherwise that payday would return to the day that you'd moved it from. Moving it once more makes it hold through any days off. In the other order, if you were already skipping such months when you closed, the move holds even if you then end the series on 10 March.
+4. **Should an entry be saved while it's being typed?** A name, a number or a date counts at Enter or on leaving its field, so a reload before that loses it. Saving a name at each key would need Undo to group the keys.
+5. **Should the plan be harder to lose?** Stet's guide says that a browser that's killed can lose a minute of saves. Its `:unsent` area outlasts that, but every saved plan would have to be moved there, where an older page can't find it. And a plan that can't be read is set aside as "plan.unread" at the next change, with no way to download it.
+6. **Should a calendar file update an earlier one?** An event's id comes from its series' name and its day. So after a rename or a move, a second import adds events beside the old ones.
 
 ## Using it
 
@@ -31,14 +38,16 @@ The proofs are in site/src/rules, and are about calls that return.
 | Each series goes by its own clauses | The dates that the page is given for a series come from its own pattern, or its own count from its own parent, with its own choices and exceptions. Its only other dates are those that you added. | Turning the work week and the holidays into days off |
 | Shifting one date never shifts the pattern behind later ones | Each planned date ends up just as it would if it were the only one. | |
 | A series never lists a day twice | Its dates are in order with no repeats, and are exactly the days that something landed on. | That the list on the page has just those dates |
-| A month that lacks the day is skipped or clamped as you chose | In each month that has its turn, the day is used if it's there. If not, skipping gives no date, and clamping gives the day of that kind where the count ran out, if the month has one. Clamping never spills into another month. | |
+| A month that lacks the day is skipped or clamped as you chose | In each month that has its turn, the day is used if it's there, counting from the end of the month that you chose. If not, skipping gives no date, and clamping gives the day of that kind where the count ran out, if the month has one. Clamping never spills into another month. | |
 | A shift goes the way you chose | A shifted date is on a working day, passes over no other, and goes before or after as you asked. No working day is nearer than "the nearest", and a tie goes to the earlier one. A shift gives up just if there's no working day within 730 days, on any side that it may go to. | |
 | A date is only dropped for a reason | A planned date that you didn't move goes where your choices for days off send it, unless an exception covers its planned day or the day that it shifts to. The exception that's blamed covers that day. Unless you placed it by hand, no date is on a day off that you said to avoid, or on a day that an exception covers. | The wording of the reason, and that a parent's lost day is explained once |
+| Every skipped or shifted date is told of | The entries that a day or a year is given cover each date that passes through it. Two are only told as one if they pass through the same days and end alike. | Which of a parent's lost dates need no reason of their own, and turning the entries into marks and lines |
 | One series can hang on another | Each of the parent's listed dates is counted from, where it ended up, and no other day gives a date. A count covers exactly as many days of the kind as it was asked to, and only gives up if 730 days have too few. | |
 | An added date is listed | While it's among the exceptions, it's on its day whatever else is ruled out, or else where it was last moved to, unless that day was then skipped. | That adding or skipping a day makes the right exceptions |
 | Moving a day takes its dates and no others | Moving a listed day puts each of its dates, added ones too, on the To day. Every date of that series with another id stays where it was, and nothing in the plan changes but that series' moves. | That dates on different days never share an id, moving a day that isn't listed, and opening the first format |
-| A moved date stays where you last put it | Days off don't change a date's id, and neither they nor your choices for them change what a move holds. So the date is listed on the To day whatever they are, unless you've since skipped that very day, or the date that it's counted from isn't listed. | What a later skip, removal or edit does to a move, apart from the next row |
-| An edit doesn't hand a move another date | When one hold is followed through an edit, it takes no other date while its clause is there. After an edit of its own series, it only passes to a date that's planned on the same day. Further down, it never takes another month's date as well as its own month's. | That it does pass on where it should, and that each hold is followed with the right dates |
+| A moved date stays where you last put it | Days off don't change a date's id, and neither they nor your choices for them change what a move holds. So the date is listed on the To day whatever they are, unless you've since skipped that very day, the date that it's counted from isn't listed, or an edit has left it without a day. | What a later skip, removal or edit does to a move, apart from the next row |
+| An edit doesn't hand a move another date | When one hold is followed through an edit, it has its own date and no other while that's there, even under a new day of the month further up. After an edit of its own series, it only passes to a date that's planned on the same day. Further down, it never takes another month's date of the same monthly or yearly pattern. | Finding which day of the month took another's place, that a hold does pass to a date on the same day, and that each hold is followed with the right dates |
+| A delete takes just what you agreed to | It removes all the series that it's given or none, and no other. It goes ahead if they haven't changed, and no other hangs on them. | That it's given the series that the question named |
 
 That no series hangs on itself, or on one that's gone, is checked at every change and whenever a plan is read. That a parent is worked out before the series that hang on it is checked on every call.
 
@@ -47,6 +56,9 @@ The readback, the reasons, the figures, the downloads, saving, undo and all that
 - Generated series, each with a follower.
 - Runs of changes to three series, which make and remove every kind of exception, change the days off, edit patterns and counts, and save and read back. Their office always opens on some day, and a series never changes between a pattern and a count.
 - Generated plans in the first format, whose model is of the page that saved them.
+- Generated holidays of the office's own.
+
+Other generated tests need no model. They follow a move through new days of the month, and from a count to a pattern and back, and check that removing what's tagged "changes no date" changes none.
 
 ## Moved dates
 
@@ -67,9 +79,9 @@ The readback, the reasons, the figures, the downloads, saving, undo and all that
 - A holiday on a weekend follows the choice for holidays, unless that's "keep it there". A tie for the nearest working day goes to the earlier one.
 - The start and the end limit the planned days, so a shift can cross them. Intervals count from the day, week, month or year of the start, and weeks begin on Monday.
 - A month with no working days has no working day to clamp to, and is skipped. A shift or a count gives up after two years. Both say why.
-- The calendar runs from 2000 to 2099. Public holidays follow today's rules in every year, so one-off holidays have to be added. A yearly holiday on 29 February falls on the 28th in other years.
+- The calendar runs from 2000 to 2099, and holidays repeat for a year beyond it. Public holidays follow today's rules in every year, so one-off holidays have to be added. A yearly holiday on 29 February falls on the 28th in other years.
 - A date that shifts across the new year is a date of the year that it lands in, and is explained in both.
-- A change in another tab clears this tab's undo history.
+- A change in another tab clears this tab's undo history. If it changes the series that a delete is asking about, or hangs another on them, nothing is deleted.
 
 ## The code
 
