@@ -1,6 +1,6 @@
 // Moves dates on the page, and then changes what's around them.
 import test_tabs { BrowserTab, css, open_tab }
-import ./reading { add_exception, choose, click_day, days_in, exceptions, reasons }
+import ./reading { add_exception, choose, click_day, days_in, exceptions, figures, reasons }
 
 with test_tabs
 
@@ -22,6 +22,14 @@ fn pay_before_christmas(tab: BrowserTab) {
   tab.type("Position 1", "last")
   tab.type("Kind of day 1", "working day")
   move(tab, "12-30", "12-17")
+}
+
+// Gives a month's days in Payday and in Timesheets due, and leaves Payday chosen.
+fn both_in(tab: BrowserTab, month: Str) -> (Text, Text) {
+  choose(tab, "Timesheets due")
+  due = days_in(tab, month)
+  choose(tab, "Payday")
+  (days_in(tab, month), due)
 }
 
 fn restore(backup: [u8]) -> BrowserTab {
@@ -152,4 +160,18 @@ test "an added date that has been moved isn't said to change no date" {
   add_exception(tab, "Add a date", [("Date", "2027-03-17")])
   move(tab, "03-17", "03-18")
   expect exceptions(tab) == ["Also on 17 March 2027", "17 March 2027 moves to 18 March 2027"]
+}
+
+test "changing the unit and changing it back loses no payday, even with a reload between" {
+  set_time_limit(120s)
+  tab = open_tab("/")
+  move(tab, "04-30", "04-28")
+  tab.click("Add another day")
+  for (unit, reloads) in [("day", false), ("day", true), ("week", false), ("year", false)] {
+    tab.type("Unit", unit)
+    if reloads { tab.reload() }
+    tab.type("Unit", "month")
+    expect both_in(tab, "April") == ("15 28 30", "12 23 27")
+    expect figures(tab).starts_with("27 dates")
+  }
 }
