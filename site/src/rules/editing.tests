@@ -1,0 +1,155 @@
+// States the rules for edits with no model, by comparing one plan's dates with another's.
+import json
+import ./calendar { DayKind, Direction }
+import ./days { Day, Weekday, date_of }
+import ./link { Link }
+import ./model { Case, Offset, Small, winter }
+import ./moves { add_exception, read_plan }
+import ./office { Closure }
+import ./pattern { Unit }
+import ./plan { Plan }
+import ./position { Position, WhenMissing }
+import ./series { Series }
+
+// These often fall on one day, and days off can take some of them away.
+const positions = [
+  Position { nth: 1, is_from_end: true },
+  Position { nth: 31 },
+  Position { nth: 1, is_from_end: true, kind: :working_day },
+  Position { nth: 21, kind: :working_day },
+]
+
+// What one control does to a series.
+pub type Menu =
+  | unit(Unit)
+  | interval(Small)
+  | weekdays(List<Weekday>)
+  | month(Offset)
+  | day(at: Small, position: Small)
+  | add_day
+  | remove_day(at: Small)
+  | when_missing(WhenMissing)
+  | start(Offset)
+  | end(Offset)
+  | follows(is_last: Bool, parent: Small)
+  | count(is_last: Bool, Small, DayKind, Direction)
+
+pub fn change(edit plan: Plan, id: Int, make_change: fn(edit Series)) {
+  var series = copy plan.series[id - 1]
+  make_change(edit series)
+  plan.put(series)
+}
+
+fn Menu.series(self) -> Int {
+  if self is :follows(is_last, _) | :count(is_last, _, _, _) { 2 + Int(is_last) } else { 1 }
+}
+
+pub fn choose(edit plan: Plan, menu: Menu) {
+  change(edit plan, menu.series(), it => {
+    size = it.pattern.positions.size
+    match menu {
+      :unit(unit) => it.pattern.unit = unit
+      :interval(interval) => it.pattern.interval = interval
+      :weekdays(weekdays) => it.pattern.weekdays = weekdays
+      :month(offset) => it.pattern.month = winter(offset).month
+      :day(at, position) => it.pattern.positions[at % size] = positions[position - 1]
+      :add_day => it.pattern.add_position()
+      :remove_day(at) => if size > 1 { it.pattern.positions.remove(at % size) }
+      :when_missing(choice) => it.pattern.when_missing = choice
+      :start(offset) => it.pattern.start = winter(offset)
+      :end(offset) => it.pattern.end = winter(120 - offset)
+      :follows(_, parent) => it.hang_on(if parent < it.id { parent } else { none })
+      :count(_, count, kind, direction) =>
+        it.link = it.link.map(link => Link { ..link, count, kind, direction })
+    }
+  })
+}
+
+// What a plan of three series has been through. Each begins by hanging on the one before.
+pub data History {
+  case: Case,
+  position: Small,
+  moves: [[Offset; 2]; 3],
+  closure: (Offset, Small),
+  menus: [Menu?; 2],
+}
+
+// Each move has a To day of its own, so the dates show which of them has what.
+pub fn History.plan(self) -> Plan {
+  var plan = Case { ..@case, unit: :month, interval: 1, start: 0, skipped: [] }.plan()
+  plan.office = Case { ..@case, work_days: max(@case.work_days, 5) }.office()
+  plan.put(Series { ..plan.series[1], id: 3 })
+  change(edit plan, 3, it => it.hang_on(2))
+  for at, picks in @moves {
+    change(edit plan, at + 1, it => {
+      it.pattern.positions = [positions[@position - 1]]
+      it.pattern.end = winter(120)
+    })
+
+    dates = plan.schedule(at + 1).dates
+    if dates.is_empty() { continue }
+    for nth, pick in picks {
+      to = winter(300 + 200 * at + 50 * nth)
+      add_exception(edit plan, at + 1, :move(date_of(dates[pick % dates.size]), to))
+    }
+  }
+
+  choose(edit plan, :add_day)
+  close(edit plan, @closure)
+  for menu in @menus { choose(edit plan, menu else continue) }
+  plan
+}
+
+pub fn close(edit plan: Plan, closure: (Offset, Small)) {
+  (first, weeks) = closure
+  last = winter(first + 7 * weeks)
+  plan.office.closures.push(Closure { name: "Break", first: winter(first), last })
+}
+
+pub fn reloaded(plan: Plan) -> Plan {
+  read_plan(json.encode(plan)) else panic("a saved plan opens")
+}
+
+fn all_dates(plan: Plan) -> Map<Int, List<Day>> {
+  schedules = plan.schedules(plan.office.calendar())
+  Map.of(plan.series, it => (it.id, schedules[it.id].dates))
+}
+
+fn take_clauses(edit plan: Plan, wanted: Series) {
+  change(edit plan, wanted.id, it => {
+    it.pattern = wanted.pattern
+    it.link = wanted.link
+  })
+}
+
+test "changing any clause and changing it straight back changes no date" (
+  history: History,
+  menus: [Menu; 4],
+) {
+  set_time_limit(120s)
+  var plan = history.plan()
+  for menu in menus[..] + Unit.all.map(it => Menu.unit(it)) {
+    before = copy plan
+    choose(edit plan, menu)
+    var back = reloaded(plan)
+    take_clauses(edit back, before.series[menu.series() - 1])
+    expect all_dates(back) == all_dates(before)
+  }
+}
+
+test "while one series is edited, the same clauses always give the same dates" (
+  history: History,
+  steps: [(Menu, Offset); 5],
+) {
+  set_time_limit(120s)
+  var plan = history.plan()
+  var seen: List<Plan> = [copy plan]
+  for (menu, pick) in steps {
+    if menu.series() != 1 { continue }
+    choose(edit plan, menu)
+    seen.push(plan)
+    earlier = seen[pick % seen.size]
+    take_clauses(edit plan, earlier.series[0])
+    expect all_dates(plan) == all_dates(earlier)
+  }
+}
