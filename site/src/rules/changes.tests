@@ -11,6 +11,7 @@ import ./exception { Exception }
 import ./link { Link }
 import ./model { Case, Offset, Small, WorkDays, plus, winter }
 import ./moves { add_exception, read_plan }
+import ./office { Office }
 import ./pattern { Unit }
 import ./plan { Plan }
 import ./position { Position, WhenMissing }
@@ -88,7 +89,11 @@ data Model {
   pauses: List<(Int, Date, Date)> = [],
   skipped_months: List<(Int, Int)> = [],
   named: List<Date> = [],
+  run: Run? = none,
 }
+
+// Edits of one series, and the moves as they were under each wording of its clauses.
+data Run { series: Int, office: Office, puts: Map<Text, List<Put>> = Map() }
 
 fn Model.rules_out(self, id: Int, day: Date) -> Bool {
   @skipped.has((id, day))
@@ -272,7 +277,7 @@ fn reads_alike(one: Exception, other: Exception) -> Bool {
   move.from == twin.from and move.to == twin.to
 }
 
-// Changes one clause, and leaves the moves to `follow_edit`.
+// Changes one clause, and leaves the moves to `take_edit`.
 fn Model.revise(edit self, change: Edit) {
   match change {
     :unit(unit) => @case.unit = unit
@@ -302,6 +307,44 @@ fn Model.revise(edit self, change: Edit) {
     }
     :other_parent => if edit @links[2] is some(link) { link.parent = 3 - link.parent }
   }
+}
+
+// Clauses that read as they did earlier in the run have the moves that they had then.
+fn Model.take_edit(edit self, before: Model, edited: Int) {
+  var run = Run { series: edited, office: @case.office() }
+  if @run is some(older) and (older.series, older.office) == (run.series, run.office) {
+    run = older
+  }
+
+  run.puts[before.wording(edited)] = before.puts.map(put => {
+    is_reached = put.series == edited or before.hangs_on(put.series, edited)
+    if is_reached { Put { ..put, planned: before.day_of(put) else put.planned } } else { put }
+  })
+
+  if run.puts.get(@wording(edited)) is some(puts) {
+    @puts = puts
+  } else {
+    @follow_edit(before, edited)
+  }
+
+  @run = run
+}
+
+fn Model.hangs_on(self, id: Int, above: Int) -> Bool {
+  @links[id - 1] is some(link) and (link.parent == above or @hangs_on(link.parent, above))
+}
+
+fn Model.day_of(self, put: Put) -> Date? {
+  track = try @tracks(put.series)
+    .first_where(it => it.name == put.name and put.link == @link_of(put.series, it.name))
+  track.natural.first()
+}
+
+fn Model.wording(self, id: Int) -> Text {
+  if @links[id - 1] is some(link) { return json.encode(link) }
+  weekdays: List<Weekday> = if @case.unit == :week { @case.weekdays } else { [] }
+  month = if @case.unit == :year { @case.month } else { 1 }
+  json.encode(Case { ..@case, weekdays, month }.pattern(@last))
 }
 
 // Applies README.md's rule for edits to each move of the edited series, and of those below it.
@@ -379,7 +422,7 @@ fn take_clauses(edit plan: Plan, edit model: Model, wanted: Model) {
     }
 
     if model == before { continue }
-    model.follow_edit(before, id)
+    model.take_edit(before, id)
     plan.change(id, it => {
       it.link = model.links[id - 1]
       if id == 1 { it.pattern = model.case.pattern(model.last) }
@@ -448,6 +491,7 @@ fn check_run(case: Case, length: Offset, steps: [Step]) {
 
   var before_edit = copy model
   for step in steps {
+    exceptions = plan.series.map(it => it.exceptions)
     match step {
       :move(id, source, target) => {
         from = model.pick(id, source)
@@ -522,6 +566,8 @@ fn check_run(case: Case, length: Offset, steps: [Step]) {
       }
     }
 
+    is_edit = step is :revise(_) | :revert
+    if not is_edit and plan.series.map(it => it.exceptions) != exceptions { model.run = none }
     plan.office = model.case.office()
     for id in 1..=3 {
       expect Set.of(plan.listed(id)) == Set.of(model.tracks(id).filter_map(it => it.landing))

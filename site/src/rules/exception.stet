@@ -45,6 +45,11 @@ pub fn Exception.moves(self, slot: Slot) -> Bool {
   self is :moved(move) and move.holds.any(hold => hold.is_on(slot))
 }
 
+pub fn Exception.with_holds(self, change: pure fn(Hold) -> Hold) -> Exception {
+  :moved(move) = self else return self
+  :moved(Move { ..move, holds: move.holds.map(hold => change(hold)) })
+}
+
 // The day that this puts a date on, which is then used just as it was given.
 pub fn Exception.places(self) -> Day? {
   match self {

@@ -30,6 +30,12 @@ pub fn Hold.is_on(self, slot: Slot) -> Bool {
   }
 }
 
+// The day that these slots plan its date on, if they do.
+pub fn Hold.day_in(self, slots: [Slot]) -> Day? {
+  slot = try slots.first_where(it => it.id == @id)
+  if slot.is_vacant() { none } else { slot.day }
+}
+
 // Follows the date through an edit, given its series' slots before and after. `is_own_edit` is
 // false if the edit was to a series that it hangs on.
 pub fn Hold.through_edit(
@@ -77,9 +83,7 @@ pub fn Hold.through_edit(
 
   // This is what's left of the hold if the edit plans no day for it.
   var hold = Hold { ..self, id }
-  if before.first_where(it => it.id == @id) is some(slot) and not slot.is_vacant() {
-    hold = Hold { id, day: slot.day, is_cut: true }
-  }
+  if @day_in(before) is some(day) { hold = Hold { ..hold, day, is_cut: true } }
 
   if after.first_where(it => it.id == id) is some(slot) {
     return [if slot.is_vacant() { hold } else { Hold.of(slot) }]

@@ -120,7 +120,33 @@ test "trying another unit leaves the moves as they were" {
   unit = Unit.all[each(0..4)]
   plan.revise(payday, it => it.pattern.unit = unit)
   plan.revise(payday, it => it.pattern.unit = :month)
-  expect plan == before
+  expect plan.series == before.series
+}
+
+test "going back by way of other units and weekdays loses no date" {
+  var plan = example_plan(2027)
+  plan.move(payday, "04-30", "04-28")
+  plan.revise(payday, it => it.pattern.add_position())
+  plan.revise(payday, it => it.pattern.unit = :day)
+  plan.revise(payday, it => it.pattern.unit = :week)
+  plan.revise(payday, it => it.pattern.weekdays = [:friday])
+  plan.revise(payday, it => it.name = "Salary")
+  plan.revise(payday, it => it.pattern.unit = :month)
+  expect plan.days(payday, 4) == "15 28 30" and plan.series[0].name == "Salary"
+  expect plan.series[0].pattern.weekdays == [:friday]
+}
+
+test "going back doesn't undo an exception that was made or removed on the way" {
+  var plan = example_plan(2027)
+  plan.move(payday, "03-15", "03-17")
+  plan.move(timesheets, "03-25", "03-22")
+  plan.revise(payday, it => it.pattern.interval = 2)
+  plan.move(timesheets, "03-22", "03-23")
+  plan.revise(payday, it => it.pattern.interval = 1)
+  expect plan.days(timesheets, 3) == "12 23"
+  plan.revise(payday, it => it.exceptions = [])
+  plan.revise(payday, it => it.pattern.interval = 2)
+  expect plan.days(payday, 3) == "15 30"
 }
 
 test "a new count keeps a move only while it plans the same day" {

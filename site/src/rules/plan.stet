@@ -5,8 +5,9 @@ import ./date_id { NewDay }
 import ./office { Office }
 import ./schedule { Schedule }
 import ./series { Color, Series }
+import ./trail { Clauses, Stop, Trail }
 
-pub type Plan { pub office: Office, pub readonly series: List<Series> }
+pub type Plan { pub office: Office, pub readonly series: List<Series>, trail: Trail? = none }
   claim is_sound(@series)
 
 pub Plan is Json
@@ -114,25 +115,54 @@ pub fn Plan.put(edit self, series: Series) -> ignorable Bool {
   }
 
   var all = copy @series
-  at = all.find_where(it => it.id == series.id) else return @adopt(all + [series])
+  at = all.find_where(it => it.id == series.id) else {
+    @trail = none
+    return @adopt(all + [series])
+  }
+
   is_replanned = series.pattern != all[at].pattern or series.link != all[at].link
   before = copy self
   all[at] = series
   prove if not is_replanned { is_sound(all) } by { soundness_goes_by_links(@series, all) }
   if not @adopt(all) { return false }
-  if is_replanned {
-    @carry_moves(before, series.id, series.new_day_since(before.series[at]))
-  }
-
+  if series.exceptions != before.series[at].exceptions { @trail = none }
+  if is_replanned { @follow_edit(before, before.series[at], series) }
   true
 }
 
 // Follows each moved date through an edit of one series' pattern or count.
-fn Plan.carry_moves(edit self, before: Plan, edited: Int, new_day: NewDay?) {
-  affected = @series.filter(it => it.has_moves() and @descends(it.id, edited)).map(it => it.id)
-  if affected.is_empty() { return }
-  calendar = @office.calendar()
+fn Plan.follow_edit(edit self, before: Plan, older: Series, newer: Series) {
+  var trail = Trail { edited: newer.id, office: @office }
+  if @trail.take() is some(run) and run.edited == trail.edited and run.office == trail.office {
+    trail = run
+  }
+
+  reached = @series.filter(it => it.has_moves() and @descends(it.id, newer.id))
+  if reached.is_empty() { return }
+  (affected, calendar) = (reached.map(it => it.id), @office.calendar())
   earlier = work_out(before.with_ancestors(affected), calendar)
+  trail.stops[Clauses.of(older)] = Map.of(reached, it => (it.id, it.dated_by(earlier[it.id])))
+  match trail.stops.get(Clauses.of(newer)) {
+    some(stop) => @go_back_to(stop)
+    none => @carry_moves(affected, earlier, calendar, newer.id, newer.new_day_since(older))
+  }
+
+  @trail = trail
+}
+
+fn Plan.go_back_to(edit self, stop: Stop) {
+  _ = @adopt(@series.map(it => Series { ..it, exceptions: stop.get(it.id) else it.exceptions }))
+}
+
+// `earlier` has the schedules from before the edit.
+fn Plan.carry_moves(
+  edit self,
+  affected: [Int],
+  earlier: Map<Int, Schedule>,
+  calendar: Calendar,
+  edited: Int,
+  new_day: NewDay?,
+) {
   var done = Map<Int, Schedule>()
   var family = @with_ancestors(affected)
   for edit series in family {

@@ -161,6 +161,15 @@ pub fn Series.new_day_since(self, before: Series) -> NewDay? {
   }
 }
 
+// Its exceptions, with each hold's day brought up to date.
+pub fn Series.dated_by(self, schedule: Schedule) -> List<Exception> {
+  slots = schedule.entries.map(it => it.slot)
+  @exceptions.map(made => made.with_holds(hold => Hold {
+    ..hold,
+    day: hold.day_in(slots) else hold.day,
+  }))
+}
+
 // Takes its schedules from before and after an edit, and returns whether any hold changed.
 pub fn Series.carry_moves(
   edit self,
