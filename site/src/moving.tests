@@ -175,3 +175,24 @@ test "changing the unit and changing it back loses no payday, even with a reload
     expect figures(tab).starts_with("27 dates")
   }
 }
+
+test "a moved deadline follows its day of the month, whichever menu is touched first" {
+  set_time_limit(120s)
+  tab = open_tab("/")
+  tab.type("Position 2", "last")
+  choose(tab, "Timesheets due")
+  move(tab, "03-10", "03-08")
+  move(tab, "03-26", "03-24")
+  choose(tab, "Payday")
+  menus = [("Position 1", "last"), ("Kind of day 1", "Friday")]
+  for at in each([0, 1], [1, 0]) { tab.type(menus[at].0, menus[at].1) }
+  expect both_in(tab, "March") == ("26 31", "8 24")
+
+  tab.click("Remove the last Friday")
+  choose(tab, "Timesheets due")
+  expect days_in(tab, "March") == "24"
+  expect exceptions(tab) == [
+    "10 March 2027 moves to 8 March 2027 changes no date",
+    "26 March 2027 moves to 24 March 2027",
+  ]
+}
