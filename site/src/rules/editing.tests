@@ -1,5 +1,6 @@
 // States the rules for edits with no model, by comparing one plan's dates with another's.
 import json
+import time { Date }
 import ./calendar { DayKind, Direction }
 import ./days { Day, Weekday, date_of }
 import ./link { Link }
@@ -10,6 +11,7 @@ import ./pattern { Unit }
 import ./plan { Plan }
 import ./position { Position, WhenMissing }
 import ./series { Series }
+import ./shift { DayOffRule }
 
 // These often fall on one day, and days off can take some of them away.
 const positions = [
@@ -152,4 +154,67 @@ test "while one series is edited, the same clauses always give the same dates" (
     take_clauses(edit plan, earlier.series[0])
     expect all_dates(plan) == all_dates(earlier)
   }
+}
+
+// One of the parent's days of January, and where the date that's counted from it was moved to.
+data Row { position: Position, moved_to: Date? }
+
+type RowStep = reword(at: Small, position: Small) | remove(at: Small) | end_the_run
+
+test "a move further down has the date of its own day of the month, and never another's" (
+  case: Case,
+  is_moved: [Bool; 3],
+  steps: [RowStep; 8],
+) {
+  set_time_limit(120s)
+  keep = DayOffRule { on_holiday: :keep, on_weekend: :keep }
+  january = Case {
+    ..case,
+    unit: :month,
+    interval: 1,
+    start: 31,
+    when_missing: :clamp,
+    rules: [keep, keep],
+    holidays: [],
+    skipped: [],
+  }
+
+  var plan = january.plan()
+  plan.office = january.office()
+  var rows = List.filled_by(3, at => Row {
+    position: Position { nth: 3 + 8 * at },
+    moved_to: if is_moved[at] { winter(300 + at) } else { none },
+  })
+
+  change(edit plan, 1, it => {
+    it.pattern.positions = rows.map(row => row.position)
+    it.pattern.end = winter(61)
+  })
+
+  for row in rows {
+    add_exception(edit plan, 2, :move(row.counted(january), row.moved_to else continue))
+  }
+
+  for step in steps {
+    match step {
+      :reword(at, position) => {
+        choose(edit plan, :day(at, position))
+        rows[at % rows.size].position = positions[position - 1]
+      }
+      :remove(at) => {
+        choose(edit plan, :remove_day(at))
+        if rows.size > 1 { rows.remove(at % rows.size) }
+      }
+      :end_the_run => close(edit plan, (120, 1))
+    }
+
+    plan = reloaded(plan)
+    expect Set.of(plan.schedule(2).dates.map(date_of))
+      == Set.of(rows.map(row => row.moved_to else row.counted(january)))
+  }
+}
+
+fn Row.counted(self, case: Case) -> Date {
+  day = winter(31).through(winter(61)).first_where(it => case.is_at(it, @position))
+  case.count_from(day else panic("January is clamped"))
 }
