@@ -13,7 +13,6 @@ It's written in Stet, whose pages are experimental. It has only been tried in Ch
 
 The first three can put a date on the wrong day, or lose one.
 
-2. **Should a move further down outlast two days of the month being the same for a step?** With Payday on the 15th and the last day, the menus go from "15th day" to "last Friday" by way of a second "last day". The page takes that for removing the 15th, so its Timesheets moves then change no date. The alternative is to save an id with each day of the month.
 3. **Where both days off and an edit leave a moved date without its day, which should decide?** Say that you move March's 21st working day, close for a week so that March has none, and then choose to skip such months. The move now changes no date. If you take the closure away, the date is back on the To day, and it goes again if you close again. "Moved dates" only has an edit bring a move back. The page is left as it was, since otherwise that payday would return to the day that you'd moved it from. Moving it once more makes it hold through any days off. In the other order, if you were already skipping such months when you closed, the move holds even if you then end the series on 10 March.
 4. **Should an entry be saved while it's being typed?** A name, a number or a date counts at Enter or on leaving its field, so a reload before that loses it. Saving a name at each key would need Undo to group the keys.
 5. **Should the plan be harder to lose?** Stet's guide says that a browser that's killed can lose a minute of saves. Its `:unsent` area outlasts that, but every saved plan would have to be moved there, where an older page can't find it. And a plan that can't be read is set aside as "plan.unread" at the next change, with no way to download it.
@@ -67,9 +66,11 @@ Other generated tests need no model. They follow a move through new days of the 
 - Moving or skipping the day that a hand-placed date is on acts on that date. A date that's moved twice has one move, from the day that it first left. Removing the skip of a moved date puts it back where you'd moved it.
 - From stands for the dates that are listed on that day. If there are none, it stands for those that shifted off it or were dropped there, and failing that, for those that you moved away from it.
 - **If you edit a series' own pattern or count, a move keeps its date just where that's still planned on the same day.** Otherwise it changes no date, until an edit brings back its clause or plans that day again. A series further down keeps its moves through a new count, or a new day of the month.
+- **A move further down follows the day of the month that you're editing,** and never passes to another of the series' days. Removing a day stops its moves. The next day that you add takes the place of the last that you removed, so they come back if you make it the same again.
+- While two days of the month are the same, they're still two dates, each with its own moves. A day that both land on is listed once.
 - **Changing a clause and changing it straight back changes no date in any series,** even with a reload between. That holds by way of any number of other clauses of the same series, until you edit another's pattern or count, add a series, or change an exception or the days off. The clauses have to read as before, so put back a count that "Follows" has reset, or a "15th" that a weekday has made "fifth".
 - The readback only says that a date moves if it does. A move with no date "changes no date", there and in the list of exceptions, and one that's moved back is "kept in place".
-- Plans and backups in the first format, where a move only named two days, open with the same dates. Each move then holds the dates that it was moving.
+- Plans and backups in the first format, where a move only named two days, open with the same dates. Each move then holds the dates that it was moving. So do those in the second format, which knew a day of the month by its wording. If two days were the same when that was saved, a move of one has both.
 
 ## What it decides where the brief is silent
 

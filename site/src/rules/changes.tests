@@ -121,7 +121,7 @@ fn Model.wishes(self, id: Int) -> List<Wish> {
   for month in Set.of(within.map(it => it.year_month())) {
     if not @case.has_turn(month) { continue }
     whole = month.first_day().through(month.last_day())
-    for position in @case.positions {
+    for position in @case.numbered_positions() {
       name = Name.in_month(month, position)
       day = whole.first_where(it => @case.is_at(it, position))
       ran_out = if position.is_from_end { month.first_day() } else { month.last_day() }
@@ -349,6 +349,10 @@ fn Model.wording(self, id: Int) -> Text {
 
 // Applies README.md's rule for edits to each move of the edited series, and of those below it.
 fn Model.follow_edit(edit self, before: Model, edited: Int) {
+  for at, put in copy @puts {
+    if put.series == edited { @puts[at].name = @name_brought_back(before, put.name) }
+  }
+
   var affected: List<Int> = [edited]
   for id in edited..=3 {
     if @links[id - 1] is some(link) and affected.has(link.parent) { affected.push(id) }
@@ -372,12 +376,14 @@ fn Model.follow_edit(edit self, before: Model, edited: Int) {
         newcomers =
           later.filter(it => it.name == put.name or not earlier.any(older => older.name == it.name))
         heirs = newcomers.filter(
-          it => id != edited and was is not none and is_same_month(it.name, put.name)
+          it => id != edited and was is not none and is_same_month_and_day(it.name, put.name)
         )
         if heirs.is_empty() {
           heirs = newcomers.filter(it => it.natural.first() == waiting.planned)
           is_monthly = put.name is :in_month(_, _) and later.any(it => it.name is :in_month(_, _))
-          if id != edited and is_monthly { heirs.retain(it => is_same_month(it.name, put.name)) }
+          if id != edited and is_monthly {
+            heirs.retain(it => is_same_month_and_day(it.name, put.name))
+          }
         }
       }
 
@@ -398,16 +404,25 @@ fn Model.follow_edit(edit self, before: Model, edited: Int) {
   }
 }
 
-// What a date is called once its day of the month has given way to one that wasn't there before.
+// What a date is called once its day of the month has been reworded.
 fn Model.new_name(self, before: Model, name: Name) -> Name {
   :in_month(month, position) = name else return name
-  successor = @case.positions[before.case.positions.find(position) else return name]
-  if @case.positions.has(position) or before.case.positions.has(successor) { return name }
-  :in_month(month, successor)
+  at = before.case.numbered_positions().find(position) else return name
+  :in_month(month, @case.numbered_positions()[at])
 }
 
-fn is_same_month(one: Name, other: Name) -> Bool {
-  one is :in_month(month, _) and other is :in_month(other_month, _) and month == other_month
+// What a date is called if its clause had gone, and the other day of the month now reads like it.
+fn Model.name_brought_back(self, before: Model, name: Name) -> Name {
+  :in_month(month, position) = name else return name
+  other = Position { ..position, number: if position.number == 1 { 2 } else { 1 } }
+  (older, newer) = (before.case.numbered_positions(), @case.numbered_positions())
+  is_back = not newer.has(position) and newer.has(other) and not older.has(other)
+  if is_back { :in_month(month, other) } else { name }
+}
+
+fn is_same_month_and_day(one: Name, other: Name) -> Bool {
+  (:in_month(month, day), :in_month(other_month, other_day)) = (one, other) else return false
+  month == other_month and day.number == other_day.number
 }
 
 // Edits the plan and the model, a series at a time, until they have these clauses.
@@ -631,7 +646,7 @@ test "a move further down stays with its month's date, through any new days and 
   add_exception(edit plan, 2, :move(from, to))
 
   for (position, start, end) in edits {
-    plan.change(1, it => it.pattern.positions = [position])
+    plan.change(1, it => it.pattern.positions = [Position { ..position, number: 1 }])
     plan.change(1, it => it.pattern.start = winter(start % 60))
     plan.change(1, it => it.pattern.end = winter(120 - end % 60))
     paid = plan.schedule(1).entries.filter(it => it.landing() is not none).map(month_behind)

@@ -27,19 +27,20 @@ pub fn DateId.shares_monthly_root(self, other: DateId) -> Bool {
   @root == other.root and @origin is :in_month(_, _) and other.origin is :in_month(_, _)
 }
 
-// Whether both go back to the same month of one series' pattern.
-pub fn DateId.shares_month(self, other: DateId) -> Bool {
-  (:in_month(month, _), :in_month(other_month, _)) = (@origin, other.origin) else return false
-  @root == other.root and month == other_month
+// Whether both go back to the same month of one series' pattern, and to the same one of its days,
+// however that's worded.
+pub fn DateId.shares_month_and_day(self, other: DateId) -> Bool {
+  (:in_month(month, day), :in_month(other_month, other_day)) = (@origin, other.origin) else return false
+  @root == other.root and month == other_month and day.number == other_day.number
 }
 
-// An edit that gives a series one day of the month in place of another.
-pub data NewDay { series: Int, from: Position, to: Position }
+// An edit that rewords one of a series' days of the month.
+pub data NewDay { series: Int, from: Position, to: Position } where from.number == to.number
 
 // A date that was counted from the old day is now counted from the new one, in the same month. That
 // holds even while the pattern's start, end or interval leaves the date out.
 pub fn DateId.renamed(self, change: NewDay) -> DateId {
-  claim result == self or (result.shares_month(self) and result.link == @link)
+  claim result == self or (result.shares_month_and_day(self) and result.link == @link)
 
   :in_month(month, position) = @origin else return self
   if @root != change.series or position != change.from { return self }

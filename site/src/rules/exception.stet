@@ -45,9 +45,9 @@ pub fn Exception.moves(self, slot: Slot) -> Bool {
   self is :moved(move) and move.holds.any(hold => hold.is_on(slot))
 }
 
-pub fn Exception.with_holds(self, change: pure fn(Hold) -> Hold) -> Exception {
+pub fn Exception.with_holds(self, change: pure fn(Hold) -> List<Hold>) -> Exception {
   :moved(move) = self else return self
-  :moved(Move { ..move, holds: move.holds.map(hold => change(hold)) })
+  :moved(Move { ..move, holds: move.holds.flat_map(hold => change(hold)) })
 }
 
 // The day that this puts a date on, which is then used just as it was given.

@@ -4,6 +4,7 @@ import json
 import time { Date }
 import ./days { date_of }
 import ./exception { Exception }
+import ./fixtures { without_numbers }
 import ./model { Case, Offset, Small, WorkDays, plus, winter }
 import ./moves { read_plan }
 import ./plan { Plan }
@@ -119,7 +120,7 @@ test "a plan in the first format opens with its dates, and its moves then outlas
   first.put(Series { ..drawn[0], pattern: case.pattern(last), exceptions: parent.exceptions })
   first.put(Series { ..drawn[1], exceptions: follower.exceptions })
 
-  var plan = read_plan(json.encode(first)) else panic("it opens")
+  var plan = read_plan(without_numbers(first)) else panic("it opens")
   expect plan.listed(1) == Set.of(parent.dates())
   expect plan.listed(2) == Set.of(follower.dates())
   expect read_plan(json.encode(plan)) == plan

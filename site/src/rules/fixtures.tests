@@ -1,6 +1,8 @@
+import json
 import time { Date }
 import ./calendar { Calendar }
 import ./days { Day, PlanDate, date_of }
+import ./plan { Plan }
 
 pub fn date(text: Str) -> PlanDate { Date.parse(text) else panic("that isn't a date") }
 
@@ -14,4 +16,9 @@ pub fn closed_on(holidays: [Str]) -> Calendar {
     work_week: [:monday, :tuesday, :wednesday, :thursday, :friday],
     holidays: Map.of(holidays, holiday => (on(holiday), "Founders' Day")),
   }
+}
+
+// Saves a plan as the first two formats did, with no numbers on a pattern's one or two days.
+pub fn without_numbers(plan: Plan) -> Text {
+  json.encode(plan).replace(`,"number":1`, "").replace(`,"number":2`, "")
 }

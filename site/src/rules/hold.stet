@@ -1,7 +1,8 @@
 // How a move keeps hold of a date. Only an edit of a pattern or a count ever changes a hold.
 import json { Json }
-import ./date_id { DateId, NewDay }
+import ./date_id { DateId, NewDay, Origin }
 import ./days { Day }
+import ./pattern { Pattern }
 import ./slot { Slot }
 
 pub data Hold {
@@ -15,6 +16,15 @@ pub Hold is Json
 pub fn Hold.of(slot: Slot) -> Hold {
   Hold { id: slot.id, day: slot.day, is_cut: slot.is_vacant() }
 }
+
+// Brings a hold of the second format up to date, given the pattern that its date goes back to.
+pub fn Hold.upgraded(self, pattern: Pattern) -> List<Hold> {
+  :in_month(month, wording) = @id.origin else return [self]
+  if wording.number is not none { return [self] }
+  pattern.positions_like(wording).map(position => @with_origin(:in_month(month, position)))
+}
+
+fn Hold.with_origin(self, origin: Origin) -> Hold { Hold { ..self, id: DateId { ..@id, origin } } }
 
 // A hold outlasts days off that leave its slot vacant, but not the date that it's counted from.
 // Only days off can make a count give up, so that's never an edit's doing.
@@ -31,9 +41,20 @@ pub fn Hold.is_on(self, slot: Slot) -> Bool {
 }
 
 // The day that these slots plan its date on, if they do.
-pub fn Hold.day_in(self, slots: [Slot]) -> Day? {
+fn Hold.day_in(self, slots: [Slot]) -> Day? {
   slot = try slots.first_where(it => it.id == @id)
   if slot.is_vacant() { none } else { slot.day }
+}
+
+pub fn Hold.dated_by(self, slots: [Slot]) -> Hold { Hold { ..self, day: @day_in(slots) else @day } }
+
+// Readies it for an edit of its own series' pattern. A clause that had gone may have come back as
+// another of the days.
+pub fn Hold.with_clause_back(self, older: Pattern, newer: Pattern) -> Hold {
+  :in_month(month, position) = @id.origin else return self
+  if @id.root is not none or newer.positions.has(position) { return self }
+  back = newer.positions.first_where(it => it.reads_like(position) and not older.positions.has(it))
+  @with_origin(:in_month(month, back else position))
 }
 
 // Follows the date through an edit, given its series' slots before and after. `is_own_edit` is
@@ -69,14 +90,14 @@ pub fn Hold.through_edit(
     every heir in result { heir.id == own }
   }
 
-  // Further down, it never takes another month's date of the same pattern, or any other date as
-  // well as its own month's.
+  // Further down, it never takes the date of another month or another day of the same pattern, or any other date as
+  // well as its own.
   claim every heir in result {
-    if not is_own_edit and heir.id.shares_monthly_root(@id) { heir.id.shares_month(@id) }
+    if not is_own_edit and heir.id.shares_monthly_root(@id) { heir.id.shares_month_and_day(@id) }
   }
 
-  claim if not is_own_edit and result.any(it => it.id.shares_month(@id)) {
-    every heir in result { heir.id.shares_month(@id) }
+  claim if not is_own_edit and result.any(it => it.id.shares_month_and_day(@id)) {
+    every heir in result { heir.id.shares_month_and_day(@id) }
   }
 
   id = if not is_own_edit and new_day is some(change) { @id.renamed(change) } else { @id }
@@ -94,7 +115,7 @@ pub fn Hold.through_edit(
   heirs = after.filter(slot => {
     slot.day == hold.day
       and not slot.is_vacant()
-      and (not keeps_month or slot.id.shares_month(id))
+      and (not keeps_month or slot.id.shares_month_and_day(id))
       and (slot.id.shares_origin(id) or not before.any(it => it.id.shares_origin(slot.id)))
   })
 

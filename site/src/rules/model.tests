@@ -122,6 +122,10 @@ pub fn Case.office(self) -> Office {
   }
 }
 
+pub fn Case.numbered_positions(self) -> List<Position> {
+  List.filled_by(2, at => Position { ..@positions[at], number: at + 1 })
+}
+
 pub fn Case.pattern(self, last: Date) -> Pattern {
   Pattern {
     start: winter(@start),
@@ -129,7 +133,7 @@ pub fn Case.pattern(self, last: Date) -> Pattern {
     interval: @interval,
     unit: @unit,
     weekdays: @weekdays,
-    positions: @positions[..],
+    positions: @numbered_positions(),
     when_missing: @when_missing,
     month: @month,
   }

@@ -1,6 +1,6 @@
 import ./days { date_of }
 import ./example { example_plan }
-import ./fixtures { date }
+import ./fixtures { date, without_numbers }
 import ./link { Link }
 import ./office { Closure }
 import ./pattern { Unit }
@@ -250,6 +250,40 @@ test "a move whose month's new day is before the start doesn't take another mont
   expect plan.days(payday, 4) == "30" and plan.days(timesheets, 4) == "27"
 }
 
+test "two days of the month that are the same each keep their own moves" {
+  var plan = paid_on([Position { nth: 15 }, last_day])
+  plan.move(timesheets, "03-10", "03-08")
+  plan.move(payday, "04-30", "04-28")
+  plan.revise(payday, it => it.pattern.positions[0] = last_day)
+  expect plan.days(payday, 3) == "31" and plan.days(timesheets, 3) == "8 26"
+  expect plan.days(payday, 4) == "28 30"
+
+  // The other day now plans its timesheets where the removed one did.
+  plan.revise(payday, it => it.pattern.positions.remove(0))
+  plan.revise(payday, it => it.pattern.positions[0].kind = :working_day)
+  expect plan.days(payday, 3) == "31" and plan.days(timesheets, 3) == "26"
+}
+
+test "a day that's removed and later added again has its moves back" {
+  var plan = paid_on([Position { nth: 5 }, Position { nth: 15 }, Position { nth: 30 }])
+  plan.move(timesheets, "03-25", "03-22")
+  plan.revise(payday, it => it.pattern.positions.remove(0))
+  plan.revise(payday, it => it.pattern.positions.remove(1))
+  plan.close("03-29", "03-29")
+  plan.revise(payday, it => it.pattern.add_position())
+  plan.revise(payday, it => it.pattern.positions[1] = Position { nth: 30 })
+  expect plan.days(payday, 3) == "15 30" and plan.days(timesheets, 3) == "10 22"
+}
+
+test "a series' own move comes back with its clause, as whichever of the days" {
+  var plan = paid_on([Position { nth: 15 }, last_working_day])
+  plan.move(payday, "12-30", "12-17")
+  plan.revise(payday, it => it.pattern.positions.remove(1))
+  plan.close("12-27", "12-31")
+  plan.revise(payday, it => it.pattern.positions[0] = last_working_day)
+  expect plan.days(payday, 12) == "17"
+}
+
 test "a moved date is skipped along with the one that it's counted from" {
   var plan = example_plan(2027)
   plan.move(timesheets, "02-09", "02-08")
@@ -315,8 +349,55 @@ test "a plan in the first format opens with the dates that it had" {
   })
 
   first.revise(timesheets, it => it.exceptions = [:move(date("2027-03-12"), date("2027-03-11"))])
-  plan = read_plan(json.encode(first)) else panic("it opens")
+  plan = read_plan(without_numbers(first)) else panic("it opens")
   expect [2, 3, 4].map(month => plan.days(payday, month)) == ["11 26", "17 30", "1 15 30"]
   expect plan.days(timesheets, 3) == "11 25 29"
   expect read_plan(json.encode(plan)) == plan
+}
+
+// Opens a plan in the second format. Payday's last day of April is moved to the 28th, and March's
+// timesheets are moved to the 8th for the 15th day, and to the 24th for the last day.
+fn second_format(positions: Str) -> Plan {
+  text = `
+    {"office": {}, "series": [
+      {"id": 1, "name": "Payday", "pattern": {"start": "2027-01-01", "positions": [POSITIONS]},
+        "exceptions": [{"moved": {"from": "2027-04-30", "to": "2027-04-28", "holds": [
+          {"id": {"origin": {"in_month": ["2027-04", LAST]}}, "day": 20938, "is_cut": false}]}}]},
+      {"id": 2, "name": "Timesheets due", "pattern": {"start": "2027-01-01"}, "link": {"parent": 1},
+        "exceptions": [
+          {"moved": {"from": "2027-03-10", "to": "2027-03-08", "holds": [
+            {"id": {"origin": {"in_month": ["2027-03", {"nth": 15}]}, "root": 1,
+              "link": {"parent": 1}}, "day": 20887, "is_cut": false}]}},
+          {"moved": {"from": "2027-03-26", "to": "2027-03-24", "holds": [
+            {"id": {"origin": {"in_month": ["2027-03", LAST]}, "root": 1,
+              "link": {"parent": 1}}, "day": 20903, "is_cut": false}]}}]}]}
+    `
+  filled = text.replace("POSITIONS", positions).replace("LAST", `{"nth": 1, "is_from_end": true}`)
+  read_plan(filled) else panic("it opens")
+}
+
+test "a plan in the second format opens with its dates, and its moves follow their days" {
+  var plan = second_format(`{"nth": 15}, LAST`)
+  expect plan.days(payday, 4) == "15 28" and plan.days(timesheets, 3) == "8 24"
+  expect read_plan(json.encode(plan)) == plan
+  plan.revise(payday, it => it.pattern.positions[0] = last_day)
+  plan.revise(payday, it => it.pattern.positions[0].kind = :weekday(:friday))
+  expect plan.days(payday, 3) == "26 31" and plan.days(timesheets, 3) == "8 24"
+}
+
+test "in the second format, a move has both of two days that were saved alike" {
+  var plan = second_format("LAST, LAST")
+  expect plan.days(payday, 4) == "28" and plan.days(timesheets, 3) == "24"
+  at = each(0, 1)
+  plan.revise(payday, it => it.pattern.positions[at].kind = :weekday(:friday))
+  expect plan.days(timesheets, 3) == "24"
+  plan.revise(payday, it => it.pattern.positions[at].kind = :day)
+  expect plan.days(payday, 4) == "28" and plan.days(timesheets, 3) == "24"
+}
+
+test "in the second format, the move of a day that was removed comes back when it's added" {
+  var plan = second_format(`{"nth": 15}`)
+  expect plan.days(timesheets, 3) == "8"
+  plan.revise(payday, it => it.pattern.add_position())
+  expect plan.days(payday, 4) == "15 28" and plan.days(timesheets, 3) == "8 24"
 }

@@ -22,7 +22,8 @@ pub data Pattern {
   weekdays: List<Weekday> = [:monday],                // For weeks.
   positions: List<Position> = [Position { nth: 1 }],  // For months and years.
   when_missing: WhenMissing = :clamp,
-  month: time.Month = 1,  // For years.
+  month: time.Month = 1,          // For years.
+  freed_numbers: List<Int> = [],  // Those of the positions that were removed, with the latest last.
 }
 
 pub Pattern is Json
@@ -39,6 +40,35 @@ pub fn Pattern.add_position(edit self) {
   offers =
     [Position { nth: 1, is_from_end: true }] + List.filled_by(31, i => Position { nth: i + 1 })
   if offers.first_where(it => not @positions.has(it)) is some(unused) { @positions.push(unused) }
+}
+
+// Numbers the positions that an edit has added. Each takes the place of the latest to be removed,
+// so that a day which is put back is the same day.
+pub fn Pattern.number_positions(edit self, older: [Position]) {
+  for position in older {
+    if position.number is some(number) and not @has_number(number) { @freed_numbers.push(number) }
+  }
+
+  for at, position in copy @positions {
+    if position.number is none {
+      @positions[at].number = @freed_numbers.pop() else @unused_number()
+    }
+  }
+}
+
+// The days that a hold of the second format is on, which knew them by their wording. If there are
+// none, it waits for the next that's added.
+pub fn Pattern.positions_like(self, wording: Position) -> List<Position> {
+  alike = @positions.filter(it => it.reads_like(wording))
+  if alike.is_empty() { [Position { ..wording, number: @unused_number() }] } else { alike }
+}
+
+fn Pattern.has_number(self, number: Int) -> Bool { @positions.any(it => it.number == number) }
+
+fn Pattern.unused_number(self) -> Int {
+  var number = 1
+  while @has_number(number) { number += 1 }
+  number
 }
 
 pub fn Pattern.span(self) -> Span {

@@ -114,19 +114,22 @@ pub fn Plan.put(edit self, series: Series) -> ignorable Bool {
     result and @series == (old @series).with_item_at(place, series)
   }
 
-  var all = copy @series
+  var all = copy @series, newer = copy series
   at = all.find_where(it => it.id == series.id) else {
+    newer.pattern.number_positions([])
     @trail = none
-    return @adopt(all + [series])
+    return @adopt(all + [newer])
   }
 
-  is_replanned = series.pattern != all[at].pattern or series.link != all[at].link
   before = copy self
-  all[at] = series
+  older = before.series[at]
+  if series.pattern != older.pattern { newer.pattern.number_positions(older.pattern.positions) }
+  is_replanned = newer.pattern != older.pattern or newer.link != older.link
+  all[at] = newer
   prove if not is_replanned { is_sound(all) } by { soundness_goes_by_links(@series, all) }
   if not @adopt(all) { return false }
-  if series.exceptions != before.series[at].exceptions { @trail = none }
-  if is_replanned { @follow_edit(before, before.series[at], series) }
+  if newer.exceptions != older.exceptions { @trail = none }
+  if is_replanned { @follow_edit(before, older, newer) }
   true
 }
 
@@ -144,7 +147,7 @@ fn Plan.follow_edit(edit self, before: Plan, older: Series, newer: Series) {
   trail.stops[Clauses.of(older)] = Map.of(reached, it => (it.id, it.dated_by(earlier[it.id])))
   match trail.stops.get(Clauses.of(newer)) {
     some(stop) => @go_back_to(stop)
-    none => @carry_moves(affected, earlier, calendar, newer.id, newer.new_day_since(older))
+    none => @carry_moves(affected, earlier, calendar, older, newer.new_day_since(older))
   }
 
   @trail = trail
@@ -154,26 +157,46 @@ fn Plan.go_back_to(edit self, stop: Stop) {
   _ = @adopt(@series.map(it => Series { ..it, exceptions: stop.get(it.id) else it.exceptions }))
 }
 
-// `earlier` has the schedules from before the edit.
+// `earlier` has the schedules from before the edit, and `older` is the edited series as it was.
 fn Plan.carry_moves(
   edit self,
   affected: [Int],
   earlier: Map<Int, Schedule>,
   calendar: Calendar,
-  edited: Int,
+  older: Series,
   new_day: NewDay?,
 ) {
   var done = Map<Int, Schedule>()
   var family = @with_ancestors(affected)
   for edit series in family {
+    is_own_edit = series.id == older.id
+    if is_own_edit {
+      newer = copy series.pattern
+      series.change_holds(hold => [hold.with_clause_back(older.pattern, newer)])
+    }
+
     done[series.id] = series.schedule(done, calendar)
     if not affected.has(series.id) { continue }
-    if series.carry_moves(earlier[series.id], done[series.id], series.id == edited, new_day) {
+    if series.carry_moves(earlier[series.id], done[series.id], is_own_edit, new_day) {
       done[series.id] = series.schedule(done, calendar)
     }
   }
 
   _ = @adopt(@series.map(series => family.first_where(it => it.id == series.id) else series))
+}
+
+// The first two formats didn't number a pattern's days, either there or in the holds.
+pub fn Plan.number_old_positions(edit self) {
+  var all = copy @series
+  for edit series in all { series.pattern.number_positions([]) }
+  patterns = Map.of(all, it => (it.id, it.pattern))
+  for edit series in all {
+    id = series.id
+    series.change_holds(hold => hold.upgraded(patterns.get(hold.id.root else id)
+      else return [hold]))
+  }
+
+  _ = @adopt(all)
 }
 
 // Lists the series that hang on this one, through any number of links.

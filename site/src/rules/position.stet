@@ -6,8 +6,18 @@ import ./days { Day, Span }
 
 pub type Nth = Int where 1 <= it <= 31
 
-pub data Position { nth: Nth, kind: DayKind = :day, is_from_end: Bool = false }
+pub data Position {
+  nth: Nth,
+  kind: DayKind = :day,
+  is_from_end: Bool = false,
+  number: Int? = none,  // Which of its pattern's days it is. A plan gives it one, which edits keep.
+}
+
 pub Position is Json
+
+pub fn Position.reads_like(self, other: Position) -> Bool {
+  Position { ..self, number: other.number } == other
+}
 
 pub type WhenMissing = skip | clamp
 pub WhenMissing is Json
@@ -26,7 +36,7 @@ pub fn Position.is_uncertain(self) -> Bool {
 
 // Where clamping leads.
 pub fn Position.fallback(self) -> Position {
-  Position { nth: 1, kind: @kind, is_from_end: not @is_from_end }
+  Position { ..self, nth: 1, is_from_end: not @is_from_end }
 }
 
 // Lists a month's days of one kind, in order.

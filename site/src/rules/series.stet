@@ -154,20 +154,18 @@ pub fn Series.has_moves(self) -> Bool { @exceptions.any(it => it is :moved(_)) }
 
 pub fn Series.new_day_since(self, before: Series) -> NewDay? {
   (older, newer) = (before.pattern.positions, @pattern.positions)
-  NewDay {
-    series: @id,
-    from: try older.first_where(it => not newer.has(it)),
-    to: try newer.first_where(it => not older.has(it)),
-  }
+  from = try older.first_where(it => not newer.has(it))
+  NewDay { series: @id, from, to: try newer.first_where(it => it.number == from.number) }
+}
+
+pub fn Series.change_holds(edit self, change: pure fn(Hold) -> List<Hold>) {
+  @exceptions = @exceptions.map(made => made.with_holds(hold => change(hold)))
 }
 
 // Its exceptions, with each hold's day brought up to date.
 pub fn Series.dated_by(self, schedule: Schedule) -> List<Exception> {
   slots = schedule.entries.map(it => it.slot)
-  @exceptions.map(made => made.with_holds(hold => Hold {
-    ..hold,
-    day: hold.day_in(slots) else hold.day,
-  }))
+  @exceptions.map(made => made.with_holds(hold => [hold.dated_by(slots)]))
 }
 
 // Takes its schedules from before and after an edit, and returns whether any hold changed.

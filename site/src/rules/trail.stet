@@ -10,9 +10,9 @@ import ./series { Series }
 pub data Clauses { pattern: Pattern, link: Link? }
 pub Clauses is Json
 
-// Leaves out the weekdays and the month wherever the unit hides them.
+// The weekdays and the month don't count while the unit hides them.
 pub fn Clauses.of(series: Series) -> Clauses {
-  var pattern = copy series.pattern
+  var pattern = Pattern { ..series.pattern, freed_numbers: [] }
   if pattern.unit != :week { pattern.weekdays = [] }
   if pattern.unit != :year { pattern.month = 1 }
   Clauses { pattern, link: series.link }
