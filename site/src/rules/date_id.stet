@@ -30,7 +30,8 @@ pub fn DateId.shares_monthly_root(self, other: DateId) -> Bool {
 // Whether both go back to the same month of one series' pattern, and to the same one of its days,
 // however that's worded.
 pub fn DateId.shares_month_and_day(self, other: DateId) -> Bool {
-  (:in_month(month, day), :in_month(other_month, other_day)) = (@origin, other.origin) else return false
+  (:in_month(month, day), :in_month(other_month, other_day)) =
+    (@origin, other.origin) else return false
   @root == other.root and month == other_month and day.number == other_day.number
 }
 

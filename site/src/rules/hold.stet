@@ -90,8 +90,8 @@ pub fn Hold.through_edit(
     every heir in result { heir.id == own }
   }
 
-  // Further down, it never takes the date of another month or another day of the same pattern, or any other date as
-  // well as its own.
+  // Further down, it never takes the date of another month or another day of the same pattern, or
+  // any other date as well as its own.
   claim every heir in result {
     if not is_own_edit and heir.id.shares_monthly_root(@id) { heir.id.shares_month_and_day(@id) }
   }
