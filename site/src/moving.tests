@@ -40,12 +40,22 @@ fn restore(backup: [u8]) -> BrowserTab {
   tab
 }
 
-fn expect_it_to_outlast_a_winter_break(tab: BrowserTab) {
+fn close(tab: BrowserTab, first: Str, last: Str) {
   tab.click("Days off")
-  tab.type("Holiday's name", "Winter break")
-  tab.type("First day", "2027-12-27")
-  tab.type("Last day, if later", "2027-12-31")
+  tab.type("Holiday's name", "Break")
+  tab.type("First day", "2027-{first}")
+  tab.type("Last day, if later", "2027-{last}")
   tab.click("Add holiday")
+  tab.press("escape")
+}
+
+fn enter_date(tab: BrowserTab, field: Str, day: Str) {
+  tab.type(field, "2027-{day}")
+  tab.press("enter")
+}
+
+fn expect_it_to_outlast_a_winter_break(tab: BrowserTab) {
+  close(tab, "12-27", "12-31")
   tab.reload()
   expect days_in(tab, "December") == "17"
   choose(tab, "Timesheets due")
@@ -195,4 +205,22 @@ test "a moved deadline follows its day of the month, whichever menu is touched f
     "10 March 2027 moves to 8 March 2027 changes no date",
     "26 March 2027 moves to 24 March 2027",
   ]
+}
+
+test "a moved date that days off have left without its day keeps to the start and the end" {
+  set_time_limit(120s)
+  tab = open_tab("/")
+  tab.click("Remove the 15th day")
+  tab.type("Position 1", "21st")
+  tab.type("Kind of day 1", "working day")
+  tab.type("If a month lacks the day", "skip it that month")
+  move(tab, "03-29", "03-26")
+  close(tab, "03-15", "03-19")
+  enter_date(tab, "End", "03-10")
+  expect both_in(tab, "March") == ("", "") and figures(tab).starts_with("0 dates")
+  expect tab.has_text(css(".small-print"), "Moving 29 March 2027 to 26 March 2027 changes no date.")
+  enter_date(tab, "End", "03-31")
+  expect both_in(tab, "March") == ("26", "23")
+  enter_date(tab, "Start", "03-30")
+  expect both_in(tab, "March") == ("", "") and figures(tab).starts_with("0 dates")
 }
