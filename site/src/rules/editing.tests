@@ -7,9 +7,9 @@ import ./link { Link }
 import ./model { Case, Offset, Small, winter }
 import ./moves { add_exception, read_plan }
 import ./office { Closure }
-import ./pattern { Unit }
+import ./pattern { Pattern, Unit }
 import ./plan { Plan }
-import ./position { Position, WhenMissing }
+import ./position { Nth, Position, WhenMissing }
 import ./series { Series }
 import ./shift { DayOffRule }
 
@@ -217,4 +217,64 @@ test "a move further down has the date of its own day of the month, and never an
 fn Row.counted(self, case: Case) -> Date {
   day = winter(31).through(winter(61)).first_where(it => case.is_at(it, @position))
   case.count_from(day else panic("January is clamped"))
+}
+
+// These name the days from 27 December to 5 February.
+type Near = Int where 26 <= it <= 66
+type BoundStep = start(Near) | end(Near) | close(Near, weeks: Small) | reopen
+
+test "after a new start or end, a moved date is listed just if they take in its last planned day" (
+  case: Case,
+  nth: Nth,
+  is_from_end: Bool,
+  steps: [BoundStep; 8],
+) {
+  set_time_limit(120s)
+  position = Position { nth: 1 + nth % 21, kind: :working_day, is_from_end }
+  yearly = Case {
+    ..case,
+    unit: :year,
+    month: 1,
+    interval: 1,
+    start: 0,
+    when_missing: :skip,
+    work_days: 5,
+    holidays: [],
+    skipped: [],
+  }
+
+  var plan = yearly.plan()
+  plan.office = yearly.office()
+  change(edit plan, 1, it => {
+    it.pattern.positions = [position]
+    it.pattern.end = winter(120)
+  })
+
+  var planned = planned_day(plan) else panic("January has 21 working days")
+  add_exception(edit plan, 1, :move(planned, winter(300)))
+  var seen = Set<Pattern>()
+  for step in steps {
+    var series = copy plan.series[0]
+    match step {
+      :start(offset) => series.pattern.start = winter(offset)
+      :end(offset) => series.pattern.end = winter(92 - offset)
+      :close(first, weeks) => close(edit plan, (first, weeks))
+      :reopen => plan.office.closures.clear()
+    }
+
+    // Going back to earlier clauses has a rule of its own.
+    if step is :close(_, _) | :reopen or seen.has(series.pattern) { continue }
+    seen.add(series.pattern)
+    planned = planned_day(plan) else planned
+    plan.put(series)
+    plan = reloaded(plan)
+    planned = planned_day(plan) else planned
+    is_within = series.pattern.span().has(planned.day_number())
+    expect plan.schedule(1).dates.map(date_of) == [winter(300)].filter(_ => is_within)
+  }
+}
+
+fn planned_day(plan: Plan) -> Date? {
+  slots = plan.series[0].pattern.slots(plan.office.calendar())
+  date_of(try slots.first_where(it => not it.is_vacant())?.day)
 }
