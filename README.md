@@ -11,9 +11,6 @@ It's written in Stet, whose pages are experimental. It has only been tried in Ch
 
 ## Open questions
 
-The first three can put a date on the wrong day, or lose one.
-
-3. **Where both days off and an edit leave a moved date without its day, which should decide?** Say that you move March's 21st working day, close for a week so that March has none, and then choose to skip such months. The move now changes no date. If you take the closure away, the date is back on the To day, and it goes again if you close again. "Moved dates" only has an edit bring a move back. The page is left as it was, since otherwise that payday would return to the day that you'd moved it from. Moving it once more makes it hold through any days off. In the other order, if you were already skipping such months when you closed, the move holds even if you then end the series on 10 March.
 4. **Should an entry be saved while it's being typed?** A name, a number or a date counts at Enter or on leaving its field, so a reload before that loses it. Saving a name at each key would need Undo to group the keys.
 5. **Should the plan be harder to lose?** Stet's guide says that a browser that's killed can lose a minute of saves. Its `:unsent` area outlasts that, but every saved plan would have to be moved there, where an older page can't find it. And a plan that can't be read is set aside as "plan.unread" at the next change, with no way to download it.
 6. **Should a calendar file update an earlier one?** An event's id comes from its series' name and its day. So after a rename or a move, a second import adds events beside the old ones.
@@ -66,6 +63,8 @@ Other generated tests need no model. They follow a move through new days of the 
 - Moving or skipping the day that a hand-placed date is on acts on that date. A date that's moved twice has one move, from the day that it first left. Removing the skip of a moved date puts it back where you'd moved it.
 - From stands for the dates that are listed on that day. If there are none, it stands for those that shifted off it or were dropped there, and failing that, for those that you moved away from it.
 - **If you edit a series' own pattern or count, a move keeps its date just where that's still planned on the same day.** Otherwise it changes no date, until an edit brings back its clause or plans that day again. A series further down keeps its moves through a new count, or a new day of the month.
+- **When you edit the start or the end,** a moved date that days off have left without its day is judged by the day on which it was last planned, at the move or at a later edit. If that's outside them, the move changes no date, until they take that day in again.
+- A change to days off may bring back a move that an edit stopped, by giving its date a day again. Say that a closure leaves March without the working day that you moved, and you then choose to skip such months. The move changes no date while the closure is there, and is back on its To day without it.
 - **A move further down follows the day of the month that you're editing,** and never passes to another of the series' days. Removing a day stops its moves. The next day that you add takes the place of the last that you removed, so they come back if you make it the same again.
 - While two days of the month are the same, they're still two dates, each with its own moves. A day that both land on is listed once.
 - **Changing a clause and changing it straight back changes no date in any series,** even with a reload between. That holds by way of any number of other clauses of the same series, until you edit another's pattern or count, add a series, or change an exception or the days off. The clauses have to read as before, so put back a count that "Follows" has reset, or a "15th" that a weekday has made "fifth".

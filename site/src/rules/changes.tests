@@ -69,6 +69,7 @@ data Put {
   made: Int,
   planned: Date,               // As of the move, or of the latest edit.
   is_unplanned: Bool = false,  // An edit, and not days off, took its day away.
+  is_outside: Bool = false,    // That edit was of the start or the end.
   is_skipped: Bool = false,
 }
 
@@ -350,7 +351,8 @@ fn Model.wording(self, id: Int) -> Text {
 // Applies README.md's rule for edits to each move of the edited series, and of those below it.
 fn Model.follow_edit(edit self, before: Model, edited: Int) {
   for at, put in copy @puts {
-    if put.series == edited { @puts[at].name = @name_brought_back(before, put.name) }
+    if put.series != 1 or edited != 1 { continue }
+    @puts[at] = @judged(before, Put { ..put, name: @name_brought_back(before, put.name) })
   }
 
   var affected: List<Int> = [edited]
@@ -399,9 +401,32 @@ fn Model.follow_edit(edit self, before: Model, edited: Int) {
         link: @link_of(id, heir.name),
         planned: heir.natural.first() else waiting.planned,
         is_unplanned: heir.natural.is_empty() and (waiting.is_unplanned or not is_kept),
+        is_outside: heir.natural.is_empty() and put.is_outside,
       })
     })
   }
+}
+
+// A new start or end judges a moved date by the day that it was last planned on.
+fn Model.judged(self, before: Model, put: Put) -> Put {
+  var judged = copy put
+  if before.day_of(put) is some(planned) {
+    judged = Put { ..put, planned, is_unplanned: false, is_outside: false }
+  }
+
+  if before.month_has(put.name) and not @month_has(put.name) { judged.is_outside = false }
+  has_new_bounds = (@case.start, @last) != (before.case.start, before.last)
+  if has_new_bounds and (judged.is_outside or not judged.is_unplanned) {
+    judged.is_outside = judged.planned < winter(@case.start) or @last < judged.planned
+    judged.is_unplanned = judged.is_outside
+  }
+
+  judged
+}
+
+fn Model.month_has(self, name: Name) -> Bool {
+  name is :in_month(month, position)
+    and month.first_day().through(month.last_day()).any(it => @case.is_at(it, position))
 }
 
 // What a date is called once its day of the month has been reworded.

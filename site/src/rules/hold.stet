@@ -1,5 +1,6 @@
 // How a move keeps hold of a date. Only an edit of a pattern or a count ever changes a hold.
 import json { Json }
+import ./calendar { Calendar }
 import ./date_id { DateId, NewDay, Origin }
 import ./days { Day }
 import ./pattern { Pattern }
@@ -7,8 +8,9 @@ import ./slot { Slot }
 
 pub data Hold {
   id: DateId,
-  day: Day,      // Where it was planned when it was moved, or at the latest edit.
-  is_cut: Bool,  // An edit left its slot vacant, as opposed to days off.
+  day: Day,                  // Where it was planned when it was moved, or at the latest edit.
+  is_cut: Bool,              // An edit left its slot vacant, as opposed to days off.
+  is_outside: Bool = false,  // It's only cut since the start or the end leaves out `day`.
 }
 
 pub Hold is Json
@@ -18,10 +20,12 @@ pub fn Hold.of(slot: Slot) -> Hold {
 }
 
 // Brings a hold of the second format up to date, given the pattern that its date goes back to.
-pub fn Hold.upgraded(self, pattern: Pattern) -> List<Hold> {
+pub fn Hold.upgraded(self, pattern: Pattern, calendar: Calendar) -> List<Hold> {
   :in_month(month, wording) = @id.origin else return [self]
   if wording.number is not none { return [self] }
-  pattern.positions_like(wording).map(position => @with_origin(:in_month(month, position)))
+  is_outside = @is_cut and not pattern.span().has(@day) and not pattern.lacks(@id, calendar)
+  hold = Hold { ..self, is_outside: is_outside and @id.root is none }
+  pattern.positions_like(wording).map(position => hold.with_origin(:in_month(month, position)))
 }
 
 fn Hold.with_origin(self, origin: Origin) -> Hold { Hold { ..self, id: DateId { ..@id, origin } } }
@@ -55,6 +59,39 @@ pub fn Hold.with_clause_back(self, older: Pattern, newer: Pattern) -> Hold {
   if @id.root is not none or newer.positions.has(position) { return self }
   back = newer.positions.first_where(it => it.reads_like(position) and not older.positions.has(it))
   @with_origin(:in_month(month, back else position))
+}
+
+// Readies it for an edit of its own series' pattern, given the slots from before. A new start or
+// end judges it by its last planned day, since days off may have left it with no other.
+pub fn Hold.judged(
+  self,
+  before: [Slot],
+  older: Pattern,
+  newer: Pattern,
+  calendar: Calendar,
+) -> Hold {
+  spec last_planned = @day_in(before) else @day
+  claim result.id == @id and result.day == last_planned
+  claim if newer.span() != older.span() and not newer.span().has(last_planned) { result.is_cut }
+
+  // The start and the end don't bring back a date that some other clause took away.
+  claim if @is_cut and not @is_outside and @day_in(before) is none { result.is_cut }
+
+  hold = if @day_in(before) is some(day) {
+    Hold { id: @id, day, is_cut: false, is_outside: false }
+  } else {
+    self
+  }
+
+  if hold.is_cut and not hold.is_outside { return hold }
+  if newer.span() != older.span() {
+    is_outside = not newer.span().has(hold.day)
+    return Hold { ..hold, is_cut: is_outside, is_outside }
+  }
+
+  // Choosing to skip its month cuts it too, so the start and the end can't bring it back.
+  is_newly_skipped = newer.lacks(@id, calendar) and not older.lacks(@id, calendar)
+  Hold { ..hold, is_outside: hold.is_outside and not is_newly_skipped }
 }
 
 // Follows the date through an edit, given its series' slots before and after. `is_own_edit` is

@@ -191,6 +191,45 @@ test "a date that's moved again outlasts days off, though an edit once left it w
   expect plan.days(payday, 3) == "18"
 }
 
+test "days off may bring back a move that an edit stopped, but a new end doesn't" {
+  var plan = paid_on([Position { nth: 21, kind: :working_day }])
+  plan.move(payday, "03-29", "03-26")
+  plan.close("03-15", "03-19")
+  plan.revise(payday, it => it.pattern.when_missing = :skip)
+  expect plan.days(payday, 3) == ""
+  for end in ["03-10", "12-31"][..each(0, 2)] {
+    plan.revise(payday, it => it.pattern.end = date("2027-{end}"))
+    expect plan.days(payday, 3) == ""
+  }
+
+  plan.office.closures.clear()
+  expect plan.days(payday, 3) == "26"
+}
+
+test "a later end brings back a move that days off have since left without its day" {
+  var plan = paid_on([Position { nth: 21, kind: :working_day }])
+  plan.revise(payday, it => it.pattern.when_missing = :skip)
+  plan.move(payday, "03-29", "03-26")
+  plan.revise(payday, it => it.pattern.end = date("2027-03-10"))
+  if each(false, true) {
+    second = without_numbers(plan).replace(`,"is_outside":true`, "").replace(`"trail"`, `"unknown"`)
+    plan = read_plan(second) else panic("it opens")
+  }
+
+  plan.close("03-15", "03-19")
+  plan.revise(payday, it => it.pattern.end = date("2027-03-29"))
+  expect plan.days(payday, 3) == "26" and plan.days(timesheets, 3) == "23"
+}
+
+test "a later end doesn't bring back the moved date of a month that's since been skipped" {
+  var plan = example_plan(2027)
+  plan.move(payday, "02-26", "02-24")
+  plan.revise(payday, it => it.pattern.end = date("2027-01-31"))
+  plan.revise(payday, it => it.pattern.when_missing = :skip)
+  plan.revise(payday, it => it.pattern.end = none)
+  expect plan.days(payday, 2) == "12"
+}
+
 test "a move outlasts a count that gives up, though its parent was once edited onto a skip" {
   var plan = example_plan(2027)
   plan.move(timesheets, "03-10", "03-08")
@@ -400,4 +439,21 @@ test "in the second format, the move of a day that was removed comes back when i
   expect plan.days(timesheets, 3) == "8"
   plan.revise(payday, it => it.pattern.add_position())
   expect plan.days(payday, 4) == "15 28" and plan.days(timesheets, 3) == "8 24"
+}
+
+test "a date that the second format listed past its end stays until the start or end is edited" {
+  text = `
+    {"office": {"closures": [{"name": "Break", "first": "2027-03-15", "last": "2027-03-19"}]},
+      "series": [{"id": 1, "name": "Payday", "pattern": {"start": "2027-01-01", "end": "2027-03-10",
+        "positions": [{"nth": 21, "kind": "working_day"}], "when_missing": "skip"},
+        "exceptions": [{"moved": {"from": "2027-03-29", "to": "2027-03-26", "holds": [
+          {"id": {"origin": {"in_month": ["2027-03", {"nth": 21, "kind": "working_day"}]}},
+            "day": 20906, "is_cut": false}]}}]}]}
+    `
+  var plan = read_plan(text) else panic("it opens")
+  expect plan.days(payday, 3) == "26"
+  plan.revise(payday, it => it.pattern.end = date("2027-03-11"))
+  expect plan.days(payday, 3) == ""
+  plan.revise(payday, it => it.pattern.end = date("2027-03-10"))
+  expect plan.days(payday, 3) == "26"
 }

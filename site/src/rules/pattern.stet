@@ -313,6 +313,11 @@ fn Pattern.slots_in(self, month: YearMonth, calendar: Calendar) -> List<Slot> {
   @positions.map(position => @slot_at(position, month, calendar))
 }
 
+// Whether this date's month has no day for it, leaving aside the start and the end.
+pub fn Pattern.lacks(self, id: DateId, calendar: Calendar) -> Bool {
+  id.origin is :in_month(month, position) and @slot_at(position, month, calendar).is_vacant()
+}
+
 fn Pattern.slot_at(self, position: Position, month: YearMonth, calendar: Calendar) -> Slot {
   claim result.id == DateId { origin: :in_month(month, position) } and @places(result, calendar)
 

@@ -170,9 +170,8 @@ fn Plan.carry_moves(
   var family = @with_ancestors(affected)
   for edit series in family {
     is_own_edit = series.id == older.id
-    if is_own_edit {
-      newer = copy series.pattern
-      series.change_holds(hold => [hold.with_clause_back(older.pattern, newer)])
+    if is_own_edit and series.has_moves() {
+      series.ready_holds(older.pattern, earlier[series.id], calendar)
     }
 
     done[series.id] = series.schedule(done, calendar)
@@ -187,13 +186,16 @@ fn Plan.carry_moves(
 
 // The first two formats didn't number a pattern's days, either there or in the holds.
 pub fn Plan.number_old_positions(edit self) {
+  if @series.all(it => it.pattern.positions.all(position => position.number is not none)) { return }
+  calendar = @office.calendar()
   var all = copy @series
   for edit series in all { series.pattern.number_positions([]) }
   patterns = Map.of(all, it => (it.id, it.pattern))
   for edit series in all {
     id = series.id
-    series.change_holds(hold => hold.upgraded(patterns.get(hold.id.root else id)
-      else return [hold]))
+    series.change_holds(
+      hold => hold.upgraded(patterns.get(hold.id.root else id) else return [hold], calendar)
+    )
   }
 
   _ = @adopt(all)

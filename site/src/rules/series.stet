@@ -162,6 +162,12 @@ pub fn Series.change_holds(edit self, change: pure fn(Hold) -> List<Hold>) {
   @exceptions = @exceptions.map(made => made.with_holds(hold => change(hold)))
 }
 
+// This comes before an edited series is worked out, since its holds decide which slots it has.
+pub fn Series.ready_holds(edit self, older: Pattern, before: Schedule, calendar: Calendar) {
+  (slots, newer) = (before.entries.map(it => it.slot), copy @pattern)
+  @change_holds(hold => [hold.with_clause_back(older, newer).judged(slots, older, newer, calendar)])
+}
+
 // Its exceptions, with each hold's day brought up to date.
 pub fn Series.dated_by(self, schedule: Schedule) -> List<Exception> {
   slots = schedule.entries.map(it => it.slot)
