@@ -1,6 +1,8 @@
 // Moves dates on the page, and then changes what's around them.
 import test_tabs { BrowserTab, css, open_tab }
-import ./reading { add_exception, choose, click_day, days_in, exceptions, figures, reasons }
+import ./reading {
+  add_exception, choose, click_day, days_in, events_in, exceptions, figures, reasons,
+}
 
 with test_tabs
 
@@ -52,6 +54,20 @@ fn close(tab: BrowserTab, first: Str, last: Str) {
 fn enter_date(tab: BrowserTab, field: Str, day: Str) {
   tab.type(field, "2027-{day}")
   tab.press("enter")
+}
+
+// Exports a calendar file, and gives each event's series and day by its id.
+fn export(tab: BrowserTab, series: Str) -> Map<Text, Text> {
+  tab.click("Export")
+  tab.type("Series to export", series)
+  tab.click("For a calendar (.ics)")
+  tab.press("escape")
+  files = tab.downloads()
+  events_in(files[files.size - 1].text())
+}
+
+fn id_of(events: Map<Text, Text>, event: Str) -> Text {
+  events.keys().first_where(id => events[id] == event) else panic("the file has no such event")
 }
 
 fn expect_it_to_outlast_a_winter_break(tab: BrowserTab) {
@@ -223,4 +239,45 @@ test "a moved date that days off have left without its day keeps to the start an
   expect both_in(tab, "March") == ("26", "23")
   enter_date(tab, "Start", "03-30")
   expect both_in(tab, "March") == ("", "") and figures(tab).starts_with("0 dates")
+}
+
+test "events keep their ids through a rename, a move, a closure, a reload and a backup" {
+  set_time_limit(120s)
+  tab = open_tab("/")
+  first = export(tab, "All series")
+  tab.type("Name", "Salary")
+  tab.press("enter")
+  move(tab, "04-30", "04-28")
+  close(tab, "06-15", "06-15")
+  tab.reload()
+  second = export(tab, "All series")
+  expect first.size == 78 and Set.of(second.keys()) == Set.of(first.keys())
+  for (was, now) in [
+    ("Payday 20270430", "Salary 20270428"),
+    ("Payday 20270615", "Salary 20270614"),
+    ("Timesheets due 20270427", "Timesheets due 20270423"),
+    ("Timesheets due 20270610", "Timesheets due 20270609"),
+  ] {
+    expect second[id_of(first, was)] == now
+  }
+
+  tab.click("Export")
+  tab.click("Save a backup")
+  files = tab.downloads()
+  expect export(restore(files[files.size - 1].body), "All series") == second
+}
+
+test "two dates on one day are one event, and another year has none of this year's ids" {
+  set_time_limit(120s)
+  tab = open_tab("/")
+  first = export(tab, "Payday")
+  move(tab, "04-30", "04-15")
+  merged = export(tab, "Payday")
+  expect first.size == 24 and merged.size == 23
+  expect first[id_of(merged, "Payday 20270415")] is "Payday 20270415" | "Payday 20270430"
+  tab.click("Remove “30 April 2027 moves to 15 April 2027”")
+  expect export(tab, "Payday") == first
+  tab.click("Next year")
+  next = export(tab, "Payday")
+  expect next.size == 24 and not next.any((id, _) => first.has(id))
 }

@@ -31,3 +31,15 @@ pub fn add_exception(tab: BrowserTab, kind: Str, entries: [(Str, Str)]) {
 }
 
 pub fn exceptions(tab: BrowserTab) -> List<Text> { tab.texts(css(".exceptions li")) }
+
+// A calendar file's events by their ids, each as in "Payday 20270430". No two may share an id.
+pub fn events_in(file: Text) -> Map<Text, Text> {
+  lines = file.lines()
+  ids = lines.filter_map(it => it.strip_prefix("UID:"))
+  names = lines.filter_map(it => it.strip_prefix("SUMMARY:"))
+  days = lines.filter_map(it => it.strip_prefix("DTSTART;VALUE=DATE:"))
+  var events = Map<Text, Text>()
+  for at, id in ids { events[id] = "{names[at]} {days[at]}" }
+  expect events.size == days.size
+  events
+}
