@@ -9,12 +9,6 @@ It's written in Stet, whose pages are experimental. It has only been tried in Ch
     stet prove
     stet release        # writes the site to site/dist
 
-## Open questions
-
-4. **Should an entry be saved while it's being typed?** A name, a number or a date counts at Enter or on leaving its field, so a reload before that loses it. Saving a name at each key would need Undo to group the keys.
-5. **Should the plan be harder to lose?** Stet's guide says that a browser that's killed can lose a minute of saves. Its `:unsent` area outlasts that, but every saved plan would have to be moved there, where an older page can't find it. And a plan that can't be read is set aside as "plan.unread" at the next change, with no way to download it.
-6. **Should a calendar file update an earlier one?** An event's id comes from its series' name and its day. So after a rename or a move, a second import adds events beside the old ones.
-
 ## Using it
 
 - **Choose or add a series,** and set its clauses with the menus. The first visit has five examples.
@@ -70,6 +64,20 @@ Other generated tests need no model. They follow a move through new days of the 
 - **Changing a clause and changing it straight back changes no date in any series,** even with a reload between. That holds by way of any number of other clauses of the same series, until you edit another's pattern or count, add a series, or change an exception or the days off. The clauses have to read as before, so put back a count that "Follows" has reset, or a "15th" that a weekday has made "fifth".
 - The readback only says that a date moves if it does. A move with no date "changes no date", there and in the list of exceptions, and one that's moved back is "kept in place".
 - Plans and backups in the first format, where a move only named two days, open with the same dates. Each move then holds the dates that it was moving. So do those in the second format, which knew a day of the month by its wording. If two days were the same when that was saved, a move of one has both.
+
+## Calendar files
+
+- An event keeps its id through a rename, a move, a change to days off or to your choices for them, a reload, and a backup and restore. So does an event that's counted from it. Editing a pattern or a count may change the ids of that series and of those below it.
+- No two events of one plan share an id, even in different years' files, and a new series doesn't get the ids of one that you deleted.
+- Where several dates of a series land on one day, there's one event. It has whichever of their ids sorts first.
+
+## Limits
+
+- Calendar files from before events kept their ids have other ids, so a calendar adds a newer file's events beside theirs. Delete the old ones once.
+- Files from two different plans can share ids, so keep them in different calendars. That includes a series that you add after going back, by Undo or an older backup, to before another was added.
+- A file doesn't take a dropped date out of a calendar. Delete the event there if its date is skipped, canceled, merged with another or given a new id. A date that goes to another year is in that year's file.
+- A name, a number or a date counts at Enter or on leaving its field, so a reload before that loses it.
+- The plan is kept in the browser's local storage, and a browser that's killed can lose a minute of saves. A plan that can't be read is set aside there as "plan.unread" at the next change, with no way to download it. Keep a backup.
 
 ## What it decides where the brief is silent
 

@@ -7,7 +7,12 @@ import ./schedule { Schedule }
 import ./series { Color, Series }
 import ./trail { Clauses, Stop, Trail }
 
-pub type Plan { pub office: Office, pub readonly series: List<Series>, trail: Trail? = none }
+pub type Plan {
+  pub office: Office,
+  pub readonly series: List<Series>,
+  trail: Trail? = none,
+  deleted_ids: List<Int> = [],  // A calendar may still have events that are named after these.
+}
   claim is_sound(@series)
 
 pub Plan is Json
@@ -99,7 +104,7 @@ pub fn Plan.add(edit self, series: Series) {
 
 fn Plan.free_id(self) -> Int {
   var id = 1
-  while @series.any(it => it.id == id) { id += 1 }
+  while @series.any(it => it.id == id) or @deleted_ids.has(id) { id += 1 }
   id
 }
 
@@ -215,7 +220,9 @@ pub fn Plan.remove(edit self, agreed: [Series]) {
   spec rest = (old @series).filter(it => not agreed.has(it))
   claim if agreed.all(it => (old @series).has(it)) and is_sound(rest) { @series == rest }
 
-  if agreed.all(it => @series.has(it)) { _ = @adopt(@series.filter(it => not agreed.has(it))) }
+  if agreed.all(it => @series.has(it)) and @adopt(@series.filter(it => not agreed.has(it))) {
+    @deleted_ids += agreed.map(it => it.id)
+  }
 }
 
 fn Plan.adopt(edit self, take all: List<Series>) -> Bool {

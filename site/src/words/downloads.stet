@@ -1,10 +1,12 @@
 // A year's dates as files for other programs. They only have the dates that happen.
 import codec
 import csv
+import json
 import sha256
 import time { Date }
 import ../rules/almanac { Almanac }
-import ../rules/days { weekday_of }
+import ../rules/date_id { DateId }
+import ../rules/days { Day, Span, weekday_of }
 import ../rules/series { Series }
 import ./ledger { Line }
 
@@ -37,10 +39,11 @@ pub fn spreadsheet(chosen: [Series], almanac: Almanac, year: Int) -> Text {
 pub fn icalendar(chosen: [Series], almanac: Almanac, year: Int, now: Moment) -> Text {
   stamp = time.Timestamp.of(now).format_fixed(0).replace("-", "").replace(":", "")
   var lines: List<Text> = ["BEGIN:VCALENDAR", "VERSION:2.0", "PRODID:-//Repeating Date Builder//EN"]
+  ids = event_ids(chosen, almanac, Span.of_year(year))
   for (series, line) in events(chosen, almanac, year) {
     lines += [
       "BEGIN:VEVENT",
-      "UID:{event_id(series, line.date)}",
+      "UID:{ids[(series.id, line.date.day_number())]}",
       "DTSTAMP:{stamp}",
       "DTSTART;VALUE=DATE:{"{line.date}".replace("-", "")}",
       "SUMMARY:{escaped(series.title())}",
@@ -54,9 +57,26 @@ pub fn icalendar(chosen: [Series], almanac: Almanac, year: Int, now: Moment) -> 
   lines.map(line => folded(line)).join("")
 }
 
-// It's the same in every download, so that a calendar can tell an event that it already has.
-fn event_id(series: Series, date: Date) -> Text {
-  codec.hex(sha256.sha256("{series.id} {date} {series.title()}"))
+// Gives each event's id, by its series and its day. Of several dates' ids, the first in the
+// alphabet wins.
+fn event_ids(chosen: [Series], almanac: Almanac, span: Span) -> Map<(Int, Day), Text> {
+  var ids = Map<(Int, Day), Text>()
+  for series in chosen {
+    for entry in almanac.schedules[series.id].entries {
+      day = entry.landing() else continue
+      if not span.has(day) { continue }
+      id = event_id(series.id, entry.slot.id)
+      edit first = ids.get_or_insert((series.id, day), id)
+      if id < first { first = id }
+    }
+  }
+
+  ids
+}
+
+// A calendar tells an event that it already has by this, so it can't depend on a name or a landing.
+fn event_id(series_id: Int, date: DateId) -> Text {
+  codec.hex(sha256.sha256("{series_id} {json.encode(date)}"))
 }
 
 fn escaped(text: Str) -> Text {

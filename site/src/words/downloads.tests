@@ -82,3 +82,13 @@ test "a new series doesn't have the ids of one that was deleted" {
   newer = exported(plan, [2027])
   expect newer.count((id, _) => not older.has(id)) == 5
 }
+
+// An id is made from a date's saved form, so a new field there would change them all.
+test "an event has the id that earlier files gave it" {
+  events = exported(example_plan(2027), [2027])
+  expect events.keys()[..3].map(id => "{id[..16]} {events[id]}") == [
+    "e593e20c1e6931f4 Team meeting 20270104",
+    "88afc26577d22e2d Timesheets due 20270112",
+    "e80491fa18e84199 Payday 20270115",
+  ]
+}
