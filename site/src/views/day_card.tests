@@ -47,3 +47,13 @@ test "a second click closes the card, and so does a click elsewhere" {
     expect reasons(tab) == []
   }
 }
+
+test "after a move, the arrow keys go on from the day whose card it was" {
+  tab = open_tab("/")
+  click_day(tab, "2027-04-30")
+  tab.click("Move it…")
+  tab.type("To", "2027-04-28")
+  tab.click("Add exception")
+  tab.press("right")
+  expect tab.is_focused(css("#day-2027-05-01"))
+}
