@@ -57,3 +57,22 @@ test "after a move, the arrow keys go on from the day whose card it was" {
   tab.press("right")
   expect tab.is_focused(css("#day-2027-05-01"))
 }
+
+test "every change that's made from a card leaves the arrow keys going on from its day" {
+  set_time_limit(120s)
+  tab = open_tab("/")
+  for (day, button) in [(15, "Skip this date"), (20, "Add this date"), (15, "Move it…")] {
+    click_day(tab, "2027-04-{day}")
+    for label in [button, "Remove the exception"] {
+      tab.click(label)
+      if label == "Move it…" {
+        tab.type("To", "2028-01-05")
+        tab.press("enter")
+      }
+
+      tab.press("right")
+      expect tab.is_focused(css("#day-2027-04-{day + 1}"))
+      tab.press("left")
+    }
+  }
+}
