@@ -36,9 +36,9 @@ pub view DayActions(day: Day, series_id: Int) {
   </div>
   if @is_moving {
     <ExceptionDialog
-      series_id={series_id}
       first_kind={:move}
       date={@date}
+      on.add={add(value)}
       on.close={@is_moving = false}
     />
   }

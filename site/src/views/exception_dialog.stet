@@ -2,7 +2,6 @@ import time
 import widgets/dialog
 import ../rules/days { PlanDate }
 import ../rules/exception { Exception }
-import ../saved
 import ./clause { MonthMenu }
 
 pub table Kind | title: Str                | first_label: Str {
@@ -14,9 +13,9 @@ pub table Kind | title: Str                | first_label: Str {
 }
 
 pub view ExceptionDialog(
-  series_id: Int,
   first_kind: Kind = :skip,
   date: PlanDate? = none,
+  on.add: Exception,
   on.close,
 ) {
   var kind = first_kind
@@ -39,7 +38,7 @@ pub view ExceptionDialog(
     made = entered() else return
     @problem = problem_with(made)
     if not @problem.is_empty() { return }
-    saved.add_exception(series_id, made)
+    on.add(made)
     on.close()
   }
 

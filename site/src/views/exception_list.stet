@@ -24,6 +24,6 @@ pub view ExceptionList(series: Series) {
   </ul>
   <div><button class="link" on.click={@is_adding = true}>"Add an exception"</button></div>
   if @is_adding {
-    <ExceptionDialog series_id={series.id} on.close={@is_adding = false}/>
+    <ExceptionDialog on.add={saved.add_exception(series.id, value)} on.close={@is_adding = false}/>
   }
 }
