@@ -74,8 +74,12 @@ pub fn Hold.judged(
   claim result.id == @id and result.day == last_planned
   claim if newer.span() != older.span() and not newer.span().has(last_planned) { result.is_cut }
 
-  // The start and the end don't bring back a date that some other clause took away.
-  claim if @is_cut and not @is_outside and @day_in(before) is none { result.is_cut }
+  // Taking that day in brings the date back, unless some other clause took it away.
+  spec is_stopped = @is_cut and not @is_outside and @day_in(before) is none
+  claim if is_stopped { result.is_cut }
+  claim if newer.span() != older.span() and newer.span().has(last_planned) {
+    result.is_cut == is_stopped
+  }
 
   hold = if @day_in(before) is some(day) {
     Hold { id: @id, day, is_cut: false, is_outside: false }

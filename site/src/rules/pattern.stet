@@ -45,6 +45,13 @@ pub fn Pattern.add_position(edit self) {
 // Numbers the positions that an edit has added. Each takes the place of the latest to be removed,
 // so that a day which is put back is the same day.
 pub fn Pattern.number_positions(edit self, older: [Position]) {
+  claim @positions.size == (old @positions).size
+  claim every i, was in old @positions {
+    @positions[i].reads_like(was)
+      and @positions[i].number is not none
+      and (was.number is none or @positions[i] == was)
+  }
+
   for position in older {
     if position.number is some(number) and not @has_number(number) { @freed_numbers.push(number) }
   }
