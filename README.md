@@ -33,9 +33,12 @@ The proofs are in site/src/rules, and are about calls that return.
 | Every skipped or shifted date is told of | The entries that a day or a year is given cover each date that passes through it. Two are only told as one if they pass through the same days and end alike. | Which of a parent's lost dates need no reason of their own, and turning the entries into marks and lines |
 | One series can hang on another | Each of the parent's listed dates is counted from, where it ended up, and no other day gives a date. A count covers exactly as many days of the kind as it was asked to, and only gives up if 730 days have too few. | |
 | An added date is listed | While it's among the exceptions, it's on its day whatever else is ruled out, or else where it was last moved to, unless that day was then skipped. | That adding or skipping a day makes the right exceptions |
-| Moving a day takes its dates and no others | Moving a listed day puts each of its dates, added ones too, on the To day. Every date of that series with another id stays where it was, and nothing in the plan changes but that series' moves. | That dates on different days never share an id, moving a day that isn't listed, and opening the first format |
+| Moving a day takes its dates and no others | Moving a listed day puts each of its dates, added ones too, on the To day. Every date of that series with another id stays where it was, and nothing in the plan changes but that series' moves. | That dates on different days never share an id, moving a day that isn't listed, and opening the earlier formats |
 | A moved date stays where you last put it | Days off don't change a date's id, and neither they nor your choices for them change what a move holds. So the date is listed on the To day whatever they are, unless you've since skipped that very day, the date that it's counted from isn't listed, or an edit has left it without a day. | What a later skip, removal or edit does to a move, apart from the next row |
-| An edit doesn't hand a move another date | When one hold is followed through an edit, it has its own date and no other while that's there, even under a new day of the month further up. After an edit of its own series, it only passes to a date that's planned on the same day. Further down, it never takes another month's date of the same monthly or yearly pattern. | Finding which day of the month took another's place, that a hold does pass to a date on the same day, and that each hold is followed with the right dates |
+| An edit doesn't hand a move another date | When one hold is followed through an edit, it has its own date and no other while that's there, even under a new day of the month further up. After an edit of its own series that doesn't bring its clause back, it only passes to a date that's planned on the same day. Further down, it never takes the date of another month, or of a day of the month with another number, in the same monthly or yearly pattern. | That a pattern's days have different numbers, finding which was reworded, that a hold does pass to a date on the same day or to its clause when that's back, and that each hold is followed with the right dates |
+| A moved date keeps to a new start or end | When one hold is judged by them, it's stopped if they leave out its last planned day. If they take that in, it isn't, unless some other clause had stopped it. | That each hold is judged, and what's then listed |
+| Changing a clause and changing it straight back changes no date | | All of it |
+| An event keeps its id, and no two share one | | All of it |
 | A delete takes just what you agreed to | It removes all the series that it's given or none, and no other. It goes ahead if they haven't changed, and no other hangs on them. | That it's given the series that the question named |
 
 That no series hangs on itself, or on one that's gone, is checked at every change and whenever a plan is read. That a parent is worked out before the series that hang on it is checked on every call.
@@ -47,7 +50,7 @@ The readback, the reasons, the figures, the downloads, saving, undo and all that
 - Generated plans in the first format, whose model is of the page that saved them.
 - Generated holidays of the office's own.
 
-Other generated tests need no model. They follow a move through new days of the month, and from a count to a pattern and back, and check that removing what's tagged "changes no date" changes none.
+Other generated tests need no model. They follow a move through new days of the month, and from a count to a pattern and back, and check that removing what's tagged "changes no date" changes none. They change each kind of clause and change it back, reword and remove days of the month that are often the same, move the start and the end during closures, and compare calendar files' ids.
 
 ## Moved dates
 
@@ -59,9 +62,9 @@ Other generated tests need no model. They follow a move through new days of the 
 - **If you edit a series' own pattern or count, a move keeps its date just where that's still planned on the same day.** Otherwise it changes no date, until an edit brings back its clause or plans that day again. A series further down keeps its moves through a new count, or a new day of the month.
 - **When you edit the start or the end,** a moved date that days off have left without its day is judged by the day on which it was last planned, at the move or at a later edit. If that's outside them, the move changes no date, until they take that day in again.
 - A change to days off may bring back a move that an edit stopped, by giving its date a day again. Say that a closure leaves March without the working day that you moved, and you then choose to skip such months. The move changes no date while the closure is there, and is back on its To day without it.
-- **A move further down follows the day of the month that you're editing,** and never passes to another of the series' days. Removing a day stops its moves. The next day that you add takes the place of the last that you removed, so they come back if you make it the same again.
+- **A move further down follows the day of the month that you're editing,** even if that's the same as another of the series' days on the way. It never passes to that other day. Removing a day stops its moves. The next day that you add takes the place of the last that you removed, so they come back if you make it the same again.
 - While two days of the month are the same, they're still two dates, each with its own moves. A day that both land on is listed once.
-- **Changing a clause and changing it straight back changes no date in any series,** even with a reload between. That holds by way of any number of other clauses of the same series, until you edit another's pattern or count, add a series, or change an exception or the days off. The clauses have to read as before, so put back a count that "Follows" has reset, or a "15th" that a weekday has made "fifth".
+- **Changing a clause and changing it straight back changes no date in any series,** even with a reload between. That holds after any number of edits of one series, until you edit another's pattern or count, add a series, or change an exception or the days off. The clauses have to read as before, so put back a count that "Follows" has reset, or a "15th" that a weekday has made "fifth".
 - The readback only says that a date moves if it does. A move with no date "changes no date", there and in the list of exceptions, and one that's moved back is "kept in place".
 - Plans and backups in the first format, where a move only named two days, open with the same dates. Each move then holds the dates that it was moving. So do those in the second format, which knew a day of the month by its wording. If two days were the same when that was saved, a move of one has both.
 
@@ -76,6 +79,7 @@ Other generated tests need no model. They follow a move through new days of the 
 - Calendar files from before events kept their ids have other ids, so a calendar adds a newer file's events beside theirs. Delete the old ones once.
 - Files from two different plans can share ids, so keep them in different calendars. That includes a series that you add after going back, by Undo or an older backup, to before another was added.
 - A file doesn't take a dropped date out of a calendar. Delete the event there if its date is skipped, canceled, merged with another or given a new id. A date that goes to another year is in that year's file.
+- A move passes to all that an edit plans on its day. So if you change "month" to "day" or "week", then change an exception, the days off or another series, and only then change it back, a move of one date can take a second on the same day. Undo brings that date back.
 - A name, a number or a date counts at Enter or on leaving its field, so a reload before that loses it.
 - The plan is kept in the browser's local storage, and a browser that's killed can lose a minute of saves. A plan that can't be read is set aside there as "plan.unread" at the next change, with no way to download it. Keep a backup.
 
@@ -98,6 +102,8 @@ In site/src, rules/ works out the dates, words/ puts them into English, and view
 A *pattern* or a *link* asks for *slots*. Each slot is settled by itself into an *entry*, which records any shift or exception. A *schedule* lists the days that its entries land on, and both the marks and the reasons are read from those entries.
 
 Each slot has an *id* that doesn't depend on the days off, and a move keeps a *hold* on each id that it took. So add exceptions and read saved plans through rules/moves.stet, which makes the holds. A link gives a slot for each of its parent's entries, even a lost one, so that an edit can tell a skipped date from a clause that has gone.
+
+A plan gives each day of the month a *number*, which is part of its dates' ids. It also saves a *trail*, which has the moves under each wording that the current run of edits has passed through. An event's id is made from its date's id as that's saved, so a change to that layout changes them all.
 
 The page uses Stet's data table, tree view, undo, uploads, icons, dialogs, toasts, tabs, menus, tooltips, shortcuts and floating panel. It leaves out these:
 

@@ -18,7 +18,8 @@ pub fn Clauses.of(series: Series) -> Clauses {
   Clauses { pattern, link: series.link }
 }
 
-// A run is of one series, under the same days off, and any change of exceptions ends it.
+// A run is of one series, under the same days off, and a new series or any change of exceptions
+// ends it.
 pub data Trail { edited: Int, office: Office, stops: Map<Clauses, Stop> = Map() }
 
 pub Trail is Json
