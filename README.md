@@ -13,6 +13,7 @@ It's written in Stet, whose pages are experimental. It has only been tried in Ch
 
 - **Choose or add a series,** and set its clauses with the menus. The first visit has five examples.
 - **Follows** hangs a series on another, as in *three working days before Payday*.
+- **Keep clear of** keeps a series off the days that others have, as in *Board meeting keeps clear of Payday*.
 - **Click any day** to see why it's in or out, and to skip, move or add it. The arrow keys go from day to day. **Dates and reasons** has the same year as a list.
 - **Days off** sets the work week, the public holidays and your own.
 - **Export** gives a year's dates to a calendar or a spreadsheet, and saves or restores a backup. Ctrl+Z undoes a change.
@@ -52,9 +53,23 @@ The readback, the reasons, the figures, the downloads, saving, undo and all that
 
 Other generated tests need no model. They follow a move through new days of the month, and from a count to a pattern and back, and check that removing what's tagged "changes no date" changes none. They change each kind of clause and change it back, reword and remove days of the month that are often the same, move the start and the end during closures, and compare calendar files' ids.
 
+## Keeping clear
+
+- A series may keep clear of any number of others. A day is *taken* if one of those lists it, however it got there. A *free* day is a working day that isn't taken.
+- The series has one choice for a date on a taken day: shift to the free day before (the default), the one after or the nearest, or cancel it. A tie goes to the earlier day.
+- **The choices for days off apply first.** If they leave the date on a taken day, this choice applies from there. It only shifts to a free day, even in a series that keeps dates on days off. With none within 730 days, the date is dropped.
+- A series' own dates don't push each other, and a day that several land on is listed once. Taken days still count as working days in patterns and counts. Whatever hangs on the series, or keeps clear of it, goes by where its dates ended up.
+- An exception that skips drops a date if it covers its planned day, the day that days off shift it to, or the free day that it then shifts to. A move's From may be any of the three.
+- **A date that you add or move stays where you put it,** even on a taken day, whatever happens to this clause or to the other series. It's then a *clash*. Its card and its line in the list name the other series, and the year's figures count each day that has one. A moved date still needs the date that it's counted from, even if that's in the series that it keeps clear of.
+- The card of each day that a date passes through, the list and both exports give every step, and name each series that had the day. The days that a shift only passes over aren't steps. A dropped date says why, and isn't exported.
+- **No series depends on itself,** through any mix of following and keeping clear. The page offers no choice that would make a loop, and refuses a backup that has one or that names a missing series. A series may keep clear of the one that it follows.
+- A delete asks first if a series that would remain keeps clear of any that would go, and names it. That series stays, and stops keeping clear of just those. One Undo restores it all.
+- A duplicate keeps clear of the same series as its original, and nothing keeps clear of the duplicate.
+- Changing this clause and changing it straight back changes no date in any series. The choice is remembered while the series keeps clear of nothing.
+
 ## Moved dates
 
-- A move belongs to the dates that its From day has when it's made, and takes no other later. From may be the planned day or the day shifted to.
+- A move belongs to the dates that its From day has when it's made, and takes no other later. From may be the planned day or any day that it shifted to.
 - The date stays on the To day whatever happens to the days off, to the choices for them, or to where the date that it's counted from ends up. That holds even if days off leave its month without the day, or push that day past the start or the end. The day that it would now fall on says that it was moved.
 - If the date that it's counted from is skipped or canceled, so is the moved date.
 - Moving or skipping the day that a hand-placed date is on acts on that date. A date that's moved twice has one move, from the day that it first left. Removing the skip of a moved date puts it back where you'd moved it.
@@ -70,7 +85,7 @@ Other generated tests need no model. They follow a move through new days of the 
 
 ## Calendar files
 
-- An event keeps its id through a rename, a move, a change to days off or to your choices for them, a reload, and a backup and restore. So does an event that's counted from it. Editing a pattern or a count may change the ids of that series and of those below it.
+- An event keeps its id through a rename, a move, a change to days off or to your choices for them, keeping clear of other series, a reload, and a backup and restore. So does an event that's counted from it. Editing a pattern or a count may change the ids of that series and of those below it.
 - No two events of one plan share an id, even in different years' files, and a new series doesn't get the ids of one that you deleted.
 - Where several dates of a series land on one day, there's one event. It has whichever of their ids sorts first.
 
@@ -86,14 +101,14 @@ Other generated tests need no model. They follow a move through new days of the 
 ## What it decides where the brief is silent
 
 - A series that hangs on another counts from where the parent's date **ended up**. If that date is skipped, so is its own.
-- An exception that skips applies to the planned day **and** to the day that a date shifts to. So "Never in August" also drops a 1 September that would shift back into August, and says so.
+- An exception that skips applies to the planned day **and** to each day that a date shifts to. So "Never in August" also drops a 1 September that would shift back into August, and says so.
 - A date that you add or move stays where you put it, even on a day off or in a skipped month. Skipping a day replaces an earlier exception that added it, and moving one replaces an earlier skip or move of its dates. A skip also replaces a move from its day, unless the day lists another date or the moved one would no longer fall there.
 - A holiday on a weekend follows the choice for holidays, unless that's "keep it there". A tie for the nearest working day goes to the earlier one.
 - The start and the end limit the planned days, so a shift can cross them. Intervals count from the day, week, month or year of the start, and weeks begin on Monday.
 - A month with no working days has no working day to clamp to, and is skipped. A shift or a count gives up after two years. Both say why.
 - The calendar runs from 2000 to 2099, and holidays repeat for a year beyond it. Public holidays follow today's rules in every year, so one-off holidays have to be added. A yearly holiday on 29 February falls on the 28th in other years.
 - A date that shifts across the new year is a date of the year that it lands in, and is explained in both.
-- A change in another tab clears this tab's undo history. If it changes the series that a delete is asking about, or hangs another on them, nothing is deleted.
+- A change in another tab clears this tab's undo history. If it changes a series that a delete's question names, or makes another hang on or keep clear of those that would go, nothing is deleted.
 
 ## The code
 
