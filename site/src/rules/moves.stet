@@ -264,7 +264,7 @@ fn is_moved(extra: Exception, exceptions: [Exception]) -> Bool {
 pub fn read_plan(text: Str) -> Plan? {
   var plan = try json.try_decode<Plan>(text)
   plan.number_old_positions()
-  for series in plan.parents_first() {
+  for series in plan.sources_first() {
     if not series.exceptions.any(it => it is :move(_, _)) { continue }
     exceptions = with_holds(series.exceptions, plan.schedule(series.id).entries)
     plan.put(Series { ..series, exceptions })

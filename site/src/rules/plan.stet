@@ -2,6 +2,7 @@
 import json { Json }
 import ./calendar { Calendar }
 import ./date_id { NewDay }
+import ./needs { are_sound, ranks }
 import ./office { Office }
 import ./schedule { Schedule }
 import ./series { Color, Series }
@@ -19,12 +20,7 @@ pub Plan is Json
 
 pub fn Plan.new() -> Plan { Plan { office: Office {}, series: [] } }
 
-// No two series share an id, and none hangs on itself or on one that's gone, however indirectly.
-fn is_sound(all: [Series]) -> Bool {
-  all.all(
-    series => all.count(other => other.id == series.id) == 1 and lineage(all, series.id) is not none
-  )
-}
+fn is_sound(all: [Series]) -> Bool { are_sound(all.map(it => it.needs())) }
 
 spec fn has_unique_ids(all: [Series]) -> Bool {
   every one in all {
@@ -39,62 +35,22 @@ proof fn sound_ids_are_unique(all: [Series]) {
   claim has_unique_ids(all)
 }
 
-// Lists this id, its parent's and so on, or returns none if they never come to a pattern.
-fn lineage(all: [Series], id: Int) -> List<Int>? {
-  claim (result is not none) == comes_to_a_pattern(all, id, all.size)
-
-  var ids = List<Int>(), next = id
-  for _ in all {
-    invariant comes_to_a_pattern(all, id, all.size)
-      == comes_to_a_pattern(all, next, all.size - ids.size)
-
-    ids.push(next)
-    series = try all.first_where(it => it.id == next)
-    next = series.link?.parent else return ids
-  }
-
-  none
-}
-
-spec fn comes_to_a_pattern(all: [Series], id: Int, steps: Int) -> Bool {
-  if steps <= 0 { return false }
-  series = all.first_where(it => it.id == id) else return false
-  link = series.link else return true
-  comes_to_a_pattern(all, link.parent, steps - 1)
-}
-
-spec fn are_linked_alike(all: [Series], others: [Series]) -> Bool {
-  all.size == others.size
-    and every i in 0..all.size { all[i].id == others[i].id and all[i].link == others[i].link }
-}
-
-proof fn lineage_goes_by_links(all: [Series], others: [Series], id: Int, steps: Int) {
-  require are_linked_alike(all, others)
-  claim comes_to_a_pattern(all, id, steps) == comes_to_a_pattern(others, id, steps)
-
-  if steps > 0
-      and all.first_where(it => it.id == id) is some(series)
-      and series.link is some(link) {
-    lineage_goes_by_links(all, others, link.parent, steps - 1)
-  }
-}
-
-proof fn soundness_goes_by_links(all: [Series], others: [Series]) {
-  require is_sound(all) and are_linked_alike(all, others)
-  claim is_sound(others)
-
-  prove every i in 0..others.size {
-    others.count(it => it.id == others[i].id) == 1
-      and comes_to_a_pattern(others, others[i].id, others.size)
-  } by {
-    lineage_goes_by_links(all, others, all[i].id, all.size)
-  }
-}
-
 pub fn Plan.find(self, id: Int) -> Series? { @series.first_where(it => it.id == id) }
 
 // Whether a series is the other one, or hangs on it through any number of links.
-pub fn Plan.descends(self, id: Int, from: Int) -> Bool { (lineage(@series, id) else []).has(from) }
+fn Plan.descends(self, id: Int, from: Int) -> Bool {
+  id == from or (@find(id)?.link is some(link) and @descends(link.parent, from))
+}
+
+// Lists the series that this one can follow or keep clear of without making a loop.
+pub fn Plan.possible_sources(self, id: Int) -> List<Series> {
+  var dependents = Set.of([id])
+  for series in @sources_first() {
+    if series.needs().sources.any(it => dependents.has(it)) { dependents.add(series.id) }
+  }
+
+  @series.filter(it => not dependents.has(it.id))
+}
 
 // Adds a series under a new id, and in the color that's least used.
 pub fn Plan.add(edit self, series: Series) {
@@ -108,15 +64,20 @@ fn Plan.free_id(self) -> Int {
   id
 }
 
-// Adds a series, or replaces the one that has its id. Returns false if its link isn't allowed.
+// Adds a series, or replaces the one that has its id. Returns false if it would depend on itself,
+// or on a series that's gone.
 pub fn Plan.put(edit self, series: Series) -> ignorable Bool {
   claim @office == old @office
 
   // A change to anything but its pattern or its link is accepted as given, so it alters no hold.
+  // It's only refused if it changes what the series keeps clear of, and that isn't allowed.
   claim if (old @series).find_where(it => it.id == series.id) is some(place)
       and (old @series)[place].pattern == series.pattern
       and (old @series)[place].link == series.link {
-    result and @series == (old @series).with_item_at(place, series)
+    wanted = (old @series).with_item_at(place, series)
+    result == is_sound(wanted)
+      and @series == (if result { wanted } else { old @series })
+      and (if (old @series)[place].keeps_clear.others == series.keeps_clear.others { result })
   }
 
   var all = copy @series, newer = copy series
@@ -131,7 +92,6 @@ pub fn Plan.put(edit self, series: Series) -> ignorable Bool {
   if series.pattern != older.pattern { newer.pattern.number_positions(older.pattern.positions) }
   is_replanned = newer.pattern != older.pattern or newer.link != older.link
   all[at] = newer
-  prove if not is_replanned { is_sound(all) } by { soundness_goes_by_links(@series, all) }
   if not @adopt(all) { return false }
   if newer.exceptions != older.exceptions { @trail = none }
   if is_replanned { @follow_edit(before, older, newer) }
@@ -148,7 +108,7 @@ fn Plan.follow_edit(edit self, before: Plan, older: Series, newer: Series) {
   reached = @series.filter(it => it.has_moves() and @descends(it.id, newer.id))
   if reached.is_empty() { return }
   (affected, calendar) = (reached.map(it => it.id), @office.calendar())
-  earlier = work_out(before.with_ancestors(affected), calendar)
+  earlier = work_out(before.with_sources(affected), calendar)
   trail.stops[Clauses.of(older)] = Map.of(reached, it => (it.id, it.dated_by(earlier[it.id])))
   match trail.stops.get(Clauses.of(newer)) {
     some(stop) => @go_back_to(stop)
@@ -172,7 +132,7 @@ fn Plan.carry_moves(
   new_day: NewDay?,
 ) {
   var done = Map<Int, Schedule>()
-  var family = @with_ancestors(affected)
+  var family = @with_sources(affected)
   for edit series in family {
     is_own_edit = series.id == older.id
     if is_own_edit and series.has_moves() {
@@ -237,11 +197,11 @@ pub fn Plan.schedules(self, calendar: Calendar) -> Map<Int, Schedule> {
   claim is_worked_out(@series, result, calendar)
 
   proof sound_ids_are_unique(@series)
-  prove has_unique_ids(@parents_first())
-  work_out(@parents_first(), calendar)
+  prove has_unique_ids(@sources_first())
+  work_out(@sources_first(), calendar)
 }
 
-// Works out one series, and only those that it hangs on.
+// Works out one series, and only those that it depends on.
 pub fn Plan.schedule(self, id: Int) -> Schedule {
   // It's the schedule that the page shows.
   claim every all: Map<Int, Schedule> {
@@ -253,20 +213,28 @@ pub fn Plan.schedule(self, id: Int) -> Schedule {
   }
 
   proof sound_ids_are_unique(@series)
-  var done = work_out(@with_ancestors([id]), @office.calendar())
+  var done = work_out(@with_sources([id]), @office.calendar())
   done.swap_remove(id) else panic("the plan has no such series")
 }
 
-pub fn Plan.parents_first(self) -> List<Series> {
+pub fn Plan.sources_first(self) -> List<Series> {
   claim every series: Series { result.has(series) == @series.has(series) }
 
-  @series.sorted_by(it => (lineage(@series, it.id) else []).size)
+  ranked = ranks(@series.map(it => it.needs()))
+  @series.sorted_by(it => ranked[it.id])
 }
 
-fn Plan.with_ancestors(self, ids: [Int]) -> List<Series> {
+// Lists these series and all that they depend on, in the order to work them out in.
+fn Plan.with_sources(self, ids: [Int]) -> List<Series> {
   claim every series in result { @series.has(series) }
 
-  @parents_first().filter(series => ids.any(id => @descends(id, series.id)))
+  in_order = @sources_first()
+  var wanted = Set.of(ids)
+  for series in reverse in_order {
+    if wanted.has(series.id) { wanted.extend(series.needs().sources) }
+  }
+
+  in_order.filter(it => wanted.has(it.id))
 }
 
 // Whether each series has the schedule that its own clauses give, from the one that its parent has.
@@ -281,36 +249,36 @@ pub spec fn is_worked_out(
   }
 }
 
-fn work_out(parents_first: [Series], calendar: Calendar) -> Map<Int, Schedule> {
-  claim if has_unique_ids(parents_first) { is_worked_out(parents_first, result, calendar) }
+fn work_out(sources_first: [Series], calendar: Calendar) -> Map<Int, Schedule> {
+  claim if has_unique_ids(sources_first) { is_worked_out(sources_first, result, calendar) }
 
   claim every id, schedule in result {
-    any series in parents_first {
+    any series in sources_first {
       series.id == id and every entry in schedule.entries { entry.follows(series.exceptions) }
     }
   }
 
   // There's only one way to work them out.
   claim every other: Map<Int, Schedule> {
-    if is_worked_out(parents_first, other, calendar) {
+    if is_worked_out(sources_first, other, calendar) {
       every id, schedule in result { other.get(id) == schedule }
     }
   }
 
   var done = Map<Int, Schedule>()
-  for at, series in parents_first {
+  for at, series in sources_first {
     invariant every id, schedule in done {
-      any earlier in parents_first[..at] {
+      any earlier in sources_first[..at] {
         earlier.id == id and every entry in schedule.entries { entry.follows(earlier.exceptions) }
       }
     }
 
-    invariant if has_unique_ids(parents_first) {
-      is_worked_out(parents_first[..at], done, calendar)
+    invariant if has_unique_ids(sources_first) {
+      is_worked_out(sources_first[..at], done, calendar)
     }
 
     invariant every other: Map<Int, Schedule> {
-      if is_worked_out(parents_first, other, calendar) {
+      if is_worked_out(sources_first, other, calendar) {
         every id, schedule in done { other.get(id) == schedule }
       }
     }

@@ -3,7 +3,7 @@ import ./example { example_plan }
 import ./exception { Exception }
 import ./fixtures { date, on, written }
 import ./link { Link }
-import ./moves { add_exception }
+import ./moves { add_exception, read_plan }
 import ./pattern { Pattern }
 import ./position { Position }
 
@@ -72,4 +72,56 @@ test "a day that the parent lost has one reason, and a day that it still lists h
   (id, lost) = each((2, "2027-02-26"), (3, "2027-02-23"))
   gaps = plan.schedule(id).touching(Span.of_year(2027)).filter(it => it.slot.is_vacant())
   expect gaps.map(it => it.slot.cause) == [:orphaned(on(lost))]
+}
+
+fn Plan.keep_clear(edit self, id: Int, others: [Int]) -> Bool {
+  var series = copy @series[id - 1]
+  series.keeps_clear.others = others
+  @put(series)
+}
+
+test "a series can't keep clear of itself, of one that depends on it or of nothing" {
+  var plan = example_plan(2027)
+  expect plan.keep_clear(3, [2]) and plan.keep_clear(2, [1])
+  before = copy plan
+  expect not plan.keep_clear(1, [4, each(1, 2, 3, 99)])
+  expect not plan.put(Series { ..plan.series[0], link: Link { parent: 3 } })
+  expect plan == before
+  expect plan.possible_sources(1).map(it => it.id) == [4, 5]
+}
+
+test "a saved plan is refused if keeping clear makes a loop, or names a missing series" {
+  var plan = example_plan(2027)
+  expect plan.keep_clear(3, [2]) and plan.keep_clear(1, [4])
+  saved = json.encode(plan)
+  expect read_plan(saved) == plan
+  expect read_plan(saved.replace(`"others":[4]`, "\"others\":[{each(1, 2, 3, 99)}]")) is none
+}
+
+type SeriesId = Int where 1 <= it <= 5
+
+fn leads_to(all: [Series], from: Int, to: Int) -> Bool {
+  series = all[from - 1]
+  from == to
+    or (series.link is some(link) and leads_to(all, link.parent, to))
+    or series.keeps_clear.others.any(it => leads_to(all, it, to))
+}
+
+test "a source is offered and accepted just if it makes no loop" (
+  steps: [(SeriesId, SeriesId, Bool); 12],
+) {
+  var plan = example_plan(2027)
+  for (id, source, is_parent) in steps {
+    is_allowed = not leads_to(plan.series, source, id)
+    expect plan.possible_sources(id).any(it => it.id == source) == is_allowed
+    var series = copy plan.series[id - 1]
+    if is_parent { series.hang_on(source) } else { series.keeps_clear.others.push(source) }
+    expect plan.put(series) == is_allowed
+
+    in_order = plan.with_sources([id]).map(it => it.id)
+    expect in_order.sorted() == [1, 2, 3, 4, 5].filter(it => leads_to(plan.series, id, it))
+    for at, earlier in in_order {
+      expect not in_order[at + 1..].any(later => leads_to(plan.series, earlier, later))
+    }
+  }
 }

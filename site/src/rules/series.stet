@@ -1,9 +1,11 @@
 import json { Json }
 import ./calendar { Calendar }
+import ./clearance { ClearRule }
 import ./date_id { DateId, NewDay }
 import ./exception { Exception, Move }
 import ./hold { Hold }
 import ./link { Link }
+import ./needs { Needs }
 import ./pattern { Pattern, ids_ignore_days_off }
 import ./placement { last_move_decides }
 import ./schedule { Schedule }
@@ -21,6 +23,7 @@ pub data Series {
   pattern: Pattern,
   link: Link? = none,
   days_off: DayOffRule = DayOffRule {},
+  keeps_clear: ClearRule = ClearRule {},
   exceptions: List<Exception> = [],
 }
 
@@ -33,6 +36,11 @@ pub fn Series.title(self) -> Text {
 // With no parent, the series goes back to its own pattern.
 pub fn Series.hang_on(edit self, new_parent: Int?) {
   @link = new_parent.map(parent => Link { ..(@link else Link { parent }), parent })
+}
+
+pub fn Series.needs(self) -> Needs {
+  parents: List<Int> = if @link is some(link) { [link.parent] } else { [] }
+  Needs { id: @id, sources: parents + @keeps_clear.others }
 }
 
 // `done` has the schedule of any series that this one hangs on.

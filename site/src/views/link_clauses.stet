@@ -5,13 +5,8 @@ import ../rules/series { Series }
 import ../saved
 import ./clause { Clause, KindMenu }
 
-// Leaves out the series that would make a loop.
-fn possible_parents(id: Int) -> List<Series> {
-  saved.plan.series.filter(it => not saved.plan.descends(it.id, id))
-}
-
 pub view SourceClause(series: Series) {
-  live parents = possible_parents(series.id)
+  live parents = saved.plan.possible_sources(series.id)
 
   if not @parents.is_empty() {
     <Clause lead="Follows">
