@@ -45,6 +45,12 @@ pub fn date_of(day: Day) -> Date { Date.from_day_number(day) }
 
 pub fn month_of(day: Day) -> YearMonth { date_of(day).year_month() }
 
+pub spec fn is_ascending(dates: [Day]) -> Bool {
+  every later in 0..dates.size {
+    every earlier in 0..later { dates[earlier] < dates[later] }
+  }
+}
+
 // A run of days, which includes both of its ends.
 pub data Span { first: Day, last: Day }
 

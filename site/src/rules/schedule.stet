@@ -1,6 +1,6 @@
 // All of a series' dates, with the story of each.
 import ./calendar { Calendar }
-import ./days { Day, Span }
+import ./days { Day, Span, is_ascending }
 import ./entry { Entry, settle, settle_added }
 import ./exception { Exception }
 import ./shift { DayOffRule }
@@ -92,12 +92,6 @@ pub fn Schedule.touching(self, span: Span) -> List<Entry> {
   }
 
   found.sorted_by(it => if it.slot.cause is :counted(from) { from } else { Int.max_value() })
-}
-
-spec fn is_ascending(dates: [Day]) -> Bool {
-  every later in 0..dates.size {
-    every earlier in 0..later { dates[earlier] < dates[later] }
-  }
 }
 
 // Days arrive nearly in order, so the search starts from the end.

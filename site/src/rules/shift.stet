@@ -66,15 +66,18 @@ pub fn DayOffRule.shift(self, day: Day, calendar: Calendar) -> Shift {
     :cancel => return :canceled
     :earlier => calendar.count_off(1, :working_day, :before, day)
     :later => calendar.count_off(1, :working_day, :after, day)
-    :nearest => nearest_working_day(day, calendar)
+    :nearest => nearer(
+      day,
+      calendar.count_off(1, :working_day, :before, day),
+      calendar.count_off(1, :working_day, :after, day),
+    )
   }
 
   :moved(found else return :stranded)
 }
 
 // A tie goes to the earlier day, since early pay does less harm than late pay.
-fn nearest_working_day(day: Day, calendar: Calendar) -> Day? {
-  following = calendar.count_off(1, :working_day, :after, day)
-  earlier = calendar.count_off(1, :working_day, :before, day) else return following
-  if following is some(later) and later - day < day - earlier { later } else { earlier }
+pub fn nearer(day: Day, before: Day?, after: Day?) -> Day? {
+  earlier = before else return after
+  if after is some(later) and later - day < day - earlier { later } else { earlier }
 }
