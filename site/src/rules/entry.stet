@@ -1,6 +1,7 @@
 // The story of one slot. The calendar's marks and its explanations are both read from this, so they
 // can't disagree.
 import ./calendar { Calendar }
+import ./clearance { Clearance }
 import ./days { Day }
 import ./exception { Exception, Move }
 import ./placement { last_move, last_move_decides, placement, stays_unmoved }
@@ -10,7 +11,8 @@ import ./slot { Slot }
 // `exception` is the one that has the last word, which may be a skip that came after `move`.
 pub data Entry {
   slot: Slot,
-  shift: Shift = :stays,
+  shift: Shift = :stays,     // Off a day off.
+  clearing: Shift = :stays,  // From there, off a day that another series has taken.
   move: Move? = none,
   exception: Exception? = none,
 }
@@ -19,28 +21,29 @@ pub data Entry {
 pub fn Entry.landing(self) -> Day? {
   if @exception is some(made) { return made.places() }
   if @slot.is_vacant() { return none }
-  match @shift {
-    :stays => @slot.day
-    :moved(day) => day
-    :canceled | :stranded => none
-  }
+  @clearing.applied_to(try @shift.applied_to(@slot.day))
 }
 
-// Where it is after any shift, and before any exception.
+// Where it is after the choices for days off.
 pub fn Entry.shifted_day(self) -> Day {
   if @shift is :moved(day) { day } else { @slot.day }
 }
 
+// Where it is after keeping clear too, and before any exception.
+pub fn Entry.cleared_day(self) -> Day {
+  if @clearing is :moved(day) { day } else { @shifted_day() }
+}
+
 // Whether it's planned on this day or shifts to it, leaving aside any move.
 pub fn Entry.falls_on(self, day: Day) -> Bool {
-  not @slot.is_vacant() and (@slot.day == day or @shifted_day() == day)
+  not @slot.is_vacant() and (@slot.day == day or @shifted_day() == day or @cleared_day() == day)
 }
 
 // Where it landed, or else where it was when it was dropped.
-pub fn Entry.last_day(self) -> Day { @landing() else @move?.to.day_number() else @shifted_day() }
+pub fn Entry.last_day(self) -> Day { @landing() else @move?.to.day_number() else @cleared_day() }
 
 // The days that it passes through, which are all the same if it never moves.
-pub fn Entry.path(self) -> [Day; 3] { [@slot.day, @shifted_day(), @last_day()] }
+pub fn Entry.path(self) -> [Day; 4] { [@slot.day, @shifted_day(), @cleared_day(), @last_day()] }
 
 pub fn Entry.is_shifted(self) -> Bool { @landing() is some(day) and day != @slot.day }
 
@@ -58,13 +61,21 @@ pub fn Entry.retells(self, other: Entry) -> Bool {
     and @slot.day == other.slot.day
     and @slot.cause == other.slot.cause
     and @shift == other.shift
+    and @clearing == other.clearing
     and @move == other.move
     and @exception == other.exception
 }
 
-// Decides what becomes of a slot. A skip can catch it on its own day, or on the one that it
+// Decides what becomes of a slot. A skip can catch it on its own day, or on either that it
 // shifts to, so that "never in August" is true of what's listed as well as of what was planned.
-pub fn settle(slot: Slot, rule: DayOffRule, exceptions: [Exception], calendar: Calendar) -> Entry {
+pub fn settle(
+  slot: Slot,
+  rule: DayOffRule,
+  clearance: Clearance,
+  exceptions: [Exception],
+  calendar: Calendar,
+) -> Entry {
+  proved require clearance.fits(calendar)
   spec is_moved = any made in exceptions { made.moves(slot) }
   claim result.slot == slot
   claim if slot.is_vacant() and not is_moved { result.landing() is none }
@@ -76,7 +87,7 @@ pub fn settle(slot: Slot, rule: DayOffRule, exceptions: [Exception], calendar: C
     if result.move is some(move) {
       made == :moved(move) or made == :skip(move.to)
     } else {
-      made.rules_out(if result.shift is :moved(day) { day } else { slot.day })
+      made.rules_out(result.cleared_day())
     }
   }
 
@@ -87,17 +98,20 @@ pub fn settle(slot: Slot, rule: DayOffRule, exceptions: [Exception], calendar: C
   }
 
   claim result.shift == :stays or result.shift == rule.shift(slot.day, calendar)
+  claim result.clearing == :stays
+    or result.clearing == clearance.shift(result.shifted_day(), calendar)
 
-  // Any other date goes where the choices for days off send it. It's only dropped if they drop it,
-  // or if an exception rules out one of its two days.
+  // Any other date goes where the choices for days off send it, and from there, where the choice
+  // for taken days does. It's only dropped if they drop it, or if an exception rules out one of its
+  // three days.
   claim if not slot.is_vacant() and not is_moved {
     if is_ruled_out(slot.day, exceptions) {
       result.landing() is none and result.exception is not none
     } else {
       result.shift == rule.shift(slot.day, calendar) and match result.shift {
-        :stays => result.landing() == slot.day
+        :stays => result.goes_on_from(slot.day, clearance, exceptions, calendar)
         :moved(day) if is_ruled_out(day, exceptions) => result.landing() is none
-        :moved(day) => result.landing() == day
+        :moved(day) => result.goes_on_from(day, clearance, exceptions, calendar)
         :canceled | :stranded => result.landing() is none
       }
     }
@@ -106,6 +120,7 @@ pub fn settle(slot: Slot, rule: DayOffRule, exceptions: [Exception], calendar: C
   // Unless a date was placed by hand, it's never on a day that the person said to avoid.
   claim if result.exception is none and result.landing() is some(day) {
     (every made in exceptions { not made.rules_out(day) })
+      and not clearance.taken.has(day)
       and (if calendar.is_holiday(day) { rule.on_holiday == :keep })
       and (if calendar.is_weekend(day) { rule.on_weekend == :keep })
   }
@@ -113,31 +128,56 @@ pub fn settle(slot: Slot, rule: DayOffRule, exceptions: [Exception], calendar: C
   // A date with nothing against it stays where the pattern put it.
   claim if not slot.is_vacant()
       and calendar.is_working(slot.day)
+      and not clearance.taken.has(slot.day)
       and not is_moved
       and (every made in exceptions { not made.rules_out(slot.day) }) {
     result.landing() == slot.day
   }
 
-  // Whatever the days off and the choices for them, a moved date is where it was last put.
+  // Whatever the days off, the taken days and the choices for them, a moved date is where it was
+  // last put.
   claim result.is_where_last_put(exceptions)
   claim result.follows(exceptions)
 
   if moved(slot, exceptions) is some(entry) {
-    // The shift only tells where it would have fallen.
-    return if slot.is_vacant() {
-      entry
-    } else {
-      Entry { ..entry, shift: rule.shift(slot.day, calendar) }
-    }
+    if slot.is_vacant() { return entry }
+
+    // The shifts only tell where it would have fallen.
+    shift = rule.shift(slot.day, calendar)
+    day = shift.applied_to(slot.day) else return Entry { ..entry, shift }
+    return Entry { ..entry, shift, clearing: clearance.shift(day, calendar) }
   }
 
   if slot.is_vacant() { return Entry { slot } }
   if skipping(slot.day, exceptions) is some(made) { return Entry { slot, exception: made } }
   shift = rule.shift(slot.day, calendar)
+  day = shift.applied_to(slot.day) else return Entry { slot, shift }
+  if shift != :stays and skipping(day, exceptions) is some(made) {
+    return Entry { slot, shift, exception: made }
+  }
+
+  clearing = clearance.shift(day, calendar)
   Entry {
     slot,
     shift,
-    exception: if shift is :moved(day) { skipping(day, exceptions) } else { none },
+    clearing,
+    exception: if clearing is :moved(free) { skipping(free, exceptions) } else { none },
+  }
+}
+
+// Whether it goes where the choice for taken days sends it, from the day that days off left it on.
+spec fn Entry.goes_on_from(
+  self,
+  day: Day,
+  clearance: Clearance,
+  exceptions: [Exception],
+  calendar: Calendar,
+) -> Bool {
+  clearance.fits(calendar) and @clearing == clearance.shift(day, calendar) and match @clearing {
+    :stays => @landing() == day
+    :moved(free) if is_ruled_out(free, exceptions) => @landing() is none
+    :moved(free) => @landing() == free
+    :canceled | :stranded => @landing() is none
   }
 }
 
@@ -172,14 +212,16 @@ spec fn is_ruled_out(day: Day, exceptions: [Exception]) -> Bool {
 pub proof fn other_moves_change_nothing(
   slot: Slot,
   rule: DayOffRule,
+  clearance: Clearance,
   before: [Exception],
   after: [Exception],
   calendar: Calendar,
 ) {
+  require clearance.fits(calendar)
   require placement(slot, after) == placement(slot, before)
   require every made: Exception { made is :moved(_) or after.has(made) == before.has(made) }
-  claim if settle(slot, rule, before, calendar) returns was
-      and settle(slot, rule, after, calendar) returns now {
+  claim if settle(slot, rule, clearance, before, calendar) returns was
+      and settle(slot, rule, clearance, after, calendar) returns now {
     now.landing() == was.landing()
   }
 }

@@ -237,7 +237,7 @@ fn Plan.with_sources(self, ids: [Int]) -> List<Series> {
   in_order.filter(it => wanted.has(it.id))
 }
 
-// Whether each series has the schedule that its own clauses give, from the one that its parent has.
+// Whether each series has the schedule that its own clauses give, from those that its sources have.
 pub spec fn is_worked_out(
   all: [Series],
   schedules: Map<Int, Schedule>,
@@ -245,7 +245,8 @@ pub spec fn is_worked_out(
 ) -> Bool {
   every series in all {
     schedules.get(series.id) is some(schedule)
-      and series.gives(schedule, series.parent_in(schedules), calendar)
+      and series.taken_in(schedules) is some(taken)
+      and series.gives(schedule, series.parent_in(schedules), taken, calendar)
   }
 }
 

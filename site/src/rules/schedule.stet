@@ -1,5 +1,6 @@
 // All of a series' dates, with the story of each.
 import ./calendar { Calendar }
+import ./clearance { Clearance }
 import ./days { Day, Span, is_ascending }
 import ./entry { Entry, settle, settle_added }
 import ./exception { Exception }
@@ -20,14 +21,17 @@ pub type Schedule { pub readonly entries: List<Entry>, pub readonly dates: List<
 pub fn Schedule.new(
   slots: [Slot],
   rule: DayOffRule,
+  clearance: Clearance,
   exceptions: [Exception],
   calendar: Calendar,
 ) -> Schedule {
+  proved require clearance.fits(calendar)
+
   // Each slot ends up just as it would if it were the only one, so no shift carries over to
   // another.
   claim result.entries.size >= slots.size
   claim every i in 0..slots.size {
-    result.entries[i] == settle(slots[i], rule, exceptions, calendar)
+    result.entries[i] == settle(slots[i], rule, clearance, exceptions, calendar)
   }
 
   claim every slot in slots {
@@ -43,7 +47,13 @@ pub fn Schedule.new(
 
   claim every entry in result.entries { entry.follows(exceptions) }
 
-  // An added date is listed, even on a day off or in a skipped month, unless it has been moved.
+  // A taken day is only listed if a date was put there by hand.
+  claim every day in result.dates {
+    if clearance.taken.has(day) { exceptions.any(it => it.places() == day) }
+  }
+
+  // An added date is listed, even on a day off, on a taken day or in a skipped month, unless it has
+  // been moved.
   claim every made in exceptions {
     if made is :extra(date) | :extra_again(date, _) {
       made.added_slot() is some(slot)
@@ -51,7 +61,7 @@ pub fn Schedule.new(
     }
   }
 
-  entries = slots.map(slot => settle(slot, rule, exceptions, calendar))
+  entries = slots.map(slot => settle(slot, rule, clearance, exceptions, calendar))
     + exceptions.filter_map(made => settle_added(made, exceptions))
   var dates = List<Day>()
   for entry in entries {

@@ -1,7 +1,8 @@
 import json { Json }
 import ./calendar { Calendar }
-import ./clearance { ClearRule }
+import ./clearance { ClearRule, Clearance }
 import ./date_id { DateId, NewDay }
+import ./days { Day }
 import ./exception { Exception, Move }
 import ./hold { Hold }
 import ./link { Link }
@@ -43,9 +44,9 @@ pub fn Series.needs(self) -> Needs {
   Needs { id: @id, sources: parents + @keeps_clear.others }
 }
 
-// `done` has the schedule of any series that this one hangs on.
+// `done` has the schedule of any series that this one hangs on or keeps clear of.
 pub fn Series.schedule(self, done: Map<Int, Schedule>, calendar: Calendar) -> Schedule {
-  claim @gives(result, @parent_in(done), calendar)
+  claim @taken_in(done) is some(taken) and @gives(result, @parent_in(done), taken, calendar)
   claim every entry in result.entries { entry.follows(@exceptions) }
 
   slots = match @link {
@@ -59,7 +60,15 @@ pub fn Series.schedule(self, done: Map<Int, Schedule>, calendar: Calendar) -> Sc
     }
   }
 
-  Schedule(slots, @days_off, @exceptions, calendar)
+  taken = @taken_in(done) else panic("the series to keep clear of come first")
+  clearance = Clearance(@keeps_clear.on_taken, taken, calendar)
+  Schedule(slots, @days_off, clearance, @exceptions, calendar)
+}
+
+// Gives the days that are listed by the series that it keeps clear of, if those are all there.
+pub fn Series.taken_in(self, all: Map<Int, Schedule>) -> List<Day>? {
+  if not @keeps_clear.others.all(id => all.has(id)) { return none }
+  @keeps_clear.others.flat_map(id => all[id].dates)
 }
 
 pub spec fn Series.parent_in(self, all: Map<Int, Schedule>) -> Schedule? {
@@ -68,12 +77,20 @@ pub spec fn Series.parent_in(self, all: Map<Int, Schedule>) -> Schedule? {
 
 // Whether a schedule has just the slots of this series' pattern, or of its count from `parent`,
 // settled by its own choices and exceptions. The claims of the functions here say what those are.
-pub spec fn Series.gives(self, schedule: Schedule, parent: Schedule?, calendar: Calendar) -> Bool {
+pub spec fn Series.gives(
+  self,
+  schedule: Schedule,
+  parent: Schedule?,
+  taken: [Day],
+  calendar: Calendar,
+) -> Bool {
   opaque
+  clearance = Clearance(@keeps_clear.on_taken, taken, calendar)
   @honors_moves(schedule, parent) and match @link {
     some(link) => parent is some(above)
-      and schedule == Schedule(link.slots(above, calendar), @days_off, @exceptions, calendar)
-    none => schedule == Schedule(@own_slots(calendar), @days_off, @exceptions, calendar)
+      and schedule
+        == Schedule(link.slots(above, calendar), @days_off, clearance, @exceptions, calendar)
+    none => schedule == Schedule(@own_slots(calendar), @days_off, clearance, @exceptions, calendar)
   }
 }
 
@@ -92,18 +109,20 @@ spec fn Series.holds(self, id: DateId) -> Bool {
   }
 }
 
-// A date that was moved is listed where it was last put. Nothing here limits the calendar or the
-// choices for days off, and a counted date only needs its parent's date to be listed somewhere.
+// A date that was moved is listed where it was last put. Nothing here limits the calendar, the
+// taken days or the choices for them, and a counted date only needs its parent's date to be listed
+// somewhere.
 pub proof fn moved_dates_outlast_days_off(
   series: Series,
   schedule: Schedule,
   parent: Schedule?,
+  taken: [Day],
   calendar: Calendar,
   at: Size,
   move: Move,
   hold: Hold,
 ) {
-  require series.gives(schedule, parent, calendar) and series.has_date(hold.id, parent)
+  require series.gives(schedule, parent, taken, calendar) and series.has_date(hold.id, parent)
   require at < series.exceptions.size and series.exceptions[at] == :moved(move)
   require move.holds.has(hold) and not hold.is_cut
   require every later in series.exceptions[at + 1..] {

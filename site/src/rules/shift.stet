@@ -9,8 +9,17 @@ pub Response is Json
 pub data DayOffRule { on_holiday: Response = :earlier, on_weekend: Response = :earlier }
 pub DayOffRule is Json
 
-// A date is stranded if there's no working day within reach to move it to.
+// A date is stranded if there's no day within reach to move it to.
 pub type Shift = stays | moved(Day) | canceled | stranded
+
+// The day that this leaves a date on, if any.
+pub fn Shift.applied_to(self, day: Day) -> Day? {
+  match self {
+    :stays => day
+    :moved(to) => to
+    :canceled | :stranded => none
+  }
+}
 
 // A holiday that falls on a weekend counts as a holiday, unless holidays make no difference.
 pub fn DayOffRule.treats_as_holiday(self, day: Day, calendar: Calendar) -> Bool {

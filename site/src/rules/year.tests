@@ -1,3 +1,4 @@
+import ./clearance { Clearance }
 import ./date_id { DateId }
 import ./fixtures { closed_on, on, written }
 import ./position { Position }
@@ -16,7 +17,8 @@ fn schedule() -> Schedule {
     slot("2027-04-30", :clamped(Position { nth: 31 })),
     slot("2027-06-30", :missing(Position { nth: 31 })),
   ]
-  Schedule(slots, DayOffRule {}, [], closed_on(["2027-01-01"]))
+  calendar = closed_on(["2027-01-01"])
+  Schedule(slots, DayOffRule {}, Clearance(:earlier, [], calendar), [], calendar)
 }
 
 test "a date that shifts across the new year is listed in one year and explained in both" {
