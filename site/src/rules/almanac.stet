@@ -19,3 +19,8 @@ pub fn Almanac.new(plan: Plan) -> Almanac {
 pub fn Almanac.series_on(self, day: Day) -> List<Series> {
   @plan.series.filter(series => @schedules[series.id].has(day))
 }
+
+// Lists those that have this day, of the series that this one keeps clear of.
+pub fn Almanac.takers(self, series: Series, day: Day) -> List<Series> {
+  @plan.kept_clear_of(series).filter(other => @schedules[other.id].has(day))
+}

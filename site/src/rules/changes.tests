@@ -479,7 +479,7 @@ fn Model.moves_made(self, id: Int) -> Set<Text> {
 }
 
 fn Plan.moves_read_back(self, id: Int) -> Set<Text> {
-  text = small_print(@series[id - 1], @schedule(id))
+  text = small_print(@series[id - 1], @schedule(id), self)
   Set.of(text.split('.').list().filter(it => it.contains("moves")).map(it => "{it.trim()}"))
 }
 

@@ -37,6 +37,10 @@ proof fn sound_ids_are_unique(all: [Series]) {
 
 pub fn Plan.find(self, id: Int) -> Series? { @series.first_where(it => it.id == id) }
 
+pub fn Plan.kept_clear_of(self, series: Series) -> List<Series> {
+  @series.filter(it => series.keeps_clear.others.has(it.id))
+}
+
 // Whether a series is the other one, or hangs on it through any number of links.
 fn Plan.descends(self, id: Int, from: Int) -> Bool {
   id == from or (@find(id)?.link is some(link) and @descends(link.parent, from))

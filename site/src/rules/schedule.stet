@@ -7,7 +7,11 @@ import ./exception { Exception }
 import ./shift { DayOffRule }
 import ./slot { Slot }
 
-pub type Schedule { pub readonly entries: List<Entry>, pub readonly dates: List<Day> }
+pub type Schedule {
+  pub readonly entries: List<Entry>,
+  pub readonly dates: List<Day>,
+  pub readonly clashes: List<Day>,  // The dates that are on taken days.
+}
   // The dates are in order, and no day is listed twice.
   claim is_ascending(@dates)
   // No date is lost, and none is listed without an entry to explain it.
@@ -47,7 +51,8 @@ pub fn Schedule.new(
 
   claim every entry in result.entries { entry.follows(exceptions) }
 
-  // A taken day is only listed if a date was put there by hand.
+  // A taken day is only listed if a date was put there by hand, and it's then a clash.
+  claim result.clashes == result.dates.filter(day => clearance.taken.has(day))
   claim every day in result.dates {
     if clearance.taken.has(day) { exceptions.any(it => it.places() == day) }
   }
@@ -68,7 +73,7 @@ pub fn Schedule.new(
     if entry.landing() is some(day) { insert_once(edit dates, day) }
   }
 
-  Schedule { entries, dates }
+  Schedule { entries, clashes: dates.filter(day => clearance.taken.has(day)), dates }
 }
 
 pub fn Schedule.has(self, day: Day) -> Bool {

@@ -13,7 +13,13 @@ pub table Mark | title: Str       | is_in: Bool {
   left         | "Shifted away"   | false
 }
 
-pub data Year { span: Span, dates: List<Day>, entries: List<Entry>, marks: Map<Day, Mark> }
+pub data Year {
+  span: Span,
+  dates: List<Day>,
+  clashes: List<Day>,
+  entries: List<Entry>,
+  marks: Map<Day, Mark>,
+}
 
 // An entry that shifts across the new year belongs to both years, so that each can explain it.
 pub fn Year.of(schedule: Schedule, year: Int) -> Year {
@@ -22,6 +28,7 @@ pub fn Year.of(schedule: Schedule, year: Int) -> Year {
   Year {
     span,
     dates: schedule.dates.filter(day => span.has(day)),
+    clashes: schedule.clashes.filter(day => span.has(day)),
     marks: marks_of(entries),
     entries,
   }
@@ -50,7 +57,7 @@ pub fn mark_on(entry: Entry, day: Day) -> Mark {
   if entry.is_clamped() { :clamped } else { :planned }
 }
 
-pub data Tally { dates: Int, shifted: Int, clamped: Int, skipped: Int, merged: Int }
+pub data Tally { dates: Int, shifted: Int, clamped: Int, skipped: Int, merged: Int, clashes: Int }
 
 pub fn Year.tally(self) -> Tally {
   landed = @entries.count(entry => entry.landing() is some(day) and @span.has(day))
@@ -60,5 +67,6 @@ pub fn Year.tally(self) -> Tally {
     clamped: @entries.count(entry => entry.is_clamped()),
     skipped: @entries.count(entry => entry.landing() is none),
     merged: landed - @dates.size,
+    clashes: @clashes.size,
   }
 }

@@ -32,5 +32,6 @@ test "a year's marks and figures" {
   year = Year.of(schedule(), 2027)
   marks = ["01-08", "01-09", "04-30", "06-30"].map(day => year.marks[on("2027-{day}")])
   expect marks == [:planned, :left, :clamped, :skipped]
-  expect year.tally() == Tally { dates: 2, shifted: 2, clamped: 1, skipped: 1, merged: 1 }
+  expect year.tally()
+    == Tally { dates: 2, shifted: 2, clamped: 1, skipped: 1, merged: 1, clashes: 0 }
 }

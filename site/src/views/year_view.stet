@@ -80,5 +80,10 @@ view Figures(tally: Tally) {
     if tally.clamped > 0 { <li><b>"{tally.clamped}"</b>" clamped"</li> }
     if tally.skipped > 0 { <li><b>"{tally.skipped}"</b>" skipped"</li> }
     if tally.merged > 0 { <li><b>"{tally.merged}"</b>" merged"</li> }
+    if tally.clashes > 0 {
+      <li>
+        <b>"{tally.clashes}"</b> if tally.clashes == 1 { " clash" } else { " clashes" }
+      </li>
+    }
   </ul>
 }

@@ -1,3 +1,4 @@
+import ../rules/clearance { ClearRule }
 import ../rules/example { example_plan }
 import ../rules/fixtures { date, on }
 import ../rules/link { Link }
@@ -8,7 +9,7 @@ import ../rules/shift { DayOffRule }
 import ../rules/year { Year }
 import ./ledger
 
-fn told(name: Str, day: Str, plan: Plan = example_plan(2027)) -> List<Text> {
+pub fn told(name: Str, day: Str, plan: Plan = example_plan(2027)) -> List<Text> {
   series = plan.series.first_where(it => it.name == name) else panic("there's no such series")
   explanation = explain(on(day), series, Almanac(plan))
   var lines: List<Text> = [if explanation.is_in { "In" } else { "Out" }]
@@ -138,10 +139,11 @@ test "a yearly series that shifts forward, and has an end" {
 test "the marks, the list and the card agree, and every day has a reason" (drawn: Series) {
   set_time_limit(120s)
   year = drawn.pattern.start.year
-  var parent = Series { ..drawn, id: 1, link: none }
+  var parent = Series { ..drawn, id: 1, link: none, keeps_clear: ClearRule {} }
   parent.pattern.end = date("{year}-12-31")
-  var series = Series { ..parent, id: 2, link: drawn.link }
+  var series = Series { ..parent, id: 2, link: drawn.link, keeps_clear: drawn.keeps_clear }
   if series.link is not none { series.hang_on(1) }
+  if not series.keeps_clear.others.is_empty() { series.keeps_clear.others = [1] }
   var plan = Plan()
   expect plan.put(parent) and plan.put(series)
 

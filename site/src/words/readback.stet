@@ -1,4 +1,5 @@
 // Reads a series' clauses back as sentences.
+import ../rules/clearance { TakenResponse }
 import ../rules/days { Weekday }
 import ../rules/exception { Exception, Move }
 import ../rules/pattern { Pattern }
@@ -16,6 +17,8 @@ pub fn parent_title(series: Series, plan: Plan) -> Text {
   (plan.find(link.parent) else panic("a plan has every parent")).title()
 }
 
+pub fn titles(several: [Series]) -> Text { listed(several.map(it => it.title())) }
+
 // The heart of the readback, such as "The last working day of every second month".
 pub fn headline(series: Series, plan: Plan) -> Text {
   link = series.link else return capitalized(pattern_name(series.pattern))
@@ -23,7 +26,7 @@ pub fn headline(series: Series, plan: Plan) -> Text {
 }
 
 // The rest of the readback, which has a sentence for each other clause.
-pub fn small_print(series: Series, schedule: Schedule) -> Text {
+pub fn small_print(series: Series, schedule: Schedule, plan: Plan) -> Text {
   var sentences = List<Text>()
   if series.link is none {
     pattern = series.pattern
@@ -34,6 +37,14 @@ pub fn small_print(series: Series, schedule: Schedule) -> Text {
   }
 
   sentences.push(days_off(series.days_off))
+  others = plan.kept_clear_of(series)
+  if not others.is_empty() {
+    choice = taken_outcome(series.keeps_clear.on_taken)
+    sentences.push(
+      "{series.title()} keeps clear of {titles(others)}, so a date on a taken day {choice}."
+    )
+  }
+
   for exception in series.exceptions { sentences.push(effect(exception, schedule)) }
   if series.exceptions.any(it => it.places() is not none) {
     sentences.push("A date that's placed by hand stays where it's put.")
@@ -96,6 +107,13 @@ table outcome(response: Response) -> Str {
   :nearest => "shifts to the nearest working day (the earlier in a tie)"
   :cancel  => "is canceled"
   :keep    => "stays where it is"
+}
+
+table taken_outcome(response: TakenResponse) -> Str {
+  :earlier => "shifts to the free day before"
+  :later   => "shifts to the free day after"
+  :nearest => "shifts to the nearest free day (the earlier in a tie)"
+  :cancel  => "is canceled"
 }
 
 // An exception's name says what was asked for. This says what came of it.

@@ -1,5 +1,6 @@
 import ../rules/example { example_plan }
 import ../rules/fixtures { date }
+import ../rules/keeping_clear { board, keep_clear, payday, team }
 import ../rules/link { Link }
 import ../rules/moves { add_exception }
 
@@ -37,13 +38,13 @@ test "every clause that applies is read back, and none that doesn't" {
   shared = "A date on a holiday is canceled, and one on a weekend shifts to the working day after. "
     + "1 March 2027 moves to 2 March 2027. A date that's placed by hand stays where it's put."
   expect headline(series, Plan()) == "The fifth-to-last Monday of March, every year"
-  expect small_print(series, schedule)
+  expect small_print(series, schedule, plan)
     == "It runs from 1 January 2027 to 30 June 2031. "
       + "A month with no fifth-to-last Monday uses its first Monday. {shared}"
 
   series.link = Link { parent: 1, count: 2, kind: :weekday(:friday), direction: :after }
   expect headline(series, example_plan(2027)) == "The second Friday after Payday"
-  expect small_print(series, schedule) == shared
+  expect small_print(series, schedule, plan) == shared
 }
 
 test "each exception is read back as it turned out" {
@@ -58,7 +59,7 @@ test "each exception is read back as it turned out" {
     :move(date("2027-06-01"), date("2027-06-15")),
   ]
   for made in exceptions { add_exception(edit plan, 1, made) }
-  expect small_print(plan.series[0], plan.schedule(1)).split_text(". ").list()[3..] == [
+  expect small_print(plan.series[0], plan.schedule(1), plan).split_text(". ").list()[3..] == [
     "15 March 2027 is kept in place",
     "Moving 15 April 2027 to 16 April 2027 leaves it on a day that you've since skipped",
     "Not on 16 April 2027",
@@ -67,4 +68,19 @@ test "each exception is read back as it turned out" {
     "Moving 1 June 2027 to 15 June 2027 changes no date",
     "A date that's placed by hand stays where it's put.",
   ]
+}
+
+test "the readback names the series to keep clear of, and the choice" {
+  (response, choice) = each(
+    (TakenResponse.earlier, "shifts to the free day before"),
+    (:later, "shifts to the free day after"),
+    (:nearest, "shifts to the nearest free day (the earlier in a tie)"),
+    (:cancel, "is canceled"),
+  )
+  var plan = example_plan(2027)
+  keep_clear(edit plan, board, [], on_taken: response)
+  plain = small_print(plan.series[2], plan.schedule(board), plan)
+  keep_clear(edit plan, board, [team, payday], on_taken: response)
+  expect small_print(plan.series[2], plan.schedule(board), plan)
+    == "{plain} Board meeting keeps clear of Payday and Team meeting, so a date on a taken day {choice}."
 }

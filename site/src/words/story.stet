@@ -6,18 +6,24 @@ import ../rules/entry { Entry }
 import ../rules/position { Position }
 import ../rules/series { Series }
 import ./phrases { capitalized, listed, month_name, offset_name, position_name, short_date }
-import ./readback { exception_name, parent_title }
+import ./readback { exception_name, parent_title, titles }
 
 // Dates in `year` are written without it.
 pub fn story(entry: Entry, series: Series, almanac: Almanac, year: Int) -> List<Text> {
   var sentences: List<Text> = [origin(entry, series, almanac, year)]
   if day_off(entry, series, almanac.calendar, year) is some(sentence) { sentences.push(sentence) }
+  if taken_day(entry, series, almanac, year) is some(sentence) { sentences.push(sentence) }
   if entry.move is not none {
     sentences.push("You moved it to {short_date(entry.last_day(), year)}.")
   }
 
   if entry.exception is some(made) and entry.landing() is none {
     sentences.push("Your exception “{exception_name(made)}” skips it.")
+  }
+
+  if entry.landing() is some(day) and almanac.schedules[series.id].clashes.has(day) {
+    others = titles(almanac.takers(series, day))
+    sentences.push("It clashes with {others} on {short_date(day, year)}.")
   }
 
   sentences
@@ -88,6 +94,23 @@ fn day_off(entry: Entry, series: Series, calendar: Calendar, year: Int) -> Text?
       side = if to < day { "before" } else { "after" }
       is_nearest = series.days_off.response_to(day, calendar) == :nearest
       target = if is_nearest { "nearest working day" } else { "working day {side}" }
+      "{obstacle}, so it shifts to the {target}, {short_date(to, year)}."
+    }
+  }
+}
+
+fn taken_day(entry: Entry, series: Series, almanac: Almanac, year: Int) -> Text? {
+  day = entry.shifted_day()
+  obstacle = "{short_date(day, year)} is taken by {titles(almanac.takers(series, day))}"
+  match entry.clearing {
+    :stays => none
+    :canceled if entry.move is not none => "{obstacle}, so it would be canceled."
+    :canceled => "{obstacle}, so it's canceled."
+    :stranded => "{obstacle}, and there's no free day within reach (two years) to shift to."
+    :moved(to) => {
+      side = if to < day { "before" } else { "after" }
+      is_nearest = series.keeps_clear.on_taken == :nearest
+      target = if is_nearest { "nearest free day" } else { "free day {side}" }
       "{obstacle}, so it shifts to the {target}, {short_date(to, year)}."
     }
   }
