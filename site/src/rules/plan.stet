@@ -175,18 +175,35 @@ pub fn Plan.followers(self, id: Int) -> List<Series> {
   @series.filter(it => it.id != id and @descends(it.id, id))
 }
 
-// Does nothing if one of these has changed or gone, or if any other series hangs on one.
-pub fn Plan.remove(edit self, agreed: [Series]) {
-  // No series goes but one that the person agreed to, as it was when they were asked.
-  claim every series in old @series { @series.has(series) or agreed.has(series) }
+// Lists the other series that keep clear of any of these.
+pub fn Plan.keepers(self, going: [Series]) -> List<Series> {
+  @series.filter(it => not going.has(it) and @kept_clear_of(it).any(other => going.has(other)))
+}
+
+// Removes `agreed`, and has `keepers` stop keeping clear of them. Does nothing if one of either has
+// changed or gone, or if any other series depends on one that would go.
+pub fn Plan.remove(edit self, agreed: [Series], keepers: [Series] = []) {
+  // No series goes but one that the person agreed to, as it was when they were asked. No other
+  // changes, except that one which they were told of stops keeping clear of those.
+  claim @series == old @series or every series in old @series {
+    agreed.has(series)
+      or @series.has(if keepers.has(series) { series.released_from(agreed) } else { series })
+  }
+
   claim @series == old @series or every series in agreed { not @series.has(series) }
 
-  spec rest = (old @series).filter(it => not agreed.has(it))
-  claim if agreed.all(it => (old @series).has(it)) and is_sound(rest) { @series == rest }
-
-  if agreed.all(it => @series.has(it)) and @adopt(@series.filter(it => not agreed.has(it))) {
-    @deleted_ids += agreed.map(it => it.id)
+  spec rest = (old @series)
+    .filter(it => not agreed.has(it))
+    .map(it => if keepers.has(it) { it.released_from(agreed) } else { it })
+  claim if (agreed + keepers).all(it => (old @series).has(it)) and is_sound(rest) {
+    @series == rest
   }
+
+  is_unchanged = agreed.all(it => @series.has(it)) and keepers.all(it => @series.has(it))
+  staying = @series
+    .filter(it => not agreed.has(it))
+    .map(it => if keepers.has(it) { it.released_from(agreed) } else { it })
+  if is_unchanged and @adopt(staying) { @deleted_ids += agreed.map(it => it.id) }
 }
 
 fn Plan.adopt(edit self, take all: List<Series>) -> Bool {

@@ -125,3 +125,20 @@ test "a source is offered and accepted just if it makes no loop" (
     }
   }
 }
+
+test "a delete frees the series that keep clear of what goes, if it was told of them as they are" {
+  var plan = example_plan(2027)
+  expect plan.keep_clear(2, [1]) and plan.keep_clear(3, [2, 4, 1]) and plan.keep_clear(5, [4])
+  going = copy plan.series[..2]
+  keepers = plan.keepers(going)
+  expect keepers.map(it => it.id) == [3]
+
+  var changed = copy plan
+  expect changed.keep_clear(each(3, 5), [1])
+  before = copy changed
+  changed.remove(going, keepers: keepers)
+  expect changed == before
+
+  plan.remove(going, keepers: keepers)
+  expect plan.series.map(it => (it.id, it.keeps_clear.others)) == [(3, [4]), (4, []), (5, [4])]
+}

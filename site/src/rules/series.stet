@@ -39,6 +39,20 @@ pub fn Series.hang_on(edit self, new_parent: Int?) {
   @link = new_parent.map(parent => Link { ..(@link else Link { parent }), parent })
 }
 
+pub fn Series.released_from(self, gone: [Series]) -> Series {
+  // It stops keeping clear of just those, and nothing else about it changes.
+  claim result == Series { ..self, keeps_clear: result.keeps_clear }
+  claim result.keeps_clear.on_taken == @keeps_clear.on_taken
+  claim every id: Int {
+    result.keeps_clear.others.has(id)
+      == (@keeps_clear.others.has(id) and gone.all(it => it.id != id))
+  }
+
+  var released = copy self
+  released.keeps_clear.others.retain(id => not gone.any(it => it.id == id))
+  released
+}
+
 pub fn Series.needs(self) -> Needs {
   parents: List<Int> = if @link is some(link) { [link.parent] } else { [] }
   Needs { id: @id, sources: parents + @keeps_clear.others }

@@ -9,7 +9,7 @@ import ../rules/pattern { Pattern }
 import ../rules/series { Series }
 import ../saved
 import ../viewing
-import ../words/phrases { listed }
+import ../words/readback { titles }
 
 pub view NewSeriesButton() {
   <button class="small primary" on.click={add(blank("New series"))}>
@@ -50,21 +50,37 @@ action delete(series: Series) {
   skip if running
 
   followers = saved.plan.followers(series.id)
-  if not followers.is_empty() {
-    detail = "That also deletes what hangs on it: {listed(followers.map(it => it.title()))}."
+  going = [series] + followers
+  keepers = saved.plan.keepers(going)
+  if not followers.is_empty() or not keepers.is_empty() {
     if not await dialog.confirm(
       "Delete {series.title()}?",
-      detail,
-      accept: "Delete them",
+      consequences(going, keepers),
+      accept: if followers.is_empty() { "Delete it" } else { "Delete them" },
       is_destructive: true,
     ) {
       return
     }
   }
 
-  if saved.change(plan => plan.remove([series] + followers)) {
+  if saved.change(plan => plan.remove(going, keepers: keepers)) {
     toasts.show("{series.title()} is deleted. Undo brings it back.")
   } else {
     toasts.show("Another tab has changed these series, so nothing is deleted.", kind: :error)
   }
+}
+
+// The first of `going` is the series that was chosen.
+fn consequences(going: [Series], keepers: [Series]) -> Text {
+  var sentences = List<Text>()
+  if going.size > 1 {
+    sentences.push("That also deletes what hangs on it: {titles(going[1..])}.")
+  }
+
+  for keeper in keepers {
+    lost = saved.plan.kept_clear_of(keeper).filter(it => going.has(it))
+    sentences.push("{keeper.title()} stays, and stops keeping clear of {titles(lost)}.")
+  }
+
+  sentences.join(" ")
 }
