@@ -15,7 +15,7 @@ const first_format = """
   ]}
   """
 
-fn move(tab: BrowserTab, from: Str, to: Str) {
+pub fn move(tab: BrowserTab, from: Str, to: Str) {
   add_exception(tab, "Move a date", [("From", "2027-{from}"), ("To", "2027-{to}")])
 }
 
@@ -34,7 +34,7 @@ fn both_in(tab: BrowserTab, month: Str) -> (Text, Text) {
   (days_in(tab, month), due)
 }
 
-fn restore(backup: [u8]) -> BrowserTab {
+pub fn restore(backup: [u8]) -> BrowserTab {
   tab = open_tab("/", browser: "laptop")
   tab.add_file("backup.json", "application/json", backup)
   tab.click("Export")
@@ -57,7 +57,7 @@ fn enter_date(tab: BrowserTab, field: Str, day: Str) {
 }
 
 // Exports a calendar file, and gives each event's series and day by its id.
-fn export(tab: BrowserTab, series: Str) -> Map<Text, Text> {
+pub fn export(tab: BrowserTab, series: Str) -> Map<Text, Text> {
   tab.click("Export")
   tab.type("Series to export", series)
   tab.click("For a calendar (.ics)")

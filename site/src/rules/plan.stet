@@ -43,7 +43,8 @@ pub fn Plan.kept_clear_of(self, series: Series) -> List<Series> {
 
 // Whether a series is the other one, or hangs on it through any number of links.
 fn Plan.descends(self, id: Int, from: Int) -> Bool {
-  id == from or (@find(id)?.link is some(link) and @descends(link.parent, from))
+  id == from
+    or @series.any(it => it.id == id and it.link is some(link) and @descends(link.parent, from))
 }
 
 // Lists the series that this one can follow or keep clear of without making a loop.

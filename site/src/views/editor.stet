@@ -4,6 +4,7 @@ import ../rules/series { Color, Series }
 import ../rules/shift { Response }
 import ../saved
 import ./clause { Clause, Clauses }
+import ./clear_clauses { ClearClauses }
 import ./exception_list { ExceptionList }
 import ./link_clauses { LinkClauses, SourceClause }
 import ./pattern_clauses { PatternClauses }
@@ -35,6 +36,7 @@ pub view Editor(series: Series) {
         />
       </Clause>
     </Clauses>
+    <ClearClauses series={series}/>
     <Clauses title="Exceptions"><ExceptionList series={series}/></Clauses>
   </div>
 }

@@ -3,7 +3,7 @@ import ../reading { choose, days_in, headline, series_count }
 
 with test_tabs
 
-fn pick(tab: BrowserTab, item: Str) {
+pub fn pick(tab: BrowserTab, item: Str) {
   tab.click("More")
   tab.click(item)
 }
