@@ -1,10 +1,11 @@
 // Follows each date through a run of changes, in the rules and in a slow model. The plan has three
-// series, of which each hangs on the one before.
+// series, of which each hangs on the one before, and a fourth that's only there to keep clear of.
 import json
 import time { Date, YearMonth }
 import ../words/phrases { plain_date }
 import ../words/readback { small_print }
 import ./calendar { DayKind, Direction }
+import ./clearance { ClearRule, TakenResponse }
 import ./days { Weekday }
 import ./entry { Entry }
 import ./exception { Exception }
@@ -12,7 +13,7 @@ import ./link { Link }
 import ./model { Case, Offset, Small, WorkDays, plus, winter }
 import ./moves { add_exception, read_plan }
 import ./office { Office }
-import ./pattern { Unit }
+import ./pattern { Pattern, Unit }
 import ./plan { Plan }
 import ./position { Position, WhenMissing }
 import ./series { Series }
@@ -53,6 +54,19 @@ type Step =
   | reopen
   | work(WorkDays)
   | choose([DayOffRule; 2])
+  | keep_clear(SeriesId, Clearing)
+  | rival(List<Weekday>)  // Puts the fourth series on these days.
+
+// Whether to keep clear of the first series, the second and the fourth, and how.
+data Clearing { of: [Bool; 3], on_taken: TakenResponse }
+
+const rival = 4
+
+// Leaves out any that would make a loop.
+fn Clearing.rule_for(self, id: Int) -> ClearRule {
+  wanted = [1, 2, rival].filter(other => @of[min(other, 3) - 1])
+  ClearRule { others: wanted.filter(other => other < id or other == rival), on_taken: @on_taken }
+}
 
 type Steps = List<Step> where it.size <= 16
 
@@ -84,6 +98,8 @@ data Model {
   case: Case,
   last: Date,
   links: List<Link?>,  // In the order of the series.
+  clear_rules: List<ClearRule> = List.filled(3, ClearRule {}),
+  rival_days: List<Weekday> = [:monday, :thursday, :friday],
   puts: List<Put> = [],
   added: Map<(Int, Name), Date> = Map(),
   skipped: Set<(Int, Date)> = Set(),
@@ -150,18 +166,28 @@ fn Model.holder(self, id: Int, wish: Wish) -> Put? {
   })
 }
 
+fn Model.listed(self, id: Int) -> List<Date> {
+  if id != rival { return @tracks(id).filter_map(it => it.landing) }
+  winter(0).through(winter(120)).filter(day => @rival_days.any(it => Int(it) + 1 == day.weekday()))
+}
+
 fn Model.tracks(self, id: Int) -> List<Track> {
+  rule = @clear_rules[id - 1]
+  taken = rule.others.flat_map(other => @listed(other))
   var tracks = @wishes(id).map(wish => {
     (name, put) = (wish.name, @holder(id, wish))
     date = wish.day else return Track { name, put }
     if @rules_out(id, date) and put is none { return Track { name, natural: [date] } }
     shifted = @case.shifted(date, @case.rules[min(id, 2) - 1])
       else return Track { name, put, natural: [date] }
+    if @rules_out(id, shifted) and put is none { return Track { name, natural: [date, shifted] } }
+    cleared = @case.cleared(shifted, taken, rule.on_taken)
+      else return Track { name, put, natural: [date, shifted] }
     Track {
       name,
       put,
-      natural: [date, shifted],
-      landing: if @rules_out(id, shifted) { none } else { shifted },
+      natural: [date, shifted, cleared],
+      landing: if @rules_out(id, cleared) { none } else { cleared },
     }
   })
 
@@ -529,6 +555,18 @@ fn check_run(case: Case, length: Offset, steps: [Step]) {
     it.exceptions = []
   })
 
+  plan.put(Series {
+    id: rival,
+    name: "Rival",
+    pattern: Pattern {
+      start: winter(0),
+      end: winter(120),
+      unit: :week,
+      weekdays: model.rival_days,
+    },
+    days_off: DayOffRule { on_holiday: :keep, on_weekend: :keep },
+  })
+
   var before_edit = copy model
   for step in steps {
     exceptions = plan.series.map(it => it.exceptions)
@@ -604,13 +642,22 @@ fn check_run(case: Case, length: Offset, steps: [Step]) {
         model.case.rules = rules
         for id in 1..=3 { plan.change(id, it => it.days_off = rules[min(id, 2) - 1]) }
       }
+      :keep_clear(id, clearing) => {
+        model.clear_rules[id - 1] = clearing.rule_for(id)
+        plan.change(id, it => it.keeps_clear = clearing.rule_for(id))
+      }
+      :rival(weekdays) => {
+        if weekdays != model.rival_days { model.run = none }
+        model.rival_days = weekdays
+        plan.change(rival, it => it.pattern.weekdays = weekdays)
+      }
     }
 
     is_edit = step is :revise(_) | :revert
     if not is_edit and plan.series.map(it => it.exceptions) != exceptions { model.run = none }
     plan.office = model.case.office()
     for id in 1..=3 {
-      expect Set.of(plan.listed(id)) == Set.of(model.tracks(id).filter_map(it => it.landing))
+      expect Set.of(plan.listed(id)) == Set.of(model.listed(id))
       expect plan.moves_read_back(id) == model.moves_made(id)
     }
   }
@@ -639,9 +686,8 @@ data Round {
   is_reverted: Bool,
 }
 
-test "moves follow their dates through edits" (case: Case, length: Offset, rounds: [Round; 3]) {
-  set_time_limit(120s)
-  var steps = List<Step>()
+fn check_rounds(case: Case, length: Offset, opening: [Step], rounds: [Round]) {
+  var steps: List<Step> = opening
   for round in rounds {
     for at, (date, to) in round.moves { steps.push(:move(at + 1, :day_of(date, 4), to)) }
     steps += [round.first, :revise(round.change), round.second]
@@ -650,6 +696,39 @@ test "moves follow their dates through edits" (case: Case, length: Offset, round
 
   monthly = Case { ..case, unit: :month, interval: 1 }
   check_run(if length % 4 == 3 { case } else { monthly }, length, steps)
+}
+
+test "moves follow their dates through edits" (case: Case, length: Offset, rounds: [Round; 3]) {
+  set_time_limit(120s)
+  check_rounds(case, length, [], rounds)
+}
+
+// In a free run, a date seldom meets a taken day. So each series begins by keeping clear of some.
+fn opening(clearings: [Clearing]) -> List<Step> {
+  List.filled_by(3, at => {
+    clearing = clearings[at]
+    Step.keep_clear(at + 1, Clearing { ..clearing, of: [clearing.of[0], clearing.of[1], true] })
+  })
+}
+
+test "series keep clear of each other, through any run of changes" (
+  case: Case,
+  length: Offset,
+  clearings: [Clearing; 3],
+  steps: Steps,
+) {
+  set_time_limit(120s)
+  check_run(case, length, opening(clearings) + steps)
+}
+
+test "moves follow their dates through edits, while series keep clear of each other" (
+  case: Case,
+  length: Offset,
+  clearings: [Clearing; 3],
+  rounds: [Round; 2],
+) {
+  set_time_limit(120s)
+  check_rounds(case, length, opening(clearings), rounds)
 }
 
 // The model of edits follows the code closely, so this states the rule without it.

@@ -2,6 +2,7 @@
 // and uses only the standard library's dates.
 import time { Date, YearMonth }
 import ./calendar { DayKind, Direction }
+import ./clearance { TakenResponse }
 import ./days { Weekday }
 import ./exception { Exception }
 import ./link { Link }
@@ -94,6 +95,26 @@ pub fn Case.shifted(self, date: Date, rule: DayOffRule) -> Date? {
     :nearest if time.days_between(date, ahead) < time.days_between(back, date) => ahead
     :earlier | :nearest => back
   }
+}
+
+// Looks outward from a taken day, and tries the earlier side first.
+pub fn Case.cleared(self, date: Date, taken: [Date], response: TakenResponse) -> Date? {
+  if not taken.has(date) { return date }
+  sides: List<Int> = match response {
+    :earlier => [-1]
+    :later => [1]
+    :nearest => [-1, 1]
+    :cancel => return none
+  }
+
+  for distance in 1..=730 {
+    for side in sides {
+      day = plus(date, side * distance)
+      if @is_kind(day, :working_day) and not taken.has(day) { return day }
+    }
+  }
+
+  none
 }
 
 fn Case.parent_dates(self) -> List<Date> {
