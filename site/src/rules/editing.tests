@@ -2,6 +2,7 @@
 import json
 import time { Date }
 import ./calendar { DayKind, Direction }
+import ./clearance { ClearRule, TakenResponse }
 import ./days { Day, Weekday, date_of }
 import ./link { Link }
 import ./model { Case, Offset, Small, winter }
@@ -74,6 +75,7 @@ pub data History {
   moves: [[Offset; 2]; 3],
   closure: (Offset, Small),
   menus: [Menu?; 2],
+  on_taken: [TakenResponse?; 2],  // For those that keep clear of the first series.
 }
 
 // Each move has a To day of its own, so the dates show which of them has what.
@@ -94,6 +96,11 @@ pub fn History.plan(self) -> Plan {
       to = winter(300 + 200 * at + 50 * nth)
       add_exception(edit plan, at + 1, :move(date_of(dates[pick % dates.size]), to))
     }
+  }
+
+  for at, choice in @on_taken {
+    on_taken = choice else continue
+    change(edit plan, at + 2, it => it.keeps_clear = ClearRule { others: [1], on_taken })
   }
 
   choose(edit plan, :add_day)
@@ -153,6 +160,45 @@ test "while one series is edited, the same clauses always give the same dates" (
     earlier = seen[pick % seen.size]
     take_clauses(edit plan, earlier.series[0])
     expect all_dates(plan) == all_dates(earlier)
+  }
+}
+
+type SeriesId = Int where 1 <= it <= 5
+
+test "keeping clear changes only what depends on it, and changing it back changes nothing" (
+  history: History,
+  weekdays: [Weekday; 3],
+  clauses: [(SeriesId, [SeriesId; 2], TakenResponse); 5],
+) {
+  set_time_limit(120s)
+  var plan = history.plan()
+  for id in 4..=5 {
+    pattern = Pattern {
+      start: winter(0),
+      end: winter(120),
+      unit: :week,
+      weekdays: weekdays[id - 4..],
+    }
+
+    plan.put(Series { id, name: "Weekly", pattern })
+  }
+
+  for (id, others, on_taken) in clauses {
+    (before, was) = (copy plan, all_dates(plan))
+    offered = plan.possible_sources(id).map(it => it.id)
+    rule = ClearRule { others: others.filter(it => offered.has(it)), on_taken }
+    change(edit plan, id, it => it.keeps_clear = rule)
+    now = all_dates(plan)
+    expect offered.all(it => now[it] == was[it])
+
+    // The series' own moved dates are where they were, and no other is on a taken day.
+    placed = plan.series[id - 1].exceptions.filter_map(it => it.places())
+    expect placed.all(day => now[id].has(day) == was[id].has(day))
+    expect now[id].all(day => placed.has(day) or not rule.others.any(it => now[it].has(day)))
+
+    var back = reloaded(plan)
+    change(edit back, id, it => it.keeps_clear = before.series[id - 1].keeps_clear)
+    expect back == before
   }
 }
 

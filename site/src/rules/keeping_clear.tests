@@ -100,6 +100,14 @@ test "a skip catches a date before it's kept clear, and after" {
   expect plan.listed(lunch) == "01-28 04-29 07-29 10-28"
 }
 
+test "a date that's dropped on its free day can be moved from there" {
+  var plan = example_plan(2027)
+  keep_clear(edit plan, board, [payday], on_taken: :later)
+  add_exception(edit plan, board, :skip_month(2))
+  move(edit plan, board, "02-01", "01-27")
+  expect plan.listed(board, month: 1) == "01-27"
+}
+
 test "a series' own dates don't push each other" {
   var plan = example_plan(2027)
   change(edit plan, team, it => it.pattern.weekdays = [:monday, :tuesday])

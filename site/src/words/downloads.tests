@@ -1,4 +1,5 @@
 import ../reading { events_in }
+import ../rules/clearance { ClearRule, TakenResponse }
 import ../rules/date_id { DateId }
 import ../rules/days { date_of }
 import ../rules/editing { History, change, close, reloaded }
@@ -26,6 +27,7 @@ type Step =
   | add(SeriesId, Offset)
   | close(Offset, weeks: Small)
   | choose(SeriesId, DayOffRule)
+  | keep_clear(SeriesId, of: SeriesId, TakenResponse)
 
 fn take_step(edit plan: Plan, step: Step) {
   match step {
@@ -38,6 +40,8 @@ fn take_step(edit plan: Plan, step: Step) {
     :add(id, day) => add_exception(edit plan, id, :extra(winter(day)))
     :close(first, weeks) => close(edit plan, (first, weeks))
     :choose(id, rule) => change(edit plan, id, it => it.days_off = rule)
+    :keep_clear(id, other, on_taken) =>
+      change(edit plan, id, it => it.keeps_clear = ClearRule { others: [other], on_taken })
   }
 }
 
