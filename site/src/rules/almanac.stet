@@ -12,6 +12,18 @@ pub fn Almanac.new(plan: Plan) -> Almanac {
   claim result.plan == plan and identical(result.calendar, plan.office.calendar())
   claim is_worked_out(plan.series, result.schedules, result.calendar)
 
+  // Unless it was placed by hand, no date is on a day listed by a series that it keeps clear of.
+  // The clashes are just the days that both have.
+  claim every series in plan.series {
+    own = result.schedules[series.id]
+    every day: Day {
+      is_shared = own.dates.has(day)
+        and any other in series.keeps_clear.others { result.schedules[other].dates.has(day) }
+      own.clashes.has(day) == is_shared
+        and if is_shared { series.exceptions.any(it => it.places() == day) }
+    }
+  }
+
   calendar = plan.office.calendar()
   Almanac { plan, schedules: plan.schedules(calendar), calendar }
 }

@@ -28,6 +28,16 @@ pub fn Clearance.new(response: TakenResponse, taken: [Day], calendar: Calendar) 
   var free = List<Day>()
   if taken.min() is some(first) and taken.max() is some(last) {
     for day in first - reach..=last + reach {
+      invariant is_ascending(free) and every found in free {
+        found < day and not busy.has(found) and calendar.is_working(found)
+      }
+
+      invariant every near: Day {
+        if first - reach <= near < day and not busy.has(near) and calendar.is_working(near) {
+          free.has(near)
+        }
+      }
+
       if not busy.has(day) and calendar.is_working(day) { free.push(day) }
     }
   }

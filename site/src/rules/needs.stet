@@ -12,8 +12,9 @@ pub fn ranks(all: [Needs]) -> Map<Int, Int> {
   }
 
   var found = Map<Int, Int>()
-  while all.first_where(it => not found.has(it.id) and it.sources.all(id => found.has(id)))
-      is some(ready) {
+  for _ in all {
+    ready =
+      all.first_where(it => not found.has(it.id) and it.sources.all(id => found.has(id))) else break
     found[ready.id] = found.size
   }
 
@@ -28,4 +29,31 @@ spec fn Needs.is_after_sources(self, rank: Int, ranked: Map<Int, Int>) -> Bool {
 pub fn are_sound(all: [Needs]) -> Bool {
   ranked = ranks(all)
   all.all(one => all.count(other => other.id == one.id) == 1 and ranked.has(one.id))
+}
+
+// Going from a series to one of its sources, and on from there, never leads back to it.
+pub proof fn sound_needs_make_no_loop(all: [Needs], chain: [Needs]) {
+  require are_sound(all) and is_chain(all, chain)
+  claim every i in 1..chain.size { chain[i].id != chain[0].id }
+
+  prove every i in 1..chain.size { chain[i].id != chain[0].id } by { ranks_fall(all, chain, i) }
+}
+
+pub proof fn sound_needs_lack_no_source(all: [Needs], one: Needs) {
+  require are_sound(all) and all.has(one)
+  claim every source in one.sources {
+    any other in all { other.id == source }
+  }
+}
+
+spec fn is_chain(all: [Needs], chain: [Needs]) -> Bool {
+  (every one in chain { all.has(one) })
+    and every i in 1..chain.size { chain[i - 1].sources.has(chain[i].id) }
+}
+
+proof fn ranks_fall(all: [Needs], chain: [Needs], at: Int) {
+  require are_sound(all) and is_chain(all, chain) and 1 <= at < chain.size
+  claim ranks(all)[chain[at].id] < ranks(all)[chain[0].id]
+
+  if at > 1 { ranks_fall(all, chain, at - 1) }
 }

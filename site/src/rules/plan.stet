@@ -1,11 +1,12 @@
 // Everything that a person has set up, and the dates that follow from it.
 import json { Json }
 import ./calendar { Calendar }
+import ./clearance { ClearRule }
 import ./date_id { NewDay }
-import ./needs { are_sound, ranks }
+import ./needs { are_sound, ranks, sound_needs_lack_no_source }
 import ./office { Office }
 import ./schedule { Schedule }
-import ./series { Color, Series }
+import ./series { Color, Series, only_sources_matter }
 import ./trail { Clauses, Stop, Trail }
 
 pub type Plan {
@@ -20,7 +21,7 @@ pub Plan is Json
 
 pub fn Plan.new() -> Plan { Plan { office: Office {}, series: [] } }
 
-fn is_sound(all: [Series]) -> Bool { are_sound(all.map(it => it.needs())) }
+fn is_sound(all: [Series]) -> Bool { all.is_empty() or are_sound(all.map(it => it.needs())) }
 
 spec fn has_unique_ids(all: [Series]) -> Bool {
   every one in all {
@@ -33,6 +34,17 @@ spec fn has_unique_ids(all: [Series]) -> Bool {
 proof fn sound_ids_are_unique(all: [Series]) {
   require is_sound(all)
   claim has_unique_ids(all)
+}
+
+proof fn sources_are_there(all: [Series], series: Series) {
+  require is_sound(all) and all.has(series)
+  claim every id: Int {
+    if series.has_source(id) {
+      any source in all { source.id == id }
+    }
+  }
+
+  sound_needs_lack_no_source(all.map(it => it.needs()), series.needs())
 }
 
 pub fn Plan.find(self, id: Int) -> Series? { @series.first_where(it => it.id == id) }
@@ -171,6 +183,25 @@ pub fn Plan.number_old_positions(edit self) {
   _ = @adopt(all)
 }
 
+// Changing what a series keeps clear of, and changing it straight back, leaves the same series and
+// days off. The dates follow from those alone.
+pub proof fn keeping_clear_changes_back(plan: Plan, at: Size, rule: ClearRule) {
+  require at < plan.series.size
+  claim if there_and_back(plan, at, rule) returns back {
+    back.series == plan.series and back.office == plan.office
+  }
+
+  proof sound_ids_are_unique(plan.series)
+}
+
+fn there_and_back(take plan: Plan, at: Size, rule: ClearRule) -> Plan {
+  var changed = plan
+  original = copy changed.series[at]
+  changed.put(Series { ..original, keeps_clear: rule })
+  changed.put(original)
+  changed
+}
+
 // Lists the series that hang on this one, through any number of links.
 pub fn Plan.followers(self, id: Int) -> List<Series> {
   @series.filter(it => it.id != id and @descends(it.id, id))
@@ -200,6 +231,7 @@ pub fn Plan.remove(edit self, agreed: [Series], keepers: [Series] = []) {
     @series == rest
   }
 
+  proof sound_ids_are_unique(@series)
   is_unchanged = agreed.all(it => @series.has(it)) and keepers.all(it => @series.has(it))
   staying = @series
     .filter(it => not agreed.has(it))
@@ -266,10 +298,38 @@ pub spec fn is_worked_out(
   calendar: Calendar,
 ) -> Bool {
   every series in all {
-    schedules.get(series.id) is some(schedule)
-      and series.taken_in(schedules) is some(taken)
-      and series.gives(schedule, series.parent_in(schedules), taken, calendar)
+    schedules.get(series.id) is some(schedule) and series.gives_in(schedule, schedules, calendar)
   }
+}
+
+// A series has the same dates in two plans, unless it's among `reached`, which has each series that
+// differs and all that depend on those.
+pub proof fn only_dependents_change(
+  plans: (Plan, Plan),
+  schedules: (Map<Int, Schedule>, Map<Int, Schedule>),
+  calendar: Calendar,
+  reached: [Int],
+  series: Series,
+) {
+  require is_worked_out(plans.0.series, schedules.0, calendar)
+  require is_worked_out(plans.1.series, schedules.1, calendar)
+  require every one in plans.0.series {
+    reached.has(one.id)
+      or (plans.1.series.has(one) and every id in reached { not one.has_source(id) })
+  }
+
+  require plans.0.series.has(series) and not reached.has(series.id)
+  claim schedules.0.get(series.id) == schedules.1.get(series.id)
+  decreases ranks(plans.0.series.map(it => it.needs()))[series.id]
+
+  sources_are_there(plans.0.series, series)
+  prove every source in plans.0.series {
+    if series.has_source(source.id) { schedules.0.get(source.id) == schedules.1.get(source.id) }
+  } by {
+    only_dependents_change(plans, schedules, calendar, reached, source)
+  }
+
+  only_sources_matter(series, schedules.0[series.id], schedules.0, schedules.1, calendar)
 }
 
 fn work_out(sources_first: [Series], calendar: Calendar) -> Map<Int, Schedule> {
@@ -306,8 +366,46 @@ fn work_out(sources_first: [Series], calendar: Calendar) -> Map<Int, Schedule> {
       }
     }
 
+    spec before = done
     done[series.id] = series.schedule(done, calendar)
+    spec worked = done[series.id]
+    prove every other: Map<Int, Schedule> {
+      if is_worked_out(sources_first, other, calendar) { other.get(series.id) == worked }
+    } by {
+      only_sources_matter(series, worked, before, other, calendar)
+    }
+
+    prove if has_unique_ids(sources_first) and before.has(series.id) {
+      before[series.id] == worked
+    } by {
+      prove sources_first[..at].has(series)
+      only_sources_matter(series, worked, before, before, calendar)
+    }
+
+    prove if has_unique_ids(sources_first) {
+      is_worked_out(sources_first[..=at], done, calendar)
+    } by {
+      one_more_is_worked_out(sources_first[..=at], before, done, calendar)
+    }
   }
 
   done
+}
+
+proof fn one_more_is_worked_out(
+  all: [Series],
+  before: Map<Int, Schedule>,
+  after: Map<Int, Schedule>,
+  calendar: Calendar,
+) {
+  require every id, schedule in before { after.get(id) == schedule }
+  require every series in all {
+    after.get(series.id) is some(schedule) and series.gives_in(schedule, before, calendar)
+  }
+
+  claim is_worked_out(all, after, calendar)
+
+  prove every series in all { series.gives_in(after[series.id], after, calendar) } by {
+    only_sources_matter(series, after[series.id], before, after, calendar)
+  }
 }

@@ -54,13 +54,20 @@ pub fn Series.released_from(self, gone: [Series]) -> Series {
 }
 
 pub fn Series.needs(self) -> Needs {
+  claim result.id == @id
+  claim every id: Int { result.sources.has(id) == @has_source(id) }
+
   parents: List<Int> = if @link is some(link) { [link.parent] } else { [] }
   Needs { id: @id, sources: parents + @keeps_clear.others }
 }
 
+pub spec fn Series.has_source(self, id: Int) -> Bool {
+  (@link is some(link) and link.parent == id) or @keeps_clear.others.has(id)
+}
+
 // `done` has the schedule of any series that this one hangs on or keeps clear of.
 pub fn Series.schedule(self, done: Map<Int, Schedule>, calendar: Calendar) -> Schedule {
-  claim @taken_in(done) is some(taken) and @gives(result, @parent_in(done), taken, calendar)
+  claim @gives_in(result, done, calendar)
   claim every entry in result.entries { entry.follows(@exceptions) }
 
   slots = match @link {
@@ -74,19 +81,61 @@ pub fn Series.schedule(self, done: Map<Int, Schedule>, calendar: Calendar) -> Sc
     }
   }
 
-  taken = @taken_in(done) else panic("the series to keep clear of come first")
-  clearance = Clearance(@keeps_clear.on_taken, taken, calendar)
+  clearance = Clearance(@keeps_clear.on_taken, taken_by(@others_in(done)), calendar)
   Schedule(slots, @days_off, clearance, @exceptions, calendar)
 }
 
-// Gives the days that are listed by the series that it keeps clear of, if those are all there.
-pub fn Series.taken_in(self, all: Map<Int, Schedule>) -> List<Day>? {
-  if not @keeps_clear.others.all(id => all.has(id)) { return none }
-  @keeps_clear.others.flat_map(id => all[id].dates)
+// The dates of each series that it keeps clear of.
+pub fn Series.others_in(self, all: Map<Int, Schedule>) -> List<List<Day>?> {
+  @keeps_clear.others.map(id => all.get(id)?.dates)
+}
+
+fn taken_by(others: [List<Day>?]) -> List<Day> {
+  claim every dates in others { dates is not none }
+  claim every day: Day { result.has(day) == is_taken(day, others) }
+
+  others.flat_map(dates => dates else panic("the series to keep clear of come first"))
+}
+
+spec fn is_taken(day: Day, others: [List<Day>?]) -> Bool {
+  any other in others { other is some(dates) and dates.has(day) }
 }
 
 pub spec fn Series.parent_in(self, all: Map<Int, Schedule>) -> Schedule? {
   if @link is some(link) { all.get(link.parent) } else { none }
+}
+
+// Whether its clauses give this schedule, from those that its sources have in `all`.
+pub spec fn Series.gives_in(
+  self,
+  schedule: Schedule,
+  all: Map<Int, Schedule>,
+  calendar: Calendar,
+) -> Bool {
+  (every id: Int {
+    if @has_source(id) { all.has(id) }
+  }) and @gives(schedule, @parent_in(all), @others_in(all), calendar)
+}
+
+// A series' schedule goes by those of its sources, and by no other.
+pub proof fn only_sources_matter(
+  series: Series,
+  schedule: Schedule,
+  one: Map<Int, Schedule>,
+  two: Map<Int, Schedule>,
+  calendar: Calendar,
+) {
+  require series.gives_in(schedule, one, calendar)
+  require every id: Int {
+    if series.has_source(id) { one.get(id) == two.get(id) }
+  }
+
+  claim series.gives_in(schedule, two, calendar)
+  claim every other: Schedule {
+    if series.gives_in(other, two, calendar) { other == schedule }
+  }
+
+  prove series.others_in(one) == series.others_in(two)
 }
 
 // Whether a schedule has just the slots of this series' pattern, or of its count from `parent`,
@@ -95,16 +144,25 @@ pub spec fn Series.gives(
   self,
   schedule: Schedule,
   parent: Schedule?,
-  taken: [Day],
+  others: [List<Day>?],
   calendar: Calendar,
 ) -> Bool {
   opaque
-  clearance = Clearance(@keeps_clear.on_taken, taken, calendar)
-  @honors_moves(schedule, parent) and match @link {
+
+  clearance = Clearance(@keeps_clear.on_taken, taken_by(others), calendar)
+  @honors_moves(schedule, parent) and @only_clashes_by_hand(schedule, others) and match @link {
     some(link) => parent is some(above)
       and schedule
         == Schedule(link.slots(above, calendar), @days_off, clearance, @exceptions, calendar)
     none => schedule == Schedule(@own_slots(calendar), @days_off, clearance, @exceptions, calendar)
+  }
+}
+
+// Whether its clashes are just its dates on taken days, and an exception put a date on each.
+spec fn Series.only_clashes_by_hand(self, schedule: Schedule, others: [List<Day>?]) -> Bool {
+  every day: Day {
+    schedule.clashes.has(day) == (schedule.dates.has(day) and is_taken(day, others))
+      and if schedule.clashes.has(day) { @exceptions.any(it => it.places() == day) }
   }
 }
 
@@ -130,13 +188,13 @@ pub proof fn moved_dates_outlast_days_off(
   series: Series,
   schedule: Schedule,
   parent: Schedule?,
-  taken: [Day],
+  others: [List<Day>?],
   calendar: Calendar,
   at: Size,
   move: Move,
   hold: Hold,
 ) {
-  require series.gives(schedule, parent, taken, calendar) and series.has_date(hold.id, parent)
+  require series.gives(schedule, parent, others, calendar) and series.has_date(hold.id, parent)
   require at < series.exceptions.size and series.exceptions[at] == :moved(move)
   require move.holds.has(hold) and not hold.is_cut
   require every later in series.exceptions[at + 1..] {
