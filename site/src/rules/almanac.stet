@@ -2,7 +2,7 @@ import ./calendar { Calendar }
 import ./days { Day }
 import ./plan { Plan, is_worked_out }
 import ./schedule { Schedule }
-import ./series { Series }
+import ./series { Series, clashes_are_by_hand }
 
 // A plan, together with all that has been worked out from it.
 pub data Almanac { plan: Plan, calendar: Calendar, schedules: Map<Int, Schedule> }
@@ -13,19 +13,15 @@ pub fn Almanac.new(plan: Plan) -> Almanac {
   claim is_worked_out(plan.series, result.schedules, result.calendar)
 
   // Unless it was placed by hand, no date is on a day listed by a series that it keeps clear of.
-  // The clashes are just the days that both have.
-  claim every series in plan.series {
-    own = result.schedules[series.id]
-    every day: Day {
-      is_shared = own.dates.has(day)
-        and any other in series.keeps_clear.others { result.schedules[other].dates.has(day) }
-      own.clashes.has(day) == is_shared
-        and if is_shared { series.exceptions.any(it => it.places() == day) }
-    }
-  }
+  claim every series in plan.series { series.clashes_only_by_hand(result.schedules) }
 
   calendar = plan.office.calendar()
-  Almanac { plan, schedules: plan.schedules(calendar), calendar }
+  schedules = plan.schedules(calendar)
+  prove every series in plan.series { series.clashes_only_by_hand(schedules) } by {
+    clashes_are_by_hand(series, schedules, calendar)
+  }
+
+  Almanac { plan, schedules, calendar }
 }
 
 pub fn Almanac.series_on(self, day: Day) -> List<Series> {

@@ -251,8 +251,21 @@ pub fn Plan.schedules(self, calendar: Calendar) -> Map<Int, Schedule> {
   claim is_worked_out(@series, result, calendar)
 
   proof sound_ids_are_unique(@series)
-  prove has_unique_ids(@sources_first())
-  work_out(@sources_first(), calendar)
+  in_order = @sources_first()
+  prove has_unique_ids(in_order)
+  done = work_out(in_order, calendar)
+  proof order_makes_no_difference(in_order, @series, done, calendar)
+  done
+}
+
+proof fn order_makes_no_difference(
+  in_order: [Series],
+  all: [Series],
+  done: Map<Int, Schedule>,
+  calendar: Calendar,
+) {
+  require is_worked_out(in_order, done, calendar) and every series in all { in_order.has(series) }
+  claim is_worked_out(all, done, calendar)
 }
 
 // Works out one series, and only those that it depends on.

@@ -117,6 +117,24 @@ pub spec fn Series.gives_in(
   }) and @gives(schedule, @parent_in(all), @others_in(all), calendar)
 }
 
+// Whether its clashes are just the days that it shares with a series that it keeps clear of, and an
+// exception put a date on each.
+pub spec fn Series.clashes_only_by_hand(self, all: Map<Int, Schedule>) -> Bool {
+  own = all.get(@id) else return false
+  every day: Day {
+    is_shared = own.dates.has(day)
+      and any other in @keeps_clear.others { all[other].dates.has(day) }
+    own.clashes.has(day) == is_shared and if is_shared { @exceptions.any(it => it.places() == day) }
+  }
+}
+
+pub proof fn clashes_are_by_hand(series: Series, all: Map<Int, Schedule>, calendar: Calendar) {
+  require all.get(series.id) is some(own) and series.gives_in(own, all, calendar)
+  claim series.clashes_only_by_hand(all)
+
+  prove series.honors_taken_days(all[series.id], series.others_in(all))
+}
+
 // A series' schedule goes by those of its sources, and by no other.
 pub proof fn only_sources_matter(
   series: Series,
@@ -150,7 +168,7 @@ pub spec fn Series.gives(
   opaque
 
   clearance = Clearance(@keeps_clear.on_taken, taken_by(others), calendar)
-  @honors_moves(schedule, parent) and @only_clashes_by_hand(schedule, others) and match @link {
+  @honors_moves(schedule, parent) and @honors_taken_days(schedule, others) and match @link {
     some(link) => parent is some(above)
       and schedule
         == Schedule(link.slots(above, calendar), @days_off, clearance, @exceptions, calendar)
@@ -159,7 +177,7 @@ pub spec fn Series.gives(
 }
 
 // Whether its clashes are just its dates on taken days, and an exception put a date on each.
-spec fn Series.only_clashes_by_hand(self, schedule: Schedule, others: [List<Day>?]) -> Bool {
+spec fn Series.honors_taken_days(self, schedule: Schedule, others: [List<Day>?]) -> Bool {
   every day: Day {
     schedule.clashes.has(day) == (schedule.dates.has(day) and is_taken(day, others))
       and if schedule.clashes.has(day) { @exceptions.any(it => it.places() == day) }
