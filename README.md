@@ -25,33 +25,38 @@ The proofs are in site/src/rules, and are about calls that return.
 | Rule | Proved | Only tested |
 |-|-|-|
 | A pattern gives the days that its clauses ask for | From its start to its end, it plans every day that it asks for, and no other. It uses just the days, weeks, months or years that are a whole number of intervals from its start. Its weekdays and months are the calendar's. | That the menus set the clauses |
-| Each series goes by its own clauses | The dates that the page is given for a series come from its own pattern, or its own count from its own parent, with its own choices and exceptions. Its only other dates are those that you added. | Turning the work week and the holidays into days off |
+| Each series goes by its own clauses | The dates that the page is given for a series come from its own pattern, or its own count from its own parent, with its own choices and exceptions, and the dates of the series that it keeps clear of. Its only other dates are those that you added. | Turning the work week and the holidays into days off |
 | Shifting one date never shifts the pattern behind later ones | Each planned date ends up just as it would if it were the only one. | |
 | A series never lists a day twice | Its dates are in order with no repeats, and are exactly the days that something landed on. | That the list on the page has just those dates |
 | A month that lacks the day is skipped or clamped as you chose | In each month that has its turn, the day is used if it's there, counting from the end of the month that you chose. If not, skipping gives no date, and clamping gives the day of that kind where the count ran out, if the month has one. Clamping never spills into another month. | |
 | A shift goes the way you chose | A shifted date is on a working day, passes over no other, and goes before or after as you asked. No working day is nearer than "the nearest", and a tie goes to the earlier one. A shift gives up just if there's no working day within 730 days, on any side that it may go to. | |
-| A date is only dropped for a reason | A planned date that you didn't move goes where your choices for days off send it, unless an exception covers its planned day or the day that it shifts to. The exception that's blamed covers that day. Unless you placed it by hand, no date is on a day off that you said to avoid, or on a day that an exception covers. | The wording of the reason, and that a parent's lost day is explained once |
+| A series keeps clear | No date is on a day listed by a series that it keeps clear of, unless one of your moves or added dates names that day. Its clashes are exactly the days that they share. | That the page sets the clause, which series a reason names, and counting a year's clashes |
+| A date leaves a taken day the way you chose | A date on any other day stays. One on a taken day is canceled just if you chose that. Otherwise it goes to the nearest free day on a side that you allow, and a tie goes to the earlier one. It's dropped just if there's none within 730 days. | |
+| Keeping clear only changes that series and those that depend on it | Changing the clause changes nothing else in the plan's series or days off. With the same days off, a series has the same dates unless it, or one that it depends on, has changed. | |
+| Changing that clause and changing it straight back changes no date | The plan then has the same series and days off, and the dates follow from those alone. | The same with a reload between |
+| No series depends on itself | No plan has a loop of following and keeping clear, or names a missing series. That's because it's checked at every change and whenever a plan is read, and the check is proved to let none through. | That the check refuses nothing else, and that the page offers just the choices that it accepts |
+| A date is only dropped for a reason | A planned date that you didn't move goes where your choices for days off send it, and from there where your choice for taken days does, unless an exception covers its planned day or a day that it shifts to. The exception that's blamed covers that day. Unless you placed it by hand, no date is on a day off that you said to avoid, or on a day that an exception covers. | The wording of the reason, and that a parent's lost day is explained once |
 | Every skipped or shifted date is told of | The entries that a day or a year is given cover each date that passes through it. Two are only told as one if they pass through the same days and end alike. | Which of a parent's lost dates need no reason of their own, and turning the entries into marks and lines |
 | One series can hang on another | Each of the parent's listed dates is counted from, where it ended up, and no other day gives a date. A count covers exactly as many days of the kind as it was asked to, and only gives up if 730 days have too few. | |
-| An added date is listed | While it's among the exceptions, it's on its day whatever else is ruled out, or else where it was last moved to, unless that day was then skipped. | That adding or skipping a day makes the right exceptions |
+| An added date is listed | While it's among the exceptions, it's on its day whatever else is ruled out or taken, or else where it was last moved to, unless that day was then skipped. | That adding or skipping a day makes the right exceptions |
 | Moving a day takes its dates and no others | Moving a listed day puts each of its dates, added ones too, on the To day. Every date of that series with another id stays where it was, and nothing in the plan changes but that series' moves. | That dates on different days never share an id, moving a day that isn't listed, and opening the earlier formats |
-| A moved date stays where you last put it | Days off don't change a date's id, and neither they nor your choices for them change what a move holds. So the date is listed on the To day whatever they are, unless you've since skipped that very day, the date that it's counted from isn't listed, or an edit has left it without a day. | What a later skip, removal or edit does to a move, apart from the next row |
+| A moved date stays where you last put it | Days off and taken days don't change a date's id, and neither they nor your choices for them change what a move holds. So the date is listed on the To day whatever they are, unless you've since skipped that very day, the date that it's counted from isn't listed, or an edit has left it without a day. | What a later skip, removal or edit does to a move, apart from the next row, and that editing a series that it only keeps clear of does nothing to one |
 | An edit doesn't hand a move another date | When one hold is followed through an edit, it has its own date and no other while that's there, even under a new day of the month further up. After an edit of its own series that doesn't bring its clause back, it only passes to a date that's planned on the same day. Further down, it never takes the date of another month, or of a day of the month with another number, in the same monthly or yearly pattern. | That a pattern's days have different numbers, finding which was reworded, that a hold does pass to a date on the same day or to its clause when that's back, and that each hold is followed with the right dates |
 | A moved date keeps to a new start or end | When one hold is judged by them, it's stopped if they leave out its last planned day. If they take that in, it isn't, unless some other clause had stopped it. | That each hold is judged, and what's then listed |
-| Changing a clause and changing it straight back changes no date | | All of it |
+| Changing a pattern or a count and changing it straight back changes no date | | All of it |
 | An event keeps its id, and no two share one | | All of it |
-| A delete takes just what you agreed to | It removes all the series that it's given or none, and no other. It goes ahead if they haven't changed, and no other hangs on them. | That it's given the series that the question named |
+| A delete takes just what you agreed to | It removes all the series that it's given or none, and no other. The only other change to a series is that those it's told of stop keeping clear of just those. It goes ahead if none of either kind has changed, and what's left passes the check for loops and missing series. | That it's given the series that the question named, and that what's left does pass |
 
-That no series hangs on itself, or on one that's gone, is checked at every change and whenever a plan is read. That a parent is worked out before the series that hang on it is checked on every call.
+That a series is worked out before those that hang on it or keep clear of it is checked on every call.
 
 The readback, the reasons, the figures, the downloads, saving, undo and all that's drawn are only tested. The tests also compare these with slow, separate models:
 
 - Generated series, each with a follower.
-- Runs of changes to three series, which make and remove every kind of exception, change the days off, edit patterns and counts, and save and read back. Their office always opens on some day, and a series never changes between a pattern and a count.
+- Runs of changes to three series, which make and remove every kind of exception, change the days off, edit patterns and counts, keep clear of each other and of a fourth, and save and read back. Their office always opens on some day, and a series never changes between a pattern and a count.
 - Generated plans in the first format, whose model is of the page that saved them.
 - Generated holidays of the office's own.
 
-Other generated tests need no model. They follow a move through new days of the month, and from a count to a pattern and back, and check that removing what's tagged "changes no date" changes none. They change each kind of clause and change it back, reword and remove days of the month that are often the same, move the start and the end during closures, and compare calendar files' ids.
+Other generated tests need no model. They follow a move through new days of the month, and from a count to a pattern and back, and check that removing what's tagged "changes no date" changes none. They change each kind of clause and change it back, reword and remove days of the month that are often the same, move the start and the end during closures, try loops of following and keeping clear, and compare calendar files' ids.
 
 ## Keeping clear
 
@@ -91,6 +96,7 @@ Other generated tests need no model. They follow a move through new days of the 
 
 ## Limits
 
+- A page from before series could keep clear opens a newer plan without that clause, and loses it at the next change.
 - Calendar files from before events kept their ids have other ids, so a calendar adds a newer file's events beside theirs. Delete the old ones once.
 - Files from two different plans can share ids, so keep them in different calendars. That includes a series that you add after going back, by Undo or an older backup, to before another was added.
 - A file doesn't take a dropped date out of a calendar. Delete the event there if its date is skipped, canceled, merged with another or given a new id. A date that goes to another year is in that year's file.
@@ -106,6 +112,7 @@ Other generated tests need no model. They follow a move through new days of the 
 - A holiday on a weekend follows the choice for holidays, unless that's "keep it there". A tie for the nearest working day goes to the earlier one.
 - The start and the end limit the planned days, so a shift can cross them. Intervals count from the day, week, month or year of the start, and weeks begin on Monday.
 - A month with no working days has no working day to clamp to, and is skipped. A shift or a count gives up after two years. Both say why.
+- No pattern runs past 2099, so a date in the century's last two years that finds no free day sooner can shift into 2100, which isn't shown.
 - The calendar runs from 2000 to 2099, and holidays repeat for a year beyond it. Public holidays follow today's rules in every year, so one-off holidays have to be added. A yearly holiday on 29 February falls on the 28th in other years.
 - A date that shifts across the new year is a date of the year that it lands in, and is explained in both.
 - A change in another tab clears this tab's undo history. If it changes a series that a delete's question names, or makes another hang on or keep clear of those that would go, nothing is deleted.
@@ -114,15 +121,17 @@ Other generated tests need no model. They follow a move through new days of the 
 
 In site/src, rules/ works out the dates, words/ puts them into English, and views/ draws them. saved.stet, viewing.stet and today.stet have the state.
 
-A *pattern* or a *link* asks for *slots*. Each slot is settled by itself into an *entry*, which records any shift or exception. A *schedule* lists the days that its entries land on, and both the marks and the reasons are read from those entries.
+A *pattern* or a *link* asks for *slots*. Each slot is settled by itself into an *entry*, which records any shift off a day off, any shift off a taken day, and any exception. A *schedule* lists the days that its entries land on, and both the marks and the reasons are read from those entries.
 
-Each slot has an *id* that doesn't depend on the days off, and a move keeps a *hold* on each id that it took. So add exceptions and read saved plans through rules/moves.stet, which makes the holds. A link gives a slot for each of its parent's entries, even a lost one, so that an edit can tell a skipped date from a clause that has gone.
+A series' *sources* are those that it follows or keeps clear of, and are worked out first. Its *clearance* has the taken days, and the free days round them.
+
+Each slot has an *id* that doesn't depend on the days off or the taken days, and a move keeps a *hold* on each id that it took. So add exceptions and read saved plans through rules/moves.stet, which makes the holds. A link gives a slot for each of its parent's entries, even a lost one, so that an edit can tell a skipped date from a clause that has gone.
 
 A plan gives each day of the month a *number*, which is part of its dates' ids. It also saves a *trail*, which has the moves under each wording that the current run of edits has passed through. An event's id is made from its date's id as that's saved, so a change to that layout changes them all.
 
-The page uses Stet's data table, tree view, undo, uploads, icons, dialogs, toasts, tabs, menus, tooltips, shortcuts and floating panel. It leaves out these:
+The page uses Stet's data table, tree view, undo, uploads, icons, dialogs, toasts, tabs, menus, tooltips, shortcuts, floating panel and the combobox's MultiSelect. It leaves out these:
 
 - **extra/data_table, for the months.** They're grids of buttons, with nothing to sort or filter.
 - **extra/panes.** The editor has one useful width, and on a phone the two halves interleave.
 - **extra/sortable.** The series are arranged by what they hang on.
-- **widgets/combobox.** Each menu is a fixed list, for which a plain select does, and seven weekdays fit as toggles.
+- **widgets/combobox, for the other menus.** Each is a fixed list, for which a plain select does, and seven weekdays fit as toggles.
