@@ -14,6 +14,7 @@ It's written in Stet, whose pages are experimental. It has only been tried in Ch
 - **Choose or add a series,** and set its clauses with the menus. The first visit has five examples.
 - **Follows** hangs a series on another, as in *three working days before Payday*.
 - **Keep clear of** keeps a series off the days that others have, as in *Board meeting keeps clear of Payday*.
+- **Stay in its month** turns back a shift that would leave the month, so a payday on Saturday 1 May is on 3 May, and not 30 April.
 - **Click any day** to see why it's in or out, and to skip, move or add it. The arrow keys go from day to day. **Dates and reasons** has the same year as a list.
 - **Days off** sets the work week, the public holidays and your own.
 - **Export** gives a year's dates to a calendar or a spreadsheet, and saves or restores a backup. Ctrl+Z undoes a change.
@@ -62,7 +63,7 @@ Other generated tests need no model. They follow a move through new days of the 
 
 - A series may keep clear of any number of others. A day is *taken* if one of those lists it, however it got there. A *free* day is a working day that isn't taken.
 - The series has one choice for a date on a taken day: shift to the free day before (the default), the one after or the nearest, or cancel it. A tie goes to the earlier day.
-- **The choices for days off apply first.** If they leave the date on a taken day, this choice applies from there. It only shifts to a free day, even in a series that keeps dates on days off. With none within 730 days, the date is dropped.
+- **The choices for days off apply first.** If they leave the date on a taken day, this choice applies from there. It only shifts to a free day, even in a series that keeps dates on days off. With none within 730 days, the date is dropped. "Stay in its month" limits this shift too.
 - A series' own dates don't push each other, and a day that several land on is listed once. Taken days still count as working days in patterns and counts. Whatever hangs on the series, or keeps clear of it, goes by where its dates ended up.
 - An exception that skips drops a date if it covers its planned day, the day that days off shift it to, or the free day that it then shifts to. A move's From may be any of the three.
 - **A date that you add or move stays where you put it,** even on a taken day, whatever happens to this clause or to the other series. It's then a *clash*. Its card and its line in the list name the other series, and the year's figures count each day that has one. A moved date still needs the date that it's counted from, even if that's in the series that it keeps clear of.
@@ -71,6 +72,18 @@ Other generated tests need no model. They follow a move through new days of the 
 - A delete asks first if a series that would remain keeps clear of any that would go, and names it. That series stays, and stops keeping clear of just those. One Undo restores it all.
 - A duplicate keeps clear of the same series as its original, and nothing keeps clear of the duplicate.
 - Changing this clause and changing it straight back changes no date in any series. The choice is remembered while the series keeps clear of nothing.
+
+## Staying in its month
+
+- Each series has a box, "Stay in its month". It's clear at first, and in earlier plans.
+- A date's month is that of its planned day. In a series that follows another, that's the day that its count gives.
+- **With the box ticked, every date is in its month, unless you added or moved it.** Those stay where you put them.
+- If the choice for a holiday or a weekend would shift a date into another month, it shifts the other way instead, to the closest working day on that side. That goes for "before", "after" and "nearest". "Cancel it", "keep it there" and shifts within the month aren't affected.
+- **A shift off a taken day turns back in the same way,** to the closest free day on the other side, since it could otherwise take the date out of its month.
+- **If the other way leaves the month too, the date is dropped,** and says why. Its month then has no working day, or no free day. A date whose chosen shift finds no day within 730 days is dropped whether the box is ticked or not.
+- The day that it would have gone to plays no part. It has no mark, an exception there doesn't catch the date, and it can't be a new move's From.
+- The readback says that dates stay in their month. The card, the list and both exports say why a date went the other way. An event keeps its id.
+- Ticking the box and clearing it again changes no date in any series. It's saved, backed up, duplicated and undone like the other clauses.
 
 ## Moved dates
 
