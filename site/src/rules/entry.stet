@@ -25,9 +25,7 @@ pub fn Entry.landing(self) -> Day? {
 }
 
 // Where it is after the choices for days off.
-pub fn Entry.shifted_day(self) -> Day {
-  if @shift is :moved(day) { day } else { @slot.day }
-}
+pub fn Entry.shifted_day(self) -> Day { @shift.applied_to(@slot.day) else @slot.day }
 
 // Where it is after keeping clear too, and before any exception.
 pub fn Entry.cleared_day(self) -> Day {
@@ -110,9 +108,9 @@ pub fn settle(
     } else {
       result.shift == rule.shift(slot.day, calendar) and match result.shift {
         :stays => result.goes_on_from(slot.day, clearance, exceptions, calendar)
-        :moved(day) if is_ruled_out(day, exceptions) => result.landing() is none
-        :moved(day) => result.goes_on_from(day, clearance, exceptions, calendar)
-        :canceled | :stranded => result.landing() is none
+        :moved(day) | :turned(day, _) if is_ruled_out(day, exceptions) => result.landing() is none
+        :moved(day) | :turned(day, _) => result.goes_on_from(day, clearance, exceptions, calendar)
+        :canceled | :stranded | :shut_in => result.landing() is none
       }
     }
   }
@@ -177,7 +175,7 @@ spec fn Entry.goes_on_from(
     :stays => @landing() == day
     :moved(free) if is_ruled_out(free, exceptions) => @landing() is none
     :moved(free) => @landing() == free
-    :canceled | :stranded => @landing() is none
+    else => @landing() is none
   }
 }
 

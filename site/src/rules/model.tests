@@ -88,13 +88,15 @@ pub fn Case.shifted(self, date: Date, rule: DayOffRule) -> Date? {
   var response = if date.weekday() > @work_days { rule.on_weekend } else { :keep }
   if @is_holiday(date) and rule.on_holiday != :keep { response = rule.on_holiday }
   (back, ahead) = (@next(date, -1, :working_day), @next(date, 1, :working_day))
-  match response {
-    :keep => date
-    :cancel => none
-    :later => ahead
-    :nearest if time.days_between(date, ahead) < time.days_between(back, date) => ahead
-    :earlier | :nearest => back
+  both_ways = match response {
+    :keep => return date
+    :cancel => return none
+    :later => [ahead, back]
+    :nearest if time.days_between(date, ahead) < time.days_between(back, date) => [ahead, back]
+    :earlier | :nearest => [back, ahead]
   }
+
+  both_ways.first_where(it => not rule.stays_in_month or it.year_month() == date.year_month())
 }
 
 // Looks outward from a taken day, and tries the earlier side first.

@@ -1,23 +1,46 @@
 // What happens to one date that falls on a day off.
 import json { Json }
-import ./calendar { Calendar, reach }
-import ./days { Day }
+import ./calendar { Calendar, Direction, reach }
+import ./days { Day, month_of }
 
 pub type Response = earlier | later | nearest | cancel | keep
 pub Response is Json
 
-pub data DayOffRule { on_holiday: Response = :earlier, on_weekend: Response = :earlier }
+pub data DayOffRule {
+  on_holiday: Response = :earlier,
+  on_weekend: Response = :earlier,
+  stays_in_month: Bool = false,
+}
+
 pub DayOffRule is Json
 
-// A date is stranded if there's no day within reach to move it to.
-pub type Shift = stays | moved(Day) | canceled | stranded
+pub type Shift =
+  | stays
+  | moved(Day)
+  | turned(to: Day, avoided: Day)  // It went the other way, since `avoided` is in another month.
+  | canceled
+  | stranded  // There's no day within reach to move it to.
+  | shut_in   // It has to stay in its month, which has no day to move it to.
 
 // The day that this leaves a date on, if any.
 pub fn Shift.applied_to(self, day: Day) -> Day? {
   match self {
     :stays => day
-    :moved(to) => to
-    :canceled | :stranded => none
+    :moved(to) | :turned(to, _) => to
+    :canceled | :stranded | :shut_in => none
+  }
+}
+
+// Turns back a shift from this day that would leave its month. `closest` finds the closest day that
+// a date may go to on one side.
+pub fn Shift.kept_in_month(self, day: Day, closest: pure fn(Direction) -> Day?) -> Shift {
+  :moved(avoided) = self else return self
+  if month_of(avoided) == month_of(day) { return self }
+  other_way = closest(if avoided < day { :after } else { :before })
+  if other_way is some(to) and month_of(to) == month_of(day) {
+    :turned(to, avoided)
+  } else {
+    :shut_in
   }
 }
 
@@ -38,6 +61,13 @@ pub fn DayOffRule.response_to(self, day: Day, calendar: Calendar) -> Response {
 }
 
 pub fn DayOffRule.shift(self, day: Day, calendar: Calendar) -> Shift {
+  chosen = @chosen_shift(day, calendar)
+  if not @stays_in_month { return chosen }
+  chosen.kept_in_month(day, side => calendar.count_off(1, :working_day, side, day))
+}
+
+// Where the choices for holidays and weekends send a date, leaving aside its month.
+fn DayOffRule.chosen_shift(self, day: Day, calendar: Calendar) -> Shift {
   spec response = @response_to(day, calendar)
   claim (result == :stays) == (response == :keep)
   claim (result == :canceled) == (response == :cancel)

@@ -5,7 +5,9 @@ import ../rules/days { Day, Span, month_of, weekday_of }
 import ../rules/entry { Entry }
 import ../rules/position { Position }
 import ../rules/series { Series }
-import ./phrases { capitalized, listed, month_name, offset_name, position_name, short_date }
+import ./phrases {
+  capitalized, listed, month_and_year, month_name, offset_name, position_name, short_date,
+}
 import ./readback { exception_name, parent_title, titles }
 
 // Dates in `year` are written without it.
@@ -96,6 +98,8 @@ fn day_off(entry: Entry, series: Series, calendar: Calendar, year: Int) -> Text?
       target = if is_nearest { "nearest working day" } else { "working day {side}" }
       "{obstacle}, so it shifts to the {target}, {short_date(to, year)}."
     }
+    :turned(to, avoided) => "{obstacle}, and {turn("working day", to, avoided, year)}."
+    :shut_in => "{obstacle}, and {dead_end("working day", day, year)}."
   }
 }
 
@@ -103,7 +107,7 @@ fn taken_day(entry: Entry, series: Series, almanac: Almanac, year: Int) -> Text?
   day = entry.shifted_day()
   obstacle = "{short_date(day, year)} is taken by {titles(almanac.takers(series, day))}"
   match entry.clearing {
-    :stays => none
+    :stays | :turned(_, _) | :shut_in => none
     :canceled if entry.move is not none => "{obstacle}, so it would be canceled."
     :canceled => "{obstacle}, so it's canceled."
     :stranded => "{obstacle}, and there's no free day within reach (two years) to shift to."
@@ -114,4 +118,19 @@ fn taken_day(entry: Entry, series: Series, almanac: Almanac, year: Int) -> Text?
       "{obstacle}, so it shifts to the {target}, {short_date(to, year)}."
     }
   }
+}
+
+fn turn(kind: Str, to: Day, avoided: Day, year: Int) -> Text {
+  (chosen, other) = if avoided < to { ("before", "after") } else { ("after", "before") }
+  "the {kind} {chosen} is in {month_around(avoided, year)}. "
+    + "To stay in its month, it shifts to the {kind} {other}, {short_date(to, year)}"
+}
+
+fn dead_end(kind: Str, day: Day, year: Int) -> Text {
+  "it has to stay in {month_around(day, year)}, which has no {kind} to shift to"
+}
+
+fn month_around(day: Day, usual_year: Int) -> Text {
+  month = month_of(day)
+  if month.year == usual_year { month_name(month.month) } else { month_and_year(month) }
 }

@@ -3,6 +3,8 @@ import ../rules/example { example_plan }
 import ../rules/fixtures { date }
 import ../rules/keeping_clear { board, keep_clear, lunch, move, payday }
 import ../rules/moves { add_exception }
+import ../rules/position { Position }
+import ../rules/staying { close, paid_on, stay_in_month }
 import ../rules/year { Year }
 import ./downloads
 import ./explain { told }
@@ -72,4 +74,46 @@ test "a date that's moved or added onto a taken day is a clash, and a day counts
     "You added Fri 12 Feb by hand. It clashes with Payday on Fri 12 Feb.",
   ]
   expect [2027, 2028].map(year => Year.of(plan.schedule(board), year).tally().clashes) == [2, 1]
+}
+
+test "a date that turns back says why on both of its days, in the list and in both exports" {
+  var plan = paid_on(Position { nth: 1 })
+  stay_in_month(edit plan, payday)
+  steps: List<Text> = [
+    "The 1st day of May is Sat 1 May.",
+    "Saturday isn't a working day, and the working day before is in April. "
+      + "To stay in its month, it shifts to the working day after, Mon 3 May.",
+  ]
+  expect ["04-30", "05-01", "05-03"].map(day => told("Payday", "2027-{day}", plan)) == [
+    ["Out", "It's the 30th day, but the series asks for the 1st day."],
+    ["Out"] + steps,
+    ["In"] + steps,
+  ]
+
+  (chosen, almanac, reason) = ([plan.series[0]], Almanac(plan), steps.join(" "))
+  expect ledger.lines(chosen[0], almanac, 2027)[4].reason == reason
+  sheet = downloads.spreadsheet(chosen, almanac, 2027).replace("\"", "")
+  expect sheet.lines()[5] == "2027-05-03,Monday,Payday,Shifted,{reason}"
+  events = downloads.icalendar(chosen, almanac, 2027, Clock.now()).replace("\r\n ", "")
+  expect events.lines().has("DESCRIPTION:{reason.replace(",", `\,`)}")
+}
+
+test "a turn names the side and the month that it avoids, and a month with no way out says so" {
+  var plan = paid_on(Position { nth: 1 })
+  stay_in_month(edit plan, payday)
+  expect told("Payday", "2027-01-04", plan)[2]
+    == "That's New Year's Day, and the working day before is in December 2026. "
+      + "To stay in its month, it shifts to the working day after, Mon 4 Jan."
+  close(edit plan, "09-01", "09-30")
+  expect told("Payday", "2027-09-01", plan)[2..]
+    == ["That's Shutdown, and it has to stay in September, which has no working day to shift to."]
+
+  change(edit plan, payday, it => {
+    it.pattern.positions = [Position { nth: 31 }]
+    it.days_off.on_weekend = :nearest
+  })
+
+  expect told("Payday", "2027-01-29", plan)[2]
+    == "Sunday isn't a working day, and the working day after is in February. "
+      + "To stay in its month, it shifts to the working day before, Fri 29 Jan."
 }
