@@ -172,17 +172,21 @@ fn Model.listed(self, id: Int) -> List<Date> {
 }
 
 fn Model.tracks(self, id: Int) -> List<Track> {
-  rule = @clear_rules[id - 1]
+  (days_off, rule) = (@case.rules[min(id, 2) - 1], @clear_rules[id - 1])
   taken = rule.others.flat_map(other => @listed(other))
   var tracks = @wishes(id).map(wish => {
     (name, put) = (wish.name, @holder(id, wish))
     date = wish.day else return Track { name, put }
     if @rules_out(id, date) and put is none { return Track { name, natural: [date] } }
-    shifted = @case.shifted(date, @case.rules[min(id, 2) - 1])
-      else return Track { name, put, natural: [date] }
+    shifted = @case.shifted(date, days_off) else return Track { name, put, natural: [date] }
     if @rules_out(id, shifted) and put is none { return Track { name, natural: [date, shifted] } }
-    cleared = @case.cleared(shifted, taken, rule.on_taken)
-      else return Track { name, put, natural: [date, shifted] }
+    free = if days_off.stays_in_month {
+      @case.cleared_in_month(shifted, taken, rule.on_taken)
+    } else {
+      @case.cleared(shifted, taken, rule.on_taken)
+    }
+
+    cleared = free else return Track { name, put, natural: [date, shifted] }
     Track {
       name,
       put,

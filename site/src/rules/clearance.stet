@@ -1,6 +1,6 @@
 // How one series keeps clear of others, such as "Board meeting keeps clear of Payday".
 import json { Json }
-import ./calendar { Calendar, reach }
+import ./calendar { Calendar, Direction, reach }
 import ./days { Day, is_ascending }
 import ./shift { Shift, nearer }
 
@@ -58,7 +58,15 @@ pub spec fn Clearance.fits(self, calendar: Calendar) -> Bool {
   }
 }
 
-pub fn Clearance.shift(self, day: Day, calendar: Calendar) -> Shift {
+pub fn Clearance.shift(self, day: Day, stays_in_month: Bool, calendar: Calendar) -> Shift {
+  proved require @fits(calendar)
+
+  chosen = @chosen_shift(day, calendar)
+  if stays_in_month { chosen.kept_in_month(day, side => @closest_free(side, day)) } else { chosen }
+}
+
+// Where the choice for taken days sends a date, leaving aside its month.
+fn Clearance.chosen_shift(self, day: Day, calendar: Calendar) -> Shift {
   proved require @fits(calendar)
   claim (result == :stays) == not @taken.has(day)
   claim (result == :canceled) == (@taken.has(day) and @response == :cancel)
@@ -76,8 +84,7 @@ pub fn Clearance.shift(self, day: Day, calendar: Calendar) -> Shift {
   }
 
   if not @taken.has(day) { return :stays }
-  at = @free.partition_point(it => it < day)
-  (before, after) = (@free.get(at - 1), @free.get(at))
+  (before, after) = (@closest_free(:before, day), @closest_free(:after, day))
   found = match @response {
     :cancel => return :canceled
     :earlier => before
@@ -86,6 +93,11 @@ pub fn Clearance.shift(self, day: Day, calendar: Calendar) -> Shift {
   }
 
   if found is some(to) and (to - day).abs() <= reach { :moved(to) } else { :stranded }
+}
+
+fn Clearance.closest_free(self, side: Direction, taken_day: Day) -> Day? {
+  at = @free.partition_point(it => it < taken_day)
+  @free.get(if side == :before { at - 1 } else { at })
 }
 
 spec fn Clearance.allows(self, from: Day, to: Day) -> Bool {

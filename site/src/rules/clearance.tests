@@ -3,7 +3,7 @@ import ./fixtures { closed_on, on }
 // Monday 15 February is a holiday.
 fn shifted(day: Day, response: TakenResponse, taken: [Day]) -> Shift {
   calendar = closed_on(["2027-02-15"])
-  Clearance(response, taken, calendar).shift(day, calendar)
+  Clearance(response, taken, calendar).shift(day, false, calendar)
 }
 
 test "a date passes over days off and other taken days" {

@@ -3,7 +3,7 @@ import json
 import time { Date }
 import ./calendar { DayKind, Direction }
 import ./clearance { ClearRule, TakenResponse }
-import ./days { Day, Weekday, date_of }
+import ./days { Day, Weekday, date_of, month_of }
 import ./link { Link }
 import ./model { Case, Offset, Small, winter }
 import ./moves { add_exception, read_plan }
@@ -200,6 +200,26 @@ test "keeping clear changes only what depends on it, and changing it back change
     change(edit back, id, it => it.keeps_clear = before.series[id - 1].keeps_clear)
     expect back == before
   }
+}
+
+test "a ticked box keeps dates in their months, and clearing it again changes no date" (
+  history: History,
+  nth: Small,
+) {
+  set_time_limit(120s)
+  var plan = history.plan()
+  id = 1 + nth % 3
+  change(edit plan, id, it => it.days_off.stays_in_month = false)
+  before = copy plan
+  change(edit plan, id, it => it.days_off.stays_in_month = true)
+  for entry in plan.schedule(id).entries {
+    day = entry.landing() else continue
+    expect month_of(day) == month_of(entry.slot.day) or entry.move?.to == date_of(day)
+  }
+
+  var back = reloaded(plan)
+  change(edit back, id, it => it.days_off.stays_in_month = false)
+  expect all_dates(back) == all_dates(before)
 }
 
 // One of the parent's days of January, and where the date that's counted from it was moved to.

@@ -28,9 +28,7 @@ pub fn Entry.landing(self) -> Day? {
 pub fn Entry.shifted_day(self) -> Day { @shift.applied_to(@slot.day) else @slot.day }
 
 // Where it is after keeping clear too, and before any exception.
-pub fn Entry.cleared_day(self) -> Day {
-  if @clearing is :moved(day) { day } else { @shifted_day() }
-}
+pub fn Entry.cleared_day(self) -> Day { @clearing.applied_to(@shifted_day()) else @shifted_day() }
 
 // Whether it's planned on this day or shifts to it, leaving aside any move.
 pub fn Entry.falls_on(self, day: Day) -> Bool {
@@ -97,7 +95,7 @@ pub fn settle(
 
   claim result.shift == :stays or result.shift == rule.shift(slot.day, calendar)
   claim result.clearing == :stays
-    or result.clearing == clearance.shift(result.shifted_day(), calendar)
+    or result.clearing == clearance.shift(result.shifted_day(), rule.stays_in_month, calendar)
 
   // Any other date goes where the choices for days off send it, and from there, where the choice
   // for taken days does. It's only dropped if they drop it, or if an exception rules out one of its
@@ -107,9 +105,10 @@ pub fn settle(
       result.landing() is none and result.exception is not none
     } else {
       result.shift == rule.shift(slot.day, calendar) and match result.shift {
-        :stays => result.goes_on_from(slot.day, clearance, exceptions, calendar)
+        :stays => result.goes_on_from(slot.day, rule, clearance, exceptions, calendar)
         :moved(day) | :turned(day, _) if is_ruled_out(day, exceptions) => result.landing() is none
-        :moved(day) | :turned(day, _) => result.goes_on_from(day, clearance, exceptions, calendar)
+        :moved(day) | :turned(day, _) =>
+          result.goes_on_from(day, rule, clearance, exceptions, calendar)
         :canceled | :stranded | :shut_in => result.landing() is none
       }
     }
@@ -143,7 +142,7 @@ pub fn settle(
     // The shifts only tell where it would have fallen.
     shift = rule.shift(slot.day, calendar)
     day = shift.applied_to(slot.day) else return Entry { ..entry, shift }
-    return Entry { ..entry, shift, clearing: clearance.shift(day, calendar) }
+    return Entry { ..entry, shift, clearing: clearance.shift(day, rule.stays_in_month, calendar) }
   }
 
   if slot.is_vacant() { return Entry { slot } }
@@ -154,12 +153,16 @@ pub fn settle(
     return Entry { slot, shift, exception: made }
   }
 
-  clearing = clearance.shift(day, calendar)
+  clearing = clearance.shift(day, rule.stays_in_month, calendar)
   Entry {
     slot,
     shift,
     clearing,
-    exception: if clearing is :moved(free) { skipping(free, exceptions) } else { none },
+    exception: if clearing is :moved(free) | :turned(free, _) {
+      skipping(free, exceptions)
+    } else {
+      none
+    },
   }
 }
 
@@ -167,16 +170,19 @@ pub fn settle(
 spec fn Entry.goes_on_from(
   self,
   day: Day,
+  rule: DayOffRule,
   clearance: Clearance,
   exceptions: [Exception],
   calendar: Calendar,
 ) -> Bool {
-  clearance.fits(calendar) and @clearing == clearance.shift(day, calendar) and match @clearing {
-    :stays => @landing() == day
-    :moved(free) if is_ruled_out(free, exceptions) => @landing() is none
-    :moved(free) => @landing() == free
-    else => @landing() is none
-  }
+  clearance.fits(calendar)
+    and @clearing == clearance.shift(day, rule.stays_in_month, calendar)
+    and match @clearing {
+      :stays => @landing() == day
+      :moved(free) | :turned(free, _) if is_ruled_out(free, exceptions) => @landing() is none
+      :moved(free) | :turned(free, _) => @landing() == free
+      :canceled | :stranded | :shut_in => @landing() is none
+    }
 }
 
 // If any moves hold its date, it's on the last one's To day, unless that has been skipped since.

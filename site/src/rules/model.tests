@@ -119,6 +119,14 @@ pub fn Case.cleared(self, date: Date, taken: [Date], response: TakenResponse) ->
   none
 }
 
+// A date that would be cleared into another month goes to the other side, if that's in its own.
+pub fn Case.cleared_in_month(self, date: Date, taken: [Date], response: TakenResponse) -> Date? {
+  chosen = try @cleared(date, taken, response)
+  if chosen.year_month() == date.year_month() { return chosen }
+  other_way = try @cleared(date, taken, if chosen < date { :later } else { :earlier })
+  if other_way.year_month() == date.year_month() { other_way } else { none }
+}
+
 fn Case.parent_dates(self) -> List<Date> {
   skipped = @skipped.map(it => winter(it))
   planned = winter(@start).through(end).filter(it => @fits(it) and not skipped.has(it))

@@ -1,9 +1,10 @@
 // Keeps the examples' dates in their months, in 2027.
+import ./clearance { TakenResponse }
 import ./days { date_of }
 import ./editing { change }
 import ./example { example_plan }
 import ./fixtures { date, on }
-import ./keeping_clear { move, payday, timesheets }
+import ./keeping_clear { board, keep_clear, move, payday, team, timesheets }
 import ./link { Link }
 import ./moves { add_exception }
 import ./office { Closure }
@@ -149,4 +150,36 @@ test "the same month of another year is another month" {
   })
 
   expect listed(plan, payday, first: "03-01") == "03-09"
+}
+
+test "a shift off a taken day turns back too" {
+  var plan = example_plan(2027)
+  keep_clear(edit plan, board, [payday], on_taken: each(TakenResponse.earlier, :later, :nearest))
+  stay_in_month(edit plan, board)
+  expect listed(plan, board) == "01-28 03-31 05-27 07-29 09-29 11-29"
+
+  // This one plays no part, but the next covers the day that a date turns to.
+  add_exception(edit plan, board, :skip_month(2))
+  add_exception(edit plan, board, :skip(date("2027-05-27")))
+  expect listed(plan, board, last: "06-30") == "01-28 03-31"
+}
+
+test "a date that turns onto a taken day doesn't go back out of its month" {
+  var plan = paid_on(Position { nth: 1 })
+  keep_clear(edit plan, payday, [team], on_taken: each(TakenResponse.earlier, :nearest))
+  stay_in_month(edit plan, payday)
+  expect listed(plan, payday, last: "03-31") == "01-05 02-02 03-02"
+}
+
+test "a date is dropped if its month has no free day" {
+  var plan = example_plan(2027)
+  change(edit plan, payday, it => {
+    it.pattern.unit = :day
+    it.pattern.end = date("2027-03-30")
+  })
+
+  keep_clear(edit plan, board, [payday], on_taken: each(TakenResponse.earlier, :later, :nearest))
+  stay_in_month(edit plan, board)
+  expect listed(plan, board, last: "04-30") == "03-31"
+  expect plan.schedule(board).entries[0].clearing == :shut_in
 }

@@ -107,7 +107,7 @@ fn taken_day(entry: Entry, series: Series, almanac: Almanac, year: Int) -> Text?
   day = entry.shifted_day()
   obstacle = "{short_date(day, year)} is taken by {titles(almanac.takers(series, day))}"
   match entry.clearing {
-    :stays | :turned(_, _) | :shut_in => none
+    :stays => none
     :canceled if entry.move is not none => "{obstacle}, so it would be canceled."
     :canceled => "{obstacle}, so it's canceled."
     :stranded => "{obstacle}, and there's no free day within reach (two years) to shift to."
@@ -117,6 +117,8 @@ fn taken_day(entry: Entry, series: Series, almanac: Almanac, year: Int) -> Text?
       target = if is_nearest { "nearest free day" } else { "free day {side}" }
       "{obstacle}, so it shifts to the {target}, {short_date(to, year)}."
     }
+    :turned(to, avoided) => "{obstacle}, and {turn("free day", to, avoided, year)}."
+    :shut_in => "{obstacle}, and {dead_end("free day", day, year)}."
   }
 }
 

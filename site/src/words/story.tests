@@ -117,3 +117,22 @@ test "a turn names the side and the month that it avoids, and a month with no wa
     == "Sunday isn't a working day, and the working day after is in February. "
       + "To stay in its month, it shifts to the working day before, Fri 29 Jan."
 }
+
+test "a date that turns back from a taken day says why, as does one whose month is all taken" {
+  var plan = example_plan(2027)
+  keep_clear(edit plan, board, [payday], on_taken: :later)
+  stay_in_month(edit plan, board)
+  expect told("Board meeting", "2027-01-28", plan)[2..] == [
+    "Fri 29 Jan is taken by Payday, and the free day after is in February. "
+      + "To stay in its month, it shifts to the free day before, Thu 28 Jan.",
+  ]
+
+  change(edit plan, payday, it => {
+    it.pattern.unit = :day
+    it.pattern.end = date("2027-02-12")
+  })
+
+  expect told("Board meeting", "2027-01-29", plan)[2..] == [
+    "Fri 29 Jan is taken by Payday, and it has to stay in January, which has no free day to shift to.",
+  ]
+}
