@@ -153,7 +153,7 @@ test "events keep their ids, even in another year, after a reload and in another
 
 test "the clause is set, undone and removed by keyboard" {
   tab = board_clear_of([])
-  tab.focus("On a weekend")
+  tab.focus("Stay in its month")
   tab.press("tab")
   expect tab.is_focused("Keep clear of")
   tab.type("Keep clear of", "LUN")

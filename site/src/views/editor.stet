@@ -35,6 +35,14 @@ pub view Editor(series: Series) {
           on.pick={saved.change_series(series.id, it => it.days_off.on_weekend = value)}
         />
       </Clause>
+      <label>
+        <input
+          type="checkbox"
+          checked={series.days_off.stays_in_month}
+          on.change={saved.change_series(series.id, it => it.days_off.stays_in_month = checked)}
+        />
+        "Stay in its month"
+      </label>
     </Clauses>
     <ClearClauses series={series}/>
     <Clauses title="Exceptions"><ExceptionList series={series}/></Clauses>

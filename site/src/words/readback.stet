@@ -45,6 +45,12 @@ pub fn small_print(series: Series, schedule: Schedule, plan: Plan) -> Text {
     )
   }
 
+  if series.days_off.stays_in_month {
+    sentences.push(
+      "Dates stay in their month, so one that would shift out of it goes the other way."
+    )
+  }
+
   for exception in series.exceptions { sentences.push(effect(exception, schedule)) }
   if series.exceptions.any(it => it.places() is not none) {
     sentences.push("A date that's placed by hand stays where it's put.")
