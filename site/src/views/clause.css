@@ -15,6 +15,10 @@
 
 .menus :global(input[type="number"]) { flex: 0 0 4.2rem }
 
+.wordy { display: flex; flex-wrap: wrap; row-gap: 0.2rem }
+.wordy .lead { flex: 0 0 6rem }
+.wordy .menus, .wordy .menus :global(select) { flex: auto; width: auto; min-width: 0 }
+
 .weekdays { display: flex; flex: 1; gap: 0.2rem }
 .weekdays button { flex: 1; min-width: 0; padding-inline: 0 }
 .weekdays [aria-pressed="true"] { border-color: var(--ink); background: var(--ink); color: var(--sheet) }

@@ -12,9 +12,12 @@ pub view Clauses(title: Str, children: view()) {
   <section class="clauses" aria-label={title}><h3 class="eyebrow">{title}</h3>children()</section>
 }
 
-// One line of the sentence, with its opening words and then its menus.
-pub view Clause(lead: Str, children: view()) {
-  <div class="clause"><span class="lead">{lead}</span><div class="menus">children()</div></div>
+// One line of the sentence, with its opening words and then its menus. A wordy one has a single
+// menu, which goes below those words if its longest choice doesn't fit beside them.
+pub view Clause(lead: Str, is_wordy: Bool = false, children: view()) {
+  <div class="clause" class.wordy={is_wordy}>
+    <span class="lead">{lead}</span><div class="menus">children()</div>
+  </div>
 }
 
 pub view KindMenu(label: Str, kind: DayKind, is_plural: Bool = false, on.pick: DayKind) {

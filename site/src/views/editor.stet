@@ -21,14 +21,14 @@ pub view Editor(series: Series) {
       }
     </Clauses>
     <Clauses title="If a date falls on">
-      <Clause lead="a holiday,">
+      <Clause lead="a holiday," is_wordy={true}>
         <ResponseMenu
           label="On a holiday"
           response={series.days_off.on_holiday}
           on.pick={saved.change_series(series.id, it => it.days_off.on_holiday = value)}
         />
       </Clause>
-      <Clause lead="a weekend,">
+      <Clause lead="a weekend," is_wordy={true}>
         <ResponseMenu
           label="On a weekend"
           response={series.days_off.on_weekend}

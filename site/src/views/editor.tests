@@ -1,4 +1,4 @@
-import test_tabs { css, open_tab, role }
+import test_tabs { css, open_blank_tab, open_tab, role }
 import ../reading { choose, days_in, figures, headline, marked }
 
 with test_tabs
@@ -123,5 +123,20 @@ test "a date field that's been left shows what was last typed, and the series ha
     tab.click(css("h1"))
     expect tab.value("Start") == "2027-01-{day.zero_pad(2)}"
     expect tab.has_text(css(".small-print"), "It starts on {day} January 2027.")
+  }
+}
+
+// A touch screen has larger text, so it stands in for a wider font too. A menu doesn't say when
+// it's cut off, so `needed` was measured from a picture.
+test "the menus for days off have room for their longest choice" {
+  set_time_limit(120s)
+  needed = 265.0
+  tab = open_blank_tab()
+  tab.add_touch_screen()
+  tab.visit("/")
+  for (width, height) in [(1440, 900), (390, 844)] {
+    tab.resize(width, height)
+    expect ["On a holiday", "On a weekend"].all(menu => tab.bounding_box(menu).width >= needed)
+    expect not tab.overflows_horizontally(css("html, .clauses"))
   }
 }
