@@ -1,7 +1,7 @@
 // How one series keeps clear of others, such as "Board meeting keeps clear of Payday".
 import json { Json }
 import ./calendar { Calendar, Direction, reach }
-import ./days { Day, is_ascending }
+import ./days { Day, is_ascending, month_of }
 import ./shift { Shift, nearer }
 
 pub type TakenResponse = earlier | later | nearest | cancel
@@ -60,6 +60,13 @@ pub spec fn Clearance.fits(self, calendar: Calendar) -> Bool {
 
 pub fn Clearance.shift(self, day: Day, stays_in_month: Bool, calendar: Calendar) -> Shift {
   proved require @fits(calendar)
+  claim if stays_in_month {
+    result.keeps_to_month(@chosen_shift(day, calendar), day, it => @is_free(it, calendar))
+  } else {
+    result == @chosen_shift(day, calendar)
+  }
+
+  claim if stays_in_month and result.applied_to(day) is some(to) { month_of(to) == month_of(day) }
 
   chosen = @chosen_shift(day, calendar)
   if stays_in_month { chosen.kept_in_month(day, side => @closest_free(side, day)) } else { chosen }
@@ -68,6 +75,7 @@ pub fn Clearance.shift(self, day: Day, stays_in_month: Bool, calendar: Calendar)
 // Where the choice for taken days sends a date, leaving aside its month.
 fn Clearance.chosen_shift(self, day: Day, calendar: Calendar) -> Shift {
   proved require @fits(calendar)
+  claim result is not :turned(_, _) | :shut_in
   claim (result == :stays) == not @taken.has(day)
   claim (result == :canceled) == (@taken.has(day) and @response == :cancel)
 

@@ -72,6 +72,14 @@ pub proof fn months_match_the_calendar(month: YearMonth, date: Date) {
   time.epoch_day_is_monotonic(month.last_day(), date)  // And likewise at its end.
 }
 
+// The days whose month is this day's are just those of that month's span.
+pub proof fn months_have_no_gaps(day: time.DayNumber, other: time.DayNumber) {
+  claim Span.of_month(month_of(day)).has(other) == (month_of(other) == month_of(day))
+
+  time.date_round_trip_from_day(other)
+  months_match_the_calendar(month_of(day), date_of(other))
+}
+
 pub fn Span.of_year(year: Int) -> Span {
   Span { first: day_of(year, 1, 1), last: day_of(year, 12, 31) }
 }

@@ -2,7 +2,7 @@
 // can't disagree.
 import ./calendar { Calendar }
 import ./clearance { Clearance }
-import ./days { Day }
+import ./days { Day, month_of }
 import ./exception { Exception, Move }
 import ./placement { last_move, last_move_decides, placement, stays_unmoved }
 import ./shift { DayOffRule, Shift }
@@ -122,6 +122,8 @@ pub fn settle(
       and (if calendar.is_weekend(day) { rule.on_weekend == :keep })
   }
 
+  claim if rule.stays_in_month { result.is_in_month_or_moved(exceptions) }
+
   // A date with nothing against it stays where the pattern put it.
   claim if not slot.is_vacant()
       and calendar.is_working(slot.day)
@@ -183,6 +185,14 @@ spec fn Entry.goes_on_from(
       :moved(free) | :turned(free, _) => @landing() == free
       :canceled | :stranded | :shut_in => @landing() is none
     }
+}
+
+// Whether it ends up in the month of its planned day, or else on the To day of a move that holds
+// it. An added date is planned on the day that was given.
+pub spec fn Entry.is_in_month_or_moved(self, exceptions: [Exception]) -> Bool {
+  day = @landing() else return true
+  month_of(day) == month_of(@slot.day)
+    or any made in exceptions { made.moves(@slot) and made.places() == day }
 }
 
 // If any moves hold its date, it's on the last one's To day, unless that has been skipped since.
@@ -247,6 +257,7 @@ pub fn settle_added(made: Exception, exceptions: [Exception]) -> Entry? {
   }
 
   claim if result is some(entry) { entry.follows(exceptions) }
+  claim if result is some(entry) { entry.is_in_month_or_moved(exceptions) }
 
   slot = try made.added_slot()
   moved(slot, exceptions) else Entry { slot, exception: made }

@@ -7,6 +7,7 @@ import ./needs { are_sound, ranks, sound_needs_lack_no_source }
 import ./office { Office }
 import ./schedule { Schedule }
 import ./series { Color, Series, only_sources_matter }
+import ./shift { DayOffRule }
 import ./trail { Clauses, Stop, Trail }
 
 pub type Plan {
@@ -187,17 +188,27 @@ pub fn Plan.number_old_positions(edit self) {
 // days off. The dates follow from those alone.
 pub proof fn keeping_clear_changes_back(plan: Plan, at: Size, rule: ClearRule) {
   require at < plan.series.size
-  claim if there_and_back(plan, at, rule) returns back {
+  claim if there_and_back(plan, at, Series { ..plan.series[at], keeps_clear: rule }) returns back {
     back.series == plan.series and back.office == plan.office
   }
 
   proof sound_ids_are_unique(plan.series)
 }
 
-fn there_and_back(take plan: Plan, at: Size, rule: ClearRule) -> Plan {
+// So does changing its choices for days off, as by ticking "Stay in its month" and clearing it.
+pub proof fn choices_change_back(plan: Plan, at: Size, rule: DayOffRule) {
+  require at < plan.series.size
+  claim if there_and_back(plan, at, Series { ..plan.series[at], days_off: rule }) returns back {
+    back.series == plan.series and back.office == plan.office
+  }
+
+  proof sound_ids_are_unique(plan.series)
+}
+
+fn there_and_back(take plan: Plan, at: Size, edited: Series) -> Plan {
   var changed = plan
   original = copy changed.series[at]
-  changed.put(Series { ..original, keeps_clear: rule })
+  changed.put(edited)
   changed.put(original)
   changed
 }

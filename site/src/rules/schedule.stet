@@ -51,6 +51,10 @@ pub fn Schedule.new(
 
   claim every entry in result.entries { entry.follows(exceptions) }
 
+  claim if rule.stays_in_month {
+    every entry in result.entries { entry.is_in_month_or_moved(exceptions) }
+  }
+
   // A taken day is only listed if a date was put there by hand, and it's then a clash.
   claim result.clashes == result.dates.filter(day => clearance.taken.has(day))
   claim every day in result.dates {

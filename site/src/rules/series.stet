@@ -135,6 +135,17 @@ pub proof fn clashes_are_by_hand(series: Series, all: Map<Int, Schedule>, calend
   prove series.honors_taken_days(all[series.id], series.others_in(all))
 }
 
+pub spec fn Series.stays_in_months(self, schedule: Schedule) -> Bool {
+  if @days_off.stays_in_month {
+    every entry in schedule.entries { entry.is_in_month_or_moved(@exceptions) }
+  }
+}
+
+pub proof fn dates_stay_in_months(series: Series, all: Map<Int, Schedule>, calendar: Calendar) {
+  require all.get(series.id) is some(own) and series.gives_in(own, all, calendar)
+  claim series.stays_in_months(all[series.id])
+}
+
 // A series' schedule goes by those of its sources, and by no other.
 pub proof fn only_sources_matter(
   series: Series,
@@ -168,12 +179,16 @@ pub spec fn Series.gives(
   opaque
 
   clearance = Clearance(@keeps_clear.on_taken, taken_by(others), calendar)
-  @honors_moves(schedule, parent) and @honors_taken_days(schedule, others) and match @link {
-    some(link) => parent is some(above)
-      and schedule
-        == Schedule(link.slots(above, calendar), @days_off, clearance, @exceptions, calendar)
-    none => schedule == Schedule(@own_slots(calendar), @days_off, clearance, @exceptions, calendar)
-  }
+  @honors_moves(schedule, parent)
+    and @honors_taken_days(schedule, others)
+    and @stays_in_months(schedule)
+    and match @link {
+      some(link) => parent is some(above)
+        and schedule
+          == Schedule(link.slots(above, calendar), @days_off, clearance, @exceptions, calendar)
+      none =>
+        schedule == Schedule(@own_slots(calendar), @days_off, clearance, @exceptions, calendar)
+    }
 }
 
 // Whether its clashes are just its dates on taken days, and an exception put a date on each.

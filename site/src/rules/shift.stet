@@ -1,7 +1,7 @@
 // What happens to one date that falls on a day off.
 import json { Json }
 import ./calendar { Calendar, Direction, reach }
-import ./days { Day, month_of }
+import ./days { Day, Span, month_of }
 
 pub type Response = earlier | later | nearest | cancel | keep
 pub Response is Json
@@ -34,13 +34,37 @@ pub fn Shift.applied_to(self, day: Day) -> Day? {
 // Turns back a shift from this day that would leave its month. `closest` finds the closest day that
 // a date may go to on one side.
 pub fn Shift.kept_in_month(self, day: Day, closest: pure fn(Direction) -> Day?) -> Shift {
+  claim if self is not :turned(_, _) and result.applied_to(day) is some(to) {
+    month_of(to) == month_of(day)
+  }
+
   :moved(avoided) = self else return self
-  if month_of(avoided) == month_of(day) { return self }
+  month = Span.of_month(month_of(day))
+  prove every other in month.first..=month.last { month_of(other) == month_of(day) } by {
+    days.months_have_no_gaps(day, other)
+  }
+
+  if month.has(avoided) { return self }
   other_way = closest(if avoided < day { :after } else { :before })
-  if other_way is some(to) and month_of(to) == month_of(day) {
-    :turned(to, avoided)
-  } else {
-    :shut_in
+  if other_way is some(to) and month.has(to) { :turned(to, avoided) } else { :shut_in }
+}
+
+// Whether this is what "Stay in its month" makes of the shift that was chosen for a day, given the
+// days that a date may go to.
+pub spec fn Shift.keeps_to_month(self, chosen: Shift, day: Day, is_open: fn(Day) -> Bool) -> Bool {
+  month = Span.of_month(month_of(day))
+  :moved(wanted) = chosen else return self == chosen
+  if month.has(wanted) { return self == chosen }
+  match self {
+    :turned(to, avoided) => avoided == wanted
+      and month.has(to)
+      and is_open(to)
+      and (if wanted < day { to > day } else { to < day })
+      and every between in min(to, day) + 1..max(to, day) { not is_open(between) }
+
+    // No date is lost while its month has any day for it.
+    :shut_in => every other in month.first..=month.last { not is_open(other) }
+    else => false
   }
 }
 
@@ -61,6 +85,14 @@ pub fn DayOffRule.response_to(self, day: Day, calendar: Calendar) -> Response {
 }
 
 pub fn DayOffRule.shift(self, day: Day, calendar: Calendar) -> Shift {
+  claim if @stays_in_month {
+    result.keeps_to_month(@chosen_shift(day, calendar), day, it => calendar.is_working(it))
+  } else {
+    result == @chosen_shift(day, calendar)
+  }
+
+  claim if @stays_in_month and result.applied_to(day) is some(to) { month_of(to) == month_of(day) }
+
   chosen = @chosen_shift(day, calendar)
   if not @stays_in_month { return chosen }
   chosen.kept_in_month(day, side => calendar.count_off(1, :working_day, side, day))
@@ -69,6 +101,7 @@ pub fn DayOffRule.shift(self, day: Day, calendar: Calendar) -> Shift {
 // Where the choices for holidays and weekends send a date, leaving aside its month.
 fn DayOffRule.chosen_shift(self, day: Day, calendar: Calendar) -> Shift {
   spec response = @response_to(day, calendar)
+  claim result is not :turned(_, _) | :shut_in
   claim (result == :stays) == (response == :keep)
   claim (result == :canceled) == (response == :cancel)
   claim if calendar.is_working(day) { result == :stays }
