@@ -3,7 +3,9 @@ import json { Json }
 import ./calendar { Calendar }
 import ./clearance { ClearRule }
 import ./date_id { NewDay }
-import ./needs { are_sound, ranks, sound_needs_lack_no_source }
+import ./needs {
+  are_faultless, are_sound, faultless_needs_are_sound, ranks, sound_needs_lack_no_source,
+}
 import ./office { Office }
 import ./schedule { Schedule }
 import ./series { Color, Series, only_sources_matter }
@@ -23,6 +25,14 @@ pub Plan is Json
 pub fn Plan.new() -> Plan { Plan { office: Office {}, series: [] } }
 
 fn is_sound(all: [Series]) -> Bool { all.is_empty() or are_sound(all.map(it => it.needs())) }
+
+// Any plan passes if it has no loop, repeated id or missing series.
+pub proof fn faultless_plans_are_sound(all: [Series]) {
+  require are_faultless(all.map(it => it.needs()))
+  claim is_sound(all)
+
+  faultless_needs_are_sound(all.map(it => it.needs()))
+}
 
 spec fn has_unique_ids(all: [Series]) -> Bool {
   every one in all {
