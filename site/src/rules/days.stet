@@ -76,7 +76,6 @@ pub proof fn months_match_the_calendar(month: YearMonth, date: Date) {
 pub proof fn months_have_no_gaps(day: time.DayNumber, other: time.DayNumber) {
   claim Span.of_month(month_of(day)).has(other) == (month_of(other) == month_of(day))
 
-  time.date_round_trip_from_day(other)
   months_match_the_calendar(month_of(day), date_of(other))
 }
 

@@ -211,8 +211,6 @@ pub proof fn choices_change_back(plan: Plan, at: Size, rule: DayOffRule) {
   claim if there_and_back(plan, at, Series { ..plan.series[at], days_off: rule }) returns back {
     back.series == plan.series and back.office == plan.office
   }
-
-  proof sound_ids_are_unique(plan.series)
 }
 
 fn there_and_back(take plan: Plan, at: Size, edited: Series) -> Plan {
