@@ -30,13 +30,17 @@ The proofs are in site/src/rules, and are about calls that return.
 | Shifting one date never shifts the pattern behind later ones | Each planned date ends up just as it would if it were the only one. | |
 | A series never lists a day twice | Its dates are in order with no repeats, and are exactly the days that something landed on. | That the list on the page has just those dates |
 | A month that lacks the day is skipped or clamped as you chose | In each month that has its turn, the day is used if it's there, counting from the end of the month that you chose. If not, skipping gives no date, and clamping gives the day of that kind where the count ran out, if the month has one. Clamping never spills into another month. | |
-| A shift goes the way you chose | A shifted date is on a working day, passes over no other, and goes before or after as you asked. No working day is nearer than "the nearest", and a tie goes to the earlier one. A shift gives up just if there's no working day within 730 days, on any side that it may go to. | |
+| A shift goes the way you chose | Unless "Stay in its month" turns it back, a shifted date is on a working day, passes over no other, and goes before or after as you asked. No working day is nearer than "the nearest", and a tie goes to the earlier one. A shift gives up just if there's no working day within 730 days, on any side that it may go to. | |
+| A date stays in its month | With the box ticked, each date that the page is given is in the month of its planned day, or on the To day of a move that holds it. | That the box sets the clause, and that it's clear in earlier plans |
+| The box only turns back a shift that would leave the month | Such a date goes the other way, to the closest working day, or to the closest free day if it's leaving a taken one. It's dropped just if its month has no such day. Every other shift is as it would be with the box clear. | |
+| Ticking the box and clearing it again changes no date | The plan then has the same series and days off, and the dates follow from those alone. | The same with a reload between |
 | A series keeps clear | No date is on a day listed by a series that it keeps clear of, unless one of your moves or added dates names that day. Its clashes are exactly the days that they share. | That the page sets the clause, which series a reason names, and counting a year's clashes |
-| A date leaves a taken day the way you chose | A date on any other day stays. One on a taken day is canceled just if you chose that. Otherwise it goes to the nearest free day on a side that you allow, and a tie goes to the earlier one. It's dropped just if there's none within 730 days. | |
+| A date leaves a taken day the way you chose | A date on any other day stays. One on a taken day is canceled just if you chose that. Otherwise it goes to the nearest free day on a side that you allow, and a tie goes to the earlier one. It's dropped just if there's none within 730 days. "Stay in its month" may then turn that shift back, as above. | |
 | Keeping clear only changes that series and those that depend on it | Changing the clause changes nothing else in the plan's series or days off. With the same days off, a series has the same dates unless it, or one that it depends on, has changed. | |
 | Changing that clause and changing it straight back changes no date | The plan then has the same series and days off, and the dates follow from those alone. | The same with a reload between |
-| No series depends on itself | No plan has a loop of following and keeping clear, or names a missing series. That's because it's checked at every change and whenever a plan is read, and the check is proved to let none through. | That the check refuses nothing else, and that the page offers just the choices that it accepts |
-| A date is only dropped for a reason | A planned date that you didn't move goes where your choices for days off send it, and from there where your choice for taken days does, unless an exception covers its planned day or a day that it shifts to. The exception that's blamed covers that day. Unless you placed it by hand, no date is on a day off that you said to avoid, or on a day that an exception covers. | The wording of the reason, and that a parent's lost day is explained once |
+| No series depends on itself | No plan has a loop of following and keeping clear, or names a missing series. That's because it's checked at every change and whenever a plan is read, and the check is proved to let none through. | That the page offers just the choices that it accepts |
+| No good plan is refused for a loop | That check accepts every plan that has no loop, repeated id or missing series. | Reading the rest of a saved plan |
+| A date is only dropped for a reason | A planned date that you didn't move goes where your choices for days off send it, and from there where your choice for taken days does, each within its month if the box is ticked, unless an exception covers its planned day or a day that it shifts to. The exception that's blamed covers that day. Unless you placed it by hand, no date is on a day off that you said to avoid, or on a day that an exception covers. | The wording of the reason, and that a parent's lost day is explained once |
 | Every skipped or shifted date is told of | The entries that a day or a year is given cover each date that passes through it. Two are only told as one if they pass through the same days and end alike. | Which of a parent's lost dates need no reason of their own, and turning the entries into marks and lines |
 | One series can hang on another | Each of the parent's listed dates is counted from, where it ended up, and no other day gives a date. A count covers exactly as many days of the kind as it was asked to, and only gives up if 730 days have too few. | |
 | An added date is listed | While it's among the exceptions, it's on its day whatever else is ruled out or taken, or else where it was last moved to, unless that day was then skipped. | That adding or skipping a day makes the right exceptions |
@@ -57,7 +61,7 @@ The readback, the reasons, the figures, the downloads, saving, undo and all that
 - Generated plans in the first format, whose model is of the page that saved them.
 - Generated holidays of the office's own.
 
-Other generated tests need no model. They follow a move through new days of the month, and from a count to a pattern and back, and check that removing what's tagged "changes no date" changes none. They change each kind of clause and change it back, reword and remove days of the month that are often the same, move the start and the end during closures, try loops of following and keeping clear, and compare calendar files' ids.
+Other generated tests need no model. They follow a move through new days of the month, and from a count to a pattern and back, and check that removing what's tagged "changes no date" changes none. They change each kind of clause and change it back, tick "Stay in its month" and clear it, reword and remove days of the month that are often the same, move the start and the end during closures, try loops of following and keeping clear, and compare calendar files' ids.
 
 ## Keeping clear
 
@@ -81,7 +85,7 @@ Other generated tests need no model. They follow a move through new days of the 
 - If the choice for a holiday or a weekend would shift a date into another month, it shifts the other way instead, to the closest working day on that side. That goes for "before", "after" and "nearest". "Cancel it", "keep it there" and shifts within the month aren't affected.
 - **A shift off a taken day turns back in the same way,** to the closest free day on the other side, since it could otherwise take the date out of its month.
 - **If the other way leaves the month too, the date is dropped,** and says why. Its month then has no working day, or no free day. A date whose chosen shift finds no day within 730 days is dropped whether the box is ticked or not.
-- The day that it would have gone to plays no part. It has no mark, an exception there doesn't catch the date, and it can't be a new move's From.
+- The day that it would have gone to plays no part. It has no mark, and an exception there doesn't catch the date. A move that you made from that day while the box was clear keeps its date.
 - The readback says that dates stay in their month. The card, the list and both exports say why a date went the other way. An event keeps its id.
 - Ticking the box and clearing it again changes no date in any series. It's saved, backed up, duplicated and undone like the other clauses.
 
@@ -103,13 +107,13 @@ Other generated tests need no model. They follow a move through new days of the 
 
 ## Calendar files
 
-- An event keeps its id through a rename, a move, a change to days off or to your choices for them, keeping clear of other series, a reload, and a backup and restore. So does an event that's counted from it. Editing a pattern or a count may change the ids of that series and of those below it.
+- An event keeps its id through a rename, a move, a change to days off or to your choices for them, keeping clear of other series, staying in its month, a reload, and a backup and restore. So does an event that's counted from it. Editing a pattern or a count may change the ids of that series and of those below it.
 - No two events of one plan share an id, even in different years' files, and a new series doesn't get the ids of one that you deleted.
 - Where several dates of a series land on one day, there's one event. It has whichever of their ids sorts first.
 
 ## Limits
 
-- A page from before series could keep clear opens a newer plan without that clause, and loses it at the next change.
+- A page from before series could keep clear, or stay in their months, opens a newer plan without that clause, and loses it at the next change.
 - Calendar files from before events kept their ids have other ids, so a calendar adds a newer file's events beside theirs. Delete the old ones once.
 - Files from two different plans can share ids, so keep them in different calendars. That includes a series that you add after going back, by Undo or an older backup, to before another was added.
 - A file doesn't take a dropped date out of a calendar. Delete the event there if its date is skipped, canceled, merged with another or given a new id. A date that goes to another year is in that year's file.
@@ -120,7 +124,7 @@ Other generated tests need no model. They follow a move through new days of the 
 ## What it decides where the brief is silent
 
 - A series that hangs on another counts from where the parent's date **ended up**. If that date is skipped, so is its own.
-- An exception that skips applies to the planned day **and** to each day that a date shifts to. So "Never in August" also drops a 1 September that would shift back into August, and says so.
+- An exception that skips applies to the planned day **and** to each day that a date shifts to. So "Never in August" also drops a 1 September that shifts back into August, and says so.
 - A date that you add or move stays where you put it, even on a day off or in a skipped month. Skipping a day replaces an earlier exception that added it, and moving one replaces an earlier skip or move of its dates. A skip also replaces a move from its day, unless the day lists another date or the moved one would no longer fall there.
 - A holiday on a weekend follows the choice for holidays, unless that's "keep it there". A tie for the nearest working day goes to the earlier one.
 - The start and the end limit the planned days, so a shift can cross them. Intervals count from the day, week, month or year of the start, and weeks begin on Monday.
@@ -134,7 +138,7 @@ Other generated tests need no model. They follow a move through new days of the 
 
 In site/src, rules/ works out the dates, words/ puts them into English, and views/ draws them. saved.stet, viewing.stet and today.stet have the state.
 
-A *pattern* or a *link* asks for *slots*. Each slot is settled by itself into an *entry*, which records any shift off a day off, any shift off a taken day, and any exception. A *schedule* lists the days that its entries land on, and both the marks and the reasons are read from those entries.
+A *pattern* or a *link* asks for *slots*. Each slot is settled by itself into an *entry*, which records any shift off a day off, any shift off a taken day, and any exception. A shift that's *turned* went the other way to stay in its month. A *schedule* lists the days that its entries land on, and both the marks and the reasons are read from those entries.
 
 A series' *sources* are those that it follows or keeps clear of, and are worked out first. Its *clearance* has the taken days, and the free days round them.
 
