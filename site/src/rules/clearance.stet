@@ -1,6 +1,6 @@
 // How one series keeps clear of others, such as "Board meeting keeps clear of Payday".
 import json { Json }
-import ./calendar { Calendar, Direction, reach }
+import ./calendar { Calendar, reach }
 import ./days { Day, is_ascending, month_of }
 import ./shift { Shift, nearer }
 
@@ -69,7 +69,11 @@ pub fn Clearance.shift(self, day: Day, stays_in_month: Bool, calendar: Calendar)
   claim if stays_in_month and result.applied_to(day) is some(to) { month_of(to) == month_of(day) }
 
   chosen = @chosen_shift(day, calendar)
-  if stays_in_month { chosen.kept_in_month(day, side => @closest_free(side, day)) } else { chosen }
+  if not stays_in_month { return chosen }
+  chosen.kept_in_month(day, side => {
+    (before, after) = @free_around(day)
+    if side == :before { before } else { after }
+  })
 }
 
 // Where the choice for taken days sends a date, leaving aside its month.
@@ -92,7 +96,7 @@ fn Clearance.chosen_shift(self, day: Day, calendar: Calendar) -> Shift {
   }
 
   if not @taken.has(day) { return :stays }
-  (before, after) = (@closest_free(:before, day), @closest_free(:after, day))
+  (before, after) = @free_around(day)
   found = match @response {
     :cancel => return :canceled
     :earlier => before
@@ -103,9 +107,10 @@ fn Clearance.chosen_shift(self, day: Day, calendar: Calendar) -> Shift {
   if found is some(to) and (to - day).abs() <= reach { :moved(to) } else { :stranded }
 }
 
-fn Clearance.closest_free(self, side: Direction, taken_day: Day) -> Day? {
+// The closest free day before it, and the closest after.
+fn Clearance.free_around(self, taken_day: Day) -> (Day?, Day?) {
   at = @free.partition_point(it => it < taken_day)
-  @free.get(if side == :before { at - 1 } else { at })
+  (@free.get(at - 1), @free.get(at))
 }
 
 spec fn Clearance.allows(self, from: Day, to: Day) -> Bool {
