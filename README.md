@@ -21,40 +21,48 @@ It's written in Stet, whose pages are experimental. It has only been tried in Ch
 
 ## The rules that it keeps
 
-The proofs are in site/src/rules, and are about calls that return.
+The proofs are in site/src/rules. They cover working out the dates from a plan, and say that any answer is right, though not that the page always reaches one. For every rule, these steps before and after that are only tested:
 
-| Rule | Proved | Only tested |
+- That the page's controls set the right clauses, and make the right exceptions.
+- Turning the work week and the holidays into days off.
+- Saving, reloading, undo, and opening plans from earlier versions.
+- The calendar, the list, the readback, the wording of the reasons, the figures and the downloads.
+
+A date's *planned day* is the one that its pattern or its count gives, before any shift or move. A series' *parent* is the one that it hangs on. A day is *taken* if it's listed by a series to keep clear of, and *free* if it's a working day that isn't taken.
+
+| Rule | Proved | Also only tested |
 |-|-|-|
-| A pattern gives the days that its clauses ask for | From its start to its end, it plans every day that it asks for, and no other. It uses just the days, weeks, months or years that are a whole number of intervals from its start. Its weekdays and months are the calendar's. | That the menus set the clauses |
-| Each series goes by its own clauses | The dates that the page is given for a series come from its own pattern, or its own count from its own parent, with its own choices and exceptions, and the dates of the series that it keeps clear of. Its only other dates are those that you added. | Turning the work week and the holidays into days off |
+| A pattern gives the days that its clauses ask for | From its start to its end, it plans every day that it asks for, and no other. It uses just the days, weeks, months or years that are a whole number of intervals from its start. Its weekdays and months are the calendar's. | |
+| Each series goes by its own clauses | Its dates come only from its own pattern or its count from its parent, its own choices and exceptions, the days off, and the dates of the series that it keeps clear of. | |
 | Shifting one date never shifts the pattern behind later ones | Each planned date ends up just as it would if it were the only one. | |
-| A series never lists a day twice | Its dates are in order with no repeats, and are exactly the days that something landed on. | That the list on the page has just those dates |
-| A month that lacks the day is skipped or clamped as you chose | In each month that has its turn, the day is used if it's there, counting from the end of the month that you chose. If not, skipping gives no date, and clamping gives the day of that kind where the count ran out, if the month has one. Clamping never spills into another month. | |
-| A shift goes the way you chose | Unless "Stay in its month" turns it back, a shifted date is on a working day, passes over no other, and goes before or after as you asked. No working day is nearer than "the nearest", and a tie goes to the earlier one. A shift gives up just if there's no working day within 730 days, on any side that it may go to. | |
-| A date stays in its month | With the box ticked, each date that the page is given is in the month of its planned day, or on the To day of a move that holds it. | That the box sets the clause, and that it's clear in earlier plans |
-| The box only turns back a shift that would leave the month | Such a date goes the other way, to the closest working day, or to the closest free day if it's leaving a taken one. It's dropped just if its month has no such day. Every other shift is as it would be with the box clear. | |
-| Ticking the box and clearing it again changes no date | The plan then has the same series and days off, and the dates follow from those alone. | The same with a reload between |
-| A series keeps clear | No date is on a day listed by a series that it keeps clear of, unless one of your moves or added dates names that day. Its clashes are exactly the days that they share. | That the page sets the clause, which series a reason names, and counting a year's clashes |
-| A date leaves a taken day the way you chose | A date on any other day stays. One on a taken day is canceled just if you chose that. Otherwise it goes to the nearest free day on a side that you allow, and a tie goes to the earlier one. It's dropped just if there's none within 730 days. "Stay in its month" may then turn that shift back, as above. | |
-| Keeping clear only changes that series and those that depend on it | Changing the clause changes nothing else in the plan's series or days off. With the same days off, a series has the same dates unless it, or one that it depends on, has changed. | |
-| Changing that clause and changing it straight back changes no date | The plan then has the same series and days off, and the dates follow from those alone. | The same with a reload between |
-| No series depends on itself | No plan has a loop of following and keeping clear, or names a missing series. That's because it's checked at every change and whenever a plan is read, and the check is proved to let none through. | That the page offers just the choices that it accepts |
-| No good plan is refused for a loop | That check accepts every plan that has no loop, repeated id or missing series. | Reading the rest of a saved plan |
-| A date is only dropped for a reason | A planned date that you didn't move goes where your choices for days off send it, and from there where your choice for taken days does, each within its month if the box is ticked, unless an exception covers its planned day or a day that it shifts to. The exception that's blamed covers that day. Unless you placed it by hand, no date is on a day off that you said to avoid, or on a day that an exception covers. | The wording of the reason, and that a parent's lost day is explained once |
-| Every skipped or shifted date is told of | The entries that a day or a year is given cover each date that passes through it. Two are only told as one if they pass through the same days and end alike. | Which of a parent's lost dates need no reason of their own, and turning the entries into marks and lines |
+| A series never lists a day twice | Its dates are in order with no repeats, and are exactly the days that something landed on. | |
+| A month that lacks the day is skipped or clamped as you chose | If the month has the day, that's used. If not, skipping gives no date, and clamping gives the day of that kind where the count ran out, such as the fourth Friday for the fifth. A month with no day of that kind gets no date. Clamping never spills into another month. | |
+| A shift goes the way you chose | Unless "Stay in its month" turns it back, a date shifts to the closest working day before or after, or to the nearest, as you asked. A tie goes to the earlier one. It gives up just if there's none within 730 days, on any side that it may go to. | |
+| A date stays in its month | With the box ticked, each date is in the month of its planned day, or where you moved it. | |
+| The box only turns back a shift that would leave the month | That shift goes the other way, to the closest working day, or to the closest free day if it's leaving a taken one. It gives up just if the month has no such day. Every other shift is as it would be with the box clear, so one that finds no day within 730 days still drops its date. | |
+| Ticking the box and clearing it again changes no date | The plan then has the same series and days off, and the dates follow from those alone. | |
+| A series keeps clear | No date is on a taken day, unless one of your moves or added dates names that day. Its clashes are exactly its dates on taken days. | |
+| A date leaves a taken day the way you chose | It's canceled just if you chose that. Otherwise it goes to the nearest free day on a side that you allow, unless "Stay in its month" turns it back. A tie goes to the earlier one. It gives up just if there's none within 730 days. Keeping clear shifts no other date. | |
+| Keeping clear only changes that series and those that depend on it | Changing what one series keeps clear of changes no other clause or day off, and no date of a series that doesn't depend on it. | |
+| Changing "Keep clear of" and changing it straight back changes no date | The plan then has the same series and days off, and the dates follow from those alone. | |
+| No series depends on itself | The plan is checked at every change and whenever it's read. That check lets through no loop of following and keeping clear, and no plan that names a missing series. | That the menus offer just the choices that it accepts |
+| No good plan is refused for a loop | That check accepts every plan that has no loop, repeated id or missing series. | |
+| A date is only dropped for a reason | A planned date that you didn't move goes where your choices for days off send it, and then where your choice for taken days does. It's only dropped if those drop it, or if an exception covers its planned day or a day that it shifts to. The exception that's blamed covers that day. | |
+| A date avoids what you ruled out | Unless you placed it by hand, no date is on a day off that you said to avoid, or on a day that an exception skips. | |
+| Every skipped or shifted date is told of | The reasons for a day or a year are given every date that passes through it, and two are only told as one if they pass through the same days and end alike. That leaves out some dates that are lost because the parent's was. | That those are left out just where the parent's day is listed or already explained |
 | One series can hang on another | Each of the parent's listed dates is counted from, where it ended up, and no other day gives a date. A count covers exactly as many days of the kind as it was asked to, and only gives up if 730 days have too few. | |
-| An added date is listed | While it's among the exceptions, it's on its day whatever else is ruled out or taken, or else where it was last moved to, unless that day was then skipped. | That adding or skipping a day makes the right exceptions |
-| Moving a day takes its dates and no others | Moving a listed day puts each of its dates, added ones too, on the To day. Every date of that series with another id stays where it was, and nothing in the plan changes but that series' moves. | That dates on different days never share an id, moving a day that isn't listed, and opening the earlier formats |
-| A moved date stays where you last put it | Days off and taken days don't change a date's id, and neither they nor your choices for them change what a move holds. So the date is listed on the To day whatever they are, unless you've since skipped that very day, the date that it's counted from isn't listed, or an edit has left it without a day. | What a later skip, removal or edit does to a move, apart from the next row, and that editing a series that it only keeps clear of does nothing to one |
-| An edit doesn't hand a move another date | When one hold is followed through an edit, it has its own date and no other while that's there, even under a new day of the month further up. After an edit of its own series that doesn't bring its clause back, it only passes to a date that's planned on the same day. Further down, it never takes the date of another month, or of a day of the month with another number, in the same monthly or yearly pattern. | That a pattern's days have different numbers, finding which was reworded, that a hold does pass to a date on the same day or to its clause when that's back, and that each hold is followed with the right dates |
-| A moved date keeps to a new start or end | When one hold is judged by them, it's stopped if they leave out its last planned day. If they take that in, it isn't, unless some other clause had stopped it. | That each hold is judged, and what's then listed |
+| An added date is listed | It's on its day, whatever else is ruled out or taken. If you move it, it's where you last put it, unless you then skip that day. | |
+| Moving a day takes its dates and no others | Moving a listed day puts each of its dates, added ones too, on the To day. Nothing else in the plan changes, and the series' other dates stay where they were, provided that none has the same id as one that moved. | That dates on different days never share an id, and moving a day that isn't listed |
+| A moved date stays where you last put it | It's listed on the To day whatever the days off, the taken days and your choices for them. That holds unless you've since skipped that very day, the date that it's counted from isn't listed, or an edit of a pattern or a count has stopped the move. | What a later skip or removal does to the move itself, and that editing a series that it only keeps clear of doesn't stop it |
+| An edit doesn't hand a move another date | Only for one moved date, through one edit. While its own date is still there, the move has that and no other. If an edit of its own series takes that away, it can only pass to dates that are planned on the same day, unless the edit brings its clause back. If a monthly or yearly pattern further up is edited, it never passes to another month or another of that pattern's days. **Two edits in a row can give it a second date:** see Limits, and bug 1 in REVIEWS.md. | That each move is put through this step with the right dates, telling which day of the month was edited, and that a move does pass on when it should |
+| A new start or end stops a move whose planned day it leaves out | Only the step that marks a move as stopped. It goes by the date's last planned day, and not by the To day. It clears the mark when the start and end take that day in again, unless another clause had stopped the move. | That each move is put through this step, and which dates are then listed |
 | Changing a pattern or a count and changing it straight back changes no date | | All of it |
 | An event keeps its id, and no two share one | | All of it |
-| A delete takes just what you agreed to | It removes all the series that it's given or none, and no other. The only other change to a series is that those it's told of stop keeping clear of just those. It goes ahead if none of either kind has changed, and what's left passes the check for loops and missing series. | That it's given the series that the question named, and that what's left does pass |
+| A delete takes just what you agreed to | It removes all the series that it's given or none, and no other. The only other change to a series is that those it's told of stop keeping clear of them. It goes ahead if none of those series has changed since, and what's left passes the check for loops and missing series. | That it's given the series that the question named, and that what's left does pass |
 
 That a series is worked out before those that hang on it or keep clear of it is checked on every call.
 
-The readback, the reasons, the figures, the downloads, saving, undo and all that's drawn are only tested. The tests also compare these with slow, separate models:
+The tests compare these with slow, separate models:
 
 - Generated series, each with a follower.
 - Runs of changes to three series, which make and remove every kind of exception, change the days off, edit patterns and counts, keep clear of each other and of a fourth, and save and read back. Their office always opens on some day, and a series never changes between a pattern and a count.
