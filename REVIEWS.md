@@ -38,3 +38,36 @@ README.md names 1 and 4 to 8. It doesn't mention 2 or 3.
 - On the page: the box together with keeping clear, the start of 2000, two tabs that move or delete the same thing, full storage, Ctrl+Z after its button has gone, values left half typed or out of range, and a phone's width.
 - Backups that are cut short, have a loop or repeat an id, and the same one twice. Names with formulas, quotes, markup and Japanese, in both exports.
 - Size: 40 weekly series that keep clear of each other take about a second an edit. A daily series and its follower take about 5 seconds an edit with 600 exceptions, or from 2000 with no working day at all.
+
+## 8 January 2027, a second review, at 2761411
+
+The code is the same as above, so that review's findings stand, and the numbers here go on from its own. Each input starts from the five examples, in 2027, and was seen on the released page in Chromium.
+
+### Bugs
+
+**3. Ctrl+Z after setting a date keeps that change, and takes back an earlier one.**
+
+- Input: Choose Board meeting. Type 3 over the 2 in "Every", and press Enter. Type 30 June 2027 in "Ending", and press Enter. It has 29 January and 30 April. Press Ctrl+Z, and then click any day.
+- Right: The end goes, and the meeting is still every third month, with four dates. That's what the Undo button does, and README.md says that "Ctrl+Z undoes a change".
+- Seen: The end stays. The focus jumps to "Every", which goes back to 2, and the click saves that. The meeting is every second month, on 29 January, 31 March and 28 May, also after a reload. There's no message. The Undo button can bring the 3 back, until a reload.
+- A name is lost in the same way. Rename Payday, step "Every" with the up arrow, press Ctrl+Z and click elsewhere: the interval stays, and the name is "Payday" again.
+- If nothing was typed earlier, Ctrl+Z after setting a date does nothing. Nor does it just after "Duplicate", or while Days off is open.
+
+### For the owner to decide
+
+9. **Should skipping a hand-placed date also drop another payday?** Add Saturday 15 May to Payday, so that May has 14, 15 and 28. Skip 15 May by "Add an exception", and May has only the 28th. If you move 28 May to the 15th and skip that, May has no payday. README.md says that such a skip "acts on that date", but also that a skip covers a planned day, and the 14th was planned on the 15th.
+10. **Should a deadline ever come after the day that it's "before"?** Put Payday on the 1st alone, and tick its box. Make Timesheets due two days before, counting every day, tick its box, and keep it clear of Payday. For the paydays of 4 January and 3 May, timesheets are due on 5 January and 4 May. Each step follows the rules and is on the card, but nothing warns of the result.
+11. **Should a double click on a cross remove two things?** Skip Payday's 15 March, 15 April and 15 June, and double-click the first one's cross. The second goes too, so 15 April is a payday again, with no message. A pattern's days go in twos as well.
+12. **Should an office that works Saturdays get two days off for one holiday?** Work Saturdays, and put Payday on the 25th alone. December's is on the 23rd, since Friday the 24th is "observed" as well. Days off only lists "Sat 25 Dec", and unticking that opens both days.
+13. **Should restoring a backup ask first?** It replaces the plan at once, and says that Undo brings that back. After a reload, the replaced plan is gone for good.
+14. **Should emptying "Ending" remove the end?** Delete its date and press Enter, and the date comes back. Only the cross removes it.
+15. **Should the examples be saved at the first visit?** If you use them unchanged and come back in 2028, they start in 2028, and 2027 has no dates.
+16. **Should an older page refuse a newer plan?** README.md names this limit. Keep Board meeting clear of Payday, and rename Payday in the page from before that clause. In today's page, five board meetings are back on paydays, with no warning.
+
+### What else was tried, with nothing found
+
+- The proved rules, on the released page: 630 random plans of five series, against a separate model in Python. They had every unit, region and choice, counts, keeping clear, the box, closures, skips and added dates, but no moves, in years from 2000 to 2099. The spreadsheets, the holidays, the marks and about 7,000 cards agreed with it, and no event id was repeated.
+- Earlier plans: about 220, made by random moves, closures and edits on the pages of 2ee65c3, dc75c47 and f9f297b. Each opened with the same dates for 2027, and those from f9f297b with the same event ids.
+- Time zones from UTC-11 to UTC+14, the arrow keys across the new year, the list's search, filter and pages, the calendar's print layout, and windows of 320 by 568 and 844 by 390.
+- Choosing another series with a field half entered, impossible dates in the dialogs, and deleting every series.
+- Size: a chain of 30 followers takes 0.2 seconds an edit. A move that holds 732 dates of a daily series' follower takes under 2 seconds an edit.
