@@ -17,7 +17,9 @@ It's written in Stet, whose pages are experimental. It has only been tried in Ch
 - **Stay in its month** turns back a shift that would leave the month, so a payday on Saturday 1 May is on 3 May, and not 30 April.
 - **Click any day** to see why it's in or out, and to skip, move or add it. The arrow keys go from day to day. **Dates and reasons** has the same year as a list.
 - **Days off** sets the work week, the public holidays and your own.
-- **Export** gives a year's dates to a calendar or a spreadsheet, and saves or restores a backup. Ctrl+Z undoes a change.
+- **Export** gives a year's dates to a calendar or a spreadsheet, and saves or restores a backup.
+- **Ctrl+Z** does what Undo does, and **Ctrl+Shift+Z** what Redo does, wherever the focus is, in Days off and a day's card too. In any other dialog, they leave the plan alone.
+- **In a field with typing that doesn't count yet,** Ctrl+Z takes back all of that typing and nothing else, and Ctrl+Shift+Z brings it back. The words in a search box are such typing, and so is a holiday that you haven't added yet.
 
 ## The rules that it keeps
 
@@ -144,7 +146,7 @@ Other generated tests need no model. They follow a move through new days of the 
 
 ## The code
 
-In site/src, rules/ works out the dates, words/ puts them into English, and views/ draws them. saved.stet, viewing.stet and today.stet have the state.
+In site/src, rules/ works out the dates, words/ puts them into English, and views/ draws them. saved.stet, viewing.stet and today.stet have the state. undo_keys.stet hears Ctrl+Z for the whole page, so give any field that shows a saved value its `data-counted`.
 
 A *pattern* or a *link* asks for *slots*. Each slot is settled by itself into an *entry*, which records any shift off a day off, any shift off a taken day, and any exception. A shift that's *turned* went the other way to stay in its month. A *schedule* lists the days that its entries land on, and both the marks and the reasons are read from those entries.
 

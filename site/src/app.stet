@@ -1,8 +1,8 @@
 import widgets/dialog
-import widgets/shortcuts { Command }
 import widgets/toasts
 import widgets/tooltips
 import ./saved
+import ./undo_keys
 import ./viewing
 import ./views/editor { Editor }
 import ./views/readback_card { ReadbackCard }
@@ -10,24 +10,10 @@ import ./views/series_list { SeriesList }
 import ./views/toolbar { Toolbar }
 import ./views/year_view { YearView }
 
-type Shortcut = undo | redo
-
-const commands = [
-  Command { id: Shortcut.undo, label: "Undo", keys: "mod+z" },
-  Command { id: Shortcut.redo, label: "Redo", keys: "mod+shift+z" },
-]
-
 view Page() {
-  var listener = shortcuts.Listener()
   live color = viewing.series?.color else :green
 
-  <div
-    class="page ink-{@color.name}"
-    on.keydown={match @listener.press(event, commands) else return {
-      :undo => saved.undo_change()
-      :redo => saved.redo_change()
-    }}
-  >
+  <div class="page ink-{@color.name}" on.mount={undo_keys.listen()}>
     <header class="bar">
       <h1><img src="/icon.svg" alt="" width="28" height="28"/>"Repeating Date Builder"</h1>
       <Toolbar/>

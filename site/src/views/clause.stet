@@ -55,6 +55,7 @@ pub view DateField(label: Str, date: PlanDate?, on.pick: PlanDate) {
     type="date"
     aria-label={label}
     value={edit @draft}
+    data-counted={date}
     on.keydown={if event.key == "Enter" { finish() } else { @is_typing = true }}
     on.pointerdown={@is_typing = false}
     on.change={if not @is_typing { finish() }}

@@ -1,7 +1,6 @@
 // The clauses that keep one series clear of others.
 import unicode
 import widgets/combobox { MultiSelect, Option }
-import widgets/shortcuts
 import ../rules/clearance { TakenResponse }
 import ../rules/series { Series }
 import ../saved
@@ -18,18 +17,6 @@ pub view ClearClauses(series: Series) {
     saved.change_series(series.id, it => it.keeps_clear.others = copy others)
   }
 
-  // The page's shortcuts leave a text field alone, but the focus stays in this one after a choice.
-  fn undo_from_field(press: KeyEvent) {
-    if not @search.is_empty() { return }
-    match shortcuts.keys_of(press) else return {
-      "mod+z" => saved.undo_change()
-      "mod+shift+z" => saved.redo_change()
-      else => return
-    }
-
-    press.prevent_default()
-  }
-
   if not @sources.is_empty() {
     <Clauses title="Other series">
       <Clause lead="Keep clear of">
@@ -42,7 +29,6 @@ pub view ClearClauses(series: Series) {
             no_options="No other series can be chosen."
             on.search={@search = value}
             on.change={keep_clear_of(value)}
-            on.keydown={undo_from_field(event)}
           />
         </div>
       </Clause>

@@ -68,6 +68,7 @@ view Nameplate(series: Series) {
       placeholder="Name this series"
       autocomplete="off"
       value={series.name}
+      data-counted={series.name}
       on.change={saved.change_series(series.id, it => it.name = copy value)}
     />
     <SeriesMenu series={series}/>

@@ -56,12 +56,19 @@ pub view ExceptionDialog(
         if @kind == :skip_month {
           <MonthMenu label={@kind.first_label} month={@month} on.pick={@month = value}/>
         } else {
-          <input type="date" required value={edit @from}/>
+          <input type="date" required value={edit @from} data-counted={date}/>
         }
       </label>
       if @kind is :pause | :move {
         <label>
-          "To" <input type="date" required autofocus={first_kind == :move} value={edit @to}/>
+          "To"
+          <input
+            type="date"
+            required
+            autofocus={first_kind == :move}
+            value={edit @to}
+            data-counted={date}
+          />
         </label>
       }
       if not @problem.is_empty() { <p class="alert danger" role="alert">{@problem}</p> }

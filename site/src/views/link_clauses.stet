@@ -32,6 +32,7 @@ pub view LinkClauses(id: Int, link: Link) {
       max="99"
       aria-label="Count"
       value={link.count}
+      data-counted={link.count}
       on.change={set_link(id, Link { ..link, count: value })}
     />
     <KindMenu

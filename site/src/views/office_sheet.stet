@@ -10,7 +10,13 @@ import ../words/phrases { plain_date, short_date }
 import ./clause { RemoveButton, WeekdayToggles }
 
 pub view OfficeSheet(on.close) {
-  <dialog.Sheet side={:left} class="office" aria-label="Days off" on.close={on.close()}>
+  <dialog.Sheet
+    side={:left}
+    class="office"
+    aria-label="Days off"
+    data-undoes=""
+    on.close={on.close()}
+  >
     <div class="stack">
       <header>
         <h2>"Days off"</h2>

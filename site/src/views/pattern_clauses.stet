@@ -14,6 +14,7 @@ pub view PatternClauses(id: Int, pattern: Pattern) {
       max="999"
       aria-label="Interval"
       value={pattern.interval}
+      data-counted={pattern.interval}
       on.change={saved.change_series(id, it => it.pattern.interval = value)}
     />
     <select
