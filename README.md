@@ -18,6 +18,7 @@ It's written in Stet, whose pages are experimental. It has only been tried in Ch
 - **Click any day** to see why it's in or out, and to skip, move or add it. The arrow keys go from day to day. **Dates and reasons** has the same year as a list.
 - **Days off** sets the work week, the public holidays and your own.
 - **Export** gives a year's dates to a calendar or a spreadsheet, and saves or restores a backup.
+- **A cross** removes one thing, even at a double click.
 - **Ctrl+Z** does what Undo does, and **Ctrl+Shift+Z** what Redo does, wherever the focus is, in Days off and a day's card too. In any other dialog, they leave the plan alone.
 - **In a field with typing that doesn't count yet,** Ctrl+Z takes back all of that typing and nothing else, and Ctrl+Shift+Z brings it back. The words in a search box are such typing, and so is a holiday that you haven't added yet.
 

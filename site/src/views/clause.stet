@@ -77,6 +77,8 @@ pub view WeekdayToggles(label: Str, chosen: [Weekday], on.pick: List<Weekday>) {
   </div>
 }
 
+// The page only drops the rest of a double click if this button has gone by then. So in a list, its
+// row needs a key that the next row doesn't take over, as it would a bare index.
 pub view RemoveButton(label: Str, on.click) {
   <button class="ghost icon small" aria-label="Remove {label}" on.click={on.click()}>
     <Icon name={icons.x}/>

@@ -8,7 +8,8 @@ pub view ExceptionList(series: Series) {
   var is_adding = false
 
   <ul class="exceptions" tabindex="-1">
-    for i, exception in series.exceptions key i {
+    // An exception has no id, so all the rows are new once one has gone.
+    for i, exception in series.exceptions key (i, series.exceptions.size) {
       is_used = saved.almanac.schedules[series.id].is_changed_by(exception)
       <li>
         <span>

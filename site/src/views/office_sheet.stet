@@ -73,7 +73,7 @@ view PublicHolidays(settings: Office) {
 
 view Closures(closures: [Closure]) {
   <ul class="closures" tabindex="-1">
-    for i, closure in closures key i {
+    for i, closure in closures key (i, closure) {
       <li>
         <div>{closure.name}<br/><small class="muted">{dates_of(closure)}</small></div>
         <RemoveButton

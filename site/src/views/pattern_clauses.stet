@@ -55,7 +55,7 @@ pub view PatternClauses(id: Int, pattern: Pattern) {
 }
 
 view Positions(id: Int, pattern: Pattern) {
-  for i, position in pattern.positions key i {
+  for i, position in pattern.positions key (i, position.number) {
     <Clause lead={if i == 0 { "on the" } else { "and the" }}>
       <PositionMenus number={i + 1} position={position} on.pick={replace_position(id, i, [value])}/>
       if pattern.positions.size > 1 {
