@@ -1,4 +1,5 @@
-import test_tabs { css, open_tab }
+import test_tabs { BrowserTab, css, open_tab }
+import ../moving { restore }
 import ../reading { days_in }
 
 with test_tabs
@@ -33,4 +34,34 @@ test "an office's own holiday is added, unless it's backward, and can be removed
   expect days_in(tab, "December") == "15 23"
   tab.click("Remove Winter break")
   expect days_in(tab, "December") == "15 30"
+}
+
+fn unticked(tab: BrowserTab) -> List<Text> { tab.texts(css(".public label:has(:not(:checked))")) }
+
+test "each country keeps its own ticks, through a reload, a backup and Undo" {
+  set_time_limit(120s)
+  tab = open_tab("/")
+  tab.click("Days off")
+  tab.click("Presidents' Day")
+  tab.click("Christmas Day")
+  tab.type("Public holidays", "England and Wales")
+  expect unticked(tab) == [] and days_in(tab, "August") == "13 27"
+  tab.click("Summer Bank Holiday")
+  expect days_in(tab, "August") == "13 30"
+  tab.type("Public holidays", "None")
+  tab.reload()
+  tab.click("Days off")
+  tab.type("Public holidays", "United States (federal)")
+  expect unticked(tab) == ["Presidents' Day", "Christmas Day"]
+  expect days_in(tab, "February") == "15 26"
+  tab.press("escape")
+  tab.click("Export")
+  tab.click("Save a backup")
+
+  other = restore(tab.downloads()[0].body)
+  other.click("Days off")
+  other.type("Public holidays", "England and Wales")
+  expect unticked(other) == ["Summer Bank Holiday"]
+  other.press("ctrl+z")
+  expect unticked(other) == ["Presidents' Day", "Christmas Day"]
 }
