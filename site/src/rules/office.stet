@@ -40,6 +40,40 @@ pub fn Office.observe(edit self, holiday: Str, is_observed: Bool) {
   if not is_observed { @worked_holidays.push(holiday) }
 }
 
+// Choosing other public holidays and going back gives the same days off, and so the same dates.
+pub proof fn regions_change_back(office: Office, other: Region) {
+  spec back = office.moved_to(other).moved_to(office.region)
+  claim if office.calendar() returns was and back.calendar() returns now { identical(now, was) }
+}
+
+// Nothing changes a region's ticks but a tick that's made while it's chosen.
+pub proof fn regions_keep_their_ticks(
+  office: Office,
+  region: Region,
+  other: Region,
+  holiday: Str,
+  is_observed: Bool,
+) {
+  spec worked = office.moved_to(region).worked_holidays
+  claim if region == office.region { worked == office.worked_holidays }
+  claim office.moved_to(other).moved_to(region).worked_holidays == worked
+  claim if region != office.region {
+    office.observing(holiday, is_observed).moved_to(region).worked_holidays == worked
+  }
+}
+
+fn Office.moved_to(self, region: Region) -> Office {
+  var office = copy self
+  office.move_to(region)
+  office
+}
+
+fn Office.observing(self, holiday: Str, is_observed: Bool) -> Office {
+  var office = copy self
+  office.observe(holiday, is_observed)
+  office
+}
+
 pub fn Office.calendar(self) -> Calendar {
   var names = Map<Day, Text>()
   for closure in @closures {

@@ -1,3 +1,4 @@
+import json
 import ./fixtures { date, on }
 
 test "a holiday that the office works loses its substitute too" {
@@ -58,6 +59,33 @@ test "a closure takes just its own days, up to a year past the calendar's end" (
     span = Span.of_year(year)
     for day in span.first..=span.last {
       expect calendar.is_holiday(day) == closure.covers(days.date_of(day))
+    }
+  }
+}
+
+type Tick = Int where 0 <= it <= 2
+type Step = choose(Region) | tick(Tick, is_observed: Bool) | reload
+
+// Several regions have each of these.
+const shared_names: List<Text> = ["New Year's Day", "Christmas Day", "Labor Day"]
+
+test "a public holiday is a day off unless it was unticked in its own region" (steps: [Step; 12]) {
+  set_time_limit(120s)
+  var office = Office {}, worked = Set<(Region, Text)>()
+  for step in steps {
+    match step {
+      :choose(region) => office.move_to(region)
+      :tick(at, is_observed) => {
+        office.observe(shared_names[at], is_observed)
+        key = (office.region, shared_names[at])
+        if is_observed { _ = worked.swap_remove(key) } else { worked.add(key) }
+      }
+      :reload => office = json.decode<Office>(json.encode(office))
+    }
+
+    calendar = office.calendar()
+    for holiday in office.region.holidays(2027) {
+      expect calendar.is_holiday(holiday.day) == not worked.has((office.region, holiday.name))
     }
   }
 }
