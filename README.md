@@ -16,7 +16,7 @@ It's written in Stet, whose pages are experimental. It has only been tried in Ch
 - **Keep clear of** keeps a series off the days that others have, as in *Board meeting keeps clear of Payday*.
 - **Stay in its month** turns back a shift that would leave the month, so a payday on Saturday 1 May is on 3 May, and not 30 April.
 - **Click any day** to see why it's in or out, and to skip, move or add it. The arrow keys go from day to day. **Dates and reasons** has the same year as a list.
-- **Days off** sets the work week, the public holidays and your own.
+- **Days off** sets the work week, the public holidays and your own. Each country keeps its own ticks while you choose another or "None", even for holidays of the same name, and they're all saved, backed up and undone with the plan.
 - **Export** gives a year's dates to a calendar or a spreadsheet, and saves or restores a backup.
 - **A cross** removes one thing, even at a double click.
 - **Ctrl+Z** does what Undo does, and **Ctrl+Shift+Z** what Redo does, wherever the focus is, in Days off and a day's card too. In any other dialog, they leave the plan alone.
@@ -48,6 +48,7 @@ A date's *planned day* is the one that its pattern or its count gives, before an
 | A date leaves a taken day the way you chose | It's canceled just if you chose that. Otherwise it goes to the nearest free day on a side that you allow, unless "Stay in its month" turns it back. A tie goes to the earlier one. It gives up just if there's none within 730 days. Keeping clear shifts no other date. | |
 | Keeping clear only changes that series and those that depend on it | Changing what one series keeps clear of changes no other clause or day off, and no date of a series that doesn't depend on it. | |
 | Changing "Keep clear of" and changing it straight back changes no date | The plan then has the same series and days off, and the dates follow from those alone. | |
+| Choosing other public holidays and going back changes no date | The days off are then the same. A country's ticks change neither by choosing a country nor by a tick in another. | That a tick opens or closes its holiday |
 | No series depends on itself | The plan is checked at every change and whenever it's read. That check lets through no loop of following and keeping clear, and no plan that names a missing series. | That the menus offer just the choices that it accepts |
 | No good plan is refused for a loop | That check accepts every plan that has no loop, repeated id or missing series. | |
 | A date is only dropped for a reason | A planned date that you didn't move goes where your choices for days off send it, and then where your choice for taken days does. It's only dropped if those drop it, or if an exception covers its planned day or a day that it shifts to. The exception that's blamed covers that day. | |
@@ -70,7 +71,7 @@ The tests compare these with slow, separate models:
 - Generated series, each with a follower.
 - Runs of changes to three series, which make and remove every kind of exception, change the days off, edit patterns and counts, keep clear of each other and of a fourth, and save and read back. Their office always opens on some day, and a series never changes between a pattern and a count.
 - Generated plans in the first format, whose model is of the page that saved them.
-- Generated holidays of the office's own.
+- Generated holidays of the office's own, and runs of choosing countries and ticking their holidays.
 
 Other generated tests need no model. They follow a move through new days of the month, and from a count to a pattern and back, and check that removing what's tagged "changes no date" changes none. They change each kind of clause and change it back, tick "Stay in its month" and clear it, reword and remove days of the month that are often the same, move the start and the end during closures, try loops of following and keeping clear, and compare calendar files' ids.
 
@@ -124,7 +125,7 @@ Other generated tests need no model. They follow a move through new days of the 
 
 ## Limits
 
-- A page from before series could keep clear, or stay in their months, opens a newer plan without that clause, and loses it at the next change.
+- A page from before series could keep clear, or stay in their months, opens a newer plan without that clause, and loses it at the next change. One from before countries kept their ticks loses those of the countries that aren't chosen.
 - Calendar files from before events kept their ids have other ids, so a calendar adds a newer file's events beside theirs. Delete the old ones once.
 - Files from two different plans can share ids, so keep them in different calendars. That includes a series that you add after going back, by Undo or an older backup, to before another was added.
 - A file doesn't take a dropped date out of a calendar. Delete the event there if its date is skipped, canceled, merged with another or given a new id. A date that goes to another year is in that year's file.

@@ -23,16 +23,19 @@ pub data Office {
   work_week: List<Weekday> = [:monday, :tuesday, :wednesday, :thursday, :friday],
   region: Region = :united_states,
   worked_holidays: List<Text> = [],  // The names of the public holidays that it stays open on.
+  worked_elsewhere: Map<Region, List<Text>> = Map(),  // The same, for the other regions.
   closures: List<Closure> = [],
 }
 
 pub Office is Json
 
-// A holiday of the same name can be another day in the new region, so all of them start out
-// observed.
+// A holiday of the same name can be another day in the new region, so each has its own ticks. Only
+// looking at a region leaves the office equal to what it was.
 pub fn Office.move_to(edit self, region: Region) {
+  @worked_elsewhere[@region] = @worked_holidays
+  @worked_holidays = @worked_elsewhere.swap_remove(region) else []
+  @worked_elsewhere.retain((_, names) => not names.is_empty())
   @region = region
-  @worked_holidays.clear()
 }
 
 pub fn Office.observe(edit self, holiday: Str, is_observed: Bool) {

@@ -89,3 +89,12 @@ test "a public holiday is a day off unless it was unticked in its own region" (s
     }
   }
 }
+
+test "an earlier plan's ticks belong to its region" {
+  before = json.decode<Office>(`{"region": "england", "worked_holidays": ["Christmas Day"]}`)
+  var office = copy before
+  office.move_to(:france)
+  expect office.calendar().is_holiday(on("2027-12-25"))
+  office.move_to(:england)
+  expect office == before and not office.calendar().is_holiday(on("2027-12-25"))
+}
