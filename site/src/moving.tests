@@ -202,6 +202,38 @@ test "changing the unit and changing it back loses no payday, even with a reload
   }
 }
 
+test "going back to \"month\" loses no payday, after an end, a skip or a closure" {
+  set_time_limit(120s)
+  tab = open_tab("/")
+  move(tab, "04-30", "04-28")
+  tab.click("Add another day")
+  tab.type("Unit", "day")
+  match each("end", "skip", "closure") {
+    "end" => enter_date(tab, "End", "12-31")
+    "skip" => add_exception(tab, "Skip a date", [("Date", "2027-11-03")])
+    else => {
+      close(tab, "11-03", "11-03")
+      tab.reload()
+    }
+  }
+
+  tab.type("Unit", "month")
+  expect both_in(tab, "April") == ("15 28 30", "12 23 27")
+}
+
+test "going back to \"month\" after a skip loses no deadline" {
+  set_time_limit(120s)
+  tab = open_tab("/")
+  choose(tab, "Timesheets due")
+  move(tab, "04-27", "04-20")
+  choose(tab, "Payday")
+  tab.click("Add another day")
+  tab.type("Unit", "day")
+  add_exception(tab, "Skip a date", [("Date", "2027-11-03")])
+  tab.type("Unit", "month")
+  expect both_in(tab, "April") == ("15 30", "12 20 27")
+}
+
 test "a moved deadline follows its day of the month, whichever menu is touched first" {
   set_time_limit(120s)
   tab = open_tab("/")
