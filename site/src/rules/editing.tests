@@ -3,14 +3,16 @@ import json
 import time { Date }
 import ./calendar { DayKind, Direction }
 import ./clearance { ClearRule, TakenResponse }
+import ./date_id { DateId }
 import ./days { Day, Weekday, date_of, month_of }
 import ./link { Link }
-import ./model { Case, Offset, Small, winter }
+import ./model { Case, Offset, Small, plus, winter }
 import ./moves { add_exception, read_plan }
 import ./office { Closure }
 import ./pattern { Pattern, Unit }
 import ./plan { Plan }
 import ./position { Nth, Position, WhenMissing }
+import ./schedule { Schedule }
 import ./series { Series }
 import ./shift { DayOffRule }
 
@@ -161,6 +163,64 @@ test "while one series is edited, the same clauses always give the same dates" (
     take_clauses(edit plan, earlier.series[0])
     expect all_dates(plan) == all_dates(earlier)
   }
+}
+
+// Anything that can come between two edits.
+type Detour =
+  | menu(Menu)
+  | unit(Unit)
+  | skip(series: Small, Offset)
+  | close(Offset, weeks: Small)
+  | move_on
+  | reload
+
+test "whenever the dates that a move was made for are all there, it has those and no others" (
+  history: History,
+  nth: (Small, Offset),
+  steps: [Detour; 5],
+) {
+  set_time_limit(120s)
+  var plan = history.plan()
+  id = 1 + nth.0 % 3
+  dates = plan.schedule(id).dates
+  if dates.is_empty() { return }
+  var to = winter(1000)
+  add_exception(edit plan, id, :move(date_of(dates[nth.1 % dates.size]), to))
+  made = copy plan
+  var made_for = moved_to(to, plan.schedule(id))
+
+  // A day of the month that's added now may fall with the moved date, and a daily pattern has both.
+  for step in [Detour.menu(:add_day), :unit(:day)] + steps[..] + [Detour.unit(:month)] {
+    match step {
+      :menu(menu) => choose(edit plan, menu)
+      :unit(unit) => choose(edit plan, :unit(unit))
+      :skip(series, day) => add_exception(edit plan, 1 + series % 3, :skip(winter(day)))
+      :close(first, weeks) => close(edit plan, (first, weeks))
+      :move_on => {
+        taken = moved_to(to, plan.schedule(id))
+        if taken.is_empty() { continue }
+        add_exception(edit plan, id, :move(to, plus(to, 7)))
+        (made_for, to) = (taken, plus(to, 7))
+      }
+      :reload => plan = reloaded(plan)
+    }
+
+    expect_just(made_for, to, plan.schedule(id))
+  }
+
+  for series in made.series {
+    take_clauses(edit plan, series)
+    expect_just(made_for, to, plan.schedule(id))
+  }
+}
+
+fn moved_to(to: Date, schedule: Schedule) -> Set<DateId> {
+  Set.of(schedule.entries.filter(it => it.move?.to == to).map(it => it.slot.id))
+}
+
+fn expect_just(made_for: Set<DateId>, to: Date, schedule: Schedule) {
+  planned = Set.of(schedule.entries.filter(it => not it.slot.is_vacant()).map(it => it.slot.id))
+  if made_for.all(it => planned.has(it)) { expect moved_to(to, schedule) == made_for }
 }
 
 type SeriesId = Int where 1 <= it <= 5
