@@ -58,7 +58,8 @@ A date's *planned day* is the one that its pattern or its count gives, before an
 | An added date is listed | It's on its day, whatever else is ruled out or taken. If you move it, it's where you last put it, unless you then skip that day. | |
 | Moving a day takes its dates and no others | Moving a listed day puts each of its dates, added ones too, on the To day. Nothing else in the plan changes, and the series' other dates stay where they were, provided that none has the same id as one that moved. | That dates on different days never share an id, and moving a day that isn't listed |
 | A moved date stays where you last put it | It's listed on the To day whatever the days off, the taken days and your choices for them. That holds unless you've since skipped that very day, the date that it's counted from isn't listed, or an edit of a pattern or a count has stopped the move. | What a later skip or removal does to the move itself, and that editing a series that it only keeps clear of doesn't stop it |
-| An edit doesn't hand a move another date | Only for one moved date, through one edit. While its own date is still there, the move has that and no other. If an edit of its own series takes that away, it can only pass to dates that are planned on the same day, unless the edit brings its clause back. If a monthly or yearly pattern further up is edited, it never passes to another month or another of that pattern's days. **Two edits in a row can give it a second date:** see Limits, and bug 1 in REVIEWS.md. | That each move is put through this step with the right dates, telling which day of the month was edited, and that a move does pass on when it should |
+| A move that's back on the dates that it was made for has no others | A new move records the dates that it takes. Only for one move, through one edit: that record is kept, and if those dates are all there afterward, the move has each of them that has a day, and no other, whatever it had before. | That each move is put through this step with the right dates, and that nothing else spoils its record. What happens if only some are back, or one is reworded, or the date was moved on meanwhile |
+| An edit doesn't hand a move another date | Only for one moved date, through one edit, and before the rule above has its say. While the date that it's on is still there, the move has that and no other. If an edit of its own series takes that away, it can only pass to dates that are planned on the same day, unless the edit brings its clause back. If a monthly or yearly pattern further up is edited, it never passes to another month or another of that pattern's days. | That each move is put through this step with the right dates, telling which day of the month was edited, and that a move does pass on when it should |
 | A new start or end stops a move whose planned day it leaves out | Only the step that marks a move as stopped. It goes by the date's last planned day, and not by the To day. It clears the mark when the start and end take that day in again, unless another clause had stopped the move. | That each move is put through this step, and which dates are then listed |
 | Changing a pattern or a count and changing it straight back changes no date | | All of it |
 | An event keeps its id, and no two share one | | All of it |
@@ -73,7 +74,7 @@ The tests compare these with slow, separate models:
 - Generated plans in the first format, whose model is of the page that saved them.
 - Generated holidays of the office's own, and runs of choosing countries and ticking their holidays.
 
-Other generated tests need no model. They follow a move through new days of the month, and from a count to a pattern and back, and check that removing what's tagged "changes no date" changes none. They change each kind of clause and change it back, tick "Stay in its month" and clear it, reword and remove days of the month that are often the same, move the start and the end during closures, try loops of following and keeping clear, and compare calendar files' ids.
+Other generated tests need no model. They follow a move through new days of the month, from a count to a pattern and back, and through detours of edits, skips, closures and reloads, and check that removing what's tagged "changes no date" changes none. They change each kind of clause and change it back, tick "Stay in its month" and clear it, reword and remove days of the month that are often the same, move the start and the end during closures, try loops of following and keeping clear, and compare calendar files' ids.
 
 ## Keeping clear
 
@@ -103,12 +104,15 @@ Other generated tests need no model. They follow a move through new days of the 
 
 ## Moved dates
 
-- A move belongs to the dates that its From day has when it's made, and takes no other later. From may be the planned day or any day that it shifted to.
+- A move is made for the dates that its From day has at the time. Only an edit of a pattern or a count passes it to any other. From may be the planned day or any day that it shifted to.
 - The date stays on the To day whatever happens to the days off, to the choices for them, or to where the date that it's counted from ends up. That holds even if days off leave its month without the day, or push that day past the start or the end. The day that it would now fall on says that it was moved.
 - If the date that it's counted from is skipped or canceled, so is the moved date.
 - Moving or skipping the day that a hand-placed date is on acts on that date. A date that's moved twice has one move, from the day that it first left. Removing the skip of a moved date puts it back where you'd moved it.
 - From stands for the dates that are listed on that day. If there are none, it stands for those that shifted off it or were dropped there, and failing that, for those that you moved away from it.
 - **If you edit a series' own pattern or count, a move keeps its date just where that's still planned on the same day.** Otherwise it changes no date, until an edit brings back its clause or plans that day again. A series further down keeps its moves through a new count, or a new day of the month.
+- **Whenever an edit leaves all the dates that a move was made for, the move has those and no others,** whatever you changed between, even with a reload. That holds even if days off now plan them on another day.
+- While they aren't all there, a move passes to all that an edit plans on its day, as when you change "month" to "day". But if any of those is a date that it was made for, even under a new count or a reworded day of the month, it passes to just those.
+- A date that you move again has its move made anew, for the dates that it then has. While those aren't there, it goes back to the ones that it was made for earlier. A move in an earlier plan counts as made for the dates that it has when it's opened.
 - **When you edit the start or the end,** a moved date that days off have left without its day is judged by the day on which it was last planned, at the move or at a later edit. If that's outside them, the move changes no date, until they take that day in again.
 - A change to days off may bring back a move that an edit stopped, by giving its date a day again. Say that a closure leaves March without the working day that you moved, and you then choose to skip such months. The move changes no date while the closure is there, and is back on its To day without it.
 - **A move further down follows the day of the month that you're editing,** even if that's the same as another of the series' days on the way. It never passes to that other day. Removing a day stops its moves. The next day that you add takes the place of the last that you removed, so they come back if you make it the same again.
@@ -125,11 +129,10 @@ Other generated tests need no model. They follow a move through new days of the 
 
 ## Limits
 
-- A page from before series could keep clear, or stay in their months, opens a newer plan without that clause, and loses it at the next change. One from before countries kept their ticks loses those of the countries that aren't chosen.
+- A page from before series could keep clear, or stay in their months, opens a newer plan without that clause, and loses it at the next change. One from before countries kept their ticks loses those of the countries that aren't chosen, and it forgets which dates each move was made for.
 - Calendar files from before events kept their ids have other ids, so a calendar adds a newer file's events beside theirs. Delete the old ones once.
 - Files from two different plans can share ids, so keep them in different calendars. That includes a series that you add after going back, by Undo or an older backup, to before another was added.
 - A file doesn't take a dropped date out of a calendar. Delete the event there if its date is skipped, canceled, merged with another or given a new id. A date that goes to another year is in that year's file.
-- A move passes to all that an edit plans on its day. So if you change "month" to "day" or "week", then change an exception, the days off or another series, and only then change it back, a move of one date can take a second on the same day. Undo brings that date back.
 - A name, a number or a date counts at Enter or on leaving its field, so a reload before that loses it.
 - The plan is kept in the browser's local storage, and a browser that's killed can lose a minute of saves. A plan that can't be read is set aside there as "plan.unread" at the next change, with no way to download it. Keep a backup.
 
@@ -154,7 +157,7 @@ A *pattern* or a *link* asks for *slots*. Each slot is settled by itself into an
 
 A series' *sources* are those that it follows or keeps clear of, and are worked out first. Its *clearance* has the taken days, and the free days round them.
 
-Each slot has an *id* that doesn't depend on the days off or the taken days, and a move keeps a *hold* on each id that it took. So add exceptions and read saved plans through rules/moves.stet, which makes the holds. A link gives a slot for each of its parent's entries, even a lost one, so that an edit can tell a skipped date from a clause that has gone.
+Each slot has an *id* that doesn't depend on the days off or the taken days, and a move keeps a *hold* on each id that it has. An edit may pass a hold to another id, so the move also saves the ids that it was *made for*. So add exceptions and read saved plans through rules/moves.stet, which makes the holds. A link gives a slot for each of its parent's entries, even a lost one, so that an edit can tell a skipped date from a clause that has gone.
 
 A plan gives each day of the month a *number*, which is part of its dates' ids. It also saves a *trail*, which has the moves under each wording that the current run of edits has passed through. An event's id is made from its date's id as that's saved, so a change to that layout changes them all.
 

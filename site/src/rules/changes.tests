@@ -73,6 +73,9 @@ type Steps = List<Step> where it.size <= 16
 // A date has the same name as the one that it's counted from.
 type Name = on(Date) | in_month(YearMonth, Position) | added(series: Int, day: Date, number: Int)
 
+// A date of one series, by its name and its count.
+type Key = (Name, Link?)
+
 // Where a date was moved to. `from` is the day that it was first taken from, and `made` tells when.
 data Put {
   series: Int,
@@ -81,6 +84,7 @@ data Put {
   from: Date,
   to: Date,
   made: Int,
+  made_for: List<List<Key>>,   // Its move's dates, as it was made and each time it was moved on.
   planned: Date,               // As of the move, or of the latest edit.
   is_unplanned: Bool = false,  // An edit, and not days off, took its day away.
   is_outside: Bool = false,    // That edit was of the start or the end.
@@ -237,25 +241,53 @@ fn Model.move(edit self, id: Int, from: Date, to: Date) {
     taken = tracks.filter(it => it.natural.has(from) or it.put?.from == from)
   }
 
-  @release(id, taken, from)
   puts = taken.map(track => Put {
     series: id,
     name: track.name,
     link: @link_of(id, track.name),
-    from: if track.put is some(put) and put.to == from { put.from } else { from },
+    from: track.first_left(from),
     to,
     made: @named.size,
+    made_for: @made_for(id, taken.filter(it => it.first_left(from) == track.first_left(from))),
     planned: track.natural.first() else track.put?.planned else panic("a date has a day or a move"),
   })
 
+  @release(id, taken, from)
+
   // Those that first left the same day make one move.
   @puts += puts.sorted_by(put => puts.find_where(it => it.from == put.from) else 0)
+}
+
+fn Track.first_left(self, from: Date) -> Date {
+  if @put is some(put) and put.to == from { put.from } else { from }
+}
+
+fn Put.key(self) -> Key { (@name, @link) }
+
+fn Put.shares_move(self, other: Put) -> Bool { @made == other.made and @from == other.from }
+
+// What its move is still made for, once these dates have been parted from it.
+fn Put.made_for_all_but(self, parted: [Put]) -> List<List<Key>> {
+  gone = parted.filter(it => @shares_move(it))
+  @made_for
+    .map(keys => keys.filter(key => not gone.any(it => is_same_date(it.name, key.0))))
+    .filter(keys => not keys.is_empty())
+}
+
+// A move is made for these dates, and for any that they were standing in for.
+fn Model.made_for(self, id: Int, taken: [Track]) -> List<List<Key>> {
+  keys = taken.map(it => (it.name, @link_of(id, it.name)))
+  staying = @puts.filter(it => not keys.has(it.key()))
+  older = Map.of(taken.filter_map(it => it.put), it => ((it.made, it.from), it)).values()
+  older.flat_map(it => it.made_for_all_but(staying)) + [keys]
 }
 
 // Forgets these dates' moves, and any move from this day that changes no date.
 fn Model.release(edit self, id: Int, freed: [Track], from: Date) {
   names = freed.map(it => (it.name, @link_of(id, it.name)))
   in_use = @tracks(id).filter_map(it => it.put).map(it => (it.from, it.made))
+  parted = @puts.filter(it => it.series == id and names.has(it.key()))
+  for edit put in @puts { put.made_for = put.made_for_all_but(parted) }
   @puts.retain(put => {
     is_idle = put.from == from and not in_use.has((from, put.made))
     put.series != id or not (is_idle or names.has((put.name, put.link)))
@@ -285,8 +317,10 @@ fn Model.set_skipped(edit self, id: Int, day: Date, is_skipped: Bool) {
 
 // Adding a day again gives the same date back, unless that one has been moved away.
 fn Model.add(edit self, id: Int, day: Date) {
+  puts = @puts.filter(it => it.series == id)
+  moved = puts.map(it => it.key()) + puts.flat_map(it => it.made_for).flat_map(keys => keys)
   var number = 0
-  while @puts.any(it => it.series == id and it.name == :added(id, day, number)) { number += 1 }
+  while moved.any(it => it.0 == :added(id, day, number)) { number += 1 }
   @added[(id, :added(id, day, number))] = day
 }
 
@@ -425,6 +459,10 @@ fn Model.follow_edit(edit self, before: Model, edited: Int) {
         ]
       }
 
+      own = heirs.filter(
+        heir => put.made_for.any(keys => keys.any(it => is_same_date(it.0, heir.name)))
+      )
+      if not own.is_empty() { heirs = own }
       heirs.map(heir => Put {
         ..put,
         name: heir.name,
@@ -434,7 +472,33 @@ fn Model.follow_edit(edit self, before: Model, edited: Int) {
         is_outside: heir.natural.is_empty() and put.is_outside,
       })
     })
+
+    @put_back(id, later)
   }
+}
+
+// Whenever the dates that a move was made for are all there, it has those and no others.
+fn Model.put_back(edit self, id: Int, tracks: [Track]) {
+  days = Map.of(tracks, it => ((it.name, @link_of(id, it.name)), it.natural.first()))
+  var puts = List<Put>()
+  for put in @puts {
+    if puts.any(it => it.shares_move(put)) { continue }
+    whole = @puts.filter(it => it.shares_move(put))
+    own = put.made_for.last_where(keys => put.series == id and keys.all(it => days.has(it)))
+    puts += match own {
+      none => whole
+      some(keys) => keys.map(key => whole.last_where(it => it.key() == key) else Put {
+        ..put,
+        name: key.0,
+        link: key.1,
+        planned: days[key] else put.planned,
+        is_unplanned: days[key] is none,
+        is_outside: false,
+      })
+    }
+  }
+
+  @puts = puts
 }
 
 // A new start or end judges a moved date by the day that it was last planned on.
@@ -473,6 +537,10 @@ fn Model.name_brought_back(self, before: Model, name: Name) -> Name {
   (older, newer) = (before.case.numbered_positions(), @case.numbered_positions())
   is_back = not newer.has(position) and newer.has(other) and not older.has(other)
   if is_back { :in_month(month, other) } else { name }
+}
+
+fn is_same_date(one: Name, other: Name) -> Bool {
+  one == other or is_same_month_and_day(one, other)
 }
 
 fn is_same_month_and_day(one: Name, other: Name) -> Bool {

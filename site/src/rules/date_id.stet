@@ -35,6 +35,11 @@ pub fn DateId.shares_month_and_day(self, other: DateId) -> Bool {
   @root == other.root and month == other_month and day.number == other_day.number
 }
 
+// Whether both go back to one date, whatever the count, and however its day of the month is worded.
+pub fn DateId.is_akin_to(self, other: DateId) -> Bool {
+  @shares_origin(other) or @shares_month_and_day(other)
+}
+
 // An edit that rewords one of a series' days of the month.
 pub data NewDay { series: Int, from: Position, to: Position } where from.number == to.number
 

@@ -194,7 +194,12 @@ test "whenever the dates that a move was made for are all there, it has those an
     match step {
       :menu(menu) => choose(edit plan, menu)
       :unit(unit) => choose(edit plan, :unit(unit))
-      :skip(series, day) => add_exception(edit plan, 1 + series % 3, :skip(winter(day)))
+      :skip(series, day) => {
+        // Skipping the day that a date left takes its move back, which is no detour.
+        exceptions = copy plan.series[id - 1].exceptions
+        if exceptions.any(it => it is :moved(move) and move.from == winter(day)) { continue }
+        add_exception(edit plan, 1 + series % 3, :skip(winter(day)))
+      }
       :close(first, weeks) => close(edit plan, (first, weeks))
       :move_on => {
         taken = moved_to(to, plan.schedule(id))

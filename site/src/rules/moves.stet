@@ -1,5 +1,6 @@
 // Adds exceptions to a plan. A person names a day, and a move takes the dates that it then has.
 import json
+import ./date_id { DateId }
 import ./days { Day, PlanDate }
 import ./entry { Entry }
 import ./exception { Exception, Move }
@@ -109,6 +110,10 @@ fn moves_of(taken: [Entry], from: PlanDate, to: PlanDate) -> List<Exception> {
     }
   }
 
+  claim every made in result {
+    made is :moved(move) and move.own_dates().last() == move.holds.map(it => it.id)
+  }
+
   claim every entry in taken {
     entry.slot.cause is :orphaned(_) or any made in result { made.moves(entry.slot) }
   }
@@ -123,9 +128,20 @@ fn moves_of(taken: [Entry], from: PlanDate, to: PlanDate) -> List<Exception> {
   }
 
   firsts.map(first => {
-    holds = taken.filter(it => first_left(it, from) == first).map(hold_on)
-    Exception.moved(Move { from: first, to, holds })
+    dates = taken.filter(it => first_left(it, from) == first)
+    Exception.moved(Move { from: first, to, holds: dates.map(hold_on), made_for: made_for(dates) })
   })
+}
+
+// A date that's moved on may be standing in for those that its older move was made for.
+fn made_for(taken: [Entry]) -> List<List<DateId>> {
+  ids = taken.map(it => it.slot.id)
+  var earlier = List<List<DateId>>()
+  for move in Set.of(taken.filter_map(it => it.move)) {
+    earlier += move.keeping(move.holds.filter(it => ids.has(it.id))).made_for
+  }
+
+  earlier.filter(it => it != ids) + [ids]
 }
 
 fn first_left(entry: Entry, from: PlanDate) -> PlanDate {
@@ -219,7 +235,7 @@ fn left_of(made: Exception, freed: [Entry], from: PlanDate, schedule: Schedule) 
   holds = move.holds.filter(hold => not freed.any(it => it.slot.id == hold.id))
   is_emptied = holds.is_empty() and not move.holds.is_empty()
   if is_emptied or (move.from == from and not schedule.is_changed_by(made)) { return none }
-  Exception.moved(Move { ..move, holds })
+  Exception.moved(move.keeping(holds))
 }
 
 // Skipping the day that a date was moved from is a change of mind, so long as the skip will catch
@@ -239,11 +255,11 @@ fn add_skip(edit exceptions: List<Exception>, date: PlanDate) {
   put_last(edit exceptions, :skip(date))
 }
 
-// The new date gets an id that no move holds.
+// The new date gets an id that no move holds, or was made for.
 fn add_extra(edit exceptions: List<Exception>, date: PlanDate) {
   if not extras_left_on(date, exceptions).is_empty() { return }
   var made = Exception.extra(date), number = 0
-  while is_moved(made, exceptions) {
+  while is_moved(made, exceptions) or is_awaited(made, exceptions) {
     number += 1
     made = :extra_again(date, number)
   }
@@ -258,6 +274,11 @@ fn extras_left_on(date: PlanDate, exceptions: [Exception]) -> List<Exception> {
 
 fn is_moved(extra: Exception, exceptions: [Exception]) -> Bool {
   extra.added_slot() is some(slot) and exceptions.any(it => it.moves(slot))
+}
+
+fn is_awaited(extra: Exception, exceptions: [Exception]) -> Bool {
+  extra.added_slot() is some(slot)
+    and exceptions.any(it => it is :moved(move) and move.made_for.any(ids => ids.has(slot.id)))
 }
 
 // Reads a saved plan or a backup. The first format kept moves as they were entered.

@@ -136,6 +136,88 @@ test "going back by way of other units and weekdays loses no date" {
   expect plan.series[0].pattern.weekdays == [:friday]
 }
 
+// The skip ends the run of edits, so the trail can't tell the way back.
+fn Plan.try_daily(edit self, between: fn(edit Plan)) {
+  @revise(payday, it => it.pattern.unit = :day)
+  @skip(payday, "11-03")
+  between(edit self)
+  self = read_plan(json.encode(self)) else panic("it opens")
+  @revise(payday, it => it.pattern.unit = :month)
+}
+
+test "two dates of one day each come back to their own move" {
+  var plan = example_plan(2027)
+  plan.move(payday, "04-30", "04-28")
+  plan.revise(payday, it => it.pattern.add_position())
+  plan.move(payday, "04-30", "04-26")
+  plan.try_daily(_ => {})
+  expect plan.days(payday, 4) == "15 26 28"
+}
+
+test "a move that was made for two dates comes back to both, or to the one that's left" {
+  var plan = paid_on([Position { nth: 30 }, last_day])
+  plan.move(payday, "04-30", "04-28")
+  plan.revise(payday, it => it.pattern.positions.push(last_working_day))
+  if each(false, true) { plan.revise(payday, it => it.pattern.positions.remove(1)) }
+  plan.try_daily(_ => {})
+  expect plan.days(payday, 4) == "28 30"
+  plan.revise(payday, it => _ = it.pattern.positions.pop())
+  expect plan.days(payday, 4) == "28"
+}
+
+test "a move takes no second date after its day or its count has been reworded" {
+  var plan = example_plan(2027)
+  plan.move(timesheets, "04-27", "04-20")
+  plan.revise(payday, it => it.pattern.add_position())
+  if each(false, true) {
+    plan.revise(payday, it => it.pattern.positions[1].kind = :working_day)
+  } else {
+    plan.revise(timesheets, it => it.link = Link { parent: payday, kind: :day })
+  }
+
+  plan.try_daily(_ => {})
+  expect plan.days(timesheets, 4) == "12 20 27"
+}
+
+test "a move that's moved on during a detour still comes back to its own date" {
+  var plan = example_plan(2027)
+  plan.move(payday, "04-30", "04-28")
+  plan.revise(payday, it => it.pattern.add_position())
+  plan.try_daily(it => it.move(payday, "04-28", "05-03"))
+  expect plan.days(payday, 4) == "15 30" and plan.days(payday, 5) == "3 14 28"
+}
+
+test "a move comes back to its date, though days off have since planned that on another day" {
+  var plan = paid_on([last_working_day])
+  plan.move(payday, "04-30", "04-20")
+  plan.try_daily(it => it.close("04-29", "04-30"))
+  expect plan.days(payday, 4) == "20"
+}
+
+test "a move that was made for a daily date still passes to all that's planned on its day" {
+  var plan = paid_on([Position { nth: 30 }, last_day])
+  plan.try_daily(it => it.move(payday, "04-30", "04-28"))
+  expect plan.days(payday, 4) == "28"
+}
+
+test "a day that's added again isn't the date that an older move was made for" {
+  var plan = example_plan(2027)
+  add_exception(edit plan, payday, :extra(date("2027-03-17")))
+  plan.move(payday, "03-17", "03-18")
+  plan.revise(payday, it => it.remove_exception(:extra(date("2027-03-17"))))
+  plan.try_daily(it => it.skip(payday, "11-04"))
+  add_exception(edit plan, payday, :extra(date("2027-03-17")))
+  plan.revise(payday, it => it.pattern.end = date("2027-12-31"))
+  expect plan.days(payday, 3) == "15 17 30"
+}
+
+test "a move in an earlier plan counts as made for the dates that it has" {
+  var plan = second_format(`{"nth": 15}, LAST`)
+  plan.revise(payday, it => it.pattern.positions.push(Position { nth: 30 }))
+  plan.try_daily(_ => {})
+  expect plan.days(payday, 4) == "15 28 30" and plan.days(timesheets, 3) == "8 24 25"
+}
+
 test "going back doesn't undo an exception that was made or removed on the way" {
   var plan = example_plan(2027)
   plan.move(payday, "03-15", "03-17")

@@ -318,8 +318,7 @@ pub fn Series.carry_moves(
   old_exceptions = copy @exceptions
   for edit made in @exceptions {
     if edit made is :moved(move) {
-      holds = move.holds.flat_map(it => it.through_edit(old_slots, new_slots, is_own_edit, new_day))
-      move.holds = Map.of(holds, it => (it.id, it)).values()  // Several may pass to one date.
+      move = move.through_edit(old_slots, new_slots, is_own_edit, new_day)
     }
   }
 
