@@ -181,6 +181,42 @@ test "the list and the readback own up to a move that has no date" {
   expect tab.has_text(css(".small-print"), "15 March 2027 moves to 17 March 2027.")
 }
 
+fn expect_one_move(tab: BrowserTab, sentence: Str) {
+  expect exceptions(tab) == [sentence] and tab.is_visible("Remove “{sentence}”")
+  expect tab.has_text(css(".small-print"), ". {sentence}.")
+}
+
+test "the readback and the list name the day that a moved deadline is now planned on" {
+  set_time_limit(120s)
+  tab = open_tab("/")
+  tab.click("Remove the 15th day")
+  tab.type("Position 1", "last")
+  choose(tab, "Timesheets due")
+  move(tab, "04-27", "04-20")
+  choose(tab, "Payday")
+  tab.type("Position 1", "first")
+  choose(tab, "Timesheets due")
+  expect days_in(tab, "March") == "" and days_in(tab, "April") == "20 27"
+  expect_one_move(tab, "29 March 2027 moves to 20 April 2027")
+  choose(tab, "Payday")
+  tab.type("Position 1", "last")
+  choose(tab, "Timesheets due")
+  expect_one_move(tab, "27 April 2027 moves to 20 April 2027")
+}
+
+test "a closure changes the day that a move names, but a shift through that day doesn't" {
+  set_time_limit(120s)
+  tab = open_tab("/")
+  move(tab, "05-14", "05-12")
+  expect_one_move(tab, "14 May 2027 moves to 12 May 2027")
+  choose(tab, "Timesheets due")
+  move(tab, "03-10", "03-08")
+  close(tab, "03-15", "03-15")
+  expect_one_move(tab, "9 March 2027 moves to 8 March 2027")
+  click_day(tab, "2027-03-08")
+  expect tab.attribute("Remove the exception", "data-tip") == "9 March 2027 moves to 8 March 2027"
+}
+
 test "an added date that has been moved isn't said to change no date" {
   tab = open_tab("/")
   add_exception(tab, "Add a date", [("Date", "2027-03-17")])
