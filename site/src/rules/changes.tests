@@ -2,7 +2,7 @@
 // series, of which each hangs on the one before, and a fourth that's only there to keep clear of.
 import json
 import time { Date, YearMonth }
-import ../words/phrases { plain_date }
+import ../words/phrases { listed, plain_date }
 import ../words/readback { small_print }
 import ./calendar { DayKind, Direction }
 import ./clearance { ClearRule, TakenResponse }
@@ -568,17 +568,28 @@ fn take_clauses(edit plan: Plan, edit model: Model, wanted: Model) {
   }
 }
 
+// A move names each of its dates by From if it passes through that, and else by its planned day.
 fn Model.moves_made(self, id: Int) -> Set<Text> {
-  Set.of(@tracks(id).filter_map(track => {
-    (from, to) = (try track.put?.from, try track.landing)
-    if from == to { return none }
-    some("{plain_date(from.day_number())} moves to {plain_date(to.day_number())}")
+  tracks = @tracks(id)
+  Set.of(tracks.filter_map(track => {
+    (put, to) = (try track.put, try track.landing)
+    dates = tracks.filter(it => it.put is some(other) and other.shares_move(put))
+    var named = Set.of(dates.filter_map(it => if it.natural.has(put.from) {
+      put.from
+    } else {
+      it.natural.first()
+    }))
+
+    if named.is_empty() { named.add(put.from) }
+    if named == Set.of([to]) { return none }
+    days = listed(named.map(it => it.day_number()).sorted().map(it => plain_date(it)))
+    some("{days} {if named.size == 1 { "moves" } else { "move" }} to {plain_date(to.day_number())}")
   }))
 }
 
 fn Plan.moves_read_back(self, id: Int) -> Set<Text> {
   text = small_print(@series[id - 1], @schedule(id), self)
-  Set.of(text.split('.').list().filter(it => it.contains("moves")).map(it => "{it.trim()}"))
+  Set.of(text.split('.').list().filter(it => it.contains(" move")).map(it => "{it.trim()}"))
 }
 
 fn Plan.change(edit self, id: Int, make_change: fn(edit Series)) {
