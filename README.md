@@ -61,6 +61,7 @@ A date's *planned day* is the one that its pattern or its count gives, before an
 | A move that's back on the dates that it was made for has no others | A new move records the dates that it takes. Only for one move, through one edit: that record is kept, and if those dates are all there afterward, the move has each of them that has a day, and no other, whatever it had before. | That each move is put through this step with the right dates, and that nothing else spoils its record. What happens if only some are back, or one is reworded, or the date was moved on meanwhile |
 | An edit doesn't hand a move another date | Only for one moved date, through one edit, and before the rule above has its say. While the date that it's on is still there, the move has that and no other. If an edit of its own series takes that away, it can only pass to dates that are planned on the same day, unless the edit brings its clause back. If a monthly or yearly pattern further up is edited, it never passes to another month or another of that pattern's days. | That each move is put through this step with the right dates, telling which day of the month was edited, and that a move does pass on when it should |
 | A new start or end stops a move whose planned day it leaves out | Only the step that marks a move as stopped. It goes by the date's last planned day, and not by the To day. It clears the mark when the start and end take that day in again, unless another clause had stopped the move. | That each move is put through this step, and which dates are then listed |
+| The readback names the date that moves | Each day that's found for a move is one that a date of its own is planned on or shifts to. Each of its dates that has a planned day passes through one of them. | That From is preferred to the planned day, and the wording |
 | Changing a pattern or a count and changing it straight back changes no date | | All of it |
 | An event keeps its id, and no two share one | | All of it |
 | A delete takes just what you agreed to | It removes all the series that it's given or none, and no other. The only other change to a series is that those it's told of stop keeping clear of them. It goes ahead if none of those series has changed since, and what's left passes the check for loops and missing series. | That it's given the series that the question named, and that what's left does pass |
@@ -119,6 +120,7 @@ Other generated tests need no model. They follow a move through new days of the 
 - While two days of the month are the same, they're still two dates, each with its own moves. A day that both land on is listed once.
 - **Changing a clause and changing it straight back changes no date in any series,** even with a reload between. That holds after any number of edits of one series, until you edit another's pattern or count, add a series, or change an exception or the days off. The clauses have to read as before, so put back a count that "Follows" has reset, or a "15th" that a weekday has made "fifth".
 - The readback only says that a date moves if it does. A move with no date "changes no date", there and in the list of exceptions, and one that's moved back is "kept in place".
+- **Both name a moved date by its From day while it's still planned there or shifts there, and otherwise by the day on which it's now planned.** If a move has several such days, each is named, and if it has none, From is. If the only one is its To day, it's "kept in place".
 - Plans and backups in the first format, where a move only named two days, open with the same dates. Each move then holds the dates that it was moving. So do those in the second format, which knew a day of the month by its wording. If two days were the same when that was saved, a move of one has both.
 
 ## Calendar files

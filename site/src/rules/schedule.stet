@@ -3,7 +3,7 @@ import ./calendar { Calendar }
 import ./clearance { Clearance }
 import ./days { Day, Span, is_ascending }
 import ./entry { Entry, settle, settle_added }
-import ./exception { Exception }
+import ./exception { Exception, Move }
 import ./shift { DayOffRule }
 import ./slot { Slot }
 
@@ -88,6 +88,30 @@ pub fn Schedule.has(self, day: Day) -> Bool {
 
 pub fn Schedule.is_changed_by(self, made: Exception) -> Bool {
   @entries.any(it => it.is_changed_by(made))
+}
+
+// The days that a move takes its dates from, in order. That's its From day for a date that still
+// passes through it, and the planned day for any other that has one.
+pub fn Schedule.days_left_by(self, move: Move) -> List<Day> {
+  // No day is named unless a date of this move would fall there, and no date goes unnamed.
+  claim every day in result {
+    any entry in @entries { entry.move == move and entry.falls_on(day) }
+  }
+
+  claim every entry in @entries {
+    if entry.move == move and not entry.slot.is_vacant() {
+      any day in result { entry.falls_on(day) }
+    }
+  }
+
+  from: Day = move.from.day_number()
+  var days = List<Day>()
+  for entry in @entries {
+    if entry.move != move or entry.slot.is_vacant() { continue }
+    insert_once(edit days, if entry.falls_on(from) { from } else { entry.slot.day })
+  }
+
+  days
 }
 
 // Lists the entries that pass through these days, with counted ones in their parent's order. Those

@@ -24,7 +24,7 @@ pub view DayActions(day: Day, series_id: Int) {
   <div class="row">
     schedule = saved.almanac.schedules[series_id]
     if deciding_exception(schedule, day) is some(made) {
-      <button class="small" data-tip={exception_name(made)} on.click={remove(made)}>
+      <button class="small" data-tip={exception_name(made, schedule)} on.click={remove(made)}>
         "Remove the exception"
       </button>
     } else if schedule.has(day) {

@@ -10,14 +10,15 @@ pub view ExceptionList(series: Series) {
   <ul class="exceptions" tabindex="-1">
     // An exception has no id, so all the rows are new once one has gone.
     for i, exception in series.exceptions key (i, series.exceptions.size) {
-      is_used = saved.almanac.schedules[series.id].is_changed_by(exception)
+      schedule = saved.almanac.schedules[series.id]
+      (name, is_used) = (exception_name(exception, schedule), schedule.is_changed_by(exception))
       <li>
         <span>
-          {exception_name(exception)}
+          {name}
           if not is_used { " " <span class="badge warning">"changes no date"</span> }
         </span>
         <RemoveButton
-          label="“{exception_name(exception)}”"
+          label="“{name}”"
           on.click={saved.change_series(series.id, it => it.remove_exception(exception))}
         />
       </li>

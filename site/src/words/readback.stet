@@ -125,29 +125,41 @@ table taken_outcome(response: TakenResponse) -> Str {
 // An exception's name says what was asked for. This says what came of it.
 fn effect(exception: Exception, schedule: Schedule) -> Text {
   match exception {
-    :moved(move) if not schedule.is_changed_by(exception) => "{attempt(move)} changes no date."
+    :moved(move) if not schedule.is_changed_by(exception) =>
+      "{attempt(move, schedule)} changes no date."
     :moved(move) if not schedule.entries.any(it => it.exception == exception) =>
-      "{attempt(move)} leaves it on a day that you've since skipped."
+      "{attempt(move, schedule)} leaves it on a day that you've since skipped."
     :skip(date) if schedule.has(date.day_number()) =>
-      "{exception_name(exception)}, apart from a date that's placed there by hand."
-    else => "{exception_name(exception)}."
+      "{exception_name(exception, schedule)}, apart from a date that's placed there by hand."
+    else => "{exception_name(exception, schedule)}."
   }
 }
 
-fn attempt(move: Move) -> Text {
-  (from, to) = (plain_date(move.from.day_number()), plain_date(move.to.day_number()))
-  if from == to { "Keeping {from} in place" } else { "Moving {from} to {to}" }
+fn attempt(move: Move, schedule: Schedule) -> Text {
+  (from, to) = (days_left(move, schedule), plain_date(move.to.day_number()))
+  if from == [to] { "Keeping {to} in place" } else { "Moving {listed(from)} to {to}" }
 }
 
-pub fn exception_name(exception: Exception) -> Text {
+fn move_name(move: Move, schedule: Schedule) -> Text {
+  (from, to) = (days_left(move, schedule), plain_date(move.to.day_number()))
+  if from == [to] { return "{to} is kept in place" }
+  "{listed(from)} {if from.size == 1 { "moves" } else { "move" }} to {to}"
+}
+
+// A move that has no date with a planned day is known by its From day.
+fn days_left(move: Move, schedule: Schedule) -> List<Text> {
+  days = schedule.days_left_by(move)
+  if days.is_empty() { [plain_date(move.from.day_number())] } else { days.map(plain_date) }
+}
+
+pub fn exception_name(exception: Exception, schedule: Schedule) -> Text {
   match exception {
     :skip(date) => "Not on {plain_date(date.day_number())}"
     :pause(first, last) =>
       "Not from {plain_date(first.day_number())} to {plain_date(last.day_number())}"
     :skip_month(month) => "Never in {month_name(month)}"
-    :moved(move) if move.from == move.to => "{plain_date(move.to.day_number())} is kept in place"
-    :move(from, to) | :moved(Move { from, to, .. }) =>
-      "{plain_date(from.day_number())} moves to {plain_date(to.day_number())}"
+    :move(from, to) => move_name(Move { from, to, holds: [] }, schedule)
+    :moved(move) => move_name(move, schedule)
     :extra(date) | :extra_again(date, _) => "Also on {plain_date(date.day_number())}"
   }
 }

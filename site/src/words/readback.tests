@@ -3,6 +3,7 @@ import ../rules/fixtures { date }
 import ../rules/keeping_clear { board, keep_clear, payday, team }
 import ../rules/link { Link }
 import ../rules/moves { add_exception }
+import ../rules/office { Closure }
 
 test "the example's headlines" {
   plan = example_plan(2027)
@@ -68,6 +69,34 @@ test "each exception is read back as it turned out" {
     "Moving 1 June 2027 to 15 June 2027 changes no date",
     "A date that's placed by hand stays where it's put.",
   ]
+}
+
+// Timesheets due has two dates on 27 April, since Payday is on the 30th and the last working day.
+test "a move names each day that its dates are now planned on, and From if there's none" {
+  var plan = example_plan(2027)
+  var paydays = copy plan.series[0]
+  paydays.pattern.positions[0] = Position { nth: 1, kind: :working_day, is_from_end: true }
+  paydays.days_off.on_holiday = :later
+  plan.put(paydays)
+  (to, skipped, sentence) = each(
+    ("04-20", "", "26 April 2027 and 27 April 2027 move to 20 April 2027"),
+    (
+      "04-20",
+      "04-20",
+      "Moving 26 April 2027 and 27 April 2027 to 20 April 2027 leaves it on a day",
+    ),
+    ("04-20", "05-03", "26 April 2027 moves to 20 April 2027"),
+    ("04-26", "05-03", "26 April 2027 is kept in place"),
+    ("04-20", "04-29 05-03", "Moving 27 April 2027 to 20 April 2027 changes no date"),
+  )
+  add_exception(edit plan, 2, :move(date("2027-04-27"), date("2027-{to}")))
+  day_off = date("2027-04-30")
+  plan.office.closures.push(Closure { name: "Break", first: day_off, last: day_off })
+  for day in skipped.words() {
+    add_exception(edit plan, if day == to { 2 } else { payday }, :skip(date("2027-{day}")))
+  }
+
+  expect small_print(plan.series[1], plan.schedule(2), plan).contains(". {sentence}")
 }
 
 test "the readback names the series to keep clear of, and the choice" {

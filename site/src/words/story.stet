@@ -20,7 +20,8 @@ pub fn story(entry: Entry, series: Series, almanac: Almanac, year: Int) -> List<
   }
 
   if entry.exception is some(made) and entry.landing() is none {
-    sentences.push("Your exception “{exception_name(made)}” skips it.")
+    name = exception_name(made, almanac.schedules[series.id])
+    sentences.push("Your exception “{name}” skips it.")
   }
 
   if entry.landing() is some(day) and almanac.schedules[series.id].clashes.has(day) {
