@@ -108,7 +108,7 @@ Other generated tests need no model. They follow a move through new days of the 
 - A move is made for the dates that its From day has at the time. Only an edit of a pattern or a count passes it to any other. From may be the planned day or any day that it shifted to.
 - The date stays on the To day whatever happens to the days off, to the choices for them, or to where the date that it's counted from ends up. That holds even if days off leave its month without the day, or push that day past the start or the end. The day that it would now fall on says that it was moved.
 - If the date that it's counted from is skipped or canceled, so is the moved date.
-- Moving or skipping the day that a hand-placed date is on acts on that date. A date that's moved twice has one move, from the day that it first left. Removing the skip of a moved date puts it back where you'd moved it.
+- Moving or skipping the day that a hand-placed date is on acts on that date. **A skip also covers any date that was planned on that day,** even if you'd placed another there by hand. So if you add Saturday 15 May and then skip it, the payday that shifted from there to the 14th goes too. A date that's moved twice has one move, from the day that it first left. Removing the skip of a moved date puts it back where you'd moved it.
 - From stands for the dates that are listed on that day. If there are none, it stands for those that shifted off it or were dropped there, and failing that, for those that you moved away from it.
 - **If you edit a series' own pattern or count, a move keeps its date just where that's still planned on the same day.** Otherwise it changes no date, until an edit brings back its clause or plans that day again. A series further down keeps its moves through a new count, or a new day of the month.
 - **Whenever an edit leaves all the dates that a move was made for, the move has those and no others,** whatever you changed between, even with a reload. That holds even if days off now plan them on another day.
@@ -135,6 +135,12 @@ Other generated tests need no model. They follow a move through new days of the 
 - Calendar files from before events kept their ids have other ids, so a calendar adds a newer file's events beside theirs. Delete the old ones once.
 - Files from two different plans can share ids, so keep them in different calendars. That includes a series that you add after going back, by Undo or an older backup, to before another was added.
 - A file doesn't take a dropped date out of a calendar. Delete the event there if its date is skipped, canceled, merged with another or given a new id. A date that goes to another year is in that year's file.
+- "Add another day" can add a day that the series already has, such as a second "last day". Until you change it, it lists that day again where you'd moved the first one away.
+- When you change a weekly series' weekday, a move further down can depend on which you click first. Clearing the old weekday first can keep it, where choosing the new one first leaves it changing no date. Only that follower's own readback and exceptions say so.
+- A date that's counted "before" another can end up after it, with no warning, if it keeps clear of that series and stays in its month. Its card has each step.
+- An office that works Saturdays gets two days off for a United States holiday on a Saturday, since the Friday is "observed" too. Days off only lists the Saturday, and unticking that opens both.
+- Restoring a backup replaces the plan without asking. Undo brings the old one back, but not after a reload.
+- The examples aren't saved until your first change. If you leave them as they are and come back in a later year, they start in that year, and the earlier one has no dates.
 - A name, a number or a date counts at Enter or on leaving its field, so a reload before that loses it.
 - The plan is kept in the browser's local storage, and a browser that's killed can lose a minute of saves. A plan that can't be read is set aside there as "plan.unread" at the next change, with no way to download it. Keep a backup.
 
