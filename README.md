@@ -113,7 +113,7 @@ Other generated tests need no model. They follow a move through new days of the 
 - **If you edit a series' own pattern or count, a move keeps its date just where that's still planned on the same day.** Otherwise it changes no date, until an edit brings back its clause or plans that day again. A series further down keeps its moves through a new count, or a new day of the month.
 - **Whenever an edit leaves all the dates that a move was made for, the move has those and no others,** whatever you changed between, even with a reload. That holds even if days off now plan them on another day.
 - While they aren't all there, a move passes to all that an edit plans on its day, as when you change "month" to "day". But if any of those is a date that it was made for, even under a new count or a reworded day of the month, it passes to just those.
-- A date that you move again has its move made anew, for the dates that it then has. While those aren't there, it goes back to the ones that it was made for earlier. A move in an earlier plan counts as made for the dates that it has when it's opened.
+- A date that you move again has its move made anew, for the dates that it then has. While those aren't there, it goes back to the ones that it was made for earlier. An earlier plan didn't record this, so its move counts as made for the dates that it has when it's opened, and before that, for those that it had when the plan's last run of edits began.
 - **When you edit the start or the end,** a moved date that days off have left without its day is judged by the day on which it was last planned, at the move or at a later edit. If that's outside them, the move changes no date, until they take that day in again.
 - A change to days off may bring back a move that an edit stopped, by giving its date a day again. Say that a closure leaves March without the working day that you moved, and you then choose to skip such months. The move changes no date while the closure is there, and is back on its To day without it.
 - **A move further down follows the day of the month that you're editing,** even if that's the same as another of the series' days on the way. It never passes to that other day. Removing a day stops its moves. The next day that you add takes the place of the last that you removed, so they come back if you make it the same again.

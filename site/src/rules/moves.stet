@@ -285,6 +285,7 @@ fn is_awaited(extra: Exception, exceptions: [Exception]) -> Bool {
 pub fn read_plan(text: Str) -> Plan? {
   var plan = try json.try_decode<Plan>(text)
   plan.number_old_positions()
+  plan.recall_old_moves()
   for series in plan.sources_first() {
     if not series.exceptions.any(it => it is :move(_, _)) { continue }
     exceptions = with_holds(series.exceptions, plan.schedule(series.id).entries)

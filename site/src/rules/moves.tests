@@ -218,6 +218,19 @@ test "a move in an earlier plan counts as made for the dates that it has" {
   expect plan.days(payday, 4) == "15 28 30" and plan.days(timesheets, 3) == "8 24 25"
 }
 
+test "an earlier plan's move finds its date, if it was saved during or after a try of \"day\"" {
+  var plan = example_plan(2027)
+  plan.move(payday, "04-30", "04-28")
+  plan.revise(payday, it => it.pattern.add_position())
+  for unit in [Unit.day, :month][..each(1, 2)] { plan.revise(payday, it => it.pattern.unit = unit) }
+  dates = plan.schedule(payday).dates
+  plan = read_plan(json.encode(plan).replace(`"made_for"`, `"unknown"`)) else panic("it opens")
+  expect plan.schedule(payday).dates == dates and read_plan(json.encode(plan)) == plan
+  if each(false, true) { plan.revise(payday, it => it.pattern.unit = :month) }
+  plan.try_daily(_ => {})
+  expect plan.days(payday, 4) == "15 28 30"
+}
+
 test "going back doesn't undo an exception that was made or removed on the way" {
   var plan = example_plan(2027)
   plan.move(payday, "03-15", "03-17")

@@ -194,6 +194,15 @@ pub fn Plan.number_old_positions(edit self) {
   _ = @adopt(all)
 }
 
+pub fn Plan.recall_old_moves(edit self) {
+  var all = copy @series
+  if edit @trail is some(trail) {
+    for edit series in all { trail.recall_moves(edit series) }
+  }
+
+  _ = @adopt(all)
+}
+
 // Changing what a series keeps clear of, and changing it straight back, leaves the same series and
 // days off. The dates follow from those alone.
 pub proof fn keeping_clear_changes_back(plan: Plan, at: Size, rule: ClearRule) {
