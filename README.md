@@ -77,6 +77,8 @@ The tests compare these with slow, separate models:
 
 Other generated tests need no model. They follow a move through new days of the month, from a count to a pattern and back, and through detours of edits, skips, closures and reloads, and check that removing what's tagged "changes no date" changes none. They change each kind of clause and change it back, tick "Stay in its month" and clear it, reword and remove days of the month that are often the same, move the start and the end during closures, try loops of following and keeping clear, and compare calendar files' ids.
 
+Page tests press both undo keys after changes in each field, from every control that Tab reaches and in every dialog, and double-click every cross that removes something.
+
 ## Keeping clear
 
 - A series may keep clear of any number of others. A day is *taken* if one of those lists it, however it got there. A *free* day is a working day that isn't taken.
@@ -174,4 +176,5 @@ The page uses Stet's data table, tree view, undo, uploads, icons, dialogs, toast
 - **extra/data_table, for the months.** They're grids of buttons, with nothing to sort or filter.
 - **extra/panes.** The editor has one useful width, and on a phone the two halves interleave.
 - **extra/sortable.** The series are arranged by what they hang on.
+- **widgets/shortcuts' Listener.** It leaves Ctrl+Z to the browser in a field, and doesn't hear it in a dialog, so the page only uses that widget to name the keys.
 - **widgets/combobox, for the other menus.** Each is a fixed list, for which a plain select does, and seven weekdays fit as toggles.
