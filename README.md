@@ -161,7 +161,7 @@ Page tests press both undo keys after changes in each field, from every control 
 
 ## The code
 
-In site/src, rules/ works out the dates, words/ puts them into English, and views/ draws them. saved.stet, viewing.stet and today.stet have the state. undo_keys.stet hears Ctrl+Z for the whole page, so give any field that shows a saved value its `data-counted`.
+In site/src, rules/ works out the dates, words/ puts them into English, and views/ draws them. saved.stet, viewing.stet and today.stet have the state. undo_keys.stet hears Ctrl+Z for the whole page, so give any field that shows a saved value its `data-counted`. It sends a field an input event, which is the page's only use of the browser's Navigation port.
 
 A *pattern* or a *link* asks for *slots*. Each slot is settled by itself into an *entry*, which records any shift off a day off, any shift off a taken day, and any exception. A shift that's *turned* went the other way to stay in its month. A *schedule* lists the days that its entries land on, and both the marks and the reasons are read from those entries.
 

@@ -50,7 +50,7 @@ action step(is_redo: Bool, focused: HTMLInputElement?) {
 
   if document.query_selector("dialog[open]:not([data-undoes])") is not none { return }
   if focused is some(field) {
-    // Until a field has been left, it may keep its old value from before the step.
+    // Until a field has been left, it may hold back the value that this step gives it.
     field.blur()
     field.focus()
     await next_draw()
@@ -67,6 +67,7 @@ fn has_typing(field: HTMLInputElement) -> Bool {
   field.value != counted(field) or field.validity.bad_input
 }
 
+// A field's var only follows an input event. Stet counts sending any event as browser.Navigation.
 fn enter(field: HTMLInputElement, text: Str) {
   field.value = text
   _ = await field.dispatch_event(Event("input", bubbles: true))
