@@ -113,9 +113,9 @@ Page tests press both undo keys after changes in each field, from every control 
 - Moving or skipping the day that a hand-placed date is on acts on that date. **A skip also covers any date that was planned on that day,** even if you'd placed another there by hand. So if you add Saturday 15 May and then skip it, the payday that shifted from there to the 14th goes too. A date that's moved twice has one move, from the day that it first left. Removing the skip of a moved date puts it back where you'd moved it.
 - From stands for the dates that are listed on that day. If there are none, it stands for those that shifted off it or were dropped there, and failing that, for those that you moved away from it.
 - **If you edit a series' own pattern or count, a move keeps its date just where that's still planned on the same day.** Otherwise it changes no date, until an edit brings back its clause or plans that day again. A series further down keeps its moves through a new count, or a new day of the month.
-- **Whenever an edit leaves all the dates that a move was made for, the move has those and no others,** whatever you changed between, even with a reload. That holds even if days off now plan them on another day.
+- **Whenever the dates that a move was made for are all there after an edit, it has those and no others,** whatever you changed between, even with a reload. That holds even if days off now plan them on another day.
 - While they aren't all there, a move passes to all that an edit plans on its day, as when you change "month" to "day". But if any of those is a date that it was made for, even under a new count or a reworded day of the month, it passes to just those.
-- A date that you move again has its move made anew, for the dates that it then has. While those aren't there, it goes back to the ones that it was made for earlier. An earlier plan didn't record this, so its move counts as made for the dates that it has when it's opened, and before that, for those that it had when the plan's last run of edits began.
+- A date that you move again has its move made anew, for the dates that it then has. While those aren't there, it goes back to the ones that it was made for earlier. An earlier plan didn't record what a move was made for, so it counts as made for the dates that it has when it's opened, and before that, for those that it had when the plan's last run of edits began.
 - **When you edit the start or the end,** a moved date that days off have left without its day is judged by the day on which it was last planned, at the move or at a later edit. If that's outside them, the move changes no date, until they take that day in again.
 - A change to days off may bring back a move that an edit stopped, by giving its date a day again. Say that a closure leaves March without the working day that you moved, and you then choose to skip such months. The move changes no date while the closure is there, and is back on its To day without it.
 - **A move further down follows the day of the month that you're editing,** even if that's the same as another of the series' days on the way. It never passes to that other day. Removing a day stops its moves. The next day that you add takes the place of the last that you removed, so they come back if you make it the same again.
