@@ -9,9 +9,10 @@ import ./clearance { ClearRule, TakenResponse }
 import ./days { Weekday }
 import ./entry { Entry }
 import ./exception { Exception }
+import ./fixtures { change, dates_of, reloaded }
 import ./link { Link }
 import ./model { Case, Offset, Small, WorkDays, plus, winter }
-import ./moves { add_exception, read_plan }
+import ./moves { add_exception }
 import ./office { Office }
 import ./pattern { Pattern, Unit }
 import ./plan { Plan }
@@ -561,7 +562,7 @@ fn take_clauses(edit plan: Plan, edit model: Model, wanted: Model) {
 
     if model == before { continue }
     model.take_edit(before, id)
-    plan.change(id, it => {
+    change(edit plan, id, it => {
       it.link = model.links[id - 1]
       if id == 1 { it.pattern = model.case.pattern(model.last) }
     })
@@ -592,14 +593,6 @@ fn Plan.moves_read_back(self, id: Int) -> Set<Text> {
   Set.of(text.split('.').list().filter(it => it.contains(" move")).map(it => "{it.trim()}"))
 }
 
-fn Plan.change(edit self, id: Int, make_change: fn(edit Series)) {
-  var series = copy @series[id - 1]
-  make_change(edit series)
-  @put(series)
-}
-
-fn Plan.listed(self, id: Int) -> List<Date> { @schedule(id).dates.map(days.date_of) }
-
 fn Plan.entries_on(self, id: Int, date: Date) -> List<Entry> {
   @schedule(id).entries.filter(it => it.landing().map(days.date_of) == date)
 }
@@ -608,8 +601,8 @@ fn Plan.entries_on(self, id: Int, date: Date) -> List<Entry> {
 fn check_tags(plan: Plan, id: Int) {
   schedule = plan.schedule(id)
   var tidied = copy plan
-  tidied.change(id, it => it.exceptions.retain(made => schedule.is_changed_by(made)))
-  expect tidied.listed(id) == plan.listed(id)
+  change(edit tidied, id, it => it.exceptions.retain(made => schedule.is_changed_by(made)))
+  expect dates_of(tidied, id) == dates_of(plan, id)
 }
 
 // The proofs about moving a day rely on this: dates on different days never share an id.
@@ -632,8 +625,8 @@ fn check_run(case: Case, length: Offset, steps: [Step]) {
   var plan = model.case.plan()
   plan.office = case.office()
   plan.put(Series { ..plan.series[1], id: 3 })
-  plan.change(3, it => it.hang_on(2))
-  plan.change(1, it => {
+  change(edit plan, 3, it => it.hang_on(2))
+  change(edit plan, 1, it => {
     it.pattern.end = model.last
     it.exceptions = []
   })
@@ -659,25 +652,25 @@ fn check_run(case: Case, length: Offset, steps: [Step]) {
         to = model.pick(id, target)
         if from == to { continue }  // The page refuses this.
         model.move(id, from, to)
-        before = plan.listed(id)
+        before = dates_of(plan, id)
         add_exception(edit plan, id, :move(from, to))
 
         // Whatever the model says, moving a listed day neither adds nor loses another.
         if before.has(from) {
-          expect Set.of(plan.listed(id)) == Set.of(before.filter(it => it != from) + [to])
+          expect Set.of(dates_of(plan, id)) == Set.of(before.filter(it => it != from) + [to])
         }
 
         // Nor does moving any other day bring a date back, though it takes that day's skip away.
-        expect plan.listed(id).all(it => it == to or before.has(it))
+        expect dates_of(plan, id).all(it => it == to or before.has(it))
       }
       :skip(id, target) => {
         day = model.pick(id, target)
         model.skip(id, day)
-        before = plan.listed(id)
+        before = dates_of(plan, id)
         add_exception(edit plan, id, :skip(day))
 
         // A skipped day is gone, and its date turns up nowhere else.
-        expect plan.listed(id).all(it => it != day and before.has(it))
+        expect dates_of(plan, id).all(it => it != day and before.has(it))
       }
       :add(id, target) => {
         day = model.pick(id, target)
@@ -699,18 +692,18 @@ fn check_run(case: Case, length: Offset, steps: [Step]) {
         if all.is_empty() { continue }
         for made in all.filter(it => reads_alike(it, all[nth % all.size])) {
           model.remove(id, made)
-          plan.change(id, it => it.remove_exception(made))
+          change(edit plan, id, it => it.remove_exception(made))
         }
       }
       :save => {
-        reopened = read_plan(json.encode(plan)) else panic("a saved plan opens")
+        reopened = reloaded(plan)
         expect reopened == plan
         plan = reopened
       }
-      :revise(change) => {
+      :revise(revision) => {
         before_edit = copy model
         var wanted = copy model
-        wanted.revise(change)
+        wanted.revise(revision)
         take_clauses(edit plan, edit model, wanted)
       }
       :revert => take_clauses(edit plan, edit model, before_edit)
@@ -723,16 +716,18 @@ fn check_run(case: Case, length: Offset, steps: [Step]) {
       :work(days) => model.case.work_days = days
       :choose(rules) => {
         model.case.rules = rules
-        for id in 1..=3 { plan.change(id, it => it.days_off = rules[min(id, 2) - 1]) }
+        for id in 1..=3 {
+          change(edit plan, id, it => it.days_off = rules[min(id, 2) - 1])
+        }
       }
       :keep_clear(id, clearing) => {
         model.clear_rules[id - 1] = clearing.rule_for(id)
-        plan.change(id, it => it.keeps_clear = clearing.rule_for(id))
+        change(edit plan, id, it => it.keeps_clear = clearing.rule_for(id))
       }
       :rival(weekdays) => {
         if weekdays != model.rival_days { model.run = none }
         model.rival_days = weekdays
-        plan.change(rival, it => it.pattern.weekdays = weekdays)
+        change(edit plan, rival, it => it.pattern.weekdays = weekdays)
       }
     }
 
@@ -740,7 +735,7 @@ fn check_run(case: Case, length: Offset, steps: [Step]) {
     if not is_edit and plan.series.map(it => it.exceptions) != exceptions { model.run = none }
     plan.office = model.case.office()
     for id in 1..=3 {
-      expect Set.of(plan.listed(id)) == Set.of(model.listed(id))
+      expect Set.of(dates_of(plan, id)) == Set.of(model.listed(id))
       expect plan.moves_read_back(id) == model.moves_made(id)
     }
   }
@@ -824,18 +819,18 @@ test "a move further down stays with its month's date, through any new days and 
   monthly = Case { ..case, unit: :month, interval: 1, start: 0 }
   var plan = monthly.plan()
   plan.office = case.office()
-  plan.change(1, it => it.pattern.positions.truncate(1))
-  plan.change(1, it => it.pattern.end = winter(120))
-  dates = plan.listed(2)
+  change(edit plan, 1, it => it.pattern.positions.truncate(1))
+  change(edit plan, 1, it => it.pattern.end = winter(120))
+  dates = dates_of(plan, 2)
   if dates.is_empty() { return }
   (from, to) = (dates[nth % dates.size], winter(400))
   months = plan.entries_on(2, from).map(month_behind)
   add_exception(edit plan, 2, :move(from, to))
 
   for (position, start, end) in edits {
-    plan.change(1, it => it.pattern.positions = [Position { ..position, number: 1 }])
-    plan.change(1, it => it.pattern.start = winter(start % 60))
-    plan.change(1, it => it.pattern.end = winter(120 - end % 60))
+    change(edit plan, 1, it => it.pattern.positions = [Position { ..position, number: 1 }])
+    change(edit plan, 1, it => it.pattern.start = winter(start % 60))
+    change(edit plan, 1, it => it.pattern.end = winter(120 - end % 60))
     paid = plan.schedule(1).entries.filter(it => it.landing() is not none).map(month_behind)
     expect plan.entries_on(2, to).map(month_behind) == paid.filter(it => months.has(it))
   }
@@ -854,21 +849,21 @@ test "between a count and a pattern, a move keeps to its planned day, and outlas
   set_time_limit(120s)
   var plan = case.plan()
   plan.office = case.office()
-  for id in 1..=2 { plan.change(id, it => it.pattern.end = winter(150)) }
+  for id in 1..=2 { change(edit plan, id, it => it.pattern.end = winter(150)) }
   var links: List<Link?> = [none, plan.series[1].link]
   if is_counted_first { links.reverse() }
-  plan.change(2, it => it.link = links[0])
-  dates = plan.listed(2)
+  change(edit plan, 2, it => it.link = links[0])
+  dates = dates_of(plan, 2)
   if dates.is_empty() { return }
   (from, to) = (dates[nth % dates.size], winter(400))
   planned = plan.entries_on(2, from).map(it => it.slot.day)
   add_exception(edit plan, 2, :move(from, to))
-  moved = plan.listed(2)
+  moved = dates_of(plan, 2)
 
-  plan.change(2, it => it.link = links[1])
+  change(edit plan, 2, it => it.link = links[1])
   same_day =
     plan.schedule(2).entries.filter(it => not it.slot.is_vacant() and planned.has(it.slot.day))
   expect plan.entries_on(2, to) == same_day
-  plan.change(2, it => it.link = links[0])
-  expect plan.listed(2) == moved
+  change(edit plan, 2, it => it.link = links[0])
+  expect dates_of(plan, 2) == moved
 }

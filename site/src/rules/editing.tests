@@ -1,125 +1,18 @@
 // States the rules for edits with no model, by comparing one plan's dates with another's.
-import json
 import time { Date }
-import ./calendar { DayKind, Direction }
 import ./clearance { ClearRule, TakenResponse }
 import ./date_id { DateId }
 import ./days { Day, Weekday, date_of, month_of }
-import ./link { Link }
+import ./fixtures { change, dates_of, reloaded, stay_in_month }
+import ./histories { History, Menu, choose, close_weeks, positions }
 import ./model { Case, Offset, Small, plus, winter }
-import ./moves { add_exception, read_plan }
-import ./office { Closure }
+import ./moves { add_exception }
 import ./pattern { Pattern, Unit }
 import ./plan { Plan }
-import ./position { Nth, Position, WhenMissing }
+import ./position { Nth, Position }
 import ./schedule { Schedule }
 import ./series { Series }
 import ./shift { DayOffRule }
-
-// These often fall on one day, and days off can take some of them away.
-const positions = [
-  Position { nth: 1, is_from_end: true },
-  Position { nth: 31 },
-  Position { nth: 1, is_from_end: true, kind: :working_day },
-  Position { nth: 21, kind: :working_day },
-]
-
-// What one control does to a series.
-pub type Menu =
-  | unit(Unit)
-  | interval(Small)
-  | weekdays(List<Weekday>)
-  | month(Offset)
-  | day(at: Small, position: Small)
-  | add_day
-  | remove_day(at: Small)
-  | when_missing(WhenMissing)
-  | start(Offset)
-  | end(Offset)
-  | follows(is_last: Bool, parent: Small)
-  | count(is_last: Bool, Small, DayKind, Direction)
-
-pub fn change(edit plan: Plan, id: Int, make_change: fn(edit Series)) {
-  var series = copy plan.series[id - 1]
-  make_change(edit series)
-  plan.put(series)
-}
-
-fn Menu.series(self) -> Int {
-  if self is :follows(is_last, _) | :count(is_last, _, _, _) { 2 + Int(is_last) } else { 1 }
-}
-
-pub fn choose(edit plan: Plan, menu: Menu) {
-  change(edit plan, menu.series(), it => {
-    size = it.pattern.positions.size
-    match menu {
-      :unit(unit) => it.pattern.unit = unit
-      :interval(interval) => it.pattern.interval = interval
-      :weekdays(weekdays) => it.pattern.weekdays = weekdays
-      :month(offset) => it.pattern.month = winter(offset).month
-      :day(at, position) => it.pattern.positions[at % size] = positions[position - 1]
-      :add_day => it.pattern.add_position()
-      :remove_day(at) => if size > 1 { it.pattern.positions.remove(at % size) }
-      :when_missing(choice) => it.pattern.when_missing = choice
-      :start(offset) => it.pattern.start = winter(offset)
-      :end(offset) => it.pattern.end = winter(120 - offset)
-      :follows(_, parent) => it.hang_on(if parent < it.id { parent } else { none })
-      :count(_, count, kind, direction) =>
-        it.link = it.link.map(link => Link { ..link, count, kind, direction })
-    }
-  })
-}
-
-// What a plan of three series has been through. Each begins by hanging on the one before.
-pub data History {
-  case: Case,
-  position: Small,
-  moves: [[Offset; 2]; 3],
-  closure: (Offset, Small),
-  menus: [Menu?; 2],
-  on_taken: [TakenResponse?; 2],  // For those that keep clear of the first series.
-}
-
-// Each move has a To day of its own, so the dates show which of them has what.
-pub fn History.plan(self) -> Plan {
-  var plan = Case { ..@case, unit: :month, interval: 1, start: 0, skipped: [] }.plan()
-  plan.office = Case { ..@case, work_days: max(@case.work_days, 5) }.office()
-  plan.put(Series { ..plan.series[1], id: 3 })
-  change(edit plan, 3, it => it.hang_on(2))
-  for at, picks in @moves {
-    change(edit plan, at + 1, it => {
-      it.pattern.positions = [positions[@position - 1]]
-      it.pattern.end = winter(120)
-    })
-
-    dates = plan.schedule(at + 1).dates
-    if dates.is_empty() { continue }
-    for nth, pick in picks {
-      to = winter(300 + 200 * at + 50 * nth)
-      add_exception(edit plan, at + 1, :move(date_of(dates[pick % dates.size]), to))
-    }
-  }
-
-  for at, choice in @on_taken {
-    on_taken = choice else continue
-    change(edit plan, at + 2, it => it.keeps_clear = ClearRule { others: [1], on_taken })
-  }
-
-  choose(edit plan, :add_day)
-  close(edit plan, @closure)
-  for menu in @menus { choose(edit plan, menu else continue) }
-  plan
-}
-
-pub fn close(edit plan: Plan, closure: (Offset, Small)) {
-  (first, weeks) = closure
-  last = winter(first + 7 * weeks)
-  plan.office.closures.push(Closure { name: "Break", first: winter(first), last })
-}
-
-pub fn reloaded(plan: Plan) -> Plan {
-  read_plan(json.encode(plan)) else panic("a saved plan opens")
-}
 
 fn all_dates(plan: Plan) -> Map<Int, List<Day>> {
   schedules = plan.schedules(plan.office.calendar())
@@ -200,7 +93,7 @@ test "whenever the dates that a move was made for are all there, it has those an
         if exceptions.any(it => it is :moved(move) and move.from == winter(day)) { continue }
         add_exception(edit plan, 1 + series % 3, :skip(winter(day)))
       }
-      :close(first, weeks) => close(edit plan, (first, weeks))
+      :close(first, weeks) => close_weeks(edit plan, first, weeks)
       :move_on => {
         taken = moved_to(to, plan.schedule(id))
         if taken.is_empty() { continue }
@@ -274,16 +167,16 @@ test "a ticked box keeps dates in their months, and clearing it again changes no
   set_time_limit(120s)
   var plan = history.plan()
   id = 1 + nth % 3
-  change(edit plan, id, it => it.days_off.stays_in_month = false)
+  stay_in_month(edit plan, id, is_ticked: false)
   before = copy plan
-  change(edit plan, id, it => it.days_off.stays_in_month = true)
+  stay_in_month(edit plan, id)
   for entry in plan.schedule(id).entries {
     day = entry.landing() else continue
     expect month_of(day) == month_of(entry.slot.day) or entry.move?.to == date_of(day)
   }
 
   var back = reloaded(plan)
-  change(edit back, id, it => it.days_off.stays_in_month = false)
+  stay_in_month(edit back, id, is_ticked: false)
   expect all_dates(back) == all_dates(before)
 }
 
@@ -336,11 +229,11 @@ test "a move further down has the date of its own day of the month, and never an
         choose(edit plan, :remove_day(at))
         if rows.size > 1 { rows.remove(at % rows.size) }
       }
-      :end_the_run => close(edit plan, (120, 1))
+      :end_the_run => close_weeks(edit plan, 120, 1)
     }
 
     plan = reloaded(plan)
-    expect Set.of(plan.schedule(2).dates.map(date_of))
+    expect Set.of(dates_of(plan, 2))
       == Set.of(rows.map(row => row.moved_to else row.counted(january)))
   }
 }
@@ -389,7 +282,7 @@ test "after a new start or end, a moved date is listed just if they take in its 
     match step {
       :start(offset) => series.pattern.start = winter(offset)
       :end(offset) => series.pattern.end = winter(92 - offset)
-      :close(first, weeks) => close(edit plan, (first, weeks))
+      :close(first, weeks) => close_weeks(edit plan, first, weeks)
       :reopen => plan.office.closures.clear()
     }
 
@@ -401,7 +294,7 @@ test "after a new start or end, a moved date is listed just if they take in its 
     plan = reloaded(plan)
     planned = planned_day(plan) else planned
     is_within = series.pattern.span().has(planned.day_number())
-    expect plan.schedule(1).dates.map(date_of) == [winter(300)].filter(_ => is_within)
+    expect dates_of(plan, 1) == [winter(300)].filter(_ => is_within)
   }
 }
 

@@ -2,9 +2,8 @@
 // slow model of how the page worked then.
 import json
 import time { Date }
-import ./days { date_of }
 import ./exception { Exception }
-import ./fixtures { without_numbers }
+import ./fixtures { dates_of, opened, without_numbers }
 import ./model { Case, Offset, Small, WorkDays, plus, winter }
 import ./moves { read_plan }
 import ./plan { Plan }
@@ -96,8 +95,6 @@ fn OldSeries.dates(self) -> List<Date> {
   dates
 }
 
-fn Plan.listed(self, id: Int) -> Set<Date> { Set.of(@schedule(id).dates.map(date_of)) }
-
 test "a plan in the first format opens with its dates, and its moves then outlast days off" (
   case: Case,
   draws: [[Draw; 6]; 2],
@@ -120,15 +117,15 @@ test "a plan in the first format opens with its dates, and its moves then outlas
   first.put(Series { ..drawn[0], pattern: case.pattern(last), exceptions: parent.exceptions })
   first.put(Series { ..drawn[1], exceptions: follower.exceptions })
 
-  var plan = read_plan(without_numbers(first)) else panic("it opens")
-  expect plan.listed(1) == Set.of(parent.dates())
-  expect plan.listed(2) == Set.of(follower.dates())
+  var plan = opened(without_numbers(first))
+  expect Set.of(dates_of(plan, 1)) == Set.of(parent.dates())
+  expect Set.of(dates_of(plan, 2)) == Set.of(follower.dates())
   expect read_plan(json.encode(plan)) == plan
 
   (work_days, holidays, days_off) = later
   plan.office = Case { ..case, work_days, holidays }.office()
   plan.put(Series { ..plan.series[1], days_off })
-  listed = plan.listed(1)
+  listed = Set.of(dates_of(plan, 1))
   expect planned
     .filter_map(it => parent.landing(it))
     .all(((day, is_moved)) => not is_moved or listed.has(day))

@@ -1,9 +1,9 @@
 import ./days { Span }
 import ./example { example_plan }
 import ./exception { Exception }
-import ./fixtures { date, on, written }
+import ./fixtures { change, date, keep_clear, move, on, timesheets, written }
 import ./link { Link }
-import ./moves { add_exception, read_plan }
+import ./moves { read_plan }
 import ./pattern { Pattern }
 import ./position { Position }
 
@@ -68,23 +68,17 @@ test "a day that the parent lost has one reason, and a day that it still lists h
 
   plan.put(Series { ..plan.series[0], pattern, exceptions: exceptions[..] })
   plan.put(Series { ..plan.series[2], link: Link { parent: 2 } })
-  add_exception(edit plan, 2, :move(date("2027-04-27"), date("2027-04-20")))
+  move(edit plan, timesheets, "04-27", "04-20")
   (id, lost) = each((2, "2027-02-26"), (3, "2027-02-23"))
   gaps = plan.schedule(id).touching(Span.of_year(2027)).filter(it => it.slot.is_vacant())
   expect gaps.map(it => it.slot.cause) == [:orphaned(on(lost))]
 }
 
-fn Plan.keep_clear(edit self, id: Int, others: [Int]) -> Bool {
-  var series = copy @series[id - 1]
-  series.keeps_clear.others = others
-  @put(series)
-}
-
 test "a series can't keep clear of itself, of one that depends on it or of nothing" {
   var plan = example_plan(2027)
-  expect plan.keep_clear(3, [2]) and plan.keep_clear(2, [1])
+  expect keep_clear(edit plan, 3, [2]) and keep_clear(edit plan, 2, [1])
   before = copy plan
-  expect not plan.keep_clear(1, [4, each(1, 2, 3, 99)])
+  expect not keep_clear(edit plan, 1, [4, each(1, 2, 3, 99)])
   expect not plan.put(Series { ..plan.series[0], link: Link { parent: 3 } })
   expect plan == before
   expect plan.possible_sources(1).map(it => it.id) == [4, 5]
@@ -92,7 +86,7 @@ test "a series can't keep clear of itself, of one that depends on it or of nothi
 
 test "a saved plan is refused if keeping clear makes a loop, or names a missing series" {
   var plan = example_plan(2027)
-  expect plan.keep_clear(3, [2]) and plan.keep_clear(1, [4])
+  expect keep_clear(edit plan, 3, [2]) and keep_clear(edit plan, 1, [4])
   saved = json.encode(plan)
   expect read_plan(saved) == plan
   expect read_plan(saved.replace(`"others":[4]`, "\"others\":[{each(1, 2, 3, 99)}]")) is none
@@ -114,9 +108,11 @@ test "a source is offered and accepted just if it makes no loop" (
   for (id, source, is_parent) in steps {
     is_allowed = not leads_to(plan.series, source, id)
     expect plan.possible_sources(id).any(it => it.id == source) == is_allowed
-    var series = copy plan.series[id - 1]
-    if is_parent { series.hang_on(source) } else { series.keeps_clear.others.push(source) }
-    expect plan.put(series) == is_allowed
+    is_accepted = change(edit plan, id, it => {
+      if is_parent { it.hang_on(source) } else { it.keeps_clear.others.push(source) }
+    })
+
+    expect is_accepted == is_allowed
 
     in_order = plan.with_sources([id]).map(it => it.id)
     expect in_order.sorted() == [1, 2, 3, 4, 5].filter(it => leads_to(plan.series, id, it))
@@ -128,13 +124,15 @@ test "a source is offered and accepted just if it makes no loop" (
 
 test "a delete frees the series that keep clear of what goes, if it was told of them as they are" {
   var plan = example_plan(2027)
-  expect plan.keep_clear(2, [1]) and plan.keep_clear(3, [2, 4, 1]) and plan.keep_clear(5, [4])
+  expect keep_clear(edit plan, 2, [1])
+    and keep_clear(edit plan, 3, [2, 4, 1])
+    and keep_clear(edit plan, 5, [4])
   going = copy plan.series[..2]
   keepers = plan.keepers(going)
   expect keepers.map(it => it.id) == [3]
 
   var changed = copy plan
-  expect changed.keep_clear(each(3, 5), [1])
+  expect keep_clear(edit changed, each(3, 5), [1])
   before = copy changed
   changed.remove(going, keepers: keepers)
   expect changed == before

@@ -1,44 +1,22 @@
 // Keeps the examples' dates in their months, in 2027.
 import ./clearance { TakenResponse }
 import ./days { date_of }
-import ./editing { change }
 import ./example { example_plan }
-import ./fixtures { date, on }
-import ./keeping_clear { board, keep_clear, move, payday, team, timesheets }
+import ./fixtures {
+  board, change, close, close_between, date, keep_clear, last_day, listed, move, paid_on, payday,
+  skip, stay_in_month, team, timesheets,
+}
 import ./link { Link }
 import ./moves { add_exception }
-import ./office { Closure }
 import ./plan { Plan }
 import ./position { Position }
 import ./shift { DayOffRule, Response }
-
-pub fn stay_in_month(edit plan: Plan, id: Int, is_ticked: Bool = true) {
-  change(edit plan, id, it => it.days_off.stays_in_month = is_ticked)
-}
-
-// The examples, with Payday on this day alone.
-pub fn paid_on(position: Position) -> Plan {
-  var plan = example_plan(2027)
-  change(edit plan, payday, it => it.pattern.positions = [position])
-  plan
-}
-
-pub fn close(edit plan: Plan, first: Str, last: Str) {
-  closure = Closure { name: "Shutdown", first: date("2027-{first}"), last: date("2027-{last}") }
-  plan.office.closures.push(closure)
-}
 
 fn choose(edit plan: Plan, response: Response) {
   change(edit plan, payday, it => it.days_off = DayOffRule {
     on_holiday: response,
     on_weekend: response,
   })
-}
-
-// Gives "01-28 03-31".
-fn listed(plan: Plan, id: Int, first: Str = "01-01", last: Str = "12-31") -> Text {
-  dates = plan.schedule(id).dates.filter(day => on("2027-{first}") <= day <= on("2027-{last}"))
-  dates.map(day => "{"{date_of(day)}"[5..]}").join(" ")
 }
 
 // The dates that ticking a series' box takes away, each with the one that takes its place.
@@ -58,7 +36,7 @@ fn changes(before: Plan, id: Int) -> List<Text> {
 }
 
 test "a payday on the 1st goes after it, where before is in another month" {
-  var plan = paid_on(Position { nth: 1 })
+  var plan = paid_on([Position { nth: 1 }])
   stay_in_month(edit plan, payday)
   expect listed(plan, payday)
     == "01-04 02-01 03-01 04-01 05-03 06-01 07-01 08-02 09-01 10-01 11-01 12-01"
@@ -80,7 +58,7 @@ test "a shift within the month is as it was" {
 }
 
 test "the nearest working day gives way to the month, and a canceled date stays canceled" {
-  var plan = paid_on(Position { nth: 1, is_from_end: true })
+  var plan = paid_on([last_day])
   choose(edit plan, :nearest)
   stay_in_month(edit plan, payday)
   expect listed(plan, payday)
@@ -91,7 +69,7 @@ test "the nearest working day gives way to the month, and a canceled date stays 
 }
 
 test "a date that's kept on days off stays there" {
-  var plan = paid_on(Position { nth: 1 })
+  var plan = paid_on([Position { nth: 1 }])
   choose(edit plan, :keep)
   expect changes(plan, payday) == []
 }
@@ -108,7 +86,7 @@ test "a follower's month is that of the day that its count gives" {
 }
 
 test "the day that a date would have gone to plays no part, and a moved date stays put" {
-  var plan = paid_on(Position { nth: 1 })
+  var plan = paid_on([Position { nth: 1 }])
   add_exception(edit plan, payday, :skip_month(4))
   expect listed(plan, payday, first: "03-02", last: "05-31") == ""
   stay_in_month(edit plan, payday)
@@ -122,14 +100,14 @@ test "the day that a date would have gone to plays no part, and a moved date sta
 
 test "a skip catches a date on its planned day or the day that it turns to, and on no other" {
   (day, expected) = each(("04-30", "05-03"), ("05-01", ""), ("05-03", ""))
-  var plan = paid_on(Position { nth: 1 })
+  var plan = paid_on([Position { nth: 1 }])
   stay_in_month(edit plan, payday)
-  add_exception(edit plan, payday, :skip(date("2027-{day}")))
+  skip(edit plan, payday, day)
   expect listed(plan, payday, first: "04-02", last: "05-31") == expected
 }
 
 test "a date crosses its whole month if it must, and is dropped if that has no working day" {
-  var plan = paid_on(Position { nth: 1 })
+  var plan = paid_on([Position { nth: 1 }])
   choose(edit plan, each(Response.earlier, :nearest))
   stay_in_month(edit plan, payday)
   close(edit plan, "08-01", "08-30")
@@ -140,15 +118,10 @@ test "a date crosses its whole month if it must, and is dropped if that has no w
 }
 
 test "the same month of another year is another month" {
-  var plan = paid_on(Position { nth: 15 })
+  var plan = paid_on([Position { nth: 15 }])
   choose(edit plan, :later)
   stay_in_month(edit plan, payday)
-  plan.office.closures.push(Closure {
-    name: "Shutdown",
-    first: date("2027-03-10"),
-    last: date("2028-03-05"),
-  })
-
+  close_between(edit plan, date("2027-03-10"), date("2028-03-05"))
   expect listed(plan, payday, first: "03-01") == "03-09"
 }
 
@@ -160,12 +133,12 @@ test "a shift off a taken day turns back too" {
 
   // This one plays no part, but the next covers the day that a date turns to.
   add_exception(edit plan, board, :skip_month(2))
-  add_exception(edit plan, board, :skip(date("2027-05-27")))
+  skip(edit plan, board, "05-27")
   expect listed(plan, board, last: "06-30") == "01-28 03-31"
 }
 
 test "a date that turns onto a taken day doesn't go back out of its month" {
-  var plan = paid_on(Position { nth: 1 })
+  var plan = paid_on([Position { nth: 1 }])
   keep_clear(edit plan, payday, [team], on_taken: each(TakenResponse.earlier, :nearest))
   stay_in_month(edit plan, payday)
   expect listed(plan, payday, last: "03-31") == "01-05 02-02 03-02"

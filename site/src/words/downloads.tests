@@ -1,9 +1,10 @@
 import ../reading { events_in }
-import ../rules/clearance { ClearRule, TakenResponse }
+import ../rules/clearance { TakenResponse }
 import ../rules/date_id { DateId }
 import ../rules/days { date_of }
-import ../rules/editing { History, change, close, reloaded }
 import ../rules/example { example_plan }
+import ../rules/fixtures { change, keep_clear, reloaded }
+import ../rules/histories { History, close_weeks }
 import ../rules/model { Offset, Small, winter }
 import ../rules/moves { add_exception }
 import ../rules/plan { Plan }
@@ -38,10 +39,9 @@ fn take_step(edit plan: Plan, step: Step) {
       add_exception(edit plan, id, :move(date_of(dates[nth % dates.size]), winter(to)))
     }
     :add(id, day) => add_exception(edit plan, id, :extra(winter(day)))
-    :close(first, weeks) => close(edit plan, (first, weeks))
+    :close(first, weeks) => close_weeks(edit plan, first, weeks)
     :choose(id, rule) => change(edit plan, id, it => it.days_off = rule)
-    :keep_clear(id, other, on_taken) =>
-      change(edit plan, id, it => it.keeps_clear = ClearRule { others: [other], on_taken })
+    :keep_clear(id, other, on_taken) => keep_clear(edit plan, id, [other], on_taken: on_taken)
   }
 }
 
@@ -79,10 +79,10 @@ fn lone_dates(plan: Plan, id: Int) -> Map<DateId, Int> {
 
 test "a new series doesn't have the ids of one that was deleted" {
   var plan = example_plan(2027)
-  (lunch, older) = (copy plan.series[4], exported(plan, [2027]))
-  plan.remove([lunch])
+  (deleted, older) = (copy plan.series[4], exported(plan, [2027]))
+  plan.remove([deleted])
   plan = reloaded(plan)
-  plan.add(Series { ..lunch, name: "Fire drill" })
+  plan.add(Series { ..deleted, name: "Fire drill" })
   newer = exported(plan, [2027])
   expect newer.count((id, _) => not older.has(id)) == 5
 }

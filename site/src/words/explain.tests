@@ -1,22 +1,11 @@
 import ../rules/clearance { ClearRule }
 import ../rules/example { example_plan }
-import ../rules/fixtures { date, on }
+import ../rules/fixtures { board, change, close, date, move, on, payday, team, told }
 import ../rules/link { Link }
-import ../rules/moves { add_exception }
-import ../rules/office { Closure }
 import ../rules/plan { Plan }
 import ../rules/shift { DayOffRule }
 import ../rules/year { Year }
 import ./ledger
-
-pub fn told(name: Str, day: Str, plan: Plan = example_plan(2027)) -> List<Text> {
-  series = plan.series.first_where(it => it.name == name) else panic("there's no such series")
-  explanation = explain(on(day), series, Almanac(plan))
-  var lines: List<Text> = [if explanation.is_in { "In" } else { "Out" }]
-  for sentences in explanation.stories { lines += sentences }
-  if explanation.remark is some(remark) { lines.push(remark) }
-  lines
-}
 
 test "a date that's clamped and then shifted is explained on both of its days" {
   steps: List<Text> = [
@@ -64,12 +53,7 @@ test "any other day is told the first clause that it fails" {
 
 test "a month that's closed has no last working day, and its paydays pile up before it" {
   var plan = example_plan(2027)
-  plan.office.closures.push(Closure {
-    name: "Refit",
-    first: date("2027-07-01"),
-    last: date("2027-07-31"),
-  })
-
+  close(edit plan, "07-01", "07-31")
   expect told("Board meeting", "2027-07-01", plan)
     == ["Out", "July has no working days at all, so there's nothing to clamp to."]
   expect told("Payday", "2027-06-30", plan).last()
@@ -78,9 +62,7 @@ test "a month that's closed has no last working day, and its paydays pile up bef
 
 test "dates that are counted from one day are told of once" {
   var plan = example_plan(2027)
-  var payday = copy plan.series[0]
-  payday.pattern.add_position()
-  plan.put(payday)
+  change(edit plan, payday, it => it.pattern.add_position())
   expect told("Timesheets due", "2027-04-27", plan)
     == ["In", "Payday is on Fri 30 Apr. Three working days before that is Tue 27 Apr."]
   expect Year.of(Almanac(plan).schedules[2], 2027).tally().merged == 0
@@ -88,17 +70,11 @@ test "dates that are counted from one day are told of once" {
 
 test "a moved date says what would have become of it" {
   var plan = example_plan(2027)
-  var board = copy plan.series[2]
-  board.pattern.start = date("2027-03-31")
-  plan.put(board)
-  add_exception(edit plan, 1, :move(date("2027-02-15"), date("2027-02-10")))
-  add_exception(edit plan, 3, :move(date("2027-03-31"), date("2027-04-01")))
-  add_exception(edit plan, 4, :move(date("2027-01-18"), date("2027-01-19")))
-  plan.office.closures.push(Closure {
-    name: "Refit",
-    first: date("2027-03-31"),
-    last: date("2027-03-31"),
-  })
+  change(edit plan, board, it => it.pattern.start = date("2027-03-31"))
+  move(edit plan, payday, "02-15", "02-10")
+  move(edit plan, board, "03-31", "04-01")
+  move(edit plan, team, "01-18", "01-19")
+  close(edit plan, "03-31", "03-31")
 
   expect told("Payday", "2027-02-12", plan).last() == "You moved it to Wed 10 Feb."
   expect told("Board meeting", "2027-04-01", plan) == [
@@ -126,10 +102,11 @@ test "an office that never opens still gives reasons" {
 
 test "a yearly series that shifts forward, and has an end" {
   var plan = example_plan(2027)
-  var payday = copy plan.series[0]
-  payday.pattern = Pattern { ..payday.pattern, unit: :year, month: 2, end: date("2028-06-01") }
-  payday.days_off = DayOffRule { on_holiday: :later, on_weekend: :nearest }
-  plan.put(payday)
+  change(edit plan, payday, it => {
+    it.pattern = Pattern { ..it.pattern, unit: :year, month: 2, end: date("2028-06-01") }
+    it.days_off = DayOffRule { on_holiday: :later, on_weekend: :nearest }
+  })
+
   expect told("Payday", "2027-02-16", plan)[2].ends_with("the working day after, Tue 16 Feb.")
   expect told("Payday", "2027-03-01", plan)[2].ends_with("the nearest working day, Mon 1 Mar.")
   expect told("Payday", "2027-03-15", plan) == ["Out", "The series only falls in February."]
@@ -164,9 +141,7 @@ test "the marks, the list and the card agree, and every day has a reason" (drawn
 test "each count that gives up has a mark and a line of its own" {
   var plan = example_plan(2027)
   plan.office.work_week = [:monday]
-  var payday = copy plan.series[0]
-  payday.pattern.end = date("2027-01-31")
-  plan.put(payday)
+  change(edit plan, payday, it => it.pattern.end = date("2027-01-31"))
   plan.put(Series { ..plan.series[1], link: Link { parent: 1, count: 99 } })
   almanac = Almanac(plan)
   expect ledger.lines(plan.series[1], almanac, 2027).map(it => "{it.date} {it.outcome}")

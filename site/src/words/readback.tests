@@ -1,9 +1,9 @@
 import ../rules/example { example_plan }
-import ../rules/fixtures { date }
-import ../rules/keeping_clear { board, keep_clear, payday, team }
+import ../rules/fixtures {
+  board, change, close, date, keep_clear, last_working_day, move, payday, skip, team, timesheets,
+}
 import ../rules/link { Link }
 import ../rules/moves { add_exception }
-import ../rules/office { Closure }
 
 test "the example's headlines" {
   plan = example_plan(2027)
@@ -33,7 +33,7 @@ test "every clause that applies is read back, and none that doesn't" {
 
   var plan = example_plan(2027)
   plan.put(copy series)
-  add_exception(edit plan, 9, :move(date("2027-03-01"), date("2027-03-02")))
+  move(edit plan, 9, "03-01", "03-02")
   series = copy plan.series[5]
   schedule = plan.schedule(9)
   shared = "A date on a holiday is canceled, and one on a weekend shifts to the working day after. "
@@ -74,10 +74,11 @@ test "each exception is read back as it turned out" {
 // Timesheets due has two dates on 27 April, since Payday is on the 30th and the last working day.
 test "a move names each day that its dates are now planned on, and From if there's none" {
   var plan = example_plan(2027)
-  var paydays = copy plan.series[0]
-  paydays.pattern.positions[0] = Position { nth: 1, kind: :working_day, is_from_end: true }
-  paydays.days_off.on_holiday = :later
-  plan.put(paydays)
+  change(edit plan, payday, it => {
+    it.pattern.positions[0] = last_working_day
+    it.days_off.on_holiday = :later
+  })
+
   (to, skipped, sentence) = each(
     ("04-20", "", "26 April 2027 and 27 April 2027 move to 20 April 2027"),
     (
@@ -89,11 +90,10 @@ test "a move names each day that its dates are now planned on, and From if there
     ("04-26", "05-03", "26 April 2027 is kept in place"),
     ("04-20", "04-29 05-03", "Moving 27 April 2027 to 20 April 2027 changes no date"),
   )
-  add_exception(edit plan, 2, :move(date("2027-04-27"), date("2027-{to}")))
-  day_off = date("2027-04-30")
-  plan.office.closures.push(Closure { name: "Break", first: day_off, last: day_off })
+  move(edit plan, timesheets, "04-27", to)
+  close(edit plan, "04-30", "04-30")
   for day in skipped.words() {
-    add_exception(edit plan, if day == to { 2 } else { payday }, :skip(date("2027-{day}")))
+    skip(edit plan, if day == to { timesheets } else { payday }, day)
   }
 
   expect small_print(plan.series[1], plan.schedule(2), plan).contains(". {sentence}")

@@ -1,13 +1,11 @@
-import ../rules/editing { change }
 import ../rules/example { example_plan }
-import ../rules/fixtures { date }
-import ../rules/keeping_clear { board, keep_clear, lunch, move, payday }
+import ../rules/fixtures {
+  board, change, close, date, keep_clear, lunch, move, paid_on, payday, stay_in_month, told,
+}
 import ../rules/moves { add_exception }
 import ../rules/position { Position }
-import ../rules/staying { close, paid_on, stay_in_month }
 import ../rules/year { Year }
 import ./downloads
-import ./explain { told }
 import ./ledger
 
 test "a date that shifts twice is explained on each of its three days, and in both exports" {
@@ -77,7 +75,7 @@ test "a date that's moved or added onto a taken day is a clash, and a day counts
 }
 
 test "a date that turns back says why on both of its days, in the list and in both exports" {
-  var plan = paid_on(Position { nth: 1 })
+  var plan = paid_on([Position { nth: 1 }])
   stay_in_month(edit plan, payday)
   steps: List<Text> = [
     "The 1st day of May is Sat 1 May.",
@@ -99,7 +97,7 @@ test "a date that turns back says why on both of its days, in the list and in bo
 }
 
 test "a turn names the side and the month that it avoids, and a month with no way out says so" {
-  var plan = paid_on(Position { nth: 1 })
+  var plan = paid_on([Position { nth: 1 }])
   stay_in_month(edit plan, payday)
   expect told("Payday", "2027-01-04", plan)[2]
     == "That's New Year's Day, and the working day before is in December 2026. "
