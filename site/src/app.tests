@@ -1,6 +1,7 @@
 import test_tabs { css, open_tab, wait }
 import time
-import ./reading { choose, days_in, figures, headline, marked }
+import ./reading { days_in, figures, headline, marked }
+import ./using { choose, click_day }
 
 with test_tabs
 
@@ -53,7 +54,7 @@ test "each series shows its next date, even after midnight" {
 test "the page and a day's card fit a phone" {
   tab = open_tab("/")
   tab.resize(360, 740)
-  reading.click_day(tab, "2027-01-31")
+  click_day(tab, "2027-01-31")
   card = tab.bounding_box(css("#day-card"))
   expect card.x >= 0.0 and card.x + card.width <= 360.0
   expect not tab.overflows_horizontally(css("html"))

@@ -1,7 +1,8 @@
 // Moves dates on the page, and then changes what's around them.
 import test_tabs { BrowserTab, css, open_tab }
-import ./reading {
-  add_exception, choose, click_day, days_in, events_in, exceptions, figures, reasons,
+import ./reading { days_in, exceptions, figures, reasons }
+import ./using {
+  add_exception, backup, choose, click_day, close, enter, export, move, restore, skip,
 }
 
 with test_tabs
@@ -14,10 +15,6 @@ const first_format = """
     \{"id": 2, "name": "Timesheets due", "pattern": \{"start": "2027-01-01"}, "link": \{"parent": 1}}
   ]}
   """
-
-pub fn move(tab: BrowserTab, from: Str, to: Str) {
-  add_exception(tab, "Move a date", [("From", "2027-{from}"), ("To", "2027-{to}")])
-}
 
 fn pay_before_christmas(tab: BrowserTab) {
   tab.click("Remove the 15th day")
@@ -32,38 +29,6 @@ fn both_in(tab: BrowserTab, month: Str) -> (Text, Text) {
   due = days_in(tab, month)
   choose(tab, "Payday")
   (days_in(tab, month), due)
-}
-
-pub fn restore(backup: [u8]) -> BrowserTab {
-  tab = open_tab("/", browser: "laptop")
-  tab.add_file("backup.json", "application/json", backup)
-  tab.click("Export")
-  tab.type(css("input[type=file]"), "backup.json")
-  tab
-}
-
-fn close(tab: BrowserTab, first: Str, last: Str) {
-  tab.click("Days off")
-  tab.type("Holiday's name", "Break")
-  tab.type("First day", "2027-{first}")
-  tab.type("Last day, if later", "2027-{last}")
-  tab.click("Add holiday")
-  tab.press("escape")
-}
-
-fn enter_date(tab: BrowserTab, field: Str, day: Str) {
-  tab.type(field, "2027-{day}")
-  tab.press("enter")
-}
-
-// Exports a calendar file, and gives each event's series and day by its id.
-pub fn export(tab: BrowserTab, series: Str) -> Map<Text, Text> {
-  tab.click("Export")
-  tab.type("Series to export", series)
-  tab.click("For a calendar (.ics)")
-  tab.press("escape")
-  files = tab.downloads()
-  events_in(files[files.size - 1].text())
 }
 
 fn id_of(events: Map<Text, Text>, event: Str) -> Text {
@@ -94,9 +59,7 @@ test "a move holds in a backup" {
   set_time_limit(120s)
   tab = open_tab("/")
   pay_before_christmas(tab)
-  tab.click("Export")
-  tab.click("Save a backup")
-  expect_it_to_outlast_a_winter_break(restore(tab.downloads()[0].body))
+  expect_it_to_outlast_a_winter_break(restore(backup(tab)))
 }
 
 test "a move holds in a backup of the first format" {
@@ -146,7 +109,7 @@ test "a moved date moves again, and back to where it came from" {
 test "a moved date is skipped, and is there again without the skip" {
   tab = open_tab("/")
   move(tab, "03-15", "03-17")
-  add_exception(tab, "Skip a date", [("Date", "2027-03-17")])
+  skip(tab, "03-17")
   expect days_in(tab, "March") == "30"
   choose(tab, "Timesheets due")
   expect days_in(tab, "March") == "25"
@@ -170,8 +133,7 @@ test "an added date moves, and its day can be added again" {
 test "the list and the readback own up to a move that has no date" {
   tab = open_tab("/")
   move(tab, "03-15", "03-17")
-  tab.type("End", "2027-02-28")
-  tab.press("enter")
+  enter(tab, "End", "2027-02-28")
   expect days_in(tab, "March") == ""
   expect exceptions(tab) == ["15 March 2027 moves to 17 March 2027 changes no date"]
   expect not tab.has_text(css(".small-print"), "moves to")
@@ -245,8 +207,8 @@ test "going back to \"month\" loses no payday, after an end, a skip or a closure
   tab.click("Add another day")
   tab.type("Unit", "day")
   match each("end", "skip", "closure") {
-    "end" => enter_date(tab, "End", "12-31")
-    "skip" => add_exception(tab, "Skip a date", [("Date", "2027-11-03")])
+    "end" => enter(tab, "End", "2027-12-31")
+    "skip" => skip(tab, "11-03")
     else => {
       close(tab, "11-03", "11-03")
       tab.reload()
@@ -265,7 +227,7 @@ test "going back to \"month\" after a skip loses no deadline" {
   choose(tab, "Payday")
   tab.click("Add another day")
   tab.type("Unit", "day")
-  add_exception(tab, "Skip a date", [("Date", "2027-11-03")])
+  skip(tab, "11-03")
   tab.type("Unit", "month")
   expect both_in(tab, "April") == ("15 30", "12 20 27")
 }
@@ -300,12 +262,12 @@ test "a moved date that days off have left without its day keeps to the start an
   tab.type("If a month lacks the day", "skip it that month")
   move(tab, "03-29", "03-26")
   close(tab, "03-15", "03-19")
-  enter_date(tab, "End", "03-10")
+  enter(tab, "End", "2027-03-10")
   expect both_in(tab, "March") == ("", "") and figures(tab).starts_with("0 dates")
   expect tab.has_text(css(".small-print"), "Moving 29 March 2027 to 26 March 2027 changes no date.")
-  enter_date(tab, "End", "03-31")
+  enter(tab, "End", "2027-03-31")
   expect both_in(tab, "March") == ("26", "23")
-  enter_date(tab, "Start", "03-30")
+  enter(tab, "Start", "2027-03-30")
   expect both_in(tab, "March") == ("", "") and figures(tab).starts_with("0 dates")
 }
 
@@ -313,8 +275,7 @@ test "events keep their ids through a rename, a move, a closure, a reload and a 
   set_time_limit(120s)
   tab = open_tab("/")
   first = export(tab, "All series")
-  tab.type("Name", "Salary")
-  tab.press("enter")
+  enter(tab, "Name", "Salary")
   move(tab, "04-30", "04-28")
   close(tab, "06-15", "06-15")
   tab.reload()
@@ -329,10 +290,7 @@ test "events keep their ids through a rename, a move, a closure, a reload and a 
     expect second[id_of(first, was)] == now
   }
 
-  tab.click("Export")
-  tab.click("Save a backup")
-  files = tab.downloads()
-  expect export(restore(files[files.size - 1].body), "All series") == second
+  expect export(restore(backup(tab)), "All series") == second
 }
 
 test "two dates on one day are one event, and another year has none of this year's ids" {

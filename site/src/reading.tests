@@ -1,7 +1,5 @@
-// Helpers that read the page back. In a page test, today is Monday 1 March 2027.
+// Helpers that read the page back. Those that act on it are in using.tests.
 import test_tabs { BrowserTab, css }
-
-pub fn choose(tab: BrowserTab, name: Str) { tab.click(css("[role=treeitem]", showing: name)) }
 
 pub fn headline(tab: BrowserTab) -> Text { tab.texts(css(".headline")).join("") }
 
@@ -17,18 +15,9 @@ pub fn marked(tab: BrowserTab, month: Str, mark: Str) -> Text {
   tab.texts(css(".month[aria-label={month}] [data-mark={mark}]")).join(" ")
 }
 
-pub fn click_day(tab: BrowserTab, date: Str) { tab.click(css("#day-{date}")) }
-
 pub fn reasons(tab: BrowserTab) -> List<Text> { tab.texts(css(".reasons p, .reasons li")) }
 
 pub fn series_count(tab: BrowserTab) -> Int { tab.count(css("[role=treeitem]")) }
-
-pub fn add_exception(tab: BrowserTab, kind: Str, entries: [(Str, Str)]) {
-  tab.click("Add an exception")
-  tab.type("What happens", kind)
-  for (field, text) in entries { tab.type(field, text) }
-  tab.click("Add exception")
-}
 
 pub fn exceptions(tab: BrowserTab) -> List<Text> { tab.texts(css(".exceptions li")) }
 

@@ -1,6 +1,7 @@
 // The crosses that remove things.
 import test_tabs { BrowserTab, css, open_tab, wait }
-import ./reading { add_exception, days_in, headline }
+import ./reading { days_in, headline }
+import ./using { add_exception, enter, move }
 
 with test_tabs
 
@@ -49,10 +50,7 @@ fn tab_full_of_crosses() -> BrowserTab {
   tab.resize(1280, 1600)
   for _ in 0..2 { tab.click("Add another day") }
   tab.type("End", "2027-12-31")
-  for name in ["Board meeting", "Team meeting", "Staff lunch"] {
-    tab.type("Keep clear of", name)
-    tab.press("enter")
-  }
+  for name in ["Board meeting", "Team meeting", "Staff lunch"] { enter(tab, "Keep clear of", name) }
 
   skip_three(tab)
   close_three(tab)
@@ -119,7 +117,7 @@ test "a double click on any cross does what one click does" {
 test "a click on a move's cross counts, though it first enters an end that stops the move" {
   tab = open_tab("/")
   tab.resize(1280, 1600)
-  add_exception(tab, "Move a date", [("From", "2027-03-15"), ("To", "2027-03-17")])
+  move(tab, "03-15", "03-17")
   tab.type("End", "2027-02-28")
   tab.click(css(".exceptions button"))
   expect tab.value("End") == "2027-02-28" and tab.count(css(".exceptions li")) == 0

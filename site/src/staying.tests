@@ -1,9 +1,8 @@
 // Ticks "Stay in its month" on the page.
 import test_tabs { BrowserTab, css, open_tab }
 import time
-import ./moving { export, restore }
-import ./reading { choose, click_day, days_in, figures, marked, reasons }
-import ./views/series_menus { pick }
+import ./reading { days_in, figures, marked, reasons }
+import ./using { backup, choose, click_day, export, pick, restore }
 
 with test_tabs
 
@@ -64,10 +63,7 @@ test "events keep their ids, and the box is undone, saved, backed up and duplica
   tab.click("Redo")
   tab.reload()
   expect_turned(tab, older)
-  tab.click("Export")
-  tab.click("Save a backup")
-  files = tab.downloads()
-  other = restore(files[files.size - 1].body)
+  other = restore(backup(tab))
   expect_turned(other, older)
   pick(other, "Duplicate")
   expect other.value("Name") == "Payday copy" and other.is_checked(box)

@@ -1,15 +1,10 @@
 // Ctrl+Z and Ctrl+Shift+Z, wherever the focus is.
 import test_tabs { BrowserTab, css, open_tab }
 import time
-import ./reading { choose, click_day, days_in, headline, series_count }
-import ./views/series_menus { pick }
+import ./reading { days_in, headline, series_count }
+import ./using { choose, click_day, enter, pick, skip }
 
 with test_tabs
-
-fn enter(tab: BrowserTab, field: Str, text: Str) {
-  tab.type(field, text)
-  tab.press("enter")
-}
 
 fn dates(tab: BrowserTab) -> List<Text> {
   time.month_names.filter_map(month => {
@@ -111,7 +106,7 @@ test "the keys take back and bring back each kind of change, from where it leave
   expect_undone(tab, () => tab.click("Remove the end"))
   expect_undone(tab, () => tab.click("Stay in its month"))
   expect_undone(tab, () => enter(tab, "Keep clear of", "lunch"))
-  expect_undone(tab, () => reading.add_exception(tab, "Skip a date", [("Date", "2027-03-09")]))
+  expect_undone(tab, () => skip(tab, "03-09"))
   expect_undone(tab, () => pick(tab, "Duplicate"))
   choose(tab, "Timesheets due")
   expect_undone(tab, () => enter(tab, "Count", "5"))

@@ -192,7 +192,9 @@ fn Pair.close(edit self, first: Offset, days: Int) {
 
 fn Pair.choose(edit self, rules: [DayOffRule; 2]) {
   @model.case.rules = rules
-  for id in 1..=3 { change(edit @plan, id, it => it.days_off = rules[min(id, 2) - 1]) }
+  for id in 1..=3 {
+    change(edit @plan, id, it => it.days_off = rules[min(id, 2) - 1])
+  }
 }
 
 fn Pair.keep_clear(edit self, id: Int, rule: ClearRule) {

@@ -1,7 +1,6 @@
 import test_tabs { BrowserTab, css, open_blank_tab, open_tab }
-import ../moving { export, move, restore }
-import ../reading { choose, click_day, days_in, figures, marked, reasons, series_count }
-import ./series_menus { pick }
+import ../reading { days_in, figures, marked, reasons, series_count }
+import ../using { backup, choose, click_day, enter, export, move, pick, restore }
 
 with test_tabs
 
@@ -145,10 +144,7 @@ test "events keep their ids, even in another year, after a reload and in another
   expect_lunches_after_paydays(tab, ids)
   tab.reload()
   expect_lunches_after_paydays(tab, ids)
-  tab.click("Export")
-  tab.click("Save a backup")
-  files = tab.downloads()
-  expect_lunches_after_paydays(restore(files[files.size - 1].body), ids)
+  expect_lunches_after_paydays(restore(backup(tab)), ids)
 }
 
 test "the clause is set, undone and removed by keyboard" {
@@ -156,8 +152,7 @@ test "the clause is set, undone and removed by keyboard" {
   tab.focus("Stay in its month")
   tab.press("tab")
   expect tab.is_focused("Keep clear of")
-  tab.type("Keep clear of", "LUN")
-  tab.press("enter")
+  enter(tab, "Keep clear of", "LUN")
   expect chosen(tab) == ["Staff lunch"] and days_in(tab, "January") == "28"
   tab.press("ctrl+z")
   expect chosen(tab) == [] and days_in(tab, "January") == "29"
@@ -177,8 +172,7 @@ test "the clause works by touch, and fits a phone even with a long name" {
   tab.resize(360, 740)
   tab.visit("/")
   long_name = "Payday".repeat(12)
-  tab.type("Name", long_name)
-  tab.press("enter")
+  enter(tab, "Name", long_name)
   choose(tab, "Board meeting")
   for name in [long_name, "Team meeting"] {
     tab.tap("Keep clear of")

@@ -1,5 +1,5 @@
 import test_tabs { css, open_tab }
-import ../reading { choose }
+import ../using { choose }
 
 with test_tabs
 

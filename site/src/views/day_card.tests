@@ -1,5 +1,6 @@
 import test_tabs { css, open_tab }
-import ../reading { click_day, reasons }
+import ../reading { reasons }
+import ../using { click_day, enter }
 
 with test_tabs
 
@@ -65,10 +66,7 @@ test "every change that's made from a card leaves the arrow keys going on from i
     click_day(tab, "2027-04-{day}")
     for label in [button, "Remove the exception"] {
       tab.click(label)
-      if label == "Move it…" {
-        tab.type("To", "2028-01-05")
-        tab.press("enter")
-      }
+      if label == "Move it…" { enter(tab, "To", "2028-01-05") }
 
       tab.press("right")
       expect tab.is_focused(css("#day-2027-04-{day + 1}"))

@@ -1,5 +1,6 @@
-import test_tabs { css, open_blank_tab, open_tab, role }
-import ../reading { choose, days_in, figures, headline, marked }
+import test_tabs { css, open_blank_tab, open_tab }
+import ../reading { days_in, figures, headline, marked }
+import ../using { choose, enter }
 
 with test_tabs
 
@@ -9,8 +10,7 @@ test "menus build the last working day of every second month" {
   expect headline(tab) == "The 30th day of every month."
   tab.type("Position 1", "last")
   tab.type("Kind of day 1", "working day")
-  tab.type("Interval", "2")
-  tab.press("enter")
+  enter(tab, "Interval", "2")
   tab.reload()
   expect headline(tab) == "The last working day of every second month."
   expect ["March", "April", "May"].map(month => days_in(tab, month)) == ["31", "", "28"]
@@ -65,13 +65,11 @@ test "a bad interval or date changes nothing, and an early end is pointed out" {
   for (field, text) in [
     ("End", "2027-01-31"), ("Interval", "0"), ("Start", "0202-01-01"), ("End", "2200-01-01"),
   ] {
-    tab.type(field, text)
-    tab.press("enter")
+    enter(tab, field, text)
     expect figures(tab) == "2 dates, 1 shifted"
   }
 
-  tab.type("End", "2026-01-01")
-  tab.press("enter")
+  enter(tab, "End", "2026-01-01")
   expect tab.is_visible("The pattern ends before it starts, so it has no dates.")
   tab.click("Remove the end")
   expect figures(tab).starts_with("24 dates")

@@ -1,7 +1,6 @@
-import test_tabs { BrowserTab, css, open_tab }
-import ../reading {
-  add_exception, choose, click_day, days_in, exceptions, figures, marked, reasons,
-}
+import test_tabs { open_tab }
+import ../reading { days_in, exceptions, figures, marked, reasons }
+import ../using { add_exception, choose, click_day }
 
 with test_tabs
 

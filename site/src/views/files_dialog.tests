@@ -1,5 +1,6 @@
 import test_tabs { css, open_tab }
 import ../reading { days_in }
+import ../using { spreadsheet }
 
 with test_tabs
 
@@ -17,9 +18,7 @@ test "a calendar file has just the dates that happen" {
 
 test "a spreadsheet has every series, in order of date" {
   tab = open_tab("/")
-  tab.click("Export")
-  tab.click("For a spreadsheet (.csv)")
-  text = tab.downloads()[0].text().replace("\"", "")
+  text = spreadsheet(tab).replace("\"", "")
   rows = text.lines()
   expect rows.size == 1 + 24 + 24 + 6 + 19 + 5
   expect rows[1] == "2027-01-04,Monday,Team meeting,As planned,The pattern falls on Mon 4 Jan."

@@ -1,5 +1,6 @@
 import test_tabs { css, open_tab }
-import ../reading { choose, days_in, headline }
+import ../reading { days_in, headline, reasons }
+import ../using { choose, click_day }
 
 with test_tabs
 
@@ -22,9 +23,8 @@ test "a change to payday reaches the timesheets" {
   tab.type("On a holiday", "cancel it")
   choose(tab, "Timesheets due")
   expect days_in(tab, "February") == "23"
-  reading.click_day(tab, "2027-02-10")
-  expect reading.reasons(tab)[1]
-    == "It would be counted from Payday on Mon 15 Feb, but that's skipped."
+  click_day(tab, "2027-02-10")
+  expect reasons(tab)[1] == "It would be counted from Payday on Mon 15 Feb, but that's skipped."
 }
 
 test "a series isn't offered itself or its followers" {

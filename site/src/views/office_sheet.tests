@@ -1,6 +1,6 @@
 import test_tabs { BrowserTab, css, open_tab }
-import ../moving { restore }
 import ../reading { days_in }
+import ../using { backup, restore }
 
 with test_tabs
 
@@ -55,10 +55,7 @@ test "each country keeps its own ticks, through a reload, a backup and Undo" {
   expect unticked(tab) == ["Presidents' Day", "Christmas Day"]
   expect days_in(tab, "February") == "15 26"
   tab.press("escape")
-  tab.click("Export")
-  tab.click("Save a backup")
-
-  other = restore(tab.downloads()[0].body)
+  other = restore(backup(tab))
   other.click("Days off")
   other.type("Public holidays", "England and Wales")
   expect unticked(other) == ["Summer Bank Holiday"]

@@ -1,12 +1,8 @@
-import test_tabs { BrowserTab, css, open_tab }
-import ../reading { choose, days_in, headline, series_count }
+import test_tabs { css, open_tab }
+import ../reading { days_in, headline, series_count }
+import ../using { choose, enter, pick }
 
 with test_tabs
-
-pub fn pick(tab: BrowserTab, item: Str) {
-  tab.click("More")
-  tab.click(item)
-}
 
 test "a new series is chosen, and is ready to be named" {
   tab = open_tab("/")
@@ -54,8 +50,7 @@ test "two tabs keep each other's changes, and Undo doesn't erase them" {
 
 test "Undo puts a date field back too" {
   tab = open_tab("/")
-  tab.type("Start", "2027-06-01")
-  tab.press("enter")
+  enter(tab, "Start", "2027-06-01")
   tab.click("Undo")
   expect tab.value("Start") == "2027-01-01" and tab.is_disabled("Undo")
 }
