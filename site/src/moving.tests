@@ -1,8 +1,10 @@
 // Moves dates on the page, and then changes what's around them.
+import codec
+import sha256
 import test_tabs { BrowserTab, css, open_tab }
 import ./reading { days_in, exceptions, figures, reasons }
 import ./using {
-  add_exception, backup, choose, click_day, close, enter, export, move, restore, skip,
+  add_exception, backup, both_in, choose, click_day, close, enter, export, move, restore, skip,
 }
 
 with test_tabs
@@ -21,14 +23,6 @@ fn pay_before_christmas(tab: BrowserTab) {
   tab.type("Position 1", "last")
   tab.type("Kind of day 1", "working day")
   move(tab, "12-30", "12-17")
-}
-
-// Gives a month's days in Payday and in Timesheets due, and leaves Payday chosen.
-fn both_in(tab: BrowserTab, month: Str) -> (Text, Text) {
-  choose(tab, "Timesheets due")
-  due = days_in(tab, month)
-  choose(tab, "Payday")
-  (days_in(tab, month), due)
 }
 
 fn id_of(events: Map<Text, Text>, event: Str) -> Text {
@@ -306,4 +300,40 @@ test "two dates on one day are one event, and another year has none of this year
   tab.click("Next year")
   next = export(tab, "Payday")
   expect next.size == 24 and not next.any((id, _) => first.has(id))
+}
+
+// The page saved this on 8 January 2027, after the steps in the test below.
+const daily_backup: Str = embed "samples/backup.json"
+
+test "the same steps save the same text as they did on an earlier page" {
+  set_time_limit(120s)
+  tab = open_tab("/")
+  tab.click("Days off")
+  tab.click("Presidents' Day")
+  tab.type("Public holidays", "England and Wales")
+  tab.press("escape")
+  move(tab, "04-30", "04-28")
+  tab.click("Add another day")
+  tab.type("Unit", "day")
+  skip(tab, "11-03")
+  enter(tab, "Interval", "2")
+  expect backup(tab) == daily_backup
+}
+
+test "an earlier page's backup goes back to \"month\" with its dates, its ticks and its event ids" {
+  set_time_limit(120s)
+  tab = restore(daily_backup)
+  enter(tab, "Interval", "1")
+  tab.type("Unit", "month")
+  expect both_in(tab, "April") == ("15 28 30", "12 23 27")
+  tab.click("Days off")
+  tab.type("Public holidays", "United States (federal)")
+  expect not tab.is_checked("Presidents' Day") and days_in(tab, "February") == "15 26"
+  tab.press("escape")
+
+  // This digest is of the events that the earlier page gave after the same steps.
+  events = export(tab, "All series").map((id, event) => "{id} {event}")
+  expect events.size == 85
+  expect codec.hex(sha256.sha256(events.join("\n")))
+    == "93bd5c6fbff92b4a75885f27961495e8553b12f7d7b9fc45b685fcfe27acd34a"
 }

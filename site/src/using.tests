@@ -1,9 +1,17 @@
 // Helpers that use the page as a person does. In a page test, today is Monday 1 March 2027, and a
 // day such as "04-30" is in that year.
 import test_tabs { BrowserTab, css, open_tab }
-import ./reading { events_in }
+import ./reading { days_in, events_in }
 
 pub fn choose(tab: BrowserTab, name: Str) { tab.click(css("[role=treeitem]", showing: name)) }
+
+// Gives a month's days in Payday and in Timesheets due, and leaves Payday chosen.
+pub fn both_in(tab: BrowserTab, month: Str) -> (Text, Text) {
+  choose(tab, "Timesheets due")
+  due = days_in(tab, month)
+  choose(tab, "Payday")
+  (days_in(tab, month), due)
+}
 
 pub fn click_day(tab: BrowserTab, date: Str) { tab.click(css("#day-{date}")) }
 

@@ -1,5 +1,5 @@
 import test_tabs { css, open_tab }
-import ../reading { reasons }
+import ../reading { days_in, figures, reasons }
 import ../using { click_day, enter }
 
 with test_tabs
@@ -73,4 +73,26 @@ test "every change that's made from a card leaves the arrow keys going on from i
       tab.press("left")
     }
   }
+}
+
+test "a series that ends before its first date has none, and a card says why" {
+  tab = open_tab("/")
+  enter(tab, "End", "2027-01-05")
+  expect figures(tab) == "0 dates"
+  expect tab.texts(css("[role=treeitem]"))[..2]
+    == ["Payday none to come", "Timesheets due none to come"]
+  click_day(tab, "2027-03-15")
+  expect reasons(tab) == ["Not in Payday", "The series ends on 5 January 2027."]
+  expect tab.is_visible("No previous date") and tab.is_visible("No next date")
+}
+
+test "nothing goes past the end of 2099" {
+  set_time_limit(180s)
+  tab = open_tab("/")
+  for _ in 2027..2099 { tab.click("Next year") }
+  expect tab.is_disabled("Next year") and days_in(tab, "December") == "15 30"
+  click_day(tab, "2099-12-31")
+  expect tab.is_visible("Previous: Wed 30 Dec") and tab.is_visible("No next date")
+  tab.press("right")
+  expect tab.is_focused(css("#day-2099-12-31"))
 }

@@ -1,6 +1,6 @@
 import test_tabs { css, open_blank_tab, open_tab }
 import ../reading { days_in, figures, headline, marked }
-import ../using { choose, enter }
+import ../using { choose, enter, spreadsheet }
 
 with test_tabs
 
@@ -137,4 +137,14 @@ test "the menus for days off have room for their longest choice" {
     expect ["On a holiday", "On a weekend"].all(menu => tab.bounding_box(menu).width >= needed)
     expect not tab.overflows_horizontally(css("html, .clauses"))
   }
+}
+
+test "a series with no name is called \"Unnamed series\" everywhere" {
+  tab = open_tab("/")
+  enter(tab, "Name", "")
+  expect tab.texts(css("[role=treeitem]"))[0] == "Unnamed series Mon 15 Mar"
+  sheet = spreadsheet(tab)
+  expect sheet.lines().count(it => it.contains("day,Unnamed series,")) == 24
+  choose(tab, "Timesheets due")
+  expect headline(tab) == "Three working days before Unnamed series."
 }

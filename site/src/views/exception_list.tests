@@ -1,6 +1,6 @@
 import test_tabs { open_tab }
 import ../reading { days_in, exceptions, figures, marked, reasons }
-import ../using { add_exception, choose, click_day }
+import ../using { add_exception, both_in, choose, click_day, skip }
 
 with test_tabs
 
@@ -59,4 +59,15 @@ test "moving one payday moves its timesheets, and no other date" {
   expect reasons(tab).last() == "You moved it to Fri 19 Mar."
   choose(tab, "Timesheets due")
   expect days_in(tab, "March") == "16 25"
+}
+
+test "skipping an added date also skips the payday that was planned on its day" {
+  set_time_limit(120s)
+  tab = open_tab("/")
+  add_exception(tab, "Add a date", [("Date", "2027-05-15")])
+  expect days_in(tab, "May") == "14 15 28"
+  skip(tab, "05-15")
+  expect both_in(tab, "May") == ("28", "25") and exceptions(tab) == ["Not on 15 May 2027"]
+  tab.click("Remove “Not on 15 May 2027”")
+  expect days_in(tab, "May") == "14 28"
 }

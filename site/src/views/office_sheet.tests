@@ -62,3 +62,29 @@ test "each country keeps its own ticks, through a reload, a backup and Undo" {
   other.press("ctrl+z")
   expect unticked(other) == ["Presidents' Day", "Christmas Day"]
 }
+
+test "a yearly holiday on 29 February is on the 28th in later years, and needs no name" {
+  set_time_limit(120s)
+  tab = open_tab("/")
+  tab.click("Days off")
+  tab.type("First day", "2028-02-29")
+  tab.click("Every year")
+  tab.click("Add holiday")
+  expect tab.texts(css(".closures li")) == ["Office Holiday 29 February 2028, then yearly"]
+  tab.press("escape")
+  for paydays in ["12 26", "15 28", "15 27"] {
+    expect days_in(tab, "February") == paydays
+    tab.click("Next year")
+  }
+}
+
+test "an office that works Saturdays has both days of a Saturday's holiday off, or neither" {
+  tab = open_tab("/")
+  tab.click("Remove the 30th day")
+  tab.type("Position 1", "25th")
+  tab.click("Days off")
+  tab.click("Saturday")
+  expect days_in(tab, "December") == "23"
+  tab.click("Christmas Day")
+  expect days_in(tab, "December") == "25"
+}

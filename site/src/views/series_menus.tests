@@ -68,3 +68,20 @@ test "deleting spares a series that another tab hung on it while the question wa
   first.click("Delete them")
   expect series_count(second) == 2
 }
+
+test "a new series takes the color that's least used, and a chosen color is saved" {
+  set_time_limit(120s)
+  tab = open_tab("/")
+  for color in ["teal", "red"] {
+    tab.click("Add a series")
+    expect tab.count(css(".page.ink-{color}")) == 1
+  }
+
+  choose(tab, "Payday")
+  tab.click("Color")
+  tab.click("gold")
+  tab.reload()
+  expect tab.value("Name") == "Payday" and tab.count(css(".page.ink-gold")) == 1
+  tab.click("Add a series")
+  expect series_count(tab) == 8 and tab.count(css(".page.ink-green")) == 1
+}
