@@ -1,7 +1,7 @@
 // The exceptions that a person makes to a series by hand.
 import json { Json }
 import time
-import ./date_id { DateId, NewDay }
+import ./date_id { DateId }
 import ./days { Day, PlanDate, month_of }
 import ./hold { Hold }
 import ./slot { Slot }
@@ -40,54 +40,6 @@ pub fn Move.keeping(self, holds: [Hold]) -> Move {
   dropped = @holds.filter(it => not holds.has(it))
   rest = @made_for.map(ids => ids.filter(id => not dropped.any(it => it.id.is_akin_to(id))))
   Move { ..self, holds, made_for: rest.filter(it => not it.is_empty()) }
-}
-
-// Follows its dates through an edit, given its series' slots before and after.
-pub fn Move.through_edit(
-  self,
-  before: [Slot],
-  after: [Slot],
-  is_own_edit: Bool,
-  new_day: NewDay?,
-) -> Move {
-  claim result.from == @from and result.to == @to and result.made_for == @own_dates()
-
-  // If the dates that it was last made for are all there, it moves each that has a day, and no
-  // other, whatever it had before.
-  claim if @own_dates().last() is some(ids) and ids.all(id => after.any(it => it.id == id)) {
-    every slot in after {
-      if Exception.moved(result).moves(slot) {
-        ids.has(slot.id)
-      } else {
-        slot.is_vacant() or not ids.has(slot.id)
-      }
-    }
-  }
-
-  made_for = @own_dates()
-  passed = @holds.flat_map(hold => {
-    // Of the dates that it could pass to, any that it was made for shut out the rest.
-    heirs = hold.through_edit(before, after, is_own_edit, new_day)
-    own = heirs.filter(heir => made_for.any(ids => ids.any(it => it.is_akin_to(heir.id))))
-    if own.is_empty() { heirs } else { own }
-  })
-
-  holds = match made_for.last_where(ids => ids.all(id => after.any(it => it.id == id))) {
-    some(ids) => ids.map(id => hold_again(id, passed, after))
-    none => Map.of(passed, it => (it.id, it)).values()  // Several may pass to one date.
-  }
-
-  Move { ..self, holds, made_for }
-}
-
-// A date that comes back with no day waits for one, on the day that the move last had.
-fn hold_again(id: DateId, holds: [Hold], slots: [Slot]) -> Hold {
-  claim result.id == id
-
-  if holds.first_where(it => it.id == id) is some(hold) { return hold }
-  slot = slots.first_where(it => it.id == id and not it.is_vacant())
-    else return Hold { id, day: holds[0].day, is_cut: true }
-  Hold.of(slot)
 }
 
 pub fn Exception.rules_out(self, day: Day) -> Bool {

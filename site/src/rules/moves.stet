@@ -1,4 +1,5 @@
 // Adds exceptions to a plan. A person names a day, and a move takes the dates that it then has.
+// What later edits do to a move is in move_edits.stet.
 import json
 import ./date_id { DateId }
 import ./days { Day, PlanDate }

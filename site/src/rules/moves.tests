@@ -166,6 +166,14 @@ test "a move that was made for a daily date still passes to all that's planned o
   expect days_in(plan, payday, 4) == "28"
 }
 
+test "changing back gives a move just the date that it had passed to, as only the trail can" {
+  var plan = paid_on([Position { nth: 30 }])
+  try_daily(edit plan, it => move(edit it, payday, "04-30", "04-28"))
+  change(edit plan, payday, it => it.pattern.add_position())
+  for unit in [Unit.day, :month] { change(edit plan, payday, it => it.pattern.unit = unit) }
+  expect days_in(plan, payday, 4) == "28 30"
+}
+
 test "a day that's added again isn't the date that an older move was made for" {
   var plan = example_plan(2027)
   add_exception(edit plan, payday, :extra(date("2027-03-17")))

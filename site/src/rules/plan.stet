@@ -2,7 +2,7 @@
 import json { Json }
 import ./calendar { Calendar }
 import ./clearance { ClearRule }
-import ./date_id { NewDay }
+import ./move_edits { follow_edit }
 import ./needs {
   are_faultless, are_sound, faultless_needs_are_sound, ranks, sound_needs_lack_no_source,
 }
@@ -10,12 +10,12 @@ import ./office { Office }
 import ./schedule { Schedule }
 import ./series { Color, Series, only_sources_matter }
 import ./shift { DayOffRule }
-import ./trail { Clauses, Stop, Trail }
+import ./trail { Trail }
 
 pub type Plan {
   pub office: Office,
   pub readonly series: List<Series>,
-  trail: Trail? = none,
+  internal trail: Trail? = none,
   deleted_ids: List<Int> = [],  // A calendar may still have events that are named after these.
 }
   claim is_sound(@series)
@@ -65,7 +65,7 @@ pub fn Plan.kept_clear_of(self, series: Series) -> List<Series> {
 }
 
 // Whether a series is the other one, or hangs on it through any number of links.
-fn Plan.descends(self, id: Int, from: Int) -> Bool {
+internal fn Plan.descends(self, id: Int, from: Int) -> Bool {
   id == from
     or @series.any(it => it.id == id and it.link is some(link) and @descends(link.parent, from))
 }
@@ -122,59 +122,8 @@ pub fn Plan.put(edit self, series: Series) -> ignorable Bool {
   all[at] = newer
   if not @adopt(all) { return false }
   if newer.exceptions != older.exceptions { @trail = none }
-  if is_replanned { @follow_edit(before, older, newer) }
+  if is_replanned { follow_edit(edit self, before, older, newer) }
   true
-}
-
-// Follows each moved date through an edit of one series' pattern or count.
-fn Plan.follow_edit(edit self, before: Plan, older: Series, newer: Series) {
-  var trail = Trail { edited: newer.id, office: @office }
-  if @trail.take() is some(run) and run.edited == trail.edited and run.office == trail.office {
-    trail = run
-  }
-
-  reached = @series.filter(it => it.has_moves() and @descends(it.id, newer.id))
-  if reached.is_empty() { return }
-  (affected, calendar) = (reached.map(it => it.id), @office.calendar())
-  earlier = work_out(before.with_sources(affected), calendar)
-  trail.stops[Clauses.of(older)] = Map.of(reached, it => (it.id, it.dated_by(earlier[it.id])))
-  match trail.stops.get(Clauses.of(newer)) {
-    some(stop) => @go_back_to(stop)
-    none => @carry_moves(affected, earlier, calendar, older, newer.new_day_since(older))
-  }
-
-  @trail = trail
-}
-
-fn Plan.go_back_to(edit self, stop: Stop) {
-  _ = @adopt(@series.map(it => Series { ..it, exceptions: stop.get(it.id) else it.exceptions }))
-}
-
-// `earlier` has the schedules from before the edit, and `older` is the edited series as it was.
-fn Plan.carry_moves(
-  edit self,
-  affected: [Int],
-  earlier: Map<Int, Schedule>,
-  calendar: Calendar,
-  older: Series,
-  new_day: NewDay?,
-) {
-  var done = Map<Int, Schedule>()
-  var family = @with_sources(affected)
-  for edit series in family {
-    is_own_edit = series.id == older.id
-    if is_own_edit and series.has_moves() {
-      series.ready_holds(older.pattern, earlier[series.id], calendar)
-    }
-
-    done[series.id] = series.schedule(done, calendar)
-    if not affected.has(series.id) { continue }
-    if series.carry_moves(earlier[series.id], done[series.id], is_own_edit, new_day) {
-      done[series.id] = series.schedule(done, calendar)
-    }
-  }
-
-  _ = @adopt(@series.map(series => family.first_where(it => it.id == series.id) else series))
 }
 
 // The first two formats didn't number a pattern's days, either there or in the holds.
@@ -267,7 +216,9 @@ pub fn Plan.remove(edit self, agreed: [Series], keepers: [Series] = []) {
   if is_unchanged and @adopt(staying) { @deleted_ids += agreed.map(it => it.id) }
 }
 
-fn Plan.adopt(edit self, take all: List<Series>) -> Bool {
+// Replaces all the series as they're given, with no edit to follow. Returns false if they're
+// unsound.
+internal fn Plan.adopt(edit self, take all: List<Series>) -> Bool {
   if not is_sound(all) { return false }
   @series = all
   true
@@ -320,7 +271,7 @@ pub fn Plan.sources_first(self) -> List<Series> {
 }
 
 // Lists these series and all that they depend on, in the order to work them out in.
-fn Plan.with_sources(self, ids: [Int]) -> List<Series> {
+internal fn Plan.with_sources(self, ids: [Int]) -> List<Series> {
   claim every series in result { @series.has(series) }
 
   in_order = @sources_first()
@@ -373,7 +324,7 @@ pub proof fn only_dependents_change(
   only_sources_matter(series, schedules.0[series.id], schedules.0, schedules.1, calendar)
 }
 
-fn work_out(sources_first: [Series], calendar: Calendar) -> Map<Int, Schedule> {
+internal fn work_out(sources_first: [Series], calendar: Calendar) -> Map<Int, Schedule> {
   claim if has_unique_ids(sources_first) { is_worked_out(sources_first, result, calendar) }
 
   claim every id, schedule in result {

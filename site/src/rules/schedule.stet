@@ -86,6 +86,8 @@ pub fn Schedule.has(self, day: Day) -> Bool {
   @dates.get(@dates.partition_point(it => it < day)) == day
 }
 
+pub fn Schedule.slots(self) -> List<Slot> { @entries.map(it => it.slot) }
+
 pub fn Schedule.is_changed_by(self, made: Exception) -> Bool {
   @entries.any(it => it.is_changed_by(made))
 }

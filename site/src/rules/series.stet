@@ -1,7 +1,7 @@
 import json { Json }
 import ./calendar { Calendar }
 import ./clearance { ClearRule, Clearance }
-import ./date_id { DateId, NewDay }
+import ./date_id { DateId }
 import ./days { Day }
 import ./exception { Exception, Move }
 import ./hold { Hold }
@@ -284,45 +284,8 @@ fn Series.moves(self, slot: Slot) -> Bool { @exceptions.any(it => it.moves(slot)
 
 pub fn Series.has_moves(self) -> Bool { @exceptions.any(it => it is :moved(_)) }
 
-pub fn Series.new_day_since(self, before: Series) -> NewDay? {
-  (older, newer) = (before.pattern.positions, @pattern.positions)
-  from = try older.first_where(it => not newer.has(it))
-  NewDay { series: @id, from, to: try newer.first_where(it => it.number == from.number) }
-}
-
 pub fn Series.change_holds(edit self, change: pure fn(Hold) -> List<Hold>) {
   @exceptions = @exceptions.map(made => made.with_holds(hold => change(hold)))
-}
-
-// This comes before an edited series is worked out, since its holds decide which slots it has.
-pub fn Series.ready_holds(edit self, older: Pattern, before: Schedule, calendar: Calendar) {
-  (slots, newer) = (before.entries.map(it => it.slot), copy @pattern)
-  @change_holds(hold => [hold.with_clause_back(older, newer).judged(slots, older, newer, calendar)])
-}
-
-// Its exceptions, with each hold's day brought up to date.
-pub fn Series.dated_by(self, schedule: Schedule) -> List<Exception> {
-  slots = schedule.entries.map(it => it.slot)
-  @exceptions.map(made => made.with_holds(hold => [hold.dated_by(slots)]))
-}
-
-// Takes its schedules from before and after an edit, and returns whether any hold changed.
-pub fn Series.carry_moves(
-  edit self,
-  before: Schedule,
-  after: Schedule,
-  is_own_edit: Bool,
-  new_day: NewDay?,
-) -> Bool {
-  (old_slots, new_slots) = (before.entries.map(it => it.slot), after.entries.map(it => it.slot))
-  old_exceptions = copy @exceptions
-  for edit made in @exceptions {
-    if edit made is :moved(move) {
-      move = move.through_edit(old_slots, new_slots, is_own_edit, new_day)
-    }
-  }
-
-  @exceptions != old_exceptions
 }
 
 pub fn Series.remove_exception(edit self, made: Exception) { @exceptions.retain(it => it != made) }

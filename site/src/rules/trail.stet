@@ -1,5 +1,6 @@
 // Remembers the moves under each of the clauses that a run of edits has passed through. An edit can
-// make two dates into one, so going back can't be worked out from the holds alone.
+// make two dates into one, and `Move.made_for` only parts them again if they're the move's own.
+// move_edits.stet says when each is used.
 import json { Json }
 import ./exception { Exception }
 import ./link { Link }
