@@ -51,9 +51,9 @@ pub fn follow_edit(edit plan: Plan, before: Plan, older: Series, newer: Series) 
 // A series' exceptions, with each hold's day brought up to date.
 fn dated_by(series: Series, schedule: Schedule) -> List<Exception> {
   slots = schedule.slots()
-  series.exceptions.map(made => made.with_holds(hold => [
-    Hold { ..hold, day: day_in(hold, slots) else hold.day },
-  ]))
+  series.exceptions.map(made => {
+    made.with_holds(hold => [hold.with_day(day_in(hold, slots) else hold.day)])
+  })
 }
 
 fn reworded_day(older: Series, newer: Series) -> NewDay? {
@@ -124,30 +124,28 @@ fn judged_by_bounds(
 ) -> Hold {
   spec last_planned = day_in(hold, before) else hold.day
   claim result.id == hold.id and result.day == last_planned
-  claim if newer.span() != older.span() and not newer.span().has(last_planned) { result.is_cut }
+  claim if newer.span() != older.span() and not newer.span().has(last_planned) {
+    not result.is_active()
+  }
 
   // Taking that day in brings the date back, unless some other clause took it away.
-  spec is_stopped = hold.is_cut and not hold.is_outside and day_in(hold, before) is none
-  claim if is_stopped { result.is_cut }
+  spec is_cut = hold.standing() == :cut and day_in(hold, before) is none
+  claim if is_cut { not result.is_active() }
   claim if newer.span() != older.span() and newer.span().has(last_planned) {
-    result.is_cut == is_stopped
+    result.is_active() == not is_cut
   }
 
-  dated = if day_in(hold, before) is some(day) {
-    Hold { id: hold.id, day, is_cut: false, is_outside: false }
-  } else {
-    hold
-  }
-
-  if dated.is_cut and not dated.is_outside { return dated }
+  dated = if day_in(hold, before) is some(day) { Hold(hold.id, day, :active) } else { hold }
+  if dated.standing() == :cut { return dated }
   if newer.span() != older.span() {
-    is_outside = not newer.span().has(dated.day)
-    return Hold { ..dated, is_cut: is_outside, is_outside }
+    return Hold(hold.id, dated.day, if newer.span().has(dated.day) { :active } else { :outside })
   }
 
-  // Choosing to skip its month cuts it too, so the start and the end can't bring it back.
+  // Choosing to skip its month cuts one that's outside, so the start and the end can't bring it
+  // back.
   is_newly_skipped = newer.lacks(hold.id, calendar) and not older.lacks(hold.id, calendar)
-  Hold { ..dated, is_outside: dated.is_outside and not is_newly_skipped }
+  if not is_newly_skipped { return dated }
+  Hold(hold.id, dated.day, if dated.is_active() { :active } else { :cut })
 }
 
 // What the edit makes of one move, given its series' slots before and after. `is_own_edit` is false
@@ -190,7 +188,7 @@ fn hold_again(id: DateId, holds: [Hold], slots: [Slot]) -> Hold {
 
   if holds.first_where(it => it.id == id) is some(hold) { return hold }
   slot = slots.first_where(it => it.id == id and not it.is_vacant())
-    else return Hold { id, day: holds[0].day, is_cut: true }
+    else return Hold(id, holds[0].day, :cut)
   Hold.of(slot)
 }
 
@@ -246,8 +244,8 @@ fn heirs_of(
   id = if not is_own_edit and new_day is some(change) { hold.id.renamed(change) } else { hold.id }
 
   // This is what's left of the hold if the edit plans no day for it.
-  var waiting = Hold { ..hold, id }
-  if day_in(hold, before) is some(day) { waiting = Hold { ..waiting, day, is_cut: true } }
+  var waiting = hold.with_id(id)
+  if day_in(hold, before) is some(day) { waiting = waiting.with_day(day).stopped() }
 
   if after.first_where(it => it.id == id) is some(slot) {
     return [if slot.is_vacant() { waiting } else { Hold.of(slot) }]

@@ -107,7 +107,7 @@ spec fn is_listed_on(date: PlanDate, entry: Entry) -> Bool {
 fn moves_of(taken: [Entry], from: PlanDate, to: PlanDate) -> List<Exception> {
   claim every made in result {
     made is :moved(move) and move.to == to and every hold in move.holds {
-      not hold.is_cut and any entry in taken { entry.slot.id == hold.id }
+      hold.is_active() and any entry in taken { entry.slot.id == hold.id }
     }
   }
 
@@ -171,12 +171,12 @@ fn dates_of(date: PlanDate, schedule: Schedule) -> List<Entry> {
 
 // If days off have left a moved date's slot vacant, only its older hold knows its planned day.
 fn hold_on(entry: Entry) -> Hold {
-  claim result.id == entry.slot.id and not result.is_cut
+  claim result.id == entry.slot.id and result.is_active()
 
   if not entry.slot.is_vacant() { return Hold.of(entry.slot) }
   move = entry.move else panic("only a move makes a date of a vacant slot")
   older = move.holds.first_where(it => it.is_on(entry.slot)) else panic("its move holds it")
-  Hold { ..older, is_cut: false }
+  older.resumed()
 }
 
 // Frees these dates from their moves. A move that this empties is removed, as is one from `from`

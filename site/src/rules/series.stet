@@ -210,7 +210,7 @@ spec fn Series.honors_moves(self, schedule: Schedule, parent: Schedule?) -> Bool
 
 spec fn Series.holds(self, id: DateId) -> Bool {
   any made in @exceptions {
-    made is :moved(move) and any hold in move.holds { hold.id == id and not hold.is_cut }
+    made is :moved(move) and any hold in move.holds { hold.id == id and hold.is_active() }
   }
 }
 
@@ -229,7 +229,7 @@ pub proof fn moved_dates_outlast_days_off(
 ) {
   require series.gives(schedule, parent, others, calendar) and series.has_date(hold.id, parent)
   require at < series.exceptions.size and series.exceptions[at] == :moved(move)
-  require move.holds.has(hold) and not hold.is_cut
+  require move.holds.has(hold) and hold.is_active()
   require every later in series.exceptions[at + 1..] {
     later != :skip(move.to)
       and not (later is :moved(other) and other.holds.any(it => it.id == hold.id))
