@@ -6,6 +6,7 @@ import ./rules/almanac { Almanac }
 import ./rules/example { example_plan }
 import ./rules/exception { Exception }
 import ./rules/moves
+import ./rules/older_plans { read_plan }
 import ./rules/plan { Plan }
 import ./rules/series { Series }
 import ./today
@@ -16,7 +17,7 @@ var history = undo.History<Plan>.new()
 live store = storage.slot(
   "plan",
   example_plan(today.year),
-  from_text: moves.read_plan,
+  from_text: read_plan,
   on.outside_change: @history.clear(),
 )
 

@@ -28,7 +28,8 @@ pub data Move {
 
 pub Move is Json
 
-// Earlier plans didn't save these, so such a move counts as made for the dates that it has.
+// A move with no record, such as one from a day that had no date, counts as made for those that it
+// has.
 pub fn Move.own_dates(self) -> List<List<DateId>> {
   if @made_for.is_empty() { [@holds.map(it => it.id)] } else { @made_for }
 }

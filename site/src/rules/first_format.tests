@@ -5,7 +5,7 @@ import time { Date }
 import ./exception { Exception }
 import ./fixtures { dates_of, opened, without_numbers }
 import ./model { Case, Offset, Small, WorkDays, plus, winter }
-import ./moves { read_plan }
+import ./older_plans { read_plan }
 import ./plan { Plan }
 import ./series { Series }
 import ./shift { DayOffRule }

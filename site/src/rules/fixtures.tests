@@ -7,8 +7,9 @@ import ./calendar { Calendar }
 import ./clearance { ClearRule, TakenResponse }
 import ./days { Day, PlanDate, date_of }
 import ./example { example_plan }
-import ./moves { add_exception, read_plan }
+import ./moves { add_exception }
 import ./office { Closure }
+import ./older_plans { read_plan }
 import ./plan { Plan }
 import ./position { Position }
 import ./series { Series }
@@ -81,6 +82,16 @@ pub fn close_between(edit plan: Plan, first: PlanDate, last: PlanDate) {
 pub fn opened(saved: Str) -> Plan { read_plan(saved) else panic("a saved plan opens") }
 
 pub fn reloaded(plan: Plan) -> Plan { opened(json.encode(plan)) }
+
+// Puts Payday on "day" and back on "month". The skip ends the run of edits, so the trail can't
+// tell the way back.
+pub fn try_daily(edit plan: Plan, between: fn(edit Plan)) {
+  change(edit plan, payday, it => it.pattern.unit = :day)
+  skip(edit plan, payday, "11-03")
+  between(edit plan)
+  plan = reloaded(plan)
+  change(edit plan, payday, it => it.pattern.unit = :month)
+}
 
 // Saves a plan as the first two formats did, with no numbers on a pattern's one or two days.
 pub fn without_numbers(plan: Plan) -> Text {

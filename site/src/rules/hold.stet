@@ -1,9 +1,7 @@
 // How a move keeps hold of a date. move_edits.stet has what an edit does to a hold.
 import json { Json }
-import ./calendar { Calendar }
 import ./date_id { DateId, Origin }
 import ./days { Day }
-import ./pattern { Pattern }
 import ./slot { Slot }
 
 // Only an edit stops a hold, and days off never do. One that's stopped still has its date whenever
@@ -52,15 +50,6 @@ pub fn Hold.with_id(self, id: DateId) -> Hold { Hold { ..self, id } }
 pub fn Hold.with_origin(self, origin: Origin) -> Hold { @with_id(DateId { ..@id, origin }) }
 
 pub fn Hold.with_day(self, day: Day) -> Hold { Hold { ..self, day } }
-
-// Brings a hold of the second format up to date, given the pattern that its date goes back to.
-pub fn Hold.upgraded(self, pattern: Pattern, calendar: Calendar) -> List<Hold> {
-  :in_month(month, wording) = @id.origin else return [self]
-  if wording.number is not none { return [self] }
-  is_outside = @is_cut and not pattern.span().has(@day) and not pattern.lacks(@id, calendar)
-  hold = Hold { ..self, is_outside: is_outside and @id.root is none }
-  pattern.positions_like(wording).map(position => hold.with_origin(:in_month(month, position)))
-}
 
 // A hold outlasts days off that leave its slot vacant, but not the date that it's counted from.
 // Only days off can make a count give up, so that's never an edit's doing.

@@ -1,6 +1,5 @@
 // Adds exceptions to a plan. A person names a day, and a move takes the dates that it then has.
 // What later edits do to a move is in move_edits.stet.
-import json
 import ./date_id { DateId }
 import ./days { Day, PlanDate }
 import ./entry { Entry }
@@ -280,40 +279,4 @@ fn is_moved(extra: Exception, exceptions: [Exception]) -> Bool {
 fn is_awaited(extra: Exception, exceptions: [Exception]) -> Bool {
   extra.added_slot() is some(slot)
     and exceptions.any(it => it is :moved(move) and move.made_for.any(ids => ids.has(slot.id)))
-}
-
-// Reads a saved plan or a backup. The first format kept moves as they were entered.
-pub fn read_plan(text: Str) -> Plan? {
-  var plan = try json.try_decode<Plan>(text)
-  plan.number_old_positions()
-  plan.recall_old_moves()
-  for series in plan.sources_first() {
-    if not series.exceptions.any(it => it is :move(_, _)) { continue }
-    exceptions = with_holds(series.exceptions, plan.schedule(series.id).entries)
-    plan.put(Series { ..series, exceptions })
-  }
-
-  plan
-}
-
-// In the first format, a date goes with a move from its planned day, or else with one from the day
-// that it shifts to. No move takes an added date, or takes a date from where another put it.
-fn with_holds(exceptions: [Exception], unmoved: [Entry]) -> List<Exception> {
-  var holds = Map<Day, List<Hold>>()
-  for made in exceptions {
-    if made is :move(from, _) { holds[from.day_number()] = [] }
-  }
-
-  for entry in unmoved {
-    if entry.slot.is_vacant() or entry.slot.cause == :added { continue }
-    day = if holds.has(entry.slot.day) { entry.slot.day } else { entry.shifted_day() }
-    if edit holds.get(day) is some(taken) { taken.push(Hold.of(entry.slot)) }
-  }
-
-  // No skip reaches a moved date there either, so such a move has to come after the skip.
-  in_order = exceptions.sorted_by(it => it is :move(_, to) and exceptions.has(:skip(to)))
-  in_order.map(made => match made {
-    :move(from, to) => Exception.moved(Move { from, to, holds: holds[from.day_number()] })
-    else => made
-  })
 }

@@ -63,16 +63,9 @@ pub fn Pattern.number_positions(edit self, older: [Position]) {
   }
 }
 
-// The days that a hold of the second format is on, which knew them by their wording. If there are
-// none, it waits for the next that's added.
-pub fn Pattern.positions_like(self, wording: Position) -> List<Position> {
-  alike = @positions.filter(it => it.reads_like(wording))
-  if alike.is_empty() { [Position { ..wording, number: @unused_number() }] } else { alike }
-}
-
 fn Pattern.has_number(self, number: Int) -> Bool { @positions.any(it => it.number == number) }
 
-fn Pattern.unused_number(self) -> Int {
+internal fn Pattern.unused_number(self) -> Int {
   var number = 1
   while @has_number(number) { number += 1 }
   number

@@ -126,32 +126,6 @@ pub fn Plan.put(edit self, series: Series) -> ignorable Bool {
   true
 }
 
-// The first two formats didn't number a pattern's days, either there or in the holds.
-pub fn Plan.number_old_positions(edit self) {
-  if @series.all(it => it.pattern.positions.all(position => position.number is not none)) { return }
-  calendar = @office.calendar()
-  var all = copy @series
-  for edit series in all { series.pattern.number_positions([]) }
-  patterns = Map.of(all, it => (it.id, it.pattern))
-  for edit series in all {
-    id = series.id
-    series.change_holds(
-      hold => hold.upgraded(patterns.get(hold.id.root else id) else return [hold], calendar)
-    )
-  }
-
-  _ = @adopt(all)
-}
-
-pub fn Plan.recall_old_moves(edit self) {
-  var all = copy @series
-  if edit @trail is some(trail) {
-    for edit series in all { trail.recall_moves(edit series) }
-  }
-
-  _ = @adopt(all)
-}
-
 // Changing what a series keeps clear of, and changing it straight back, leaves the same series and
 // days off. The dates follow from those alone.
 pub proof fn keeping_clear_changes_back(plan: Plan, at: Size, rule: ClearRule) {

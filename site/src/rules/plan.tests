@@ -3,7 +3,7 @@ import ./example { example_plan }
 import ./exception { Exception }
 import ./fixtures { change, date, keep_clear, move, on, timesheets, written }
 import ./link { Link }
-import ./moves { read_plan }
+import ./older_plans { read_plan }
 import ./pattern { Pattern }
 import ./position { Position }
 

@@ -27,20 +27,3 @@ pub Trail is Json
 
 // The exceptions of each series whose moves the edits can reach, by its id.
 pub type Stop = Map<Int, List<Exception>>
-
-// Earlier plans didn't save what a move was made for. The nearest to that is what it had when the
-// run began, and every stop needs the same record, or going back to one would lose it.
-pub fn Trail.recall_moves(edit self, edit series: Series) {
-  first = copy (@stops.values().first()?.get(series.id) else return)
-  for at, edit made in series.exceptions {
-    if edit made is :moved(move) and move.made_for.is_empty() and not move.holds.is_empty() {
-      some(:moved(oldest)) = first.get(at) else continue
-      move.made_for = oldest.own_dates() + move.own_dates()
-      for _, edit stop in @stops {
-        if edit stop.get(series.id) is some(then) and edit then.get(at) is some(:moved(same)) {
-          same.made_for = move.made_for
-        }
-      }
-    }
-  }
-}

@@ -5,7 +5,7 @@ import json
 import uploads
 import widgets/dialog
 import widgets/toasts
-import ../rules/moves { read_plan }
+import ../rules/older_plans { read_plan }
 import ../saved
 import ../viewing
 import ../words/downloads
