@@ -11,8 +11,8 @@ import ./slot { Slot }
 // `exception` is the one that has the last word, which may be a skip that came after `move`.
 pub data Entry {
   slot: Slot,
-  shift: Shift = :stays,     // Off a day off.
-  clearing: Shift = :stays,  // From there, off a day that another series has taken.
+  day_off_shift: Shift = :stays,    // From its planned day.
+  taken_day_shift: Shift = :stays,  // From wherever that one leaves it.
   move: Move? = none,
   exception: Exception? = none,
 }
@@ -21,14 +21,16 @@ pub data Entry {
 pub fn Entry.landing(self) -> Day? {
   if @exception is some(made) { return made.places() }
   if @slot.is_vacant() { return none }
-  @clearing.applied_to(try @shift.applied_to(@slot.day))
+  @taken_day_shift.applied_to(try @day_off_shift.applied_to(@slot.day))
 }
 
 // Where it is after the choices for days off.
-pub fn Entry.shifted_day(self) -> Day { @shift.applied_to(@slot.day) else @slot.day }
+pub fn Entry.shifted_day(self) -> Day { @day_off_shift.applied_to(@slot.day) else @slot.day }
 
 // Where it is after keeping clear too, and before any exception.
-pub fn Entry.cleared_day(self) -> Day { @clearing.applied_to(@shifted_day()) else @shifted_day() }
+pub fn Entry.cleared_day(self) -> Day {
+  @taken_day_shift.applied_to(@shifted_day()) else @shifted_day()
+}
 
 // Whether it's planned on this day or shifts to it, leaving aside any move.
 pub fn Entry.falls_on(self, day: Day) -> Bool {
@@ -56,8 +58,8 @@ pub fn Entry.retells(self, other: Entry) -> Bool {
   @slot.id.link is not none
     and @slot.day == other.slot.day
     and @slot.cause == other.slot.cause
-    and @shift == other.shift
-    and @clearing == other.clearing
+    and @day_off_shift == other.day_off_shift
+    and @taken_day_shift == other.taken_day_shift
     and @move == other.move
     and @exception == other.exception
 }
@@ -93,9 +95,10 @@ pub fn settle(
     any made in exceptions { made == :moved(move) and made.moves(slot) }
   }
 
-  claim result.shift == :stays or result.shift == rule.shift(slot.day, calendar)
-  claim result.clearing == :stays
-    or result.clearing == clearance.shift(result.shifted_day(), rule.stays_in_month, calendar)
+  claim result.day_off_shift == :stays or result.day_off_shift == rule.shift(slot.day, calendar)
+  claim result.taken_day_shift == :stays
+    or result.taken_day_shift
+      == clearance.shift(result.shifted_day(), rule.stays_in_month, calendar)
 
   // Any other date goes where the choices for days off send it, and from there, where the choice
   // for taken days does. It's only dropped if they drop it, or if an exception rules out one of its
@@ -104,7 +107,7 @@ pub fn settle(
     if is_ruled_out(slot.day, exceptions) {
       result.landing() is none and result.exception is not none
     } else {
-      result.shift == rule.shift(slot.day, calendar) and match result.shift {
+      result.day_off_shift == rule.shift(slot.day, calendar) and match result.day_off_shift {
         :stays => result.goes_on_from(slot.day, rule, clearance, exceptions, calendar)
         :moved(day) | :turned(day, _) if is_ruled_out(day, exceptions) => result.landing() is none
         :moved(day) | :turned(day, _) =>
@@ -138,34 +141,38 @@ pub fn settle(
   claim result.is_where_last_put(exceptions)
   claim result.follows(exceptions)
 
-  if moved(slot, exceptions) is some(entry) {
-    if slot.is_vacant() { return entry }
+  placed = moved(slot, exceptions) else return shifted(slot, rule, clearance, exceptions, calendar)
 
-    // The shifts only tell where it would have fallen.
-    shift = rule.shift(slot.day, calendar)
-    day = shift.applied_to(slot.day) else return Entry { ..entry, shift }
-    return Entry { ..entry, shift, clearing: clearance.shift(day, rule.stays_in_month, calendar) }
-  }
+  // No skip catches a moved date on the way, and its shifts only tell where it would have fallen.
+  unmoved = shifted(slot, rule, clearance, [], calendar)
+  Entry { ..placed, day_off_shift: unmoved.day_off_shift, taken_day_shift: unmoved.taken_day_shift }
+}
+
+// Takes a slot through both of its shifts, unless one of `skips` catches it on the way.
+fn shifted(
+  slot: Slot,
+  rule: DayOffRule,
+  clearance: Clearance,
+  skips: [Exception],
+  calendar: Calendar,
+) -> Entry {
+  proved require clearance.fits(calendar)
 
   if slot.is_vacant() { return Entry { slot } }
-  if skipping(slot.day, exceptions) is some(made) { return Entry { slot, exception: made } }
-  shift = rule.shift(slot.day, calendar)
-  day = shift.applied_to(slot.day) else return Entry { slot, shift }
-  if shift != :stays and skipping(day, exceptions) is some(made) {
-    return Entry { slot, shift, exception: made }
+  var entry = Entry { slot, exception: skipping(slot.day, skips) }
+  if entry.exception is not none { return entry }
+
+  entry.day_off_shift = rule.shift(slot.day, calendar)
+  day = entry.day_off_shift.applied_to(slot.day) else return entry
+  if entry.day_off_shift != :stays { entry.exception = skipping(day, skips) }
+  if entry.exception is not none { return entry }
+
+  entry.taken_day_shift = clearance.shift(day, rule.stays_in_month, calendar)
+  if entry.taken_day_shift is :moved(free) | :turned(free, _) {
+    entry.exception = skipping(free, skips)
   }
 
-  clearing = clearance.shift(day, rule.stays_in_month, calendar)
-  Entry {
-    slot,
-    shift,
-    clearing,
-    exception: if clearing is :moved(free) | :turned(free, _) {
-      skipping(free, exceptions)
-    } else {
-      none
-    },
-  }
+  entry
 }
 
 // Whether it goes where the choice for taken days sends it, from the day that days off left it on.
@@ -178,8 +185,8 @@ spec fn Entry.goes_on_from(
   calendar: Calendar,
 ) -> Bool {
   clearance.fits(calendar)
-    and @clearing == clearance.shift(day, rule.stays_in_month, calendar)
-    and match @clearing {
+    and @taken_day_shift == clearance.shift(day, rule.stays_in_month, calendar)
+    and match @taken_day_shift {
       :stays => @landing() == day
       :moved(free) | :turned(free, _) if is_ruled_out(free, exceptions) => @landing() is none
       :moved(free) | :turned(free, _) => @landing() == free

@@ -114,7 +114,7 @@ test "a date crosses its whole month if it must, and is dropped if that has no w
   expect listed(plan, payday, first: "07-02", last: "09-30") == "08-31 09-01"
   close(edit plan, "08-31", "08-31")
   expect listed(plan, payday, first: "07-02", last: "09-30") == "09-01"
-  expect plan.schedule(payday).entries.count(it => it.shift == :shut_in) == 1
+  expect plan.schedule(payday).entries.count(it => it.day_off_shift == :shut_in) == 1
 }
 
 test "the same month of another year is another month" {
@@ -154,5 +154,5 @@ test "a date is dropped if its month has no free day" {
   keep_clear(edit plan, board, [payday], on_taken: each(TakenResponse.earlier, :later, :nearest))
   stay_in_month(edit plan, board)
   expect listed(plan, board, last: "04-30") == "03-31"
-  expect plan.schedule(board).entries[0].clearing == :shut_in
+  expect plan.schedule(board).entries[0].taken_day_shift == :shut_in
 }

@@ -88,7 +88,7 @@ fn day_off(entry: Entry, series: Series, calendar: Calendar, year: Int) -> Text?
     "{weekday_of(day).title} isn't a working day"
   }
 
-  match entry.shift {
+  match entry.day_off_shift {
     :stays => none
     :canceled if entry.move is not none => "{obstacle}, so it would be canceled."
     :canceled => "{obstacle}, so it's canceled."
@@ -107,7 +107,7 @@ fn day_off(entry: Entry, series: Series, calendar: Calendar, year: Int) -> Text?
 fn taken_day(entry: Entry, series: Series, almanac: Almanac, year: Int) -> Text? {
   day = entry.shifted_day()
   obstacle = "{short_date(day, year)} is taken by {titles(almanac.takers(series, day))}"
-  match entry.clearing {
+  match entry.taken_day_shift {
     :stays => none
     :canceled if entry.move is not none => "{obstacle}, so it would be canceled."
     :canceled => "{obstacle}, so it's canceled."
