@@ -2,10 +2,24 @@
 import json { Json }
 import ./calendar { Calendar, reach }
 import ./days { Day, is_ascending, month_of }
-import ./shift { Shift, nearer }
+import ./shift { Response, Shift, nearer }
 
+// These are the choices for a day off, apart from keeping the date there.
 pub type TakenResponse = earlier | later | nearest | cancel
 pub TakenResponse is Json
+
+pub fn TakenResponse.of(response: Response) -> TakenResponse? {
+  TakenResponse.from_name(response.name)
+}
+
+pub fn TakenResponse.response(self) -> Response {
+  match self {
+    :earlier => :earlier
+    :later => :later
+    :nearest => :nearest
+    :cancel => :cancel
+  }
+}
 
 // `others` has the ids of the series to keep clear of.
 pub data ClearRule { others: List<Int> = [], on_taken: TakenResponse = :earlier }

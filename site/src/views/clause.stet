@@ -2,8 +2,11 @@
 import icons { Icon }
 import time
 import ../rules/calendar { DayKind }
+import ../rules/clearance { TakenResponse }
 import ../rules/days { PlanDate, Weekday }
+import ../rules/shift { Response }
 import ../words/phrases { kind_name, month_name }
+import ../words/shifts { ShiftKind, response_name }
 
 const kinds: List<DayKind> =
   [DayKind.day, :working_day] + Weekday.all.map(it => DayKind.weekday(it))
@@ -31,6 +34,15 @@ pub view KindMenu(label: Str, kind: DayKind, is_plural: Bool = false, on.pick: D
 pub view MonthMenu(label: Str, month: time.Month, on.pick: time.Month) {
   <select aria-label={label} value={month} on.change={on.pick(value)}>
     for choice in 1..=12 { <option value="{choice}">{month_name(choice)}</option> }
+  </select>
+}
+
+pub view ResponseMenu(label: Str, kind: ShiftKind, response: Response, on.pick: Response) {
+  <select aria-label={label} value={response} on.change={on.pick(value)}>
+    for choice in Response.all {
+      if kind == :taken_day and TakenResponse.of(choice) is none { continue }
+      <option value={choice.name}>{response_name(kind, choice)}</option>
+    }
   </select>
 }
 

@@ -3,8 +3,9 @@ import unicode
 import widgets/combobox { MultiSelect, Option }
 import ../rules/clearance { TakenResponse }
 import ../rules/series { Series }
+import ../rules/shift { Response }
 import ../saved
-import ./clause { Clause, Clauses }
+import ./clause { Clause, Clauses, ResponseMenu }
 
 pub view ClearClauses(series: Series) {
   var search = ""
@@ -15,6 +16,11 @@ pub view ClearClauses(series: Series) {
   fn keep_clear_of(chosen: [Option]) {
     others = chosen.map(it => it.value.to_int() else panic("an option's value is an id"))
     saved.change_series(series.id, it => it.keeps_clear.others = copy others)
+  }
+
+  fn respond(response: Response) {
+    on_taken = TakenResponse.of(response) else panic("the menu offers no other")
+    saved.change_series(series.id, it => it.keeps_clear.on_taken = on_taken)
   }
 
   if not @sources.is_empty() {
@@ -34,15 +40,12 @@ pub view ClearClauses(series: Series) {
       </Clause>
       if not series.keeps_clear.others.is_empty() {
         <Clause lead="If it's taken,">
-          <select
-            aria-label="On a taken day"
-            value={series.keeps_clear.on_taken}
-            on.change={saved.change_series(series.id, it => it.keeps_clear.on_taken = value)}
-          >
-            for choice in TakenResponse.all {
-              <option value={choice.name}>{response_name(choice)}</option>
-            }
-          </select>
+          <ResponseMenu
+            label="On a taken day"
+            kind={:taken_day}
+            response={series.keeps_clear.on_taken.response()}
+            on.pick={respond(value)}
+          />
         </Clause>
       }
     </Clauses>
@@ -50,10 +53,3 @@ pub view ClearClauses(series: Series) {
 }
 
 fn option(series: Series) -> Option { Option { value: "{series.id}", label: series.title() } }
-
-table response_name(response: TakenResponse) -> Str {
-  :earlier => "shift to the free day before"
-  :later   => "shift to the free day after"
-  :nearest => "shift to the nearest free day"
-  :cancel  => "cancel it"
-}

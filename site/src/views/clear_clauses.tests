@@ -45,6 +45,23 @@ test "the calendar marks a shift off a taken day, and a cancellation" {
   expect figures(tab) == "1 date, 5 skipped"
 }
 
+test "each menu has its own kind's choices, and a date can't be kept on a taken day" {
+  tab = board_clear_of(["Payday"])
+  expect tab.texts(css("[aria-label='On a taken day'] option")) == [
+    "shift to the free day before",
+    "shift to the free day after",
+    "shift to the nearest free day",
+    "cancel it",
+  ]
+  expect tab.texts(css("[aria-label='On a weekend'] option")) == [
+    "shift to the working day before",
+    "shift to the working day after",
+    "shift to the nearest working day",
+    "cancel it",
+    "keep it there",
+  ]
+}
+
 test "a clash is named and counted while the other series has the day" {
   set_time_limit(120s)
   tab = board_clear_of(["Payday"])

@@ -1,9 +1,8 @@
 // All the clauses of the chosen series.
 import widgets/menus
 import ../rules/series { Color, Series }
-import ../rules/shift { Response }
 import ../saved
-import ./clause { Clause, Clauses }
+import ./clause { Clause, Clauses, ResponseMenu }
 import ./clear_clauses { ClearClauses }
 import ./exception_list { ExceptionList }
 import ./link_clauses { LinkClauses, SourceClause }
@@ -24,6 +23,7 @@ pub view Editor(series: Series) {
       <Clause lead="a holiday," is_wordy={true}>
         <ResponseMenu
           label="On a holiday"
+          kind={:day_off}
           response={series.days_off.on_holiday}
           on.pick={saved.change_series(series.id, it => it.days_off.on_holiday = value)}
         />
@@ -31,6 +31,7 @@ pub view Editor(series: Series) {
       <Clause lead="a weekend," is_wordy={true}>
         <ResponseMenu
           label="On a weekend"
+          kind={:day_off}
           response={series.days_off.on_weekend}
           on.pick={saved.change_series(series.id, it => it.days_off.on_weekend = value)}
         />
@@ -73,20 +74,4 @@ view Nameplate(series: Series) {
     />
     <SeriesMenu series={series}/>
   </header>
-}
-
-view ResponseMenu(label: Str, response: Response, on.pick: Response) {
-  <select aria-label={label} value={response} on.change={on.pick(value)}>
-    for choice in Response.all {
-      <option value={choice.name}>{response_name(choice)}</option>
-    }
-  </select>
-}
-
-table response_name(response: Response) -> Str {
-  :earlier => "shift to the working day before"
-  :later   => "shift to the working day after"
-  :nearest => "shift to the nearest working day"
-  :cancel  => "cancel it"
-  :keep    => "keep it there"
 }

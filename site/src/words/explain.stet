@@ -6,7 +6,7 @@ import ../rules/pattern { Pattern }
 import ../rules/position { Position, days_of_kind }
 import ../rules/series { Series }
 import ./phrases {
-  capitalized, counted, kind_name, listed, month_name, offset_name, plain_date, position_name,
+  capitalized, counted, listed, month_name, offset_name, plain_date, position_name,
 }
 import ./readback { parent_title, position_names, rhythm, weekday_names }
 import ./story { story }

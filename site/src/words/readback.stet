@@ -1,5 +1,4 @@
 // Reads a series' clauses back as sentences.
-import ../rules/clearance { TakenResponse }
 import ../rules/days { Weekday }
 import ../rules/exception { Exception, Move }
 import ../rules/pattern { Pattern }
@@ -7,10 +6,11 @@ import ../rules/plan { Plan }
 import ../rules/position { Position, WhenMissing }
 import ../rules/schedule { Schedule }
 import ../rules/series { Series }
-import ../rules/shift { DayOffRule, Response }
+import ../rules/shift { DayOffRule }
 import ./phrases {
   capitalized, listed, month_name, offset_name, ordinal, plain_date, position_name,
 }
+import ./shifts { outcome }
 
 pub fn parent_title(series: Series, plan: Plan) -> Text {
   link = series.link else return ""
@@ -39,7 +39,7 @@ pub fn small_print(series: Series, schedule: Schedule, plan: Plan) -> Text {
   sentences.push(days_off(series.days_off))
   others = plan.kept_clear_of(series)
   if not others.is_empty() {
-    choice = taken_outcome(series.keeps_clear.on_taken)
+    choice = outcome(:taken_day, series.keeps_clear.on_taken.response())
     sentences.push(
       "{series.title()} keeps clear of {titles(others)}, so a date on a taken day {choice}."
     )
@@ -100,26 +100,9 @@ fn short_month(position: Position, when_missing: WhenMissing) -> Text {
 }
 
 fn days_off(rule: DayOffRule) -> Text {
-  if rule.on_holiday == rule.on_weekend {
-    return "A date on a holiday or a weekend {outcome(rule.on_holiday)}."
-  }
-
-  "A date on a holiday {outcome(rule.on_holiday)}, and one on a weekend {outcome(rule.on_weekend)}."
-}
-
-table outcome(response: Response) -> Str {
-  :earlier => "shifts to the working day before"
-  :later   => "shifts to the working day after"
-  :nearest => "shifts to the nearest working day (the earlier in a tie)"
-  :cancel  => "is canceled"
-  :keep    => "stays where it is"
-}
-
-table taken_outcome(response: TakenResponse) -> Str {
-  :earlier => "shifts to the free day before"
-  :later   => "shifts to the free day after"
-  :nearest => "shifts to the nearest free day (the earlier in a tie)"
-  :cancel  => "is canceled"
+  (holiday, weekend) = (outcome(:day_off, rule.on_holiday), outcome(:day_off, rule.on_weekend))
+  if rule.on_holiday == rule.on_weekend { return "A date on a holiday or a weekend {holiday}." }
+  "A date on a holiday {holiday}, and one on a weekend {weekend}."
 }
 
 // An exception's name says what was asked for. This says what came of it.

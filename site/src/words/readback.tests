@@ -1,3 +1,4 @@
+import ../rules/clearance { TakenResponse }
 import ../rules/example { example_plan }
 import ../rules/fixtures {
   board, change, close, date, keep_clear, last_working_day, move, payday, skip, team, timesheets,

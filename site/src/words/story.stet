@@ -5,10 +5,9 @@ import ../rules/days { Day, Span, month_of, weekday_of }
 import ../rules/entry { Entry }
 import ../rules/position { Position }
 import ../rules/series { Series }
-import ./phrases {
-  capitalized, listed, month_and_year, month_name, offset_name, position_name, short_date,
-}
+import ./phrases { capitalized, listed, month_name, offset_name, position_name, short_date }
 import ./readback { exception_name, parent_title, titles }
+import ./shifts { consequence }
 
 // Dates in `year` are written without it.
 pub fn story(entry: Entry, series: Series, almanac: Almanac, year: Int) -> List<Text> {
@@ -82,58 +81,16 @@ fn uncounted(passed: Span, kind: DayKind, calendar: Calendar) -> Text {
 
 fn day_off(entry: Entry, series: Series, calendar: Calendar, year: Int) -> Text? {
   day = entry.slot.day
-  obstacle = if series.days_off.treats_as_holiday(day, calendar) {
-    "That's {calendar.holidays[day]}"
+  ending = try consequence(entry, :day_off, series.days_off.response_to(day, calendar), year)
+  if series.days_off.treats_as_holiday(day, calendar) {
+    "That's {calendar.holidays[day]}, {ending}."
   } else {
-    "{weekday_of(day).title} isn't a working day"
-  }
-
-  match entry.day_off_shift {
-    :stays => none
-    :canceled if entry.move is not none => "{obstacle}, so it would be canceled."
-    :canceled => "{obstacle}, so it's canceled."
-    :stranded => "{obstacle}, and there's no working day within two years to shift to."
-    :moved(to) => {
-      side = if to < day { "before" } else { "after" }
-      is_nearest = series.days_off.response_to(day, calendar) == :nearest
-      target = if is_nearest { "nearest working day" } else { "working day {side}" }
-      "{obstacle}, so it shifts to the {target}, {short_date(to, year)}."
-    }
-    :turned(to, avoided) => "{obstacle}, and {turn("working day", to, avoided, year)}."
-    :shut_in => "{obstacle}, and {dead_end("working day", day, year)}."
+    "{weekday_of(day).title} isn't a working day, {ending}."
   }
 }
 
 fn taken_day(entry: Entry, series: Series, almanac: Almanac, year: Int) -> Text? {
   day = entry.shifted_day()
-  obstacle = "{short_date(day, year)} is taken by {titles(almanac.takers(series, day))}"
-  match entry.taken_day_shift {
-    :stays => none
-    :canceled if entry.move is not none => "{obstacle}, so it would be canceled."
-    :canceled => "{obstacle}, so it's canceled."
-    :stranded => "{obstacle}, and there's no free day within reach (two years) to shift to."
-    :moved(to) => {
-      side = if to < day { "before" } else { "after" }
-      is_nearest = series.keeps_clear.on_taken == :nearest
-      target = if is_nearest { "nearest free day" } else { "free day {side}" }
-      "{obstacle}, so it shifts to the {target}, {short_date(to, year)}."
-    }
-    :turned(to, avoided) => "{obstacle}, and {turn("free day", to, avoided, year)}."
-    :shut_in => "{obstacle}, and {dead_end("free day", day, year)}."
-  }
-}
-
-fn turn(kind: Str, to: Day, avoided: Day, year: Int) -> Text {
-  (chosen, other) = if avoided < to { ("before", "after") } else { ("after", "before") }
-  "the {kind} {chosen} is in {month_around(avoided, year)}. "
-    + "To stay in its month, it shifts to the {kind} {other}, {short_date(to, year)}"
-}
-
-fn dead_end(kind: Str, day: Day, year: Int) -> Text {
-  "it has to stay in {month_around(day, year)}, which has no {kind} to shift to"
-}
-
-fn month_around(day: Day, usual_year: Int) -> Text {
-  month = month_of(day)
-  if month.year == usual_year { month_name(month.month) } else { month_and_year(month) }
+  ending = try consequence(entry, :taken_day, series.keeps_clear.on_taken.response(), year)
+  "{short_date(day, year)} is taken by {titles(almanac.takers(series, day))}, {ending}."
 }
