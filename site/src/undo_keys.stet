@@ -1,8 +1,9 @@
 // Ctrl+Z and Ctrl+Shift+Z. The browser never gets them, since it keeps one history of typing for
 // the whole page, and would take back some that has already counted, even in another field.
 //
-// A field's `data-counted` is what it shows when it has no unfinished typing. Without that, it's
-// blank. The keys only reach the plan from a dialog that says `data-undoes`.
+// A field's `data-counted` is what it shows when it has no unfinished typing. The views in
+// views/fields.stet set that, and any other field counts as starting blank. The keys only reach the
+// plan from a dialog that says `data-undoes`.
 import browser
 import widgets/shortcuts
 import ./saved

@@ -3,7 +3,7 @@ import icons { Icon }
 import time
 import ../rules/calendar { DayKind }
 import ../rules/clearance { TakenResponse }
-import ../rules/days { PlanDate, Weekday }
+import ../rules/days { Weekday }
 import ../rules/shift { Response }
 import ../words/phrases { kind_name, month_name }
 import ../words/shifts { ShiftKind, response_name }
@@ -44,35 +44,6 @@ pub view ResponseMenu(label: Str, kind: ShiftKind, response: Response, on.pick: 
       <option value={choice.name}>{response_name(kind, choice)}</option>
     }
   </select>
-}
-
-// A date that's being typed passes through other valid dates, so it only counts at Enter or on
-// leaving the field. One from the browser's picker counts at once.
-pub view DateField(label: Str, date: PlanDate?, on.pick: PlanDate) {
-  var draft: PlanDate? = date
-  var is_typing = false
-
-  task follow {
-    restart on date
-
-    @draft = date
-  }
-
-  fn finish() {
-    @is_typing = false
-    if @draft is some(entered) { on.pick(entered) } else { @draft = date }
-  }
-
-  <input
-    type="date"
-    aria-label={label}
-    value={edit @draft}
-    data-counted={date}
-    on.keydown={if event.key == "Enter" { finish() } else { @is_typing = true }}
-    on.pointerdown={@is_typing = false}
-    on.change={if not @is_typing { finish() }}
-    on.blur={if @draft != date { finish() }}
-  />
 }
 
 pub view WeekdayToggles(label: Str, chosen: [Weekday], on.pick: List<Weekday>) {

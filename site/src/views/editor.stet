@@ -5,6 +5,7 @@ import ../saved
 import ./clause { Clause, Clauses, ResponseMenu }
 import ./clear_clauses { ClearClauses }
 import ./exception_list { ExceptionList }
+import ./fields { TextField }
 import ./link_clauses { LinkClauses, SourceClause }
 import ./pattern_clauses { PatternClauses }
 import ./series_menus { SeriesMenu }
@@ -63,14 +64,13 @@ view Nameplate(series: Series) {
         </menus.RadioItem>
       }
     </menus.Menu>
-    <input
+    <TextField
       id="series-name"
-      aria-label="Name"
+      label="Name"
       placeholder="Name this series"
       autocomplete="off"
-      value={series.name}
-      data-counted={series.name}
-      on.change={saved.change_series(series.id, it => it.name = copy value)}
+      text={series.name}
+      on.pick={saved.change_series(series.id, it => it.name = copy value)}
     />
     <SeriesMenu series={series}/>
   </header>

@@ -3,6 +3,7 @@ import widgets/dialog
 import ../rules/days { PlanDate }
 import ../rules/exception { Exception }
 import ./clause { MonthMenu }
+import ./fields { FormDateField }
 
 pub table Kind | title: Str                | first_label: Str {
   skip         | "Skip a date"             | "Date"
@@ -56,19 +57,13 @@ pub view ExceptionDialog(
         if @kind == :skip_month {
           <MonthMenu label={@kind.first_label} month={@month} on.pick={@month = value}/>
         } else {
-          <input type="date" required value={edit @from} data-counted={date}/>
+          <FormDateField required draft={edit @from} first={date}/>
         }
       </label>
       if @kind is :pause | :move {
         <label>
           "To"
-          <input
-            type="date"
-            required
-            autofocus={first_kind == :move}
-            value={edit @to}
-            data-counted={date}
-          />
+          <FormDateField required autofocus={first_kind == :move} draft={edit @to} first={date}/>
         </label>
       }
       if not @problem.is_empty() { <p class="alert danger" role="alert">{@problem}</p> }

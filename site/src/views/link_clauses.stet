@@ -4,6 +4,7 @@ import ../rules/link { Link }
 import ../rules/series { Series }
 import ../saved
 import ./clause { Clause, KindMenu }
+import ./fields { NumberField }
 
 pub view SourceClause(series: Series) {
   live parents = saved.plan.possible_sources(series.id)
@@ -26,13 +27,11 @@ pub view SourceClause(series: Series) {
 
 pub view LinkClauses(id: Int, link: Link) {
   <Clause lead="Count">
-    <input
-      type="number"
-      min="1"
-      max="99"
-      aria-label="Count"
+    <NumberField
+      label="Count"
+      most={99}
+      counted={link.count}
       value={link.count}
-      data-counted={link.count}
       on.change={set_link(id, Link { ..link, count: value })}
     />
     <KindMenu

@@ -4,17 +4,16 @@ import ../rules/pattern { Pattern, Unit }
 import ../rules/position { Position }
 import ../saved
 import ../words/phrases { position_name, rank_name }
-import ./clause { Clause, DateField, KindMenu, MonthMenu, RemoveButton, WeekdayToggles }
+import ./clause { Clause, KindMenu, MonthMenu, RemoveButton, WeekdayToggles }
+import ./fields { DateField, NumberField }
 
 pub view PatternClauses(id: Int, pattern: Pattern) {
   <Clause lead="Every">
-    <input
-      type="number"
-      min="1"
-      max="999"
-      aria-label="Interval"
+    <NumberField
+      label="Interval"
+      most={999}
+      counted={pattern.interval}
       value={pattern.interval}
-      data-counted={pattern.interval}
       on.change={saved.change_series(id, it => it.pattern.interval = value)}
     />
     <select
