@@ -1,5 +1,4 @@
 // The controls that several clauses share.
-import icons { Icon }
 import time
 import ../rules/calendar { DayKind }
 import ../rules/clearance { TakenResponse }
@@ -58,12 +57,4 @@ pub view WeekdayToggles(label: Str, chosen: [Weekday], on.pick: List<Weekday>) {
       </button>
     }
   </div>
-}
-
-// The page only drops the rest of a double click if this button has gone by then. So in a list, its
-// row needs a key that the next row doesn't take over, as it would a bare index.
-pub view RemoveButton(label: Str, on.click) {
-  <button class="ghost icon small" aria-label="Remove {label}" on.click={on.click()}>
-    <Icon name={icons.x}/>
-  </button>
 }

@@ -7,7 +7,8 @@ import ../rules/office { Closure, Office, can_close }
 import ../saved
 import ../viewing
 import ../words/phrases { plain_date, short_date }
-import ./clause { RemoveButton, WeekdayToggles }
+import ./clause { WeekdayToggles }
+import ./removing { RemovableRows, RemoveButton }
 
 pub view OfficeSheet(on.close) {
   <dialog.Sheet
@@ -73,15 +74,18 @@ view PublicHolidays(settings: Office) {
 
 view Closures(closures: [Closure]) {
   <ul class="closures" tabindex="-1">
-    for i, closure in closures key (i, closure) {
-      <li>
-        <div>{closure.name}<br/><small class="muted">{dates_of(closure)}</small></div>
-        <RemoveButton
-          label={closure.name}
-          on.click={saved.change(it => it.office.closures.retain(other => other != closure))}
-        />
-      </li>
-    }
+    // A holiday is never edited, so it stands for itself.
+    <RemovableRows items={closures} identity={it => it}>
+      view row(_, closure) {
+        <li>
+          <div>{closure.name}<br/><small class="muted">{dates_of(closure)}</small></div>
+          <RemoveButton
+            label={closure.name}
+            on.click={saved.change(it => it.office.closures.retain(other => other != closure))}
+          />
+        </li>
+      }
+    </RemovableRows>
   </ul>
 }
 

@@ -4,8 +4,9 @@ import ../rules/pattern { Pattern, Unit }
 import ../rules/position { Position }
 import ../saved
 import ../words/phrases { position_name, rank_name }
-import ./clause { Clause, KindMenu, MonthMenu, RemoveButton, WeekdayToggles }
+import ./clause { Clause, KindMenu, MonthMenu, WeekdayToggles }
 import ./fields { DateField, NumberField }
+import ./removing { RemovableRows, RemoveButton }
 
 pub view PatternClauses(id: Int, pattern: Pattern) {
   <Clause lead="Every">
@@ -54,14 +55,24 @@ pub view PatternClauses(id: Int, pattern: Pattern) {
 }
 
 view Positions(id: Int, pattern: Pattern) {
-  for i, position in pattern.positions key (i, position.number) {
-    <Clause lead={if i == 0 { "on the" } else { "and the" }}>
-      <PositionMenus number={i + 1} position={position} on.pick={replace_position(id, i, [value])}/>
-      if pattern.positions.size > 1 {
-        <RemoveButton label="the {position_name(position)}" on.click={replace_position(id, i, [])}/>
-      }
-    </Clause>
-  }
+  // A day keeps its number as it's reworded, so its menus keep the focus.
+  <RemovableRows items={pattern.positions} identity={it => it.number}>
+    view row(i, position) {
+      <Clause lead={if i == 0 { "on the" } else { "and the" }}>
+        <PositionMenus
+          number={i + 1}
+          position={position}
+          on.pick={replace_position(id, i, [value])}
+        />
+        if pattern.positions.size > 1 {
+          <RemoveButton
+            label="the {position_name(position)}"
+            on.click={replace_position(id, i, [])}
+          />
+        }
+      </Clause>
+    }
+  </RemovableRows>
   <Clause lead="">
     <button class="link" on.click={saved.change_series(id, it => it.pattern.add_position())}>
       "Add another day"
