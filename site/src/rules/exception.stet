@@ -6,6 +6,9 @@ import ./days { Day, PlanDate, month_of }
 import ./hold { Hold }
 import ./slot { Slot }
 
+// A day can be added again once its added date has been moved away, and the new date then needs a
+// number to tell it from that one. Saved plans have `extra` with a date alone, so it stands for
+// number 0, and `extra_again` has the others.
 pub type Exception =
   | skip(PlanDate)
   | pause(first: PlanDate, last: PlanDate)
@@ -13,7 +16,7 @@ pub type Exception =
   | move(from: PlanDate, to: PlanDate)  // As it's entered. A plan keeps it as `moved`.
   | moved(Move)
   | extra(PlanDate)
-  | extra_again(date: PlanDate, number: Int)  // The day's earlier extra dates were moved away.
+  | extra_again(date: PlanDate, number: Int)
 
 pub Exception is Json
 

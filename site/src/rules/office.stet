@@ -19,6 +19,9 @@ pub fn can_close(first: PlanDate, last: PlanDate) -> Bool {
   0 <= time.days_between(first, last) <= 365
 }
 
+// The chosen region's ticks have a field of their own, since that's where plans saved them before
+// the other regions kept theirs. So an older plan opens as it is, and an older page still finds
+// them.
 pub data Office {
   work_week: List<Weekday> = [:monday, :tuesday, :wednesday, :thursday, :friday],
   region: Region = :united_states,
@@ -31,7 +34,7 @@ pub Office is Json
 
 // A holiday of the same name can be another day in the new region, so each has its own ticks. Only
 // looking at a region leaves the office equal to what it was.
-pub fn Office.move_to(edit self, region: Region) {
+pub fn Office.choose_region(edit self, region: Region) {
   @worked_elsewhere[@region] = @worked_holidays
   @worked_holidays = @worked_elsewhere.swap_remove(region) else []
   @worked_elsewhere.retain((_, names) => not names.is_empty())
@@ -45,7 +48,7 @@ pub fn Office.observe(edit self, holiday: Str, is_observed: Bool) {
 
 // Choosing other public holidays and going back gives the same days off, and so the same dates.
 pub proof fn regions_change_back(office: Office, other: Region) {
-  spec back = office.moved_to(other).moved_to(office.region)
+  spec back = office.choosing(other).choosing(office.region)
   claim if office.calendar() returns was and back.calendar() returns now { identical(now, was) }
 }
 
@@ -57,17 +60,17 @@ pub proof fn regions_keep_their_ticks(
   holiday: Str,
   is_observed: Bool,
 ) {
-  spec worked = office.moved_to(region).worked_holidays
+  spec worked = office.choosing(region).worked_holidays
   claim if region == office.region { worked == office.worked_holidays }
-  claim office.moved_to(other).moved_to(region).worked_holidays == worked
+  claim office.choosing(other).choosing(region).worked_holidays == worked
   claim if region != office.region {
-    office.observing(holiday, is_observed).moved_to(region).worked_holidays == worked
+    office.observing(holiday, is_observed).choosing(region).worked_holidays == worked
   }
 }
 
-fn Office.moved_to(self, region: Region) -> Office {
+fn Office.choosing(self, region: Region) -> Office {
   var office = copy self
-  office.move_to(region)
+  office.choose_region(region)
   office
 }
 

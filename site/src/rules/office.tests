@@ -74,7 +74,7 @@ test "a public holiday is a day off unless it was unticked in its own region" (s
   var office = Office {}, worked = Set<(Region, Text)>()
   for step in steps {
     match step {
-      :choose(region) => office.move_to(region)
+      :choose(region) => office.choose_region(region)
       :tick(at, is_observed) => {
         office.observe(shared_names[at], is_observed)
         key = (office.region, shared_names[at])
@@ -93,8 +93,8 @@ test "a public holiday is a day off unless it was unticked in its own region" (s
 test "an earlier plan's ticks belong to its region" {
   before = json.decode<Office>(`{"region": "england", "worked_holidays": ["Christmas Day"]}`)
   var office = copy before
-  office.move_to(:france)
+  office.choose_region(:france)
   expect office.calendar().is_holiday(on("2027-12-25"))
-  office.move_to(:england)
+  office.choose_region(:england)
   expect office == before and not office.calendar().is_holiday(on("2027-12-25"))
 }

@@ -35,7 +35,9 @@ pub fn Pattern.uncertain_positions(self) -> List<Position> {
   @positions.filter(it => @has_positions() and it.is_uncertain())
 }
 
-// Adds the month's last day, or else the first day that isn't there yet.
+// In a plan, this always adds the month's last day, even if the pattern has it already. A plan
+// numbers its days, and a numbered day never equals an offer, so only an unnumbered one is passed
+// over.
 pub fn Pattern.add_position(edit self) {
   offers =
     [Position { nth: 1, is_from_end: true }] + List.filled_by(31, i => Position { nth: i + 1 })

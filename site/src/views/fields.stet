@@ -7,8 +7,8 @@ pub view TextField(label: Str, text: Text, on.pick: Text, ...input) {
   <input aria-label={label} value={text} data-counted={text} on.change={on.pick(value)} .../>
 }
 
-// The caller gives it `value` and `on.change` too, since it's the number's own type that refuses
-// one out of range and says why, and a field can't be generic.
+// The caller gives it `value` and `on.change` too. Only the number's own type keeps one that's out
+// of range from the handler, and an input can't take a generic value.
 pub view NumberField(label: Str, counted: Int, most: Int, ...input) {
   <input type="number" min="1" max="{most}" aria-label={label} data-counted={counted} .../>
 }

@@ -44,7 +44,7 @@ view PublicHolidays(settings: Office) {
   <select
     aria-label="Public holidays"
     value={settings.region}
-    on.change={saved.change(it => it.office.move_to(value))}
+    on.change={saved.change(it => it.office.choose_region(value))}
   >
     for region in Region.all { <option value={region.name}>{region.title}</option> }
   </select>
