@@ -150,23 +150,13 @@ pub spec fn Pattern.places(self, slot: Slot, calendar: Calendar) -> Bool {
 pub fn Pattern.slots(self, calendar: Calendar) -> List<Slot> {
   claim every slot in result { @span().has(slot.day) }
 
-  // However many holidays there are, a daily or weekly pattern never drifts from its start.
-  claim if @unit == :day {
-    every slot in result { (slot.day - @span().first) % @interval == 0 }
-  }
-
-  claim if @unit == :week {
-    every slot in result {
-      @weekdays.has(weekday_of(slot.day))
-        and (week_of(slot.day) - week_of(@span().first)) % @interval == 0
-    }
-  }
-
+  // `places` takes `find_in`'s word for what's clamped, so this is said outright.
   claim if @when_missing == :skip {
     every slot in result { slot.cause is not :clamped(_) }
   }
 
-  // Each slot is one that the clauses ask for, on the day that they give it.
+  // Each slot is one that the clauses ask for, on the day that they give it. So however many
+  // holidays there are, a daily or weekly pattern never drifts from its start.
   claim every slot in result { @asks_for(slot.id) and @places(slot, calendar) }
 
   // From the start to the end, no day is missed, and nor is any position in a month that has its
