@@ -1,7 +1,7 @@
 import test_tabs { css, open_tab, wait }
 import time
-import ./reading { days_in, figures, headline, marked }
-import ./using { choose, click_day }
+import ./reading { days_in, figures, headline, marked, reasons }
+import ./using { choose, click_day, enter }
 
 with test_tabs
 
@@ -12,6 +12,37 @@ test "the first visit shows a year of paydays" {
     == "15 29, 12 26, 15 30, 15 30, 14 28, 15 30, 15 30, 13 30, 15 30, 15 29, 15 30, 15 30"
   expect figures(tab) == "24 dates, 7 shifted, 1 clamped"
   expect marked(tab, "February", "left") == "15 28"
+}
+
+test "the example in README.md runs as it's shown" {
+  set_time_limit(120s)
+  tab = open_tab("/")
+  tab.click("Add a series")
+  enter(tab, "Name", "Invoices")
+  enter(tab, "Interval", "2")
+  tab.type("Position 1", "last")
+  expect headline(tab) == "The last day of every second month."
+  expect time.month_names.map(month => days_in(tab, month)).join(",") == "29,,31,,28,,30,,30,,30,"
+
+  click_day(tab, "2027-05-31")
+  expect reasons(tab) == [
+    "Not in Invoices",
+    "The last day of May is Mon 31 May.",
+    "That's Memorial Day, so it shifts to the working day before, Fri 28 May.",
+  ]
+  tab.press("escape")
+
+  tab.click("Export")
+  tab.type("Series to export", "Invoices")
+  tab.click("For a spreadsheet (.csv)")
+  file = tab.downloads()[0]
+  text = file.text().replace("\u{feff}", "")
+  expect file.name == "dates-2027.csv" and text.lines().size == 7
+  expect text.lines()[..3] == [
+    "Date,Weekday,Series,Outcome,Reason",
+    `2027-01-29,Friday,Invoices,Shifted,"The last day of January is Sun 31 Jan. Sunday isn't a working day, so it shifts to the working day before, Fri 29 Jan."`,
+    "2027-03-31,Wednesday,Invoices,As planned,The last day of March is Wed 31 Mar.",
+  ]
 }
 
 test "holidays, weekends and the other series are drawn on their days" {

@@ -75,6 +75,13 @@ test "a bad interval or date changes nothing, and an early end is pointed out" {
   expect figures(tab).starts_with("24 dates")
 }
 
+test "emptying the end brings its date back, since only the cross removes it" {
+  tab = open_tab("/")
+  enter(tab, "End", "2027-01-31")
+  enter(tab, "End", "")
+  expect tab.value("End") == "2027-01-31" and figures(tab) == "2 dates, 1 shifted"
+}
+
 test "a start that's typed counts once the field is left" {
   tab = open_tab("/")
   tab.type("Start", "2027-12-16")
